@@ -1,0 +1,32 @@
+// spotter --listen HOST:PORT
+//
+// Collects reports of database statements, and finds the ones that a request repeats. README.md has
+// the protocol.
+import cli
+import net
+import system
+import tasks
+import server/listener
+import ./requests { OpenRequests, Requests }
+import ./talk
+
+data Options is cli.Cli {
+  listen: net.Address,  // where reporters and readers connect
+}
+
+// The exit code is 2 for a bad option, and 1 for any other failure.
+fn main() {
+  system.private_file_modes()  // so that this machine's other users can't read what it saves
+  options = cli.read<Options>("spotter")
+  with Requests = OpenRequests.new() {
+    has_listened = listener.serve(
+      options.listen.host,
+      options.listen.port,
+      talk.options,
+      port => Console.line("listening on {options.listen.line_with_port(port)}"),
+      connection => talk.handle_connection(edit connection),
+      talk.send_goodbye,
+    )
+    if not has_listened { tasks.quit(1) }
+  }
+}

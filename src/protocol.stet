@@ -1,0 +1,40 @@
+// Parses a line into a command. README.md lists the commands.
+import json
+import ./refusal { Refusal }
+import ./requests { RequestId }
+import ./trace { Micros, Rows, Statement }
+
+pub type Command = query(id: RequestId, statement: Statement)
+
+pub fn parse(line: [u8]) -> Command {
+  (name, arguments) = next_word(line)
+  match name {
+    "QUERY" => parse_query(arguments)
+    else => fail Refusal.unknown
+  }
+}
+
+fn parse_query(arguments: [u8]) -> Command {
+  (id_word, after_id) = next_word(arguments)
+  (micros_word, after_micros) = next_word(after_id)
+  (rows_word, quoted) = next_word(after_micros)
+
+  id = parse_id(id_word) else fail Refusal.bad_request
+  micros = parse_micros(micros_word) else fail Refusal.bad_duration
+  rows = parse_rows(rows_word) else fail Refusal.bad_rows
+  _ = parse_text(quoted) else fail Refusal.bad_text
+  :query(id, Statement { micros, rows })
+}
+
+// Returns the first word, and what follows its space.
+fn next_word(line: [u8]) -> ([u8], [u8]) {
+  (word, rest) = line.cut(' ')
+  (word, rest else [])
+}
+
+fn parse_id(word: [u8]) -> RequestId? { RequestId.of(try word.utf8()) }
+fn parse_micros(word: [u8]) -> Micros? { Micros.of(try word.parse_digits(10)) }
+fn parse_rows(word: [u8]) -> Rows? { Rows.of(try word.parse_digits(10)) }
+
+// The text has to be quoted, since a line break in a literal could otherwise start a new command.
+fn parse_text(quoted: [u8]) -> Text? { json.try_decode<Text>(try quoted.utf8()) }

@@ -1,0 +1,12 @@
+// Why a command was refused. The client gets the name and the explanation, which are fixed, so a
+// refusal can't repeat a literal value.
+pub table Refusal | explanation: Str {
+  unknown         | "there's no such command"
+  too_long        | "a line may have 1 MiB"
+  bad_request     | "a request identifier is 1 to 128 visible ASCII characters"
+  bad_duration    | "a duration is a whole number of microseconds, up to a day"
+  bad_rows        | "a row count is a whole number, up to 10^12"
+  bad_text        | "a statement's text is one JSON string"
+  request_full    | "the request has too many statements"
+  full            | "the server has no room"
+}

@@ -1,0 +1,17 @@
+const quick = Statement { micros: 1, rows: 1 }
+
+test "a full request refuses more statements, and other requests still take them" {
+  var open = OpenRequests.new()
+  for _ in 0..trace.max_statements { open.add("long", quick) }
+  expect open.add("long", quick) fails :request_full
+  open.add("short", quick)
+  expect open.traces["short"].statements == [quick]
+}
+
+test "a full server refuses new requests, and the open ones go on" {
+  var open = OpenRequests.new()
+  for number in 0..max_open_requests { open.add("r{number}", quick) }
+  expect open.add("new", quick) fails :full
+  open.add("r0", quick)
+  expect open.traces["r0"].statements.size == 2
+}

@@ -1,0 +1,52 @@
+// Handles one connection: it reads each line, runs its command, and sends the reply.
+import net
+import server/config
+import server/listener
+import ./protocol
+import ./refusal { Refusal }
+import ./requests { Requests }
+
+const max_line_size = 1 << 20
+
+// A reporter may be quiet for hours, so it only loses its connection if another needs the place.
+pub const options: listener.Options = listener.Options {
+  idle_timeout: forever,
+  read_timeout: 30s,
+  evict_when_full: :any_idle,
+  shutdown_timeout: 4s,
+}
+
+pub fn handle_connection(edit connection: listener.Connection) {
+  loop {
+    connection.mark_idle()  // A shutdown doesn't wait for a connection that is between commands.
+    line = connection.read_line(max_line_size) catch :too_long {
+      connection.skip_line()
+      connection.send(error_line(:too_long))
+      continue
+    }
+
+    reply = run(protocol.parse(line)) catch reason {
+      // The client may be speaking another protocol, so its later lines mustn't run as commands.
+      if reason is :unknown { return connection.send(error_line(reason)) }
+      error_line(reason)
+    }
+
+    connection.send(reply)
+  }
+}
+
+fn run(command: protocol.Command) -> Text {
+  match command {
+    :query(id, statement) => {
+      if not config.has_memory_for_growth() { fail Refusal.full }
+      Requests.add(id, statement)
+      "OK\n"
+    }
+  }
+}
+
+fn error_line(reason: Refusal) -> Text { "ERR {reason.name}: {reason.explanation}\n" }
+
+pub fn send_goodbye(socket: net.Conn, reason: listener.EndReason) {
+  if reason is :full { _ = Net.write(socket, error_line(:full)) }
+}
