@@ -7,6 +7,7 @@ pub table Refusal | explanation: Str {
   bad_duration    | "a duration is a whole number of microseconds, up to a day"
   bad_rows        | "a row count is a whole number, up to 10^12"
   bad_text        | "a statement's text is one JSON string"
+  unreadable      | "the statement is empty, cut off, or not in the server's dialect"
   request_full    | "the request has too many statements"
   full            | "the server has no room"
 }

@@ -1,0 +1,195 @@
+// Splits a statement into tokens. This is where literal values are dropped, along with comments,
+// which often quote them.
+import ./refusal { Refusal }
+
+// The two disagree about what's a literal, and about where one ends.
+pub type Dialect = postgres | mysql
+
+pub type Token =
+  | value         // A literal, or a placeholder such as `$1`. It doesn't hold what was written.
+  | word(Text)    // A keyword or a bare name, in lower case.
+  | quoted(Text)  // A name, with its quotes.
+  | symbol(Text)
+
+const blank = ascii_set_where(c => c is ' ' | '\t'..='\r')
+const digits = ascii_set("0123456789_")
+const hex_digits = ascii_set("0123456789abcdefABCDEF_")
+
+// Longer ones come first. Any other symbol is a single character.
+const postgres_symbols =
+  word_list("<=> <-> ->> #>> !~* <= >= <> != :: => || && -> #> @> <@ @@ << >> ~* !~")
+
+const mysql_symbols = word_list("<=> ->> /*! <= >= <> != := || && -> << >>")
+
+pub fn word_list(text: Str) -> List<Text> { text.words().map(word => copy word) }
+
+// Fails if a quote or a comment isn't closed, or at a character that can't be outside quotes. Those
+// are the signs that quotes were paired wrongly, so that a literal may have been taken for words.
+pub fn split(text: Str, dialect: Dialect) -> List<Token> {
+  var scanner = Scanner { text, dialect }, tokens = List<Token>()
+  loop {
+    scanner.skip_gap()
+    if scanner.at == text.size { return tokens }
+    tokens.push(scanner.read_token())
+  }
+}
+
+type Scanner { text: Str, dialect: Dialect, at: Size = 0 }
+
+fn Scanner.rest(self) -> [u8] { @text.bytes[@at..] }
+
+fn Scanner.read_token(edit self) -> Token {
+  match @rest() {
+    ['\'', ..] => @read_string(has_escapes: @dialect is :mysql)
+    ['"', ..] if @dialect is :mysql => @read_string(has_escapes: true)
+    ['"', ..] => @read_quoted_name()
+    ['`', ..] if @dialect is :mysql => @read_quoted_name()
+    ['0'..='9', ..] | ['.', '0'..='9', ..] => @read_number()
+    ['$', '0'..='9', ..] | ['?', ..] => @read_placeholder()
+    ['$', ..] => @read_dollar_string() else @read_word()
+    ['u' | 'U', '&', '\'', ..] => {
+      @at += 2
+      @read_string(has_escapes: @dialect is :mysql)
+    }
+    [first, ..] if is_word_byte(first) => @read_word()
+    ['!'..='~', ..] if @rest()[0] is not '\\' | '`' => @read_symbol()
+    else => fail Refusal.unreadable
+  }
+}
+
+// ## Blanks and comments
+
+fn Scanner.skip_gap(edit self) {
+  loop {
+    @at = @text.bytes.skip(@at, blank)
+    match (@dialect, @rest()) {
+      (:postgres, ['-', '-', ..]) => @skip_to(byte => byte is '\n' | '\r')
+      (:mysql, ['#', ..] | ['-', '-'] | ['-', '-', 0..=32 | 127, ..]) =>
+        @skip_to(byte => byte == '\n')
+      (:mysql, ['/', '*', '!', ..]) => return  // MySQL runs what's inside, so it's read as code.
+      (_, ['/', '*', ..]) => @skip_block_comment()
+      else => return
+    }
+  }
+}
+
+fn Scanner.skip_to(edit self, is_end: fn(u8) -> Bool) {
+  @at += @rest().find_where(is_end) else @rest().size
+}
+
+fn Scanner.skip_block_comment(edit self) {
+  var depth = 1
+  @at += 2
+  while depth > 0 {
+    match @rest() {
+      [] => fail Refusal.unreadable
+      ['*', '/', ..] => {
+        depth -= 1
+        @at += 2
+      }
+      ['/', '*', ..] if @dialect is :postgres => {
+        depth += 1
+        @at += 2
+      }
+      else => @at += 1
+    }
+  }
+}
+
+// ## Values
+
+// Strings that only have a gap between them are one literal. That covers a doubled quote too.
+fn Scanner.read_string(edit self, has_escapes: Bool) -> Token {
+  while @is_at_string() {
+    @skip_quotes(has_escapes)
+    @skip_gap()
+  }
+
+  :value
+}
+
+fn Scanner.is_at_string(self) -> Bool {
+  @rest().starts_with("'") or (@dialect is :mysql and @rest().starts_with("\""))
+}
+
+// Moves from an opening quote to just after the next one like it.
+fn Scanner.skip_quotes(edit self, has_escapes: Bool) {
+  quoted = @rest()
+  var index = 1
+  while index < quoted.size and quoted[index] != quoted[0] {
+    index += if has_escapes and quoted[index] == '\\' { 2 } else { 1 }
+  }
+
+  if index >= quoted.size { fail Refusal.unreadable }
+  @at += index + 1
+}
+
+// Reads `$$text$$` or `$tag$text$tag$`, or returns none if there's no such opening.
+fn Scanner.read_dollar_string(edit self) -> Token? {
+  rest = @text.bytes[@at..]
+  tag_end = 1 + try rest[1..].find_where(byte => byte == '$' or not is_word_byte(byte))
+  if rest[tag_end] != '$' { return none }
+
+  delimiter = rest[..tag_end + 1]
+  size = rest[delimiter.size..].find_bytes(delimiter) else fail Refusal.unreadable
+  @at += size + 2 * delimiter.size
+  :value
+}
+
+fn Scanner.read_number(edit self) -> Token {
+  bytes = @text.bytes
+  if @rest() is ['0', 'x' | 'X' | 'b' | 'B' | 'o' | 'O', first, ..] and hex_digits.has(first) {
+    @at = bytes.skip(@at + 2, hex_digits)
+    return :value
+  }
+
+  @at = bytes.skip(@at, digits)
+  if @rest() is ['.', ..] { @at = bytes.skip(@at + 1, digits) }
+  if @rest() is ['e' | 'E', '0'..='9', ..] | ['e' | 'E', '+' | '-', '0'..='9', ..] {
+    @at = bytes.skip(@at + 2, digits)
+  }
+
+  :value
+}
+
+// Reads `?`, `?1` or `$1`.
+fn Scanner.read_placeholder(edit self) -> Token {
+  @at = @text.bytes.skip(@at + 1, digits)
+  :value
+}
+
+// ## Names and symbols
+
+fn is_word_byte(byte: u8) -> Bool {
+  byte is 'a'..='z' | 'A'..='Z' | '0'..='9' | '_' | '$' | 128..=255
+}
+
+// A word may turn out to be a string's prefix, as in `x'ff'`, or in MySQL's `_binary 'text'`.
+fn Scanner.read_word(edit self) -> Token {
+  start = @at
+  @skip_to(byte => not is_word_byte(byte))
+  word = @text[start..@at].lower_ascii()
+  if word is "b" | "e" | "n" | "x" and @rest().starts_with("'") {
+    return @read_string(has_escapes: word == "e" or @dialect is :mysql)
+  }
+
+  if @dialect is :mysql and word.starts_with("_") {
+    @skip_gap()
+    if @is_at_string() { return @read_string(has_escapes: true) }
+  }
+
+  :word(word)
+}
+
+fn Scanner.read_quoted_name(edit self) -> Token {
+  start = @at
+  while @rest().first() == @text[start] { @skip_quotes(has_escapes: false) }
+  :quoted(@text[start..@at])
+}
+
+fn Scanner.read_symbol(edit self) -> Token {
+  start = @at
+  long_symbols = if @dialect is :mysql { mysql_symbols[..] } else { postgres_symbols[..] }
+  @at += long_symbols.first_where(symbol => @rest().starts_with(symbol))?.size else 1
+  :symbol(@text[start..@at])
+}

@@ -1,0 +1,81 @@
+fn show(text: Str, dialect: Dialect) -> Text {
+  split(text, dialect)
+    .map(token => match token {
+      :value => "?"
+      :word(written) | :quoted(written) | :symbol(written) => copy written
+    })
+    .join(" ")
+}
+
+test "a literal is one token in either dialect" {
+  literal = each(
+    "''",
+    "'ann'",
+    "'o''hara'",
+    "'a'\n'b'",
+    "'-- /* \"'",
+    "'é'",
+    `E'o\'hara'`,
+    "N'ann'",
+    "x'ff'",
+    "B'01'",
+    `U&'\0061'`,
+    "$$it's$$",
+    "$fn$ $$ $f $fn$",
+    "7",
+    "1.5",
+    "1.",
+    ".5",
+    "1e9",
+    "1.5E-9",
+    "1_000",
+    "0xFE",
+    "0b101",
+    "0o17",
+    "?",
+    "?2",
+    "$12",
+  )
+
+  expect show("A={literal},b", each(Dialect.all)) == "a = ? , b"
+}
+
+test "Postgres has quoted names, nested comments and plain backslashes" {
+  expect show(`"Ann" "a""b" 'c:\' x`, :postgres) == `"Ann" "a""b" ? x`
+  expect show("a /* b /* c */ d */ e --f\rg # h", :postgres) == "a e g # h"
+  expect show("E'a' -- b\n'c\\' d' e", :postgres) == "? e"
+}
+
+test "MySQL has backticks, strings in double quotes, and escapes" {
+  expect show("`Ann` `a``b` \"c\\\" d\" x 'e\\' f' y", :mysql) == "`Ann` `a``b` ? x ? y"
+  expect show("a /* b /* c */ d # e\rf\ng -- h\ni--1", :mysql) == "a d g i - - ?"
+  expect show("_binary 'a', _utf8mb4\"b\", _id", :mysql) == "? , ? , _id"
+  expect show("/*! '*/ a /*' */", :mysql) == "/*! ? * /"
+}
+
+test "digits in a name are kept, and a word after a number is its own token" {
+  expect show("t1.Größe_2 a$1 $a 1and 0or 0x1e+5", each(Dialect.all))
+    == "t1 . größe_2 a$1 $a ? and ? or ? + ?"
+}
+
+expect show("a<=-b::c->>d", :postgres) == "a <= - b :: c ->> d"
+expect show("a<@b", :mysql) == "a < @ b"
+
+test "a statement that's cut off is refused" {
+  text = each("'ann", "'ann''", "\"ann", "`ann", "/* ann", "/*/", "$$ann$", "E'ann\\", "a\u{0}")
+  expect split(text, each(Dialect.all)) fails :unreadable
+}
+
+test "a statement with the other dialect's escapes is refused" {
+  expect split(`'o\'hara'`, :postgres) fails :unreadable
+  expect split(`'o\'hara', 'o\'neil'`, :postgres) fails :unreadable
+  expect split("`name` = \"ann\"", :postgres) fails :unreadable
+  expect split(`'c:\', 'ann', 'd:\', 'bo'`, :mysql) fails :unreadable
+}
+
+test "any text is split or refused, without a panic" (text: Str, dialect: Dialect) {
+  _ = split(text, dialect) catch reason {
+    expect reason == :unreadable
+    return
+  }
+}
