@@ -1,4 +1,4 @@
-// spotter --listen HOST:PORT
+// spotter --listen HOST:PORT --dialect postgres|mysql
 //
 // Collects reports of database statements, and finds the ones that a request repeats. README.md has
 // the protocol.
@@ -9,10 +9,14 @@ import tasks
 import server/listener
 import ./requests { OpenRequests, Requests }
 import ./talk
+import ./tokens { Dialect }
 
-data Options is cli.Cli {
+data Options {
   listen: net.Address,  // where reporters and readers connect
+  dialect: Dialect,     // the database that the statements were written for
 }
+
+Options is cli.Cli { dialect as "--dialect" }
 
 // The exit code is 2 for a bad option, and 1 for any other failure.
 fn main() {
@@ -24,7 +28,7 @@ fn main() {
       options.listen.port,
       talk.options,
       port => Console.line("listening on {options.listen.line_with_port(port)}"),
-      connection => talk.handle_connection(edit connection),
+      connection => talk.handle_connection(edit connection, options.dialect),
       talk.send_goodbye,
     )
     if not has_listened { tasks.quit(1) }

@@ -5,7 +5,7 @@ import server/scenarios { checkpoint, send_sigterm, write_bytes }
 with scenarios
 
 fn with_server(scenario: fn()) {
-  scenarios.run(main, settings: ["--listen", "127.0.0.1:8090"], scenario)
+  scenarios.run(main, settings: ["--listen", "127.0.0.1:8090", "--dialect", "postgres"], scenario)
 }
 
 // Sends text on the named connection, which stays open, and returns what arrives within a second.

@@ -1,20 +1,23 @@
-// Parses a line into a command. README.md lists the commands.
+// Parses a line into a command. A statement's text goes no further than this, only its shape does.
+// README.md lists the commands.
 import json
 import ./refusal { Refusal }
 import ./requests { RequestId }
+import ./shapes
+import ./tokens { Dialect }
 import ./trace { Micros, Rows, Statement }
 
 pub type Command = query(id: RequestId, statement: Statement)
 
-pub fn parse(line: [u8]) -> Command {
+pub fn parse(line: [u8], dialect: Dialect) -> Command {
   (name, arguments) = next_word(line)
   match name {
-    "QUERY" => parse_query(arguments)
+    "QUERY" => parse_query(arguments, dialect)
     else => fail Refusal.unknown
   }
 }
 
-fn parse_query(arguments: [u8]) -> Command {
+fn parse_query(arguments: [u8], dialect: Dialect) -> Command {
   (id_word, after_id) = next_word(arguments)
   (micros_word, after_micros) = next_word(after_id)
   (rows_word, quoted) = next_word(after_micros)
@@ -22,8 +25,8 @@ fn parse_query(arguments: [u8]) -> Command {
   id = parse_id(id_word) else fail Refusal.bad_request
   micros = parse_micros(micros_word) else fail Refusal.bad_duration
   rows = parse_rows(rows_word) else fail Refusal.bad_rows
-  _ = parse_text(quoted) else fail Refusal.bad_text
-  :query(id, Statement { micros, rows })
+  text = parse_text(quoted) else fail Refusal.bad_text
+  :query(id, Statement { shape: shapes.shape_of(text, dialect), micros, rows })
 }
 
 // Returns the first word, and what follows its space.

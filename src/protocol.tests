@@ -1,6 +1,7 @@
 test "a report has a request, a duration, a row count and a text" {
-  expect parse(`QUERY web-1/42 86400000000 0 "select\n1"`)
-    == :query("web-1/42", Statement { micros: 86_400_000_000, rows: 0 })
+  shape = shapes.shape_of("select 2", :postgres)
+  expect parse(`QUERY web-1/42 86400000000 0 "select\n1"`, :postgres)
+    == :query("web-1/42", Statement { shape, micros: 86_400_000_000, rows: 0 })
 }
 
 test "a bad line is told why" {
@@ -17,9 +18,10 @@ test "a bad line is told why" {
     (`QUERY r 1 1`, Refusal.bad_text),
     (`QUERY r 1 1 select 1`, Refusal.bad_text),
     (`QUERY r 1 1 "select 1" x`, Refusal.bad_text),
+    (`QUERY r 1 1 "select 'a"`, Refusal.unreadable),
   ] {
-    expect parse(line) fails reason
+    expect parse(line, :postgres) fails reason
   }
 
-  expect parse("QUERY {"r".repeat(129)} 1 1 \"select 1\"") fails :bad_request
+  expect parse("QUERY {"r".repeat(129)} 1 1 \"select 1\"", :postgres) fails :bad_request
 }

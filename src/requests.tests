@@ -1,4 +1,6 @@
-const quick = Statement { micros: 1, rows: 1 }
+import ./shapes
+
+const quick = Statement { shape: shapes.shape_of("select 1", :postgres), micros: 1, rows: 1 }
 
 test "a full request refuses more statements, and other requests still take them" {
   var open = OpenRequests.new()

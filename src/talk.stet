@@ -5,6 +5,7 @@ import server/listener
 import ./protocol
 import ./refusal { Refusal }
 import ./requests { Requests }
+import ./tokens { Dialect }
 
 const max_line_size = 1 << 20
 
@@ -16,7 +17,7 @@ pub const options: listener.Options = listener.Options {
   shutdown_timeout: 4s,
 }
 
-pub fn handle_connection(edit connection: listener.Connection) {
+pub fn handle_connection(edit connection: listener.Connection, dialect: Dialect) {
   loop {
     connection.mark_idle()  // A shutdown doesn't wait for a connection that is between commands.
     line = connection.read_line(max_line_size) catch :too_long {
@@ -25,7 +26,7 @@ pub fn handle_connection(edit connection: listener.Connection) {
       continue
     }
 
-    reply = run(protocol.parse(line)) catch reason {
+    reply = run(protocol.parse(line, dialect)) catch reason {
       // The client may be speaking another protocol, so its later lines mustn't run as commands.
       if reason is :unknown { return connection.send(error_line(reason)) }
       error_line(reason)

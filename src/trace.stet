@@ -1,12 +1,13 @@
 // The statements of one request, in the order that they were reported.
 import ./refusal { Refusal }
+import ./shapes { Shape }
 
 pub const max_statements = 100_000
 
 pub type Micros = Int where 0 <= it <= 86_400_000_000  // Up to a day.
 pub type Rows = Int where 0 <= it <= 1_000_000_000_000
 
-pub data Statement { micros: Micros, rows: Rows }
+pub data Statement { shape: Shape, micros: Micros, rows: Rows }
 
 pub type Trace { pub readonly statements: List<Statement> = [] }
 

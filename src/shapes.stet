@@ -1,0 +1,187 @@
+// Finds a statement's shape, which is what's left of it without its values, its spacing and the
+// lengths of its value lists.
+import codec
+import sha256
+import ./refusal { Refusal }
+import ./tokens { Dialect, Token }
+
+// A longer shape loses its middle, so that each one takes little room.
+const max_shape_size = 4_096
+
+// Only this module can make one, so code that keeps a Shape can't be handed a statement's text.
+pub type Shape { pub readonly text: Text }
+
+pub fn shape_of(statement: Str, dialect: Dialect) -> Shape {
+  var parts = collapse_lists(fold_values(tokens.split(statement, dialect)))
+  while parts.last() is some(:symbol(";")) { _ = parts.pop() }
+  if parts.is_empty() { fail Refusal.unreadable }
+  Shape { text: shorten(write(parts)) }
+}
+
+// The keywords that an operand may follow. After one, `-` is a sign and `(` isn't a call.
+const keywords = Set.of(tokens.word_list("""
+  all and any as between binary by case default distinct div else escape exists first for from
+  groups having ilike in interval is join like limit mod next not offset on or over placing range
+  regexp return returning rlike rows select set some then to union using values when where xor zone
+  """))
+
+fn is_before_operand(parts: [Token]) -> Bool {
+  match parts.last() else return true {
+    :value | :quoted(_) => false
+    :word(word) => keywords.has(word)
+    :symbol(symbol) => symbol is not ")" | "]"
+  }
+}
+
+// ## Values
+
+// Makes one token of each value that's spelled with words or symbols, such as `null` or `-1::int`.
+fn fold_values(parts: [Token]) -> List<Token> {
+  var folded = List<Token>(), at = 0
+  while at < parts.size {
+    if value_length(folded, parts[at..]) is some(length) {
+      while ends_with_sign(folded) { _ = folded.pop() }
+      folded.push(:value)
+      at += length
+      at += cast_length(parts[at..])
+    } else {
+      folded.push(parts[at])
+      at += 1
+    }
+  }
+
+  folded
+}
+
+// Returns how many tokens make up the value that `rest` begins with, if it begins with one.
+fn value_length(before: [Token], rest: [Token]) -> Size? {
+  match rest {
+    [:value | :word("true" | "false"), ..] => 1
+    [:word("null"), ..] if before is not [.., :word("is")] | [.., :word("is"), :word("not")] => 1
+    [:word("default"), :symbol("," | ")"), ..] => 1
+
+    // These placeholders would be a slice or a remainder if they came after an operand.
+    [:symbol(":"), :word(_), ..] | [:symbol("%"), :word("s"), ..] if is_before_operand(before) => 2
+    [:symbol("%"), :symbol("("), :word(_), :symbol(")"), :word("s"), ..]
+      if is_before_operand(before) => 5
+    else => none
+  }
+}
+
+fn ends_with_sign(parts: [Token]) -> Bool {
+  parts.last() is some(:symbol("+" | "-")) and is_before_operand(parts[..parts.size - 1])
+}
+
+// Drivers write `'2027-01-07'::date` for one row and `null` for the next, so a cast to a one-word
+// type is part of its literal.
+fn cast_length(rest: [Token]) -> Size {
+  match rest {
+    [:symbol("::"), _, :symbol("(" | "[" | "."), ..] => 0
+    [:symbol("::"), _, :word("with" | "without" | "precision" | "varying"), ..] => 0
+    [:symbol("::"), :word(_), ..] => 2
+    else => 0
+  }
+}
+
+// ## Lists
+
+// A bracket that's still open. `items` has the position in the output where each item starts.
+type Bracket { start: Size, items: List<Size> }
+
+// Drops each value in brackets that repeats the one before it, and each row that does, so that
+// `values (1, 2), (3, 4)` becomes `values (?)`.
+fn collapse_lists(parts: [Token]) -> List<Token> {
+  var output = List<Token>(), open = List<Bracket>()
+  for part in parts {
+    match part {
+      :symbol("(" | "[") => {
+        start = if output is [.., :word("row")] { output.size - 1 } else { output.size }
+        output.push(part)
+        open.push(Bracket { start, items: [output.size] })
+      }
+      :symbol(",") if not open.is_empty() => {
+        edit bracket = open[open.size - 1]
+        bracket.drop_repeated_item(edit output)
+        output.push(part)
+        bracket.items.push(output.size)
+      }
+      :symbol(")" | "]") if not open.is_empty() => {
+        var bracket = open.remove(open.size - 1)
+        if is_empty_list(output) { output.push(:value) }
+        bracket.drop_repeated_item(edit output)
+        output.push(part)
+        if is_repeated_row(output, bracket.start) {
+          output.truncate(bracket.start - 1)
+
+          // In a subquery, that row had begun an item of the outer bracket.
+          if not open.is_empty() { _ = open[open.size - 1].items.pop() }
+        }
+      }
+      else => output.push(part)
+    }
+  }
+
+  output
+}
+
+fn Bracket.drop_repeated_item(edit self, edit output: List<Token>) {
+  [.., previous, last] = @items else return
+  if output[previous..last - 1] == output[last..] and output[last..].has(:value) {
+    output.truncate(last - 1)
+    _ = @items.pop()
+  }
+}
+
+fn is_empty_list(output: [Token]) -> Bool {
+  output is [.., :word("in"), :symbol("(")] | [.., :word("array"), :symbol("[")]
+}
+
+// The rows of an insert have no bracket around them all, so they aren't items.
+fn is_repeated_row(output: [Token], start: Size) -> Bool {
+  comma = start - 1
+  previous = comma - (output.size - start)
+  previous >= 1
+    and output[comma] is :symbol(",")
+    and output[previous - 1] is :word("values" | "value") | :symbol(",")
+    and output[previous..comma] == output[start..]
+}
+
+// ## Text
+
+fn write(parts: [Token]) -> Text {
+  var text = ""
+  for index, part in parts {
+    if index > 0 and has_space_between(parts[index - 1], part) { text.push(' ') }
+    match part {
+      :value => text.push('?')
+      :symbol(symbol) => text.add(symbol)
+      :word(name) | :quoted(name) => add_name(edit text, name)
+    }
+  }
+
+  text
+}
+
+fn has_space_between(left: Token, right: Token) -> Bool {
+  match (left, right) {
+    (:symbol("(" | "[" | "." | "::" | "@"), _) => false
+    (_, :symbol("," | ")" | "[" | "]" | "." | "::" | ";")) => false
+    (:word(word), :symbol("(")) => keywords.has(word)
+    else => true
+  }
+}
+
+// A name may hold anything, but mustn't break a reply's lines or control a reader's terminal.
+fn add_name(edit text: Text, name: Str) {
+  for char in name.chars {
+    if char.is_unsafe_to_print() { text.add("\\u{Int(char).hex(4)}") } else { text.push_char(char) }
+  }
+}
+
+// The hash keeps apart two shapes that differ only in the part that's cut.
+fn shorten(take text: Text) -> Text {
+  if text.size <= max_shape_size { return text }
+  cut = " ...{codec.hex(sha256.sha256(text)[..16])}... "
+  kept = (max_shape_size - cut.size) / 2
+  "{text.first_bytes(kept)}{cut}{text.last_bytes(kept)}"
+}

@@ -1,0 +1,138 @@
+fn shape(statement: Str) -> Text { shape_of(statement, :postgres).text }
+
+test "a shape reads like its statement" {
+  expect shape("SELECT u.*,count( * )FROM \"Users\" u\n WHERE u.id IN(1,2) AND name='ann' ; -- bo")
+    == `select u.*, count(*) from "Users" u where u.id in (?) and name = ?`
+  expect shape("insert into t (a, b, c) values (1, 'x', now()), (2, null, now()) returning id")
+    == "insert into t(a, b, c) values (?, now()) returning id"
+}
+
+test "signs, constants, casts and placeholders are all values" {
+  value = each("-1", "+ 2", "NULL", "true", "False", "'x'::date", ":id", "%s", "%(id_1)s", "$1")
+  expect shape("select {value} from t where a={value} and b - {value} between {value} and {value}")
+    == "select ? from t where a = ? and b - ? between ? and ?"
+}
+
+test "what only looks like a value is kept" {
+  for statement in [
+    "a is null or b is not null",
+    "a - ? + (b) - ? + c % s + d[? : e]",
+    "?::numeric(?) + ?::int[] + ?::double precision + a::text",
+    "pow(a, a)",
+  ] {
+    expect shape(statement) == statement
+  }
+}
+
+test "value lists of any length share a shape" {
+  for (expected, statements) in [
+    ("a in (?)", "a in ();a in (1);a in (1, -2, null, 'x'::uuid)"),
+    ("any (array[?])", "any(array[]);any(array[1]);any(array[1,2,3])"),
+    ("(a, b) in ((?))", "(a,b) in ((1,2));(a,b) in ((1,2),(3,4),(5,6))"),
+    ("in (lower(?))", "in (lower('a'));in (lower('a'), lower('b'))"),
+    ("values (?) on conflict", "values (1, 2) on conflict;values (1, default), (3, 4) on conflict"),
+    ("(values (?))", "(values (1));(values (1), (2), (3))"),
+    ("in ((?) + (?))", "in ((1) + (2));in ((1) + (2), (3) + (4))"),
+    ("values row(?)", "values row(1);values row(1), row(2), row(3)"),
+    ("field(id, ?)", "field(id, 1);field(id, 1, 2, 3)"),
+  ] {
+    for statement in statements.split(';') { expect shape(statement) == expected }
+  }
+}
+
+test "statements that differ in more than that have different shapes" {
+  endings: List<Str> = [
+    "a = 1",
+    "b = 1",
+    "a < 1",
+    "a <= 1",
+    "a = b",
+    "a = -b",
+    "a + 1",
+    "a - 1",
+    "a in (1)",
+    "a in (1, b)",
+    "a not in (1)",
+    "a is null",
+    "a = 1 or a = 2",
+    `"A" = 1`,
+    `"a" = 1`,
+  ]
+
+  expect Set.of(endings.map(ending => shape("select 1 from t where {ending}"))).size == endings.size
+}
+
+test "a long shape keeps its two ends, and stays apart from others" {
+  columns = "é,".repeat(2_000)
+  long = shape("select {columns} a, {columns} z from t where id = 7")
+  expect long.size <= 4_096 and long.starts_with("select é, ") and long.ends_with("where id = ?")
+  expect long != shape("select {columns} b, {columns} z from t where id = 7")
+}
+
+expect shape("select \"a\nb\u{1b}\"") == `select "a\u000ab\u001b"`
+expect shape(" /* ann */ ;") fails :unreadable
+
+// ## Generated statements
+
+type Style = plain | escaped | other_quotes | number | negative | null
+data Value { style: Style, text: Text, gap: Gap }
+type Gap = nothing | space | line_break | comment(Text) | line_comment(Text)
+
+// Quotes any text as a driver would.
+fn Value.write(self, dialect: Dialect) -> Text {
+  doubled = @text.replace("'", "''")
+  escaped = @text.replace("\\", "\\\\").replace("'", "\\'").replace("\"", "\\\"")
+  literal: Text = match (@style, dialect) {
+    (:plain, :postgres) => "'{doubled}'"
+    (:plain, :mysql) => "'{doubled.replace("\\", "\\\\")}'"
+    (:escaped, :postgres) => "E'{escaped}'"
+    (:escaped, :mysql) => "_utf8'{escaped}'"
+    (:other_quotes, :postgres) => "$tag${@text.replace("$tag", "")}$tag$"
+    (:other_quotes, :mysql) => "\"{escaped}\""
+    (:number, _) => "{@text.size}.5e-3"
+    (:negative, _) => "-{@text.size}"
+    (:null, _) => "NULL"
+  }
+
+  "{@gap.write()}{literal}{@gap.write()}"
+}
+
+fn Gap.write(self) -> Text {
+  match self {
+    :nothing => ""
+    :space => " \t"
+    :line_break => "\r\n"
+    :comment(text) => "/* {text.replace("*", "")} */"
+    :line_comment(text) => "-- {text.replace("\n", "").replace("\r", "")}\n"
+  }
+}
+
+test "whatever the values, the spacing and the lists, the shape is the same" (
+  first: Value,
+  more: List<Value>,
+  dialect: Dialect,
+) {
+  values = ([first] + more).map(value => value.write(dialect))
+  rows = values.map(value => "({value},{values[0]})").join(",")
+  statement =
+    "with v as(values{rows})select*from t where a={values[0]}||b and c in({values.join(",")})"
+  expect shape_of(statement, dialect).text
+    == "with v as (values (?)) select * from t where a = ? || b and c in (?)"
+}
+
+type Piece = open | close | comma | number | name | row | minus | cast
+
+table piece_text(piece: Piece) -> Str {
+  :open   => "("
+  :close  => ")"
+  :comma  => ","
+  :number => "1"
+  :name   => "a"
+  :row    => "row"
+  :minus  => "-"
+  :cast   => "::"
+}
+
+test "brackets in any order have a shape, without a panic" (pieces: List<Piece>) {
+  expect shape("select " + pieces.map(piece => piece_text(piece)).join(" ")).starts_with("select")
+}
