@@ -1,5 +1,6 @@
 // These tests run the real main on a simulated network and clock.
 import json
+import tasks
 import server/scenarios { checkpoint, send_sigterm, write_bytes }
 
 with scenarios
@@ -15,6 +16,32 @@ fn send(connection: Str, text: Str) -> Text {
 
 fn query(request: Str, micros: Int, rows: Int, text: Str) -> Text {
   "QUERY {request} {micros} {rows} {json.quote(text)}\n"
+}
+
+const find_user = "select * from users where id = "
+
+test "a shape that one request runs three times is a pattern, once" {
+  with_server(() => {
+    for id in 0..3 {
+      expect send("app-{id}", query("r", 1, 1, "{find_user}{id}")) == "OK\n"
+    }
+
+    expect send("app-0", "END r\nEND r\n") == "OK 1\nOK 0\n"
+  })
+}
+
+test "separate requests make no pattern, even if they overlap or reuse an identifier" {
+  with_server(() => {
+    simulate(only: [], () => {
+      _ = tasks.map_index(3, client => {
+        for id in 0..2 {
+          expect send("app-{client}", query("r{client}", 1, 1, "{find_user}{id}").repeat(2))
+            == "OK\nOK\n"
+          expect send("app-{client}", "END r{client}\n") == "OK 0\n"
+        }
+      })
+    })
+  })
 }
 
 test "a bad report is refused, and the next one is taken" {

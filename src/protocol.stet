@@ -7,12 +7,13 @@ import ./shapes
 import ./tokens { Dialect }
 import ./trace { Micros, Rows, Statement }
 
-pub type Command = query(id: RequestId, statement: Statement)
+pub type Command = query(id: RequestId, statement: Statement) | end(id: RequestId)
 
 pub fn parse(line: [u8], dialect: Dialect) -> Command {
   (name, arguments) = next_word(line)
   match name {
     "QUERY" => parse_query(arguments, dialect)
+    "END" => :end(parse_id(arguments) else fail Refusal.bad_request)
     else => fail Refusal.unknown
   }
 }

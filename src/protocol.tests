@@ -19,6 +19,8 @@ test "a bad line is told why" {
     (`QUERY r 1 1 select 1`, Refusal.bad_text),
     (`QUERY r 1 1 "select 1" x`, Refusal.bad_text),
     (`QUERY r 1 1 "select 'a"`, Refusal.unreadable),
+    (`END`, Refusal.bad_request),
+    (`END a b`, Refusal.bad_request),
   ] {
     expect parse(line, :postgres) fails reason
   }

@@ -8,6 +8,6 @@ pub table Refusal | explanation: Str {
   bad_rows        | "a row count is a whole number, up to 10^12"
   bad_text        | "a statement's text is one JSON string"
   unreadable      | "the statement is empty, cut off, or not in the server's dialect"
-  request_full    | "the request has too many statements"
+  request_full    | "the request has too many statements or shapes"
   full            | "the server has no room"
 }

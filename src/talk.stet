@@ -2,6 +2,7 @@
 import net
 import server/config
 import server/listener
+import ./findings
 import ./protocol
 import ./refusal { Refusal }
 import ./requests { Requests }
@@ -43,6 +44,7 @@ fn run(command: protocol.Command) -> Text {
       Requests.add(id, statement)
       "OK\n"
     }
+    :end(id) => "OK {findings.find_all(Requests.end(id) else return "OK 0\n").size}\n"
   }
 }
 

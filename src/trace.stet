@@ -1,19 +1,32 @@
-// The statements of one request, in the order that they were reported.
+// The statements of one request, grouped by shape.
 import ./refusal { Refusal }
 import ./shapes { Shape }
 
 pub const max_statements = 100_000
+pub const max_shapes = 1_000
 
 pub type Micros = Int where 0 <= it <= 86_400_000_000  // Up to a day.
 pub type Rows = Int where 0 <= it <= 1_000_000_000_000
 
 pub data Statement { shape: Shape, micros: Micros, rows: Rows }
 
-pub type Trace { pub readonly statements: List<Statement> = [] }
+// One time that a shape was run. `position` counts the request's earlier statements.
+pub data Run { position: Size, micros: Micros, rows: Rows }
+
+pub type Trace {
+  pub readonly runs: Map<Shape, List<Run>> = Map(),  // In the order that the shapes first ran.
+  pub readonly size: Size = 0,
+}
 
 pub fn Trace.new() -> Trace { Trace {} }
 
 pub fn Trace.add(edit self, statement: Statement) {
-  if @statements.size >= max_statements { fail Refusal.request_full }
-  @statements.push(statement)
+  is_new_shape = not @runs.has(statement.shape)
+  if @size >= max_statements or (is_new_shape and @runs.size >= max_shapes) {
+    fail Refusal.request_full
+  }
+
+  run = Run { position: @size, micros: statement.micros, rows: statement.rows }
+  @runs.get_or_insert(statement.shape, []).push(run)
+  @size += 1
 }
