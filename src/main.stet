@@ -1,4 +1,4 @@
-// spotter --listen HOST:PORT --dialect postgres|mysql
+// spotter --listen HOST:PORT --dialect postgres|mysql [--data DIR]
 //
 // Collects reports of database statements, and finds the ones that a request repeats. README.md has
 // the protocol.
@@ -7,6 +7,8 @@ import net
 import system
 import tasks
 import server/listener
+import server/saved_state
+import ./patterns { database }
 import ./requests { OpenRequests, Requests }
 import ./talk
 import ./tokens { Dialect }
@@ -14,23 +16,31 @@ import ./tokens { Dialect }
 data Options {
   listen: net.Address,  // where reporters and readers connect
   dialect: Dialect,     // the database that the statements were written for
+  data: cli.File?,      // the folder that holds the patterns (data by default)
 }
 
 Options is cli.Cli { dialect as "--dialect" }
 
-// The exit code is 2 for a bad option, and 1 for any other failure.
+// The exit code is 2 for a bad option, 3 if the data is in use, 4 if it's damaged, and 1 for any
+// other failure.
 fn main() {
   system.private_file_modes()  // so that this machine's other users can't read what it saves
   options = cli.read<Options>("spotter")
-  with Requests = OpenRequests.new() {
-    has_listened = listener.serve(
-      options.listen.host,
-      options.listen.port,
-      talk.options,
-      port => Console.line("listening on {options.listen.line_with_port(port)}"),
-      connection => talk.handle_connection(edit connection, options.dialect),
-      talk.send_goodbye,
-    )
-    if not has_listened { tasks.quit(1) }
+  folder: Path = options.data?.path() else "data"
+  with saved_state.Store = database.open_in(folder, saved_state.Options {}),
+      Requests = OpenRequests.new() {
+    database.upkeep().run(() => serve(options))
   }
+}
+
+fn serve(options: Options) {
+  has_listened = listener.serve(
+    options.listen.host,
+    options.listen.port,
+    talk.options,
+    port => Console.line("listening on {options.listen.line_with_port(port)}"),
+    connection => talk.handle_connection(edit connection, options.dialect),
+    talk.send_goodbye,
+  )
+  if not has_listened { tasks.quit(1) }
 }

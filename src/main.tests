@@ -1,7 +1,7 @@
-// These tests run the real main on a simulated network and clock.
+// These tests run the real main on a simulated network, disk and clock.
 import json
 import tasks
-import server/scenarios { checkpoint, send_sigterm, write_bytes }
+import server/scenarios { checkpoint, power_loss, send_sigterm, set_disk_fault, start, write_bytes }
 
 with scenarios
 
@@ -41,6 +41,77 @@ test "separate requests make no pattern, even if they overlap or reuse an identi
         }
       })
     })
+
+    expect send("reader", "TOP\n") == "OK 0\n"
+  })
+}
+
+// Reports a request that looks up three users, and doesn't end it.
+fn report_lookups(connection: Str, request: Str, micros: Int) {
+  for id in 0..3 {
+    expect send(connection, query(request, micros, 1, "{find_user}{id}")) == "OK\n"
+  }
+}
+
+fn headlines() -> Text {
+  send("reader", "TOP\n").lines().filter(line => line.starts_with("#")).join("\n")
+}
+
+test "patterns are added up over requests, ranked by time, and kept through a power failure" {
+  with_server(() => {
+    report_lookups("app", "a", 1_000)
+    report_lookups("app", "b", 2_500)
+    _ = send("app", query("b", 2_000, 1, "commit").repeat(4))
+    expect send("app", "END a\nEND b\n") == "OK 1\nOK 2\n"
+
+    power_loss()
+    start([])
+    expect send("reader", "TOP\n") == """
+      OK 6
+      #1 repeat total_ms=10.500 requests=2 runs=6
+        query   select * from users where id = ?
+        slowest b ms=7.500 runs=3
+      #2 repeat total_ms=8.000 requests=1 runs=4
+        query   commit
+        slowest b ms=8.000 runs=4
+
+      """
+    expect send("reader", "TOP 1 1\n").starts_with("OK 3\n#2 repeat total_ms=8.000 ")
+    expect send("reader", "CLEAR\nTOP\n") == "OK\nOK 0\n"
+  })
+}
+
+test "when clients end the same requests at once, each request is counted once" {
+  with_server(() => {
+    for request in ["a", "b"] { report_lookups("app", request, 1_000) }
+    replies = simulate(only: [], () => tasks.map_index(4, client => {
+      send("app-{client}", if client < 2 { "END a\n" } else { "END b\n" })
+    }))
+
+    expect replies.sorted() == ["OK 0\n", "OK 0\n", "OK 1\n", "OK 1\n"]
+    expect headlines() == "#1 repeat total_ms=6.000 requests=2 runs=6"
+  })
+}
+
+test "a full disk is reported, and later requests are saved" {
+  with_server(() => {
+    for request in ["a", "b"] { report_lookups("app", request, 1_000) }
+    set_disk_fault(:full)
+    expect send("app", "END a\n").starts_with("ERR not_saved: ")
+    set_disk_fault(:ok)
+    expect send("app", "END b\n") == "OK 1\n"
+    expect headlines() == "#1 repeat total_ms=3.000 requests=1 runs=3"
+  })
+}
+
+test "whatever fails, a confirmed request is kept, and a retry doesn't count it twice" {
+  with_server(() => {
+    report_lookups("app", "a", 1_000)
+    reply = simulate(() => send("app", "END a\n"))
+    _ = send("retry", "END a\n")
+    listed = headlines()
+    expect listed == "#1 repeat total_ms=3.000 requests=1 runs=3"
+      or (listed == "" and reply != "OK 1\n")
   })
 }
 

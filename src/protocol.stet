@@ -7,13 +7,21 @@ import ./shapes
 import ./tokens { Dialect }
 import ./trace { Micros, Rows, Statement }
 
-pub type Command = query(id: RequestId, statement: Statement) | end(id: RequestId)
+type PageSize = Int where 1 <= it <= 100
+
+pub type Command =
+  | query(id: RequestId, statement: Statement)
+  | end(id: RequestId)
+  | top(count: PageSize, skip: Size)
+  | clear
 
 pub fn parse(line: [u8], dialect: Dialect) -> Command {
   (name, arguments) = next_word(line)
   match name {
     "QUERY" => parse_query(arguments, dialect)
     "END" => :end(parse_id(arguments) else fail Refusal.bad_request)
+    "TOP" => parse_top(arguments) else fail Refusal.bad_page
+    "CLEAR" if arguments.is_empty() => :clear
     else => fail Refusal.unknown
   }
 }
@@ -28,6 +36,15 @@ fn parse_query(arguments: [u8], dialect: Dialect) -> Command {
   rows = parse_rows(rows_word) else fail Refusal.bad_rows
   text = parse_text(quoted) else fail Refusal.bad_text
   :query(id, Statement { shape: shapes.shape_of(text, dialect), micros, rows })
+}
+
+fn parse_top(arguments: [u8]) -> Command? {
+  match arguments.words().list().map(word => word.parse_digits(10)) {
+    [] => :top(10, 0)
+    [some(count)] => :top(try PageSize.of(count), 0)
+    [some(count), some(skip)] => :top(try PageSize.of(count), try Size.of(skip))
+    else => none
+  }
 }
 
 // Returns the first word, and what follows its space.

@@ -4,6 +4,9 @@ test "a report has a request, a duration, a row count and a text" {
     == :query("web-1/42", Statement { shape, micros: 86_400_000_000, rows: 0 })
 }
 
+expect parse("TOP", :postgres) == :top(10, 0)
+expect parse("TOP 100 7", :postgres) == :top(100, 7)
+
 test "a bad line is told why" {
   for (line, reason) in [
     ("", Refusal.unknown),
@@ -21,6 +24,11 @@ test "a bad line is told why" {
     (`QUERY r 1 1 "select 'a"`, Refusal.unreadable),
     (`END`, Refusal.bad_request),
     (`END a b`, Refusal.bad_request),
+    (`TOP 0`, Refusal.bad_page),
+    (`TOP 101`, Refusal.bad_page),
+    (`TOP 1 -1`, Refusal.bad_page),
+    (`TOP 1 2 3`, Refusal.bad_page),
+    (`CLEAR 1`, Refusal.unknown),
   ] {
     expect parse(line, :postgres) fails reason
   }

@@ -7,7 +7,9 @@ pub table Refusal | explanation: Str {
   bad_duration    | "a duration is a whole number of microseconds, up to a day"
   bad_rows        | "a row count is a whole number, up to 10^12"
   bad_text        | "a statement's text is one JSON string"
+  bad_page        | "TOP takes a count from 1 to 100, and then how many patterns to skip"
   unreadable      | "the statement is empty, cut off, or not in the server's dialect"
   request_full    | "the request has too many statements or shapes"
   full            | "the server has no room"
+  not_saved       | "the change may not have been saved"
 }

@@ -2,6 +2,7 @@
 // lengths of its value lists.
 import codec
 import sha256
+import server/store
 import ./refusal { Refusal }
 import ./tokens { Dialect, Token }
 
@@ -10,6 +11,8 @@ const max_shape_size = 4_096
 
 // Only this module can make one, so code that keeps a Shape can't be handed a statement's text.
 pub type Shape { pub readonly text: Text }
+
+pub Shape is store.Row
 
 pub fn shape_of(statement: Str, dialect: Dialect) -> Shape {
   var parts = collapse_lists(fold_values(tokens.split(statement, dialect)))

@@ -2,7 +2,10 @@
 import net
 import server/config
 import server/listener
-import ./findings
+import server/rules
+import ./collector
+import ./listing
+import ./patterns { database }
 import ./protocol
 import ./refusal { Refusal }
 import ./requests { Requests }
@@ -44,7 +47,19 @@ fn run(command: protocol.Command) -> Text {
       Requests.add(id, statement)
       "OK\n"
     }
-    :end(id) => "OK {findings.find_all(Requests.end(id) else return "OK 0\n").size}\n"
+    :end(id) => {
+      trace = Requests.end(id) else return "OK 0\n"
+      "OK {collector.collect(id, trace)}\n"
+    }
+    :top(count, skip) => listing.write(database.state().ranking(count, skip), skip)
+    :clear => {
+      database.change(rules.no_caller(), (state, _) => state.clear()) catch e {
+        Log.line("can't clear the patterns: {e}")
+        fail Refusal.not_saved
+      }
+
+      "OK\n"
+    }
   }
 }
 

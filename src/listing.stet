@@ -1,0 +1,25 @@
+// Writes the ranking for a developer to read.
+import ./patterns { Pattern }
+
+// The first line says how many follow it.
+pub fn write(page: [Pattern], skipped: Size) -> Text {
+  var lines = List<Text>()
+  for index, pattern in page { lines.append(describe(skipped + index + 1, pattern)) }
+
+  var reply = "OK {lines.size}\n"
+  for line in lines { reply.add("{line}\n") }
+  reply
+}
+
+fn describe(rank: Int, pattern: Pattern) -> List<Text> {
+  slowest = pattern.slowest
+  [
+    "#{rank} repeat total_ms={ms(pattern.micros)} requests={pattern.requests} runs={pattern.runs}",
+    "  query   {pattern.shape.text}",
+    "  slowest {slowest.request} ms={ms(slowest.micros)} runs={slowest.runs}",
+  ]
+}
+
+fn ms(micros: i128) -> Text { "{micros / 1000}.{Int(micros % 1000).zero_pad(3)}" }
+
+expect ms(7) == "0.007" and ms(12_340) == "12.340"

@@ -1,0 +1,53 @@
+import ./shapes
+
+fn finding(name: Str, micros: Int) -> Finding {
+  Finding { shape: shapes.shape_of(name, :postgres), runs: 3, micros }
+}
+
+fn names(page: [Pattern]) -> Text { page.map(pattern => copy pattern.shape.text).join(" ") }
+
+type Name = a | b | c | d
+
+test "the ranking has every pattern's totals, with the costliest first" (
+  reports: List<(Name, u8)>,
+) {
+  var state = State {}
+  for index, (name, micros) in reports { state.record("r{index}", finding(name.name, micros)) }
+
+  ranking = state.ranking(100, 0)
+  expect ranking.size == Name.all.count(name => reports.any(report => report.0 == name))
+  expect ranking.map(pattern => -pattern.micros).is_sorted()
+  for pattern in ranking {
+    times =
+      reports.filter(report => report.0.name == pattern.shape.text).map(report => Int(report.1))
+    expect pattern.requests == times.size and pattern.runs == 3 * times.size
+    expect pattern.micros == times.sum()
+    expect pattern.slowest.micros == times.max()
+    expect Int(reports[pattern.slowest.request[1..].to_int() else -1].1) == times.max()
+  }
+}
+
+test "the ranking can be read in pages" {
+  var state = State {}
+  for (name, micros) in [("a", 2), ("b", 3), ("c", 1)] { state.record("r", finding(name, micros)) }
+  expect names(state.ranking(2, 0)) == "b a"
+  expect names(state.ranking(2, 2)) == "c"
+  expect names(state.ranking(2, 3)) == ""
+}
+
+test "a total that's too large for an Int is still exact, and still first" {
+  var state = State {}
+  state.record("r", finding("a", Int.max_value()))
+  for _ in 0..4 { state.record("r", finding("b", Int.max_value())) }
+  expect names(state.ranking(2, 0)) == "b a"
+  expect state.ranking(1, 0)[0].micros == i128(Int.max_value()) * 4
+}
+
+test "when the table is full, a new pattern replaces the cheapest" {
+  var state = State {}
+  for number in 0..max_patterns { state.record("r", finding("t{number}", 10 + number)) }
+  state.record("r", finding("t1", 0))
+  expect names(state.ranking(9, max_patterns - 2)) == "t1 t0"
+  state.record("r", finding("new", 5))
+  expect names(state.ranking(9, max_patterns - 2)) == "t1 new"
+}
