@@ -1,21 +1,79 @@
 // Finds the waste in one request. It's only ever given that request's trace.
+import ./loops { Loop }
 import ./shapes { Shape }
 import ./trace { Run, Trace }
 
-const min_runs = 3  // A shape that ran fewer times isn't worth a report.
+const min_runs = 3     // A shape that ran fewer times isn't worth a report.
+const max_drivers = 8  // For one shape in one request. This bounds the search.
+
+// A loop's runs follow the size of its driver's result, and a repeat's don't.
+pub type Kind = loop | repeat
 
 // Some runs of one shape that are wasteful for the same reason.
-pub data Finding { shape: Shape, runs: Size, micros: Int }
+pub data Finding { kind: Kind, shape: Shape, runs: Size, micros: Int, driver: Driver? }
+
+pub data Driver { shape: Shape, rows: Int }
+
+fn Finding.new(kind: Kind, shape: Shape, runs: [Run], driver: Driver?) -> Finding {
+  Finding { kind, shape, runs: runs.size, micros: runs.sum(run => run.micros), driver }
+}
 
 pub fn find_all(trace: Trace) -> List<Finding> {
   var findings = List<Finding>()
-  for shape, runs in trace.runs {
-    if runs.size >= min_runs {
-      findings.push(Finding { shape, runs: runs.size, micros: total_micros(runs) })
-    }
+  for index in 0..trace.runs.size { findings.append(explain(trace, index)) }
+  findings
+}
+
+// Explains the runs of the trace's shape at `index`. Each driver takes the runs that follow its
+// results, with the likeliest first, and what's left is a repeat.
+fn explain(trace: Trace, index: Size) -> List<Finding> {
+  shape = trace.runs.key_at(index)
+  var findings = List<Finding>()
+  var left = copy trace.runs.value_at(index)
+  var excluded: List<Size> = [index]
+  while left.size >= min_runs and findings.size < max_drivers {
+    (driver_index, found) = likeliest_loop(trace, left, excluded) else break
+    (inside, outside) = found.split(left)
+    driver = Driver { shape: trace.runs.key_at(driver_index), rows: found.rows() }
+    findings.push(Finding(:loop, shape, inside, driver))
+    excluded.push(driver_index)
+    left = outside
+  }
+
+  if left.size >= min_runs {
+    findings.push(Finding(:repeat, shape, left, guess_driver(trace, index, left)))
   }
 
   findings
 }
 
-fn total_micros(runs: [Run]) -> Int { runs.sum(run => run.micros) }
+// Returns the index of the driver's shape, and its loop.
+fn likeliest_loop(trace: Trace, runs: [Run], excluded: [Size]) -> (Size, Loop)? {
+  var best: (Size, Loop)? = none
+  for index in 0..trace.runs.size {
+    if excluded.has(index) { continue }
+    found = loops.find(trace.runs.value_at(index), runs) else continue
+    if found.run_count() < min_runs { continue }
+    if best is some((_, rival)) and rival.score() >= found.score() { continue }
+    best = (index, found)
+  }
+
+  best
+}
+
+// A loop that skips most of its rows, as it does behind a cache, looks like a repeat. So the guess
+// is the latest earlier result with at least a row for each run.
+fn guess_driver(trace: Trace, own_index: Size, runs: [Run]) -> Driver? {
+  var best: (Size, Run)? = none
+  for index in 0..trace.runs.size {
+    if index == own_index { continue }
+    result = trace.runs.value_at(index)
+        .last_where(earlier => earlier.position < runs[0].position and earlier.rows >= runs.size)
+      else continue
+    if best is some((_, rival)) and rival.position > result.position { continue }
+    best = (index, result)
+  }
+
+  (driver_index, driving) = try best
+  Driver { shape: trace.runs.key_at(driver_index), rows: driving.rows }
+}

@@ -12,12 +12,17 @@ pub fn write(page: [Pattern], skipped: Size) -> Text {
 }
 
 fn describe(rank: Int, pattern: Pattern) -> List<Text> {
-  slowest = pattern.slowest
-  [
-    "#{rank} repeat total_ms={ms(pattern.micros)} requests={pattern.requests} runs={pattern.runs}",
+  totals = "total_ms={ms(pattern.micros)} requests={pattern.requests} runs={pattern.runs}"
+  rows = if pattern.driver is none { "" } else { " driver_rows={pattern.driver_rows}" }
+  var lines: List<Text> = [
+    "#{rank} {pattern.kind.name} {totals}{rows}",
     "  query   {pattern.shape.text}",
-    "  slowest {slowest.request} ms={ms(slowest.micros)} runs={slowest.runs}",
   ]
+  if pattern.driver is some(driver) { lines.push("  driver  {driver.text}") }
+
+  slowest = pattern.slowest
+  lines.push("  slowest {slowest.request} ms={ms(slowest.micros)} runs={slowest.runs}")
+  lines
 }
 
 fn ms(micros: i128) -> Text { "{micros / 1000}.{Int(micros % 1000).zero_pad(3)}" }

@@ -81,6 +81,28 @@ test "patterns are added up over requests, ranked by time, and kept through a po
   })
 }
 
+test "a loop is listed with its driver, which only counts in its own request" {
+  with_server(() => {
+    _ = send("app", query("a", 900, 3, "select * from posts limit 3"))
+    for request in ["b", "a"] {
+      report_lookups("app", request, if request == "a" { 200 } else { 100 })
+    }
+
+    expect send("app", "END a\nEND b\n") == "OK 1\nOK 1\n"
+    expect send("reader", "TOP\n") == """
+      OK 7
+      #1 loop total_ms=0.600 requests=1 runs=3 driver_rows=3
+        query   select * from users where id = ?
+        driver  select * from posts limit ?
+        slowest a ms=0.600 runs=3
+      #2 repeat total_ms=0.300 requests=1 runs=3
+        query   select * from users where id = ?
+        slowest b ms=0.300 runs=3
+
+      """
+  })
+}
+
 test "when clients end the same requests at once, each request is counted once" {
   with_server(() => {
     for request in ["a", "b"] { report_lookups("app", request, 1_000) }

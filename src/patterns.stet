@@ -2,7 +2,7 @@
 import sha256
 import server/saved_state
 import server/store
-import ./findings { Finding }
+import ./findings { Finding, Kind }
 import ./requests { RequestId }
 import ./shapes { Shape }
 
@@ -10,10 +10,13 @@ const max_patterns = 10_000
 
 // The totals are wide enough that no stream of reports could overflow them.
 pub data Pattern {
+  kind: Kind,
   shape: Shape,
+  driver: Shape?,
   requests: Int,
   runs: i128,
   micros: i128,
+  driver_rows: i128,
   slowest: Example,  // The request that spent longest in this pattern.
 }
 
@@ -47,17 +50,29 @@ pub fn State.record(edit self, request: RequestId, finding: Finding) {
   key = key_of(finding)
   example = Example { request, runs: finding.runs, micros: finding.micros }
   if not @patterns.has(key) { @make_room() }
-  var pattern = @patterns.get(key)
-    else Pattern { shape: finding.shape, requests: 0, runs: 0, micros: 0, slowest: example }
+  var pattern = @patterns.get(key) else Pattern {
+    kind: finding.kind,
+    shape: finding.shape,
+    driver: finding.driver?.shape,
+    requests: 0,
+    runs: 0,
+    micros: 0,
+    driver_rows: 0,
+    slowest: example,
+  }
 
   pattern.requests += 1
   pattern.runs += finding.runs
   pattern.micros += finding.micros
+  if finding.driver is some(driver) { pattern.driver_rows += driver.rows }
   if example.micros > pattern.slowest.micros { pattern.slowest = example }
   @patterns.put(key, pattern)
 }
 
-fn key_of(finding: Finding) -> PatternKey { sha256.sha256(finding.shape.text) }
+// A shape is never empty and has no line break, so different patterns hash different texts.
+fn key_of(finding: Finding) -> PatternKey {
+  sha256.sha256("{finding.kind.name}\n{finding.shape.text}\n{finding.driver?.shape.text else ""}")
+}
 
 // A new pattern always gets in, since it may be about to become a costly one.
 fn State.make_room(edit self) {

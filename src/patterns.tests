@@ -1,7 +1,7 @@
 import ./shapes
 
 fn finding(name: Str, micros: Int) -> Finding {
-  Finding { shape: shapes.shape_of(name, :postgres), runs: 3, micros }
+  Finding { kind: :repeat, shape: shapes.shape_of(name, :postgres), runs: 3, micros, driver: none }
 }
 
 fn names(page: [Pattern]) -> Text { page.map(pattern => copy pattern.shape.text).join(" ") }
@@ -25,6 +25,16 @@ test "the ranking has every pattern's totals, with the costliest first" (
     expect pattern.slowest.micros == times.max()
     expect Int(reports[pattern.slowest.request[1..].to_int() else -1].1) == times.max()
   }
+}
+
+test "one shape has a pattern for each kind and each driver" {
+  var state = State {}
+  for (kind, name) in [(Kind.loop, "p"), (Kind.loop, "q"), (Kind.repeat, "p"), (Kind.loop, "p")] {
+    driver = findings.Driver { shape: shapes.shape_of(name, :postgres), rows: 4 }
+    state.record("r", Finding { ..finding("a", 1), kind, driver })
+  }
+
+  expect state.ranking(9, 0).map(pattern => Int(pattern.driver_rows)) == [8, 4, 4]
 }
 
 test "the ranking can be read in pages" {

@@ -1,0 +1,123 @@
+// Decides whether the runs of one shape follow the sizes of another shape's results.
+//
+// With everything else left out, the two shapes take turns: some results of the driver, and then
+// some runs. Each such pair is a round. A plain loop has one round, and an inner loop has one for
+// each time around the outer loop.
+import ./trace { Run }
+
+const max_runs_per_row = 3
+
+type Fit = exact | close
+
+// A round whose number of runs fits its driver's rows. `start` and `end` are indexes of runs.
+data Round {
+  start: Size,
+  end: Size,
+  rows: Int,
+  fit: Fit,
+  result: Run,  // The largest of the results that the rows came from.
+}
+
+// The runs that a driver explains.
+pub type Loop {
+  rounds: List<Round>,
+  is_mostly_exact: Bool,
+  pub readonly result: Run,  // A result of the driver that was looped over.
+}
+
+// Both lists are in the order that they ran.
+pub fn find(results: [Run], runs: [Run]) -> Loop? {
+  rounds = fitting_rounds(results, runs)
+  evidence = try rounds.first_where(round => round.is_evidence())
+
+  // A few rounds out of many can fit by chance.
+  followers = runs.size - count_before(runs, results[0].position)
+  if 2 * count_runs(rounds) <= followers { return none }
+  Loop {
+    result: evidence.result,
+    is_mostly_exact: 2 * count_exact_runs(rounds) > followers,
+    rounds,
+  }
+}
+
+// A lookup that returns one row fits every other lookup in the same loop's body, so it shows
+// nothing. Nor does a rough match of very small numbers.
+fn Round.is_evidence(self) -> Bool {
+  @result.rows >= if @fit is :exact { 2 } else { 3 }
+}
+
+fn fitting_rounds(results: [Run], runs: [Run]) -> List<Round> {
+  var rounds = List<Round>(), first = 0, start = 0
+  while first < results.size {
+    start += count_before(runs[start..], results[first].position)
+    if start == runs.size { break }
+
+    next = first + count_before(results[first..], runs[start].position)
+    end = if results.get(next) is some(later) {
+      start + count_before(runs[start..], later.position)
+    } else {
+      runs.size
+    }
+
+    if fit_round(results[first..next], start, end) is some(round) { rounds.push(round) }
+    first = next
+    start = end
+  }
+
+  rounds
+}
+
+fn count_before(runs: [Run], position: Size) -> Size {
+  runs.partition_point(run => run.position < position)
+}
+
+// The code may loop over the latest result, or gather several and then loop over all of their rows.
+fn fit_round(results: [Run], start: Size, end: Size) -> Round? {
+  for fit in Fit.all {
+    for used in [results.last_items(1), results] {
+      rows = used.sum(result => result.rows)
+      if fits(fit, end - start, rows) {
+        return Round { start, end, rows, fit, result: try used.max_by(result => result.rows) }
+      }
+    }
+  }
+
+  none
+}
+
+// A close fit allows for a few rows that are skipped or cached, or for a few runs for each row.
+fn fits(fit: Fit, runs: Int, rows: Int) -> Bool {
+  match fit {
+    :exact => runs == rows
+    :close => (runs - rows).abs() <= rows.ceil_div(4)
+      or (rows > 0 and runs % rows == 0 and runs / rows <= max_runs_per_row)
+  }
+}
+
+fn count_runs(rounds: [Round]) -> Int { rounds.sum(round => round.end - round.start) }
+
+fn count_exact_runs(rounds: [Round]) -> Int {
+  rounds.sum(round => if round.fit is :exact { round.end - round.start } else { 0 })
+}
+
+pub fn Loop.run_count(self) -> Int { count_runs(@rounds) }
+
+pub fn Loop.rows(self) -> Int { @rounds.sum(round => round.rows) }
+
+// Of two drivers, the likelier has the higher score. A tie goes to the later result.
+pub fn Loop.score(self) -> (Bool, Int, Int, Size) {
+  (@is_mostly_exact, count_exact_runs(@rounds), @run_count(), @result.position)
+}
+
+// Splits the runs that `find` was given into those in the loop and the rest.
+pub fn Loop.split(self, runs: [Run]) -> (List<Run>, List<Run>) {
+  var inside = List<Run>(), outside = List<Run>(), done = 0
+  for round in @rounds {
+    outside.extend(runs[done..round.start])
+    inside.extend(runs[round.start..round.end])
+    done = round.end
+  }
+
+  outside.extend(runs[done..])
+  (inside, outside)
+}
