@@ -10,18 +10,37 @@ const max_drivers = 8  // For one shape in one request. This bounds the search.
 pub type Kind = loop | repeat
 
 // Some runs of one shape that are wasteful for the same reason.
-pub data Finding { kind: Kind, shape: Shape, runs: Size, micros: Int, driver: Driver? }
+pub data Finding { kind: Kind, shape: Shape, runs: List<Run>, driver: Driver? }
 
-pub data Driver { shape: Shape, rows: Int }
-
-fn Finding.new(kind: Kind, shape: Shape, runs: [Run], driver: Driver?) -> Finding {
-  Finding { kind, shape, runs: runs.size, micros: runs.sum(run => run.micros), driver }
+pub data Driver {
+  shape: Shape,
+  rows: Int,
+  position: Size,        // Of a result that was looped over.
+  outer: Shape? = none,  // If the driver ran in a loop itself, that loop's driver.
 }
+
+pub fn Finding.micros(self) -> Int { @runs.sum(run => run.micros) }
 
 pub fn find_all(trace: Trace) -> List<Finding> {
   var findings = List<Finding>()
   for index in 0..trace.runs.size { findings.append(explain(trace, index)) }
+  link_nested_loops(edit findings)
   findings
+}
+
+fn link_nested_loops(edit findings: List<Finding>) {
+  var loop_at = Map<Size, Size>()  // The index of the loop that each position's run is in.
+  for index, finding in findings {
+    if finding.kind is not :loop { continue }
+    for run in finding.runs { loop_at[run.position] = index }
+  }
+
+  for index in 0..findings.size {
+    if findings[index].kind is not :loop { continue }
+    outer_index = loop_at.get(findings[index].driver?.position else continue) else continue
+    outer = copy findings[outer_index].driver?.shape
+    if edit findings[index].driver is some(driver) { driver.outer = outer }
+  }
 }
 
 // Explains the runs of the trace's shape at `index`. Each driver takes the runs that follow its
@@ -34,14 +53,20 @@ fn explain(trace: Trace, index: Size) -> List<Finding> {
   while left.size >= min_runs and findings.size < max_drivers {
     (driver_index, found) = likeliest_loop(trace, left, excluded) else break
     (inside, outside) = found.split(left)
-    driver = Driver { shape: trace.runs.key_at(driver_index), rows: found.rows() }
-    findings.push(Finding(:loop, shape, inside, driver))
+    driver = Driver {
+      shape: trace.runs.key_at(driver_index),
+      rows: found.rows(),
+      position: found.result.position,
+    }
+
+    findings.push(Finding { kind: :loop, shape, runs: inside, driver })
     excluded.push(driver_index)
     left = outside
   }
 
   if left.size >= min_runs {
-    findings.push(Finding(:repeat, shape, left, guess_driver(trace, index, left)))
+    driver = guess_driver(trace, index, left)
+    findings.push(Finding { kind: :repeat, shape, runs: left, driver })
   }
 
   findings
@@ -75,5 +100,5 @@ fn guess_driver(trace: Trace, own_index: Size, runs: [Run]) -> Driver? {
   }
 
   (driver_index, driving) = try best
-  Driver { shape: trace.runs.key_at(driver_index), rows: driving.rows }
+  Driver { shape: trace.runs.key_at(driver_index), rows: driving.rows, position: driving.position }
 }

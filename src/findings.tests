@@ -24,9 +24,10 @@ fn number(text: Str?) -> Int {
 fn found(script: Str) -> Text {
   find_all(trace_of(script))
     .map(finding => {
-      expect finding.micros == 10 * finding.runs
-      var text = "{finding.kind.name} {finding.shape.text}*{finding.runs}"
+      expect finding.micros() == 10 * finding.runs.size
+      var text = "{finding.kind.name} {finding.shape.text}*{finding.runs.size}"
       if finding.driver is some(driver) { text.add(" by {driver.shape.text}:{driver.rows}") }
+      if finding.driver?.outer is some(outer) { text.add(" in {outer.text}") }
       text
     })
     .join(", ")
@@ -92,4 +93,70 @@ test "runs beyond the eighth driver are a repeat" {
     List.filled_by(10, number => "p{number}:{1 << (11 - number)} a*{1 << (11 - number)}").join(" ")
   kinds = find_all(trace_of(script)).map(finding => finding.kind)
   expect kinds.count(kind => kind is :loop) == 8 and kinds.size == 9
+}
+
+test "a loop is nested if its driver ran in a loop" {
+  nested = "loop a*3 by p:3, loop b*5 by a:5 in p"
+  expect found("p:3 a:2 b*2 a:0 a:3 b*3") == nested
+  expect found("p:3 a:2 a:0 a:3 b*5") == nested
+  expect found("p:3 a:2 b c*7 b c:0 a:0 a:3 b*3") == nested + ", repeat c*8"
+  expect found("p:3 a:0 a:0 a:3 b:2 c*2 b:0 b:4 c*4")
+    == "loop a*3 by p:3, loop b*3 by a:3 in p, loop c*6 by b:6 in a"
+}
+
+test "a loop isn't nested just because its driver's shape was in a loop elsewhere" {
+  expect found("a:7 b*7 p:3 a:0*3") == "loop a*3 by p:3, loop b*7 by a:7"
+}
+
+test "an inner loop keeps its driver beside a query with nearly the same counts" {
+  expect found("p:3 a:4 x:4 b*4 a:5 x:5 b*5 a:6 x:7 b*6")
+    == "loop a*3 by p:3, loop x*3 by p:3, loop b*15 by a:15 in p"
+}
+
+// ## Generated requests
+
+type Few = Int where 0 <= it <= 6
+type Several = Int where 3 <= it <= 6
+
+test "two loops that an application nests are always found" (
+  first: (Several, Few, Few),
+  more: List<Few>,
+  is_breadth_first: Bool,
+  has_other_queries: Bool,
+) {
+  inner_rows = [Int(first.1), first.0, first.2] + more.map(rows => Int(rows))
+  (outer, inner) = (inner_rows.size, inner_rows.sum())
+  var script = "a:0 b p:{outer}"
+  for index, rows in inner_rows {
+    script.add(" a:{rows}")
+    if has_other_queries { script.add(" other{index}") }
+    if not is_breadth_first { script.add(" b*{rows}") }
+  }
+
+  if is_breadth_first { script.add(" b*{inner}") }
+  expect found(script) == "loop a*{outer} by p:{outer}, loop b*{inner} by a:{inner} in p"
+}
+
+type Name = a | b | c
+
+test "in any request, each repeated shape is reported, and no run is reported twice" (
+  steps: List<(Name, Few, Few)>,
+) {
+  trace = trace_of(steps.map(((name, rows, times)) => "{name.name}:{rows}*{times}").join(" "))
+  findings = find_all(trace)
+  positions = findings.flat_map(finding => finding.runs.map(run => run.position))
+  expect Set.of(positions).size == positions.size
+
+  for shape, runs in trace.runs {
+    reported =
+      findings.filter(finding => finding.shape == shape).flat_map(finding => copy finding.runs)
+    expect reported.all(run => runs.has(run))
+    expect runs.size - reported.size <= 2
+  }
+
+  for finding in findings {
+    driver = finding.driver else continue
+    expect driver.shape != finding.shape
+    expect trace.runs[driver.shape][0].position < finding.runs[0].position
+  }
 }

@@ -12,13 +12,12 @@ pub fn write(page: [Pattern], skipped: Size) -> Text {
 }
 
 fn describe(rank: Int, pattern: Pattern) -> List<Text> {
+  kind = if pattern.outer is none { pattern.kind.name } else { "nested" }
   totals = "total_ms={ms(pattern.micros)} requests={pattern.requests} runs={pattern.runs}"
   rows = if pattern.driver is none { "" } else { " driver_rows={pattern.driver_rows}" }
-  var lines: List<Text> = [
-    "#{rank} {pattern.kind.name} {totals}{rows}",
-    "  query   {pattern.shape.text}",
-  ]
+  var lines: List<Text> = ["#{rank} {kind} {totals}{rows}", "  query   {pattern.shape.text}"]
   if pattern.driver is some(driver) { lines.push("  driver  {driver.text}") }
+  if pattern.outer is some(outer) { lines.push("  outer   {outer.text}") }
 
   slowest = pattern.slowest
   lines.push("  slowest {slowest.request} ms={ms(slowest.micros)} runs={slowest.runs}")

@@ -103,6 +103,27 @@ test "a loop is listed with its driver, which only counts in its own request" {
   })
 }
 
+test "a nested loop is listed with both of its drivers" {
+  with_server(() => {
+    var lines = query("r", 1, 3, "select * from teams")
+    for team in 0..3 {
+      lines += query("r", 10, 2, "select * from members where team = {team}")
+      for id in 0..2 { lines += query("r", 20, 1, "{find_user}{id}") }
+    }
+
+    expect send("app", lines + "END r\n").ends_with("OK 2\n")
+    expect send("reader", "TOP 1\n") == """
+      OK 5
+      #1 nested total_ms=0.120 requests=1 runs=6 driver_rows=6
+        query   select * from users where id = ?
+        driver  select * from members where team = ?
+        outer   select * from teams
+        slowest r ms=0.120 runs=6
+
+      """
+  })
+}
+
 test "when clients end the same requests at once, each request is counted once" {
   with_server(() => {
     for request in ["a", "b"] { report_lookups("app", request, 1_000) }

@@ -13,6 +13,7 @@ pub data Pattern {
   kind: Kind,
   shape: Shape,
   driver: Shape?,
+  outer: Shape? = none,  // From the latest request in which the loop was nested.
   requests: Int,
   runs: i128,
   micros: i128,
@@ -48,7 +49,7 @@ pub const database = saved_state.Database<State>.new()
 // Adds one of a request's findings to its pattern.
 pub fn State.record(edit self, request: RequestId, finding: Finding) {
   key = key_of(finding)
-  example = Example { request, runs: finding.runs, micros: finding.micros }
+  example = Example { request, runs: finding.runs.size, micros: finding.micros() }
   if not @patterns.has(key) { @make_room() }
   var pattern = @patterns.get(key) else Pattern {
     kind: finding.kind,
@@ -62,9 +63,10 @@ pub fn State.record(edit self, request: RequestId, finding: Finding) {
   }
 
   pattern.requests += 1
-  pattern.runs += finding.runs
-  pattern.micros += finding.micros
+  pattern.runs += example.runs
+  pattern.micros += example.micros
   if finding.driver is some(driver) { pattern.driver_rows += driver.rows }
+  if finding.driver?.outer is some(outer) { pattern.outer = outer }
   if example.micros > pattern.slowest.micros { pattern.slowest = example }
   @patterns.put(key, pattern)
 }

@@ -1,7 +1,15 @@
 import ./shapes
+import ./trace { Micros, Run }
 
-fn finding(name: Str, micros: Int) -> Finding {
-  Finding { kind: :repeat, shape: shapes.shape_of(name, :postgres), runs: 3, micros, driver: none }
+// Three runs, of which only the first took any time.
+fn finding(name: Str, micros: Micros) -> Finding {
+  runs = List.filled_by(3, position => Run {
+    position,
+    micros: if position == 0 { micros } else { 0 },
+    rows: 1,
+  })
+
+  Finding { kind: :repeat, shape: shapes.shape_of(name, :postgres), runs, driver: none }
 }
 
 fn names(page: [Pattern]) -> Text { page.map(pattern => copy pattern.shape.text).join(" ") }
@@ -30,7 +38,7 @@ test "the ranking has every pattern's totals, with the costliest first" (
 test "one shape has a pattern for each kind and each driver" {
   var state = State {}
   for (kind, name) in [(Kind.loop, "p"), (Kind.loop, "q"), (Kind.repeat, "p"), (Kind.loop, "p")] {
-    driver = findings.Driver { shape: shapes.shape_of(name, :postgres), rows: 4 }
+    driver = findings.Driver { shape: shapes.shape_of(name, :postgres), rows: 4, position: 0 }
     state.record("r", Finding { ..finding("a", 1), kind, driver })
   }
 
@@ -47,10 +55,25 @@ test "the ranking can be read in pages" {
 
 test "a total that's too large for an Int is still exact, and still first" {
   var state = State {}
-  state.record("r", finding("a", Int.max_value()))
-  for _ in 0..4 { state.record("r", finding("b", Int.max_value())) }
-  expect names(state.ranking(2, 0)) == "b a"
-  expect state.ranking(1, 0)[0].micros == i128(Int.max_value()) * 4
+  for (name, total) in [("a", (i128(1) << 64) - 9), ("b", (i128(1) << 64) - 1)] {
+    state.record("r", finding(name, 0))
+    expect state.patterns.update(key_of(finding(name, 0)), pattern => { pattern.micros = total })
+  }
+
+  state.record("r", finding("a", 10))
+  expect names(state.ranking(2, 0)) == "a b"
+  expect state.ranking(1, 0)[0].micros == (i128(1) << 64) + 1
+}
+
+test "a loop is one pattern, whether or not a request's data made it nested" {
+  var state = State {}
+  outer = shapes.shape_of("outer", :postgres)
+  driver = findings.Driver { shape: shapes.shape_of("p", :postgres), rows: 3, position: 0 }
+  for each_driver in [driver, findings.Driver { ..driver, outer }, driver] {
+    state.record("r", Finding { ..finding("a", 1), kind: :loop, driver: each_driver })
+  }
+
+  expect state.ranking(9, 0).map(pattern => (pattern.requests, copy pattern.outer)) == [(3, outer)]
 }
 
 test "when the table is full, a new pattern replaces the cheapest" {
