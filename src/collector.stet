@@ -1,11 +1,15 @@
 // Moves a request that has ended into the saved patterns.
 import cores
+import tasks
 import server/rules
 import ./findings
 import ./patterns { database }
 import ./refusal { Refusal }
-import ./requests { RequestId }
+import ./requests { RequestId, Requests }
 import ./trace { Trace }
+
+// The store syncs changes together if they wait at the same time.
+const max_saves_at_once = 256
 
 // Returns the number of findings, once they're on disk. A save that fails isn't tried again, since
 // it may have worked, and the request would then be counted twice.
@@ -21,4 +25,30 @@ pub fn collect(id: RequestId, trace: Trace) -> Size fails Refusal {
   }
 
   found.size
+}
+
+// Ends each request that has had no report for `quiet_for`, until it's canceled.
+pub fn watch_for_quiet_requests(quiet_for: Duration) {
+  while tasks.sleep(1s) is :woke {
+    // These requests are no longer open, so a shutdown has to let them be saved.
+    tasks.uncanceled(forever, () => collect_quiet(Clock.monotonic() - quiet_for))
+  }
+}
+
+// Open requests are only in memory, so a shutdown ends them with what they have.
+pub fn collect_all() {
+  tasks.uncanceled(forever, () => collect_quiet(MonotonicTime.distant_future()))
+}
+
+fn collect_quiet(since: MonotonicTime) {
+  _ = tasks.map(Requests.end_quiet(since), max_tasks: max_saves_at_once, ended => {
+    _ = tasks.isolated(() => collect(ended.id, ended.trace)) catch e {
+      match e {
+        Refusal(_) => {}  // There's no client to tell, and `collect` has logged it.
+        tasks.StopReport(report) => Log.line("can't examine a request: {report}")
+      }
+
+      return
+    }
+  })
 }

@@ -1,4 +1,4 @@
-// spotter --listen HOST:PORT --dialect postgres|mysql [--data DIR]
+// spotter --listen HOST:PORT --dialect postgres|mysql [--data DIR] [--quiet-for 30s]
 //
 // Collects reports of database statements, and finds the ones that a request repeats. README.md has
 // the protocol.
@@ -8,15 +8,19 @@ import system
 import tasks
 import server/listener
 import server/saved_state
+import ./collector
 import ./patterns { database }
 import ./requests { OpenRequests, Requests }
 import ./talk
 import ./tokens { Dialect }
 
+type QuietTime = Duration where 1s <= it <= 24h
+
 data Options {
-  listen: net.Address,  // where reporters and readers connect
-  dialect: Dialect,     // the database that the statements were written for
-  data: cli.File?,      // the folder that holds the patterns (data by default)
+  listen: net.Address,         // where reporters and readers connect
+  dialect: Dialect,            // the database that the statements were written for
+  data: cli.File?,             // the folder that holds the patterns (data by default)
+  quiet_for: QuietTime = 30s,  // a request with no report for this long has ended
 }
 
 Options is cli.Cli { dialect as "--dialect" }
@@ -41,6 +45,8 @@ fn serve(options: Options) {
     port => Console.line("listening on {options.listen.line_with_port(port)}"),
     connection => talk.handle_connection(edit connection, options.dialect),
     talk.send_goodbye,
+    background: () => collector.watch_for_quiet_requests(options.quiet_for),
   )
   if not has_listened { tasks.quit(1) }
+  collector.collect_all()
 }

@@ -1,7 +1,9 @@
 // These tests run the real main on a simulated network, disk and clock.
 import json
 import tasks
-import server/scenarios { checkpoint, power_loss, send_sigterm, set_disk_fault, start, write_bytes }
+import server/scenarios {
+  checkpoint, power_loss, send_sigterm, set_disk_fault, start, wait, write_bytes,
+}
 
 with scenarios
 
@@ -133,6 +135,42 @@ test "when clients end the same requests at once, each request is counted once" 
 
     expect replies.sorted() == ["OK 0\n", "OK 0\n", "OK 1\n", "OK 1\n"]
     expect headlines() == "#1 repeat total_ms=6.000 requests=2 runs=6"
+  })
+}
+
+test "a request ends by itself once it has been quiet for 30 seconds" {
+  with_server(() => {
+    for _ in 0..2 {
+      report_lookups("app", "a", 1_000)
+      wait(28s)
+      expect headlines() == ""
+    }
+
+    wait(4s)
+    expect headlines() == "#1 repeat total_ms=6.000 requests=1 runs=6"
+    expect send("app", "END a\n") == "OK 0\n"
+  })
+}
+
+test "a shutdown saves the requests that were open" {
+  with_server(() => {
+    for request in ["a", "b"] { report_lookups("app", request, 1_000) }
+    send_sigterm()
+    start([])
+    expect headlines() == "#1 repeat total_ms=6.000 requests=2 runs=6"
+  })
+}
+
+test "a shutdown waits for quiet requests that are being saved" {
+  with_server(() => {
+    report_lookups("app", "a", 1_000)
+    wait(29s)
+    set_disk_fault(:slow(3s))
+    wait(2s)
+    send_sigterm()
+    set_disk_fault(:ok)
+    start([])
+    expect headlines() == "#1 repeat total_ms=3.000 requests=1 runs=3"
   })
 }
 

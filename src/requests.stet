@@ -9,17 +9,32 @@ const max_open_requests = 200_000
 
 pub type RequestId = Text where 1 <= it.size <= 128 and it.bytes.all(c => c is '!'..='~')
 
-pub shared port Requests = OpenRequests { add, end }
+pub shared port Requests = OpenRequests { add, end, end_quiet }
 
-pub type OpenRequests { traces: Map<RequestId, Trace> = Map() }
+type OpenRequest { trace: Trace, last_report: MonotonicTime }
+pub type OpenRequests { open: Map<RequestId, OpenRequest> = Map() }
+
+pub data Ended { id: RequestId, trace: Trace }
 
 pub fn OpenRequests.new() -> OpenRequests { OpenRequests {} }
 
 // Adds a statement to its request, which it opens if it's the first.
-pub fn OpenRequests.add(edit self, id: RequestId, statement: Statement) fails Refusal {
-  if @traces.size >= max_open_requests and not @traces.has(id) { fail Refusal.full }
-  @traces.get_or_insert(id, Trace.new()).add(statement)
+pub fn OpenRequests.add(edit self, id: RequestId, statement: Statement, now: MonotonicTime)
+    fails Refusal {
+  if @open.size >= max_open_requests and not @open.has(id) { fail Refusal.full }
+  edit request = @open.get_or_insert(id, OpenRequest { trace: Trace.new(), last_report: now })
+
+  // Even a statement that's refused shows that the request is still running.
+  request.last_report = now
+  request.trace.add(statement)
 }
 
 // Hands over a request's trace. If its identifier is used again, that's a new request.
-pub fn OpenRequests.end(edit self, id: RequestId) -> Trace? { @traces.swap_remove(id) }
+pub fn OpenRequests.end(edit self, id: RequestId) -> Trace? { (try @open.swap_remove(id)).trace }
+
+// Ends the requests that have had no report after `since`.
+pub fn OpenRequests.end_quiet(edit self, since: MonotonicTime) -> List<Ended> {
+  quiet =
+    @open.filter_map((id, request) => if request.last_report <= since { copy id } else { none })
+  quiet.filter_map(id => Ended { id, trace: try @end(id) })
+}

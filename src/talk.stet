@@ -44,7 +44,7 @@ fn run(command: protocol.Command) -> Text {
   match command {
     :query(id, statement) => {
       if not config.has_memory_for_growth() { fail Refusal.full }
-      Requests.add(id, statement)
+      Requests.add(id, statement, Clock.monotonic())
       "OK\n"
     }
     :end(id) => {
