@@ -196,6 +196,33 @@ test "whatever fails, a confirmed request is kept, and a retry doesn't count it 
   })
 }
 
+test "no literal is in a reply, a file or the log, even from a report that's refused" {
+  with_server(() => {
+    since = checkpoint()
+    var lines = query("r", 1, 3, "table cards /* owner: hunter2 */")
+    for _ in 0..3 {
+      lines += query(
+        "r",
+        1,
+        1,
+        "select E'it\\'s hunter2', $$hunter2$$ from pins where pin = 86753090",
+      )
+    }
+
+    lines += query("r", 1, 1, "select 'it\\'s hunter2'") + "QUERY r 1 1 select 'hunter2'\n"
+    replies = send("app", lines + "END r\nTOP\nhunter2\n")
+    send_sigterm()
+
+    // The shape is found by the same searches, so they would find a literal.
+    expect replies.contains("from pins") and scenarios.count_writes_containing("from pins") > 0
+    for literal in ["hunter2", "86753090"] {
+      expect not replies.contains(literal)
+      expect scenarios.count_writes_containing(literal) == 0
+      expect not since.was_logged(literal)
+    }
+  })
+}
+
 test "a bad report is refused, and the next one is taken" {
   with_server(() => {
     expect send("app", query("r", -1, 1, "select 1") + query("r", 1, 1, "select 1"))

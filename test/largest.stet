@@ -1,0 +1,128 @@
+// Runs the largest inputs through the built server, on real sockets and a real disk. It starts in
+// an empty folder, with the program's path in PROGRAM and a free port in PORT.
+import exec
+import json
+import net
+import settings
+import tasks
+import server/listener
+
+fn main() {
+  program = Env.get("PROGRAM") else panic("PROGRAM isn't set")
+  port = settings.port("PORT") else panic("PORT isn't set")
+  arguments: List<Text> = [
+    "--listen",
+    "127.0.0.1:{port}",
+    "--dialect",
+    "postgres",
+    "--quiet-for",
+    "1h",
+  ]
+  :started(server) = exec.start(exec.any_program(program, arguments), exec.Start {
+    output: :pipe,
+    error: :inherit,
+  }) else panic("the server didn't start")
+
+  if Exec.stream(server, :output)?.next() is none { panic("the server didn't start") }
+
+  timed("longest statements", () => longest_statements(port))
+  timed("longest loop", () => longest_loop(port))
+  timed("most shapes", () => most_shapes(port))
+  timed("most patterns", () => most_patterns(port))
+  timed("most open requests", () => most_open_requests(port))
+  if exec.stop(server, :term, 60s) is not :exited(0) { panic("the server didn't stop cleanly") }
+}
+
+fn timed<E>(name: Str, check: fn() fails E) {
+  start = Clock.monotonic()
+  check()
+  Console.print("{name}: {Clock.monotonic() - start}")
+}
+
+fn query(request: Str, rows: Int, text: Str) -> Text {
+  "QUERY {request} 1000 {rows} {json.quote(text)}"
+}
+
+// Sends the commands on a new connection, and returns every line of their replies.
+fn exchange(port: net.Port, commands: [Text]) -> List<Text> {
+  socket = net.connect("127.0.0.1", port)
+  var connection = listener.wrap_outgoing(socket.id(), 120s), replies = List<Text>()
+  for batch in commands.chunks(500) {
+    connection.send(batch.join("\n") + "\n")
+    for command in batch {
+      reply = connection.read_line(100).utf8_lossy()
+      more = if command.starts_with("TOP") {
+        reply[3..].to_int() else panic("bad listing")
+      } else {
+        0
+      }
+
+      replies.push(reply)
+      for _ in 0..more { replies.push(connection.read_line(5_000).utf8_lossy()) }
+    }
+  }
+
+  replies
+}
+
+fn check_count(replies: [Text], prefix: Str, expected: Int) {
+  count = replies.count(reply => reply.starts_with(prefix))
+  if count != expected {
+    panic("{count} replies began with {prefix}, and not {expected}")
+  }
+}
+
+// Each line is within a few hundred bytes of 1 MiB.
+fn longest_statements(port: net.Port) {
+  texts: List<Text> = [
+    "select 1 where a in ({"1,".repeat(524_000)}1)",
+    "insert into t values {"(1),".repeat(262_000)}(1)",
+    "select {"(".repeat(524_000)}{")".repeat(524_000)}",
+    "select {"a,".repeat(524_000)}a",
+    "select {"-+".repeat(524_000)}1",
+    "select {"/*".repeat(262_000)}{"*/".repeat(262_000)}",
+    "select '{"''".repeat(524_000)}'",
+  ]
+
+  reports = texts.flat_map(text => List.filled(3, query("long", 1, text)))
+  replies = exchange(port, reports + ["END long", "TOP", "CLEAR"])
+  check_count(replies, "ERR", 0)
+  check_count(replies, "  query   select ? where a in (?)", 1)
+  check_count(replies, "  query   insert into t values (?)", 1)
+  check_count(replies, "#", 6)  // The signed number and the string share a shape.
+}
+
+fn longest_loop(port: net.Port) {
+  lookups = List.filled_by(100_000, id => query("loop", 1, "select * from users where id = {id}"))
+  replies =
+    exchange(port, [query("loop", 99_999, "table posts")] + lookups + ["END loop", "TOP", "CLEAR"])
+  check_count(replies, "ERR request_full", 1)
+  check_count(replies, "#1 loop total_ms=99999.000 requests=1 runs=99999 driver_rows=99999", 1)
+}
+
+// Every shape takes turns with every other, which makes the search for drivers longest.
+fn most_shapes(port: net.Port) {
+  reports = List.filled_by(100_000, index => query("wide", 2, "table t{index % 1_000}"))
+  check_count(exchange(port, reports + ["END wide", "CLEAR"]), "OK 1000", 1)
+}
+
+// Eleven clients at once find 11,000 patterns of the longest shapes, and 10,000 are kept.
+fn most_patterns(port: net.Port) {
+  padding = "a".repeat(5_000)
+  replies = tasks.map_index(11, client => {
+    reports =
+      List.filled_by(3_000, index => query("r{client}", 1, "table t{client}_{index / 3}{padding}"))
+    exchange(port, reports + ["END r{client}"])
+  })
+
+  for each_reply in replies { check_count(each_reply, "OK 1000", 1) }
+  check_count(exchange(port, ["TOP 100"]), "#", 100)
+  check_count(exchange(port, ["TOP 100 9950", "CLEAR"]), "#", 50)
+}
+
+// These are still open at the shutdown, and one in ten has a pattern to save then.
+fn most_open_requests(port: net.Port) {
+  repeats = List.filled_by(40_000, index => query("r{index / 2}", 1, "commit"))
+  reports = List.filled_by(200_001, index => query("r{index}", 1, "commit"))
+  check_count(exchange(port, repeats + reports), "ERR full", 1)
+}
