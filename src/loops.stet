@@ -67,8 +67,9 @@ fn fitting_rounds(results: [Run], runs: [Run]) -> List<Round> {
   rounds
 }
 
+// A scan is faster here than a binary search, since the worst requests have many short rounds.
 fn count_before(runs: [Run], position: Size) -> Size {
-  runs.partition_point(run => run.position < position)
+  runs.find_where(run => run.position >= position) else runs.size
 }
 
 // The code may loop over the latest result, or gather several and then loop over all of their rows.

@@ -1,4 +1,5 @@
 // Handles one connection: it reads each line, runs its command, and sends the reply.
+import cores
 import net
 import server/config
 import server/listener
@@ -12,6 +13,7 @@ import ./requests { Requests }
 import ./tokens { Dialect }
 
 const max_line_size = 1 << 20
+const max_quick_line_size = 16 << 10
 
 // A reporter may be quiet for hours, so it only loses its connection if another needs the place.
 pub const options: listener.Options = listener.Options {
@@ -30,7 +32,7 @@ pub fn handle_connection(edit connection: listener.Connection, dialect: Dialect)
       continue
     }
 
-    reply = run(protocol.parse(line, dialect)) catch reason {
+    reply = run(parse(line, dialect)) catch reason {
       // The client may be speaking another protocol, so its later lines mustn't run as commands.
       if reason is :unknown { return connection.send(error_line(reason)) }
       error_line(reason)
@@ -38,6 +40,12 @@ pub fn handle_connection(edit connection: listener.Connection, dialect: Dialect)
 
     connection.send(reply)
   }
+}
+
+// A long line is parsed on another thread, so that it doesn't hold up the other clients.
+fn parse(line: [u8], dialect: Dialect) -> protocol.Command {
+  if line.size <= max_quick_line_size { return protocol.parse(line, dialect) }
+  cores.compute(() => protocol.parse(line, dialect)) else fail Refusal.not_saved
 }
 
 fn run(command: protocol.Command) -> Text {
