@@ -21,7 +21,24 @@ pub data Driver {
 
 pub fn Finding.micros(self) -> Int { @runs.sum(run => run.micros) }
 
+spec fn time_of(runs: [Run]) -> Int { runs.sum(run => run.micros) }
+
+// A finding is three or more runs that this request made of the finding's shape.
+spec fn is_within(finding: Finding, trace: Trace) -> Bool {
+  finding.runs.size >= 3 and every run in finding.runs { trace.runs_of(finding.shape).has(run) }
+}
+
 pub fn find_all(trace: Trace) -> List<Finding> {
+  claim every finding in result { is_within(finding, trace) }
+  claim every shape, runs in trace.runs {
+    if runs.size >= 3 {
+      any finding in result { finding.shape == shape }
+    }
+  }
+
+  claim result.sum(finding => time_of(finding.runs))
+    <= trace.runs.values().sum(runs => time_of(runs))
+
   var findings = List<Finding>()
   for index in 0..trace.runs.size { findings.append(explain(trace, index)) }
   link_nested_loops(edit findings)
@@ -46,6 +63,14 @@ fn link_nested_loops(edit findings: List<Finding>) {
 // Explains the runs of the trace's shape at `index`. Each driver takes the runs that follow its
 // results, with the likeliest first, and what's left is a repeat.
 fn explain(trace: Trace, index: Size) -> List<Finding> {
+  require index < trace.runs.size
+  claim every finding in result {
+    finding.shape == trace.runs.key_at(index) and is_within(finding, trace)
+  }
+
+  claim if trace.runs.value_at(index).size >= 3 { result.size > 0 }
+  claim result.sum(finding => time_of(finding.runs)) <= time_of(trace.runs.value_at(index))
+
   shape = trace.runs.key_at(index)
   var findings = List<Finding>()
   var left = copy trace.runs.value_at(index)
@@ -74,6 +99,8 @@ fn explain(trace: Trace, index: Size) -> List<Finding> {
 
 // Returns the index of the driver's shape, and its loop.
 fn likeliest_loop(trace: Trace, runs: [Run], excluded: [Size]) -> (Size, Loop)? {
+  claim if result is some((_, chosen)) { chosen.run_count() >= min_runs }
+
   var best: (Size, Loop)? = none
   for index in 0..trace.runs.size {
     if excluded.has(index) { continue }

@@ -112,8 +112,16 @@ pub fn Loop.score(self) -> (Bool, Int, Int, Size) {
 
 // Splits the runs that `find` was given into those in the loop and the rest.
 pub fn Loop.split(self, runs: [Run]) -> (List<Run>, List<Run>) {
+  claim result.0.size == @run_count() and result.0.size + result.1.size == runs.size
+  claim result.0.sum(run => run.micros) + result.1.sum(run => run.micros)
+    == runs.sum(run => run.micros)
+  claim every run in result.0 { runs.has(run) }
+  claim every run in result.1 { runs.has(run) }
+
   var inside = List<Run>(), outside = List<Run>(), done = 0
-  for round in @rounds {
+  for index, round in @rounds {
+    invariant inside.size == @rounds[..index].sum(earlier => earlier.end - earlier.start)
+
     outside.extend(runs[done..round.start])
     inside.extend(runs[round.start..round.end])
     done = round.end

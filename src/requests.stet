@@ -1,8 +1,8 @@
 // The requests that are still running, each with a trace of its own. All connections share these
-// and edit them in place, where a panic would end the process.
-must not panic
-
+// and edit them in place, where a panic would end the process. So each method that the port
+// offers claims that it never panics.
 import ./refusal { Refusal }
+import ./shapes { Shape }
 import ./trace { Statement, Trace }
 
 const max_open_requests = 200_000
@@ -18,9 +18,28 @@ pub data Ended { id: RequestId, trace: Trace }
 
 pub fn OpenRequests.new() -> OpenRequests { OpenRequests {} }
 
+// How many times an open request has run a shape.
+spec fn OpenRequests.count(self, id: RequestId, shape: Shape) -> Int {
+  if @open.get(id) is some(request) { request.trace.runs_of(shape).size } else { 0 }
+}
+
 // Adds a statement to its request, which it opens if it's the first.
 pub fn OpenRequests.add(edit self, id: RequestId, statement: Statement, now: MonotonicTime)
     fails Refusal {
+  claim never panics
+
+  // A statement goes to its own request and to no other, and a new request starts with nothing.
+  claim every other: RequestId {
+    other == id or identical(@open.get(other), (old @open).get(other))
+  }
+
+  claim every shape: Shape {
+    @count(id, shape)
+      == (old self).count(id, shape) + if succeeds and shape == statement.shape { 1 } else { 0 }
+  }
+
+  claim if not (old @open).has(id) and old @open.size < max_open_requests { succeeds }
+
   if @open.size >= max_open_requests and not @open.has(id) { fail Refusal.full }
   edit request = @open.get_or_insert(id, OpenRequest { trace: Trace.new(), last_report: now })
 
@@ -30,10 +49,27 @@ pub fn OpenRequests.add(edit self, id: RequestId, statement: Statement, now: Mon
 }
 
 // Hands over a request's trace. If its identifier is used again, that's a new request.
-pub fn OpenRequests.end(edit self, id: RequestId) -> Trace? { (try @open.swap_remove(id)).trace }
+pub fn OpenRequests.end(edit self, id: RequestId) -> Trace? {
+  claim never panics
+  claim identical(result, (old @open).get(id)?.trace)
+  claim not @open.has(id)
+  claim every other: RequestId {
+    other == id or identical(@open.get(other), (old @open).get(other))
+  }
+
+  (try @open.swap_remove(id)).trace
+}
 
 // Ends the requests that have had no report after `since`.
 pub fn OpenRequests.end_quiet(edit self, since: MonotonicTime) -> List<Ended> {
+  claim never panics
+  claim every ended in result {
+    (old @open).get(ended.id) is some(request)
+      and identical(ended.trace, request.trace)
+      and request.last_report <= since
+      and not @open.has(ended.id)
+  }
+
   quiet =
     @open.filter_map((id, request) => if request.last_report <= since { copy id } else { none })
   quiet.filter_map(id => Ended { id, trace: try @end(id) })

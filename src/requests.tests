@@ -1,5 +1,3 @@
-import ./shapes
-
 const quick = Statement { shape: shapes.shape_of("select 1", :postgres), micros: 1, rows: 1 }
 
 const start = MonotonicTime.distant_past()

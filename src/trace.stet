@@ -20,7 +20,25 @@ pub type Trace {
 
 pub fn Trace.new() -> Trace { Trace {} }
 
+// The runs of a shape, of which there are none if it isn't in the trace.
+pub spec fn Trace.runs_of(self, shape: Shape) -> [Run] {
+  if @runs.get(shape) is some(runs) { runs } else { [] }
+}
+
 pub fn Trace.add(edit self, statement: Statement) {
+  claim if fails { identical(self, old self) }
+  claim if old @size < max_statements and old @runs.size < max_shapes { succeeds }
+  claim if succeeds {
+    @size == old @size + 1
+      and @runs_of(statement.shape)
+        == (old self).runs_of(statement.shape)
+          + [Run { position: old @size, micros: statement.micros, rows: statement.rows }]
+  }
+
+  claim every other: Shape {
+    other == statement.shape or @runs_of(other) == (old self).runs_of(other)
+  }
+
   is_new_shape = not @runs.has(statement.shape)
   if @size >= max_statements or (is_new_shape and @runs.size >= max_shapes) {
     fail Refusal.request_full
