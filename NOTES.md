@@ -14,3 +14,27 @@
 4. If my request runs a query for every row of another, I'm told, and I'm told which query drove it.
 5. No statement's time is counted twice, and the pattern that cost the most time comes first.
 6. A pattern that the server has confirmed is still there after a crash.
+
+## Other rules
+**Shapes**
+- Comments and a final `;` are dropped, and bare words are put in lower case. Names are kept, even ones with digits, such as `events_2027`.
+- Signed numbers, `true`, `false`, `null` (except after `is` or `is not`), `default` in a list, and placeholders (`?`, `$1`, `:id`, `%s`, `%(id)s`) are values. So is a value with a one-word cast, such as `'x'::uuid`.
+- Any bracketed list loses the values that repeat their neighbor, so `round(1.5, 2)` is `round(?)`. A chain of `or`s or `when`s isn't a list, and keeps its length.
+- A statement with an unclosed quote or comment, or with a backslash outside quotes, is refused, since its literals can't be told from its words. So is one with a backtick, in Postgres.
+- A shape of over 4,096 bytes is shown with a hash in place of its middle. Control characters in a name are shown as `\u000a`.
+
+**Patterns**
+- Runs needn't be next to each other, and any statement can be a driver or be repeated, including a write or a `commit`.
+- A loop needs a driver of another shape, and a result of two rows or more, or three if the counts aren't equal. A query that drives itself, as in a tree walk, is a repeat.
+- An equal count beats a close one, and then the driver that explains more runs wins, and then the later one.
+- A shape has one pattern for each driver and kind. A loop is listed as nested once any request has nested it.
+
+**Limits**
+- A line has up to 1 MiB, a duration up to a day, and a row count up to 10^12.
+- A request has up to 100,000 statements of 1,000 shapes. Reports beyond that are refused, and the rest are still examined. A shape has up to eight drivers in one request, and its other runs are a repeat.
+- Up to 200,000 requests are open at once. Reports are also refused when memory is short.
+- 10,000 patterns are kept. After that, a new one replaces the one with the least time.
+
+**Failures**
+- Open requests are only in memory. A shutdown ends and saves them, however long that takes, and a crash loses them.
+- If a request's patterns can't be saved, they're dropped and not tried again, so that none is counted twice.
