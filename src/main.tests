@@ -223,6 +223,18 @@ test "no literal is in a reply, a file or the log, even from a report that's ref
   })
 }
 
+test "the options choose the dialect and the quiet time" {
+  settings: List<Str> = ["--listen", "127.0.0.1:8090", "--dialect", "mysql", "--quiet-for", "2s"]
+  scenarios.run(main, settings: settings, () => {
+    for name in ["ann", "bo", "cy"] {
+      expect send("app", query("r", 1, 1, "select `id` from t where name = \"{name}\"")) == "OK\n"
+    }
+
+    wait(4s)
+    expect send("reader", "TOP\n").contains("  query   select `id` from t where name = ?\n")
+  })
+}
+
 test "a bad report is refused, and the next one is taken" {
   with_server(() => {
     expect send("app", query("r", -1, 1, "select 1") + query("r", 1, 1, "select 1"))
