@@ -40,6 +40,9 @@ pub fn OpenRequests.add(edit self, id: RequestId, statement: Statement, now: Mon
 
   claim if not (old @open).has(id) and old @open.size < max_open_requests { succeeds }
 
+  // Each report, taken or not, starts its request's quiet time again.
+  claim if @open.get(id) is some(request) { request.last_report == now }
+
   if @open.size >= max_open_requests and not @open.has(id) { fail Refusal.full }
   edit request = @open.get_or_insert(id, OpenRequest { trace: Trace.new(), last_report: now })
 
@@ -68,6 +71,15 @@ pub fn OpenRequests.end_quiet(edit self, since: MonotonicTime) -> List<Ended> {
       and identical(ended.trace, request.trace)
       and request.last_report <= since
       and not @open.has(ended.id)
+  }
+
+  // Each quiet request is handed over once, and the others stay as they were.
+  claim every id: RequestId {
+    if (old @open).get(id) is some(request) and request.last_report <= since {
+      result.count(ended => ended.id == id) == 1
+    } else {
+      identical(@open.get(id), (old @open).get(id))
+    }
   }
 
   quiet =
