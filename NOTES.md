@@ -29,6 +29,9 @@
 - An equal count beats a close one, and then the driver that explains more runs wins, and then the later one.
 - A shape has one pattern for each driver and kind. A loop is listed as nested once any request has nested it.
 
+**Requests**
+- A report that comes after its request's quiet time begins a new request. If the old one hasn't been saved yet, the report's `OK` waits for that.
+
 **Limits**
 - A line has up to 1 MiB, a duration up to a day, and a row count up to 10^12.
 - A request has up to 100,000 statements of 1,000 shapes. Reports beyond that are refused, and the rest are still examined. A shape has up to eight drivers in one request, and its other runs are a repeat.

@@ -31,24 +31,29 @@ pub fn collect(id: RequestId, trace: Trace) -> Size fails Refusal {
 pub fn watch_for_quiet_requests(quiet_for: Duration) {
   while tasks.sleep(1s) is :woke {
     // These requests are no longer open, so a shutdown has to let them be saved.
-    tasks.uncanceled(forever, () => collect_quiet(Clock.monotonic() - quiet_for))
+    tasks.uncanceled(forever, () => sweep(Clock.monotonic() - quiet_for))
   }
 }
 
 // Open requests are only in memory, so a shutdown ends them with what they have.
 pub fn collect_all() {
-  tasks.uncanceled(forever, () => collect_quiet(MonotonicTime.distant_future()))
+  tasks.uncanceled(forever, () => sweep(MonotonicTime.distant_future()))
 }
 
-fn collect_quiet(since: MonotonicTime) {
+fn sweep(since: MonotonicTime) {
   _ = tasks.map(Requests.end_quiet(since), max_tasks: max_saves_at_once, ended => {
-    _ = tasks.isolated(() => collect(ended.id, ended.trace)) catch e {
-      match e {
-        Refusal(_) => {}  // There's no client to tell, and `collect` has logged it.
-        tasks.StopReport(report) => Log.line("can't examine a request: {report}")
-      }
-
-      return
-    }
+    collect_quiet(ended.id, ended.trace)
   })
+}
+
+// Collects a request that has gone quiet, so there's no client to tell of a failure.
+pub fn collect_quiet(id: RequestId, trace: Trace) {
+  _ = tasks.isolated(() => collect(id, trace)) catch e {
+    match e {
+      Refusal(_) => {}  // `collect` has logged it.
+      tasks.StopReport(report) => Log.line("can't examine a request: {report}")
+    }
+
+    return
+  }
 }

@@ -43,7 +43,7 @@ fn serve(options: Options) {
     options.listen.port,
     talk.options,
     port => Console.line("listening on {options.listen.line_with_port(port)}"),
-    connection => talk.handle_connection(edit connection, options.dialect),
+    connection => talk.handle_connection(edit connection, options.dialect, options.quiet_for),
     talk.send_goodbye,
     background: () => collector.watch_for_quiet_requests(options.quiet_for),
   )

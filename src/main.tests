@@ -152,6 +152,25 @@ test "a request ends by itself once it has been quiet for 30 seconds" {
   })
 }
 
+test "an identifier that's reused after the quiet time is a new request, even if saves are slow" {
+  with_server(() => {
+    report_lookups("app", "first", 1_000)
+    wait(2s)
+    expect send("app", query("a", 1, 1, "commit").repeat(2)) == "OK\nOK\n"
+    report_lookups("app", "b", 2_000)
+
+    // The sweep is still saving the first request when the others go quiet.
+    set_disk_fault(:slow(6s))
+    wait(31s)
+    early = send("app", query("a", 1, 1, "commit") + query("b", 1, 1, "{find_user}9"))
+    set_disk_fault(:ok)
+    wait(10s)
+
+    expect early + send("app", "END a\nEND b\n") == "OK\nOK\nOK 0\nOK 0\n"
+    expect headlines() == "#1 repeat total_ms=9.000 requests=2 runs=6"
+  })
+}
+
 test "a shutdown saves the requests that were open" {
   with_server(() => {
     for request in ["a", "b"] { report_lookups("app", request, 1_000) }

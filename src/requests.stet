@@ -24,8 +24,17 @@ spec fn OpenRequests.count(self, id: RequestId, shape: Shape) -> Int {
 }
 
 // Adds a statement to its request, which it opens if it's the first.
-pub fn OpenRequests.add(edit self, id: RequestId, statement: Statement, now: MonotonicTime)
-    fails Refusal {
+//
+// A request with no report after `quiet_since` has ended, even if `end_quiet` hasn't reached it
+// yet. The statement then begins a new one, and the old one's trace is returned.
+pub fn OpenRequests.add(
+  edit self,
+  id: RequestId,
+  statement: Statement,
+  now: MonotonicTime,
+  quiet_since: MonotonicTime,
+) -> Trace? fails Refusal {
+  spec has_ended = (old @open).get(id) is some(earlier) and earlier.last_report <= quiet_since
   claim never panics
 
   // A statement goes to its own request and to no other, and a new request starts with nothing.
@@ -35,20 +44,29 @@ pub fn OpenRequests.add(edit self, id: RequestId, statement: Statement, now: Mon
 
   claim every shape: Shape {
     @count(id, shape)
-      == (old self).count(id, shape) + if succeeds and shape == statement.shape { 1 } else { 0 }
+      == (if has_ended { 0 } else { (old self).count(id, shape) })
+        + if succeeds and shape == statement.shape { 1 } else { 0 }
   }
 
+  claim if has_ended { succeeds and identical(result, (old @open).get(id)?.trace) }
+  claim if succeeds and not has_ended { result is none }
   claim if not (old @open).has(id) and old @open.size < max_open_requests { succeeds }
 
   // Each report, taken or not, starts its request's quiet time again.
   claim if @open.get(id) is some(request) { request.last_report == now }
 
-  if @open.size >= max_open_requests and not @open.has(id) { fail Refusal.full }
+  is_open = @open.has(id)
+  if @open.size >= max_open_requests and not is_open { fail Refusal.full }
   edit request = @open.get_or_insert(id, OpenRequest { trace: Trace.new(), last_report: now })
+  ended = if is_open and request.last_report <= quiet_since {
+    replace(edit request.trace, Trace.new())
+  } else {
+    none
+  }
 
-  // Even a statement that's refused shows that the request is still running.
   request.last_report = now
   request.trace.add(statement)
+  ended
 }
 
 // Hands over a request's trace. If its identifier is used again, that's a new request.

@@ -23,7 +23,11 @@ pub const options: listener.Options = listener.Options {
   shutdown_timeout: 4s,
 }
 
-pub fn handle_connection(edit connection: listener.Connection, dialect: Dialect) {
+pub fn handle_connection(
+  edit connection: listener.Connection,
+  dialect: Dialect,
+  quiet_for: Duration,
+) {
   loop {
     connection.mark_idle()  // A shutdown doesn't wait for a connection that is between commands.
     line = connection.read_line(max_line_size) catch :too_long {
@@ -32,7 +36,7 @@ pub fn handle_connection(edit connection: listener.Connection, dialect: Dialect)
       continue
     }
 
-    reply = run(parse(line, dialect)) catch reason {
+    reply = run(parse(line, dialect), quiet_for) catch reason {
       // The client may be speaking another protocol, so its later lines mustn't run as commands.
       if reason is :unknown { return connection.send(error_line(reason)) }
       error_line(reason)
@@ -48,11 +52,15 @@ fn parse(line: [u8], dialect: Dialect) -> protocol.Command {
   cores.compute(() => protocol.parse(line, dialect)) else fail Refusal.not_saved
 }
 
-fn run(command: protocol.Command) -> Text {
+fn run(command: protocol.Command, quiet_for: Duration) -> Text {
   match command {
     :query(id, statement) => {
       if not config.has_memory_for_growth() { fail Refusal.full }
-      Requests.add(id, statement, Clock.monotonic())
+      now = Clock.monotonic()
+      if Requests.add(id, statement, now, quiet_since: now - quiet_for) is some(earlier) {
+        collector.collect_quiet(id, earlier)
+      }
+
       "OK\n"
     }
     :end(id) => {
