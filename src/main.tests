@@ -193,6 +193,18 @@ test "a shutdown waits for quiet requests that are being saved" {
   })
 }
 
+test "a shutdown waits for requests that END is saving" {
+  with_server(() => {
+    for request in ["a", "b", "c"] { report_lookups("app", request, 1_000) }
+    set_disk_fault(:slow(6s))
+    expect send("app", "END a\nEND b\n") == "" and send("other", "END c\n") == ""
+    send_sigterm()
+    set_disk_fault(:ok)
+    start([])
+    expect headlines() == "#1 repeat total_ms=9.000 requests=3 runs=9"
+  })
+}
+
 test "a full disk is reported, and later requests are saved" {
   with_server(() => {
     for request in ["a", "b"] { report_lookups("app", request, 1_000) }

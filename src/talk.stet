@@ -1,6 +1,7 @@
 // Handles one connection: it reads each line, runs its command, and sends the reply.
 import cores
 import net
+import tasks
 import server/config
 import server/listener
 import server/rules
@@ -58,14 +59,17 @@ fn run(command: protocol.Command, quiet_for: Duration) -> Text {
       if not config.has_memory_for_growth() { fail Refusal.full }
       now = Clock.monotonic()
       if Requests.add(id, statement, now, quiet_since: now - quiet_for) is some(earlier) {
-        collector.collect_quiet(id, earlier)
+        tasks.uncanceled(forever, () => collector.collect_quiet(id, earlier))
       }
 
       "OK\n"
     }
     :end(id) => {
       trace = Requests.end(id) else return "OK 0\n"
-      "OK {collector.collect(id, trace)}\n"
+
+      // The request is no longer open, so a shutdown has to let it be saved.
+      count = tasks.uncanceled(forever, () => collector.collect(id, trace))
+      "OK {count}\n"
     }
     :top(count, skip) => listing.write(database.state().ranking(count, skip), skip)
     :clear => {

@@ -10,6 +10,17 @@ import server/listener
 fn main() {
   program = Env.get("PROGRAM") else panic("PROGRAM isn't set")
   port = settings.port("PORT") else panic("PORT isn't set")
+  server = start(program, port)
+  timed("longest statements", () => longest_statements(port))
+  timed("longest loop", () => longest_loop(port))
+  timed("most shapes", () => most_shapes(port))
+  timed("most patterns", () => most_patterns(port))
+  timed("most open requests", () => most_open_requests(port))
+  stop(server)
+  timed("shutdown during the slowest END", () => shutdown_during_end(program, port))
+}
+
+fn start(program: Str, port: net.Port) -> exec.Child {
   arguments: List<Text> = [
     "--listen",
     "127.0.0.1:{port}",
@@ -24,19 +35,17 @@ fn main() {
   }) else panic("the server didn't start")
 
   if Exec.stream(server, :output)?.next() is none { panic("the server didn't start") }
+  server
+}
 
-  timed("longest statements", () => longest_statements(port))
-  timed("longest loop", () => longest_loop(port))
-  timed("most shapes", () => most_shapes(port))
-  timed("most patterns", () => most_patterns(port))
-  timed("most open requests", () => most_open_requests(port))
-  if exec.stop(server, :term, 60s) is not :exited(0) { panic("the server didn't stop cleanly") }
+fn stop(server: exec.Child) {
+  if exec.stop(server, :term, 120s) is not :exited(0) { panic("the server didn't stop cleanly") }
 }
 
 fn timed<E>(name: Str, check: fn() fails E) {
-  start = Clock.monotonic()
+  started = Clock.monotonic()
   check()
-  Console.print("{name}: {Clock.monotonic() - start}")
+  Console.print("{name}: {Clock.monotonic() - started}")
 }
 
 fn query(request: Str, rows: Int, text: Str) -> Text {
@@ -125,4 +134,28 @@ fn most_open_requests(port: net.Port) {
   repeats = List.filled_by(40_000, index => query("r{index / 2}", 1, "commit"))
   reports = List.filled_by(200_001, index => query("r{index}", 1, "commit"))
   check_count(exchange(port, repeats + reports), "ERR full", 1)
+}
+
+// Each of 990 shapes has eight drivers, which takes longer to examine than a shutdown gives a
+// client.
+fn shutdown_during_end(program: Str, port: net.Port) {
+  each_shape = List.filled_by(990, index => query("slow", 1, "table t{index}"))
+  var reports = List.filled(76, each_shape).join([])
+  for driver in 0..8 {
+    reports.push(query("slow", 3, "table driver{driver}"))
+    for _ in 0..3 { reports.extend(each_shape) }
+  }
+
+  server = start(program, port)
+  check_count(exchange(port, ["CLEAR"] + reports), "ERR", 0)
+  socket = net.connect("127.0.0.1", port)
+  _ = Net.write(socket.id(), "END slow\n")
+  _ = tasks.sleep(300ms)
+  stop(server)
+
+  restarted = start(program, port)
+
+  // Eight loops and a repeat for each shape.
+  check_count(exchange(port, ["TOP 100 8900"]), "#", 10)
+  stop(restarted)
 }
