@@ -28,6 +28,26 @@ spec fn is_within(finding: Finding, trace: Trace) -> Bool {
   finding.runs.size >= 3 and every run in finding.runs { trace.runs_of(finding.shape).has(run) }
 }
 
+// How many times the findings list this run of this shape.
+spec fn times_listed(findings: [Finding], shape: Shape, run: Run) -> Int {
+  findings.sum(finding => if finding.shape == shape { finding.runs.count_of(run) } else { 0 })
+}
+
+spec fn runs_listed(findings: [Finding], shape: Shape) -> Int {
+  findings.sum(finding => if finding.shape == shape { finding.runs.size } else { 0 })
+}
+
+// A request that had two findings of one pattern would count as two requests in its totals.
+spec fn are_different_patterns(findings: [Finding]) -> Bool {
+  every j in 0..findings.size {
+    every i in 0..j {
+      findings[i].shape != findings[j].shape
+        or findings[i].kind != findings[j].kind
+        or findings[i].driver?.shape != findings[j].driver?.shape
+    }
+  }
+}
+
 pub fn find_all(trace: Trace) -> List<Finding> {
   claim every finding in result { is_within(finding, trace) }
   claim every shape, runs in trace.runs {
@@ -39,13 +59,52 @@ pub fn find_all(trace: Trace) -> List<Finding> {
   claim result.sum(finding => time_of(finding.runs))
     <= trace.runs.values().sum(runs => time_of(runs))
 
+  // No run is counted twice, and at most two of a shape's runs are left out.
+  claim every shape, runs in trace.runs {
+    every run: Run { times_listed(result, shape, run) <= runs.count_of(run) }
+  }
+
+  claim every shape, runs in trace.runs { runs_listed(result, shape) >= runs.size - 2 }
+  claim are_different_patterns(result)
+
   var findings = List<Finding>()
-  for index in 0..trace.runs.size { findings.append(explain(trace, index)) }
+  for index in 0..trace.runs.size {
+    invariant every finding in findings {
+      any done in 0..index { trace.runs.key_at(done) == finding.shape }
+    }
+
+    invariant are_different_patterns(findings)
+    invariant every at in 0..trace.runs.size {
+      every run: Run {
+        times_listed(findings, trace.runs.key_at(at), run)
+          <= if at < index { trace.runs.value_at(at).count_of(run) } else { 0 }
+      }
+    }
+
+    invariant every at in 0..index {
+      runs_listed(findings, trace.runs.key_at(at)) >= trace.runs.value_at(at).size - 2
+    }
+
+    findings.append(explain(trace, index))
+  }
+
   link_nested_loops(edit findings)
   findings
 }
 
+spec fn is_same_but_for_outer(a: Finding, b: Finding) -> Bool {
+  a.kind == b.kind
+    and a.shape == b.shape
+    and a.runs == b.runs
+    and a.driver?.shape == b.driver?.shape
+    and a.driver?.rows == b.driver?.rows
+    and a.driver?.position == b.driver?.position
+}
+
 fn link_nested_loops(edit findings: List<Finding>) {
+  claim findings.size == old findings.size
+  claim every index, finding in findings { is_same_but_for_outer(finding, (old findings)[index]) }
+
   var loop_at = Map<Size, Size>()  // The index of the loop that each position's run is in.
   for index, finding in findings {
     if finding.kind is not :loop { continue }
@@ -70,12 +129,25 @@ fn explain(trace: Trace, index: Size) -> List<Finding> {
 
   claim if trace.runs.value_at(index).size >= 3 { result.size > 0 }
   claim result.sum(finding => time_of(finding.runs)) <= time_of(trace.runs.value_at(index))
+  claim every run: Run {
+    times_listed(result, trace.runs.key_at(index), run) <= trace.runs.value_at(index).count_of(run)
+  }
+
+  claim runs_listed(result, trace.runs.key_at(index)) >= trace.runs.value_at(index).size - 2
+  claim are_different_patterns(result)
 
   shape = trace.runs.key_at(index)
   var findings = List<Finding>()
   var left = copy trace.runs.value_at(index)
   var excluded: List<Size> = [index]
   while left.size >= min_runs and findings.size < max_drivers {
+    invariant are_different_patterns(findings)
+    invariant every finding in findings {
+      finding.kind is :loop and any at in excluded {
+        at < trace.runs.size and finding.driver?.shape == trace.runs.key_at(at)
+      }
+    }
+
     (driver_index, found) = likeliest_loop(trace, left, excluded) else break
     (inside, outside) = found.split(left)
     driver = Driver {
@@ -99,7 +171,9 @@ fn explain(trace: Trace, index: Size) -> List<Finding> {
 
 // Returns the index of the driver's shape, and its loop.
 fn likeliest_loop(trace: Trace, runs: [Run], excluded: [Size]) -> (Size, Loop)? {
-  claim if result is some((_, chosen)) { chosen.run_count() >= min_runs }
+  claim if result is some((index, chosen)) {
+    index < trace.runs.size and not excluded.has(index) and chosen.run_count() >= min_runs
+  }
 
   var best: (Size, Loop)? = none
   for index in 0..trace.runs.size {

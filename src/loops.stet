@@ -115,6 +115,10 @@ pub fn Loop.split(self, runs: [Run]) -> (List<Run>, List<Run>) {
   claim result.0.size == @run_count() and result.0.size + result.1.size == runs.size
   claim result.0.sum(run => run.micros) + result.1.sum(run => run.micros)
     == runs.sum(run => run.micros)
+  claim every run: Run {
+    result.0.count_of(run) + result.1.count_of(run) == runs.count_of(run)
+  }
+
   claim every run in result.0 { runs.has(run) }
   claim every run in result.1 { runs.has(run) }
 
