@@ -1,7 +1,7 @@
 // Finds the waste in one request. It's only ever given that request's trace.
 import ./loops { Loop }
 import ./shapes { Shape }
-import ./trace { Run, Trace }
+import ./trace { Run, Trace, are_apart, is_in_order }
 
 const min_runs = 3     // A shape that ran fewer times isn't worth a report.
 const max_drivers = 8  // For one shape in one request. This bounds the search.
@@ -28,6 +28,24 @@ spec fn is_within(finding: Finding, trace: Trace) -> Bool {
   finding.runs.size >= 3 and every run in finding.runs { trace.runs_of(finding.shape).has(run) }
 }
 
+// A driver is another shape, which this request ran before any of the finding's runs.
+spec fn has_earlier_driver(finding: Finding, trace: Trace) -> Bool {
+  driver = finding.driver else return finding.kind is :repeat
+  driver.shape != finding.shape
+    and every run in finding.runs { loops.results_before(trace.runs_of(driver.shape), run) > 0 }
+}
+
+// A loop's runs follow its driver's rows. A repeat's driver had at least a row for each run.
+spec fn fits_driver(finding: Finding, trace: Trace) -> Bool {
+  driver = finding.driver else return true
+  results = trace.runs_of(driver.shape)
+  match finding.kind {
+    :loop => loops.follow_rows(finding.runs, results)
+    :repeat => driver.rows >= finding.runs.size
+      and any result in results { result.rows == driver.rows }
+  }
+}
+
 // How many times the findings list this run of this shape.
 spec fn times_listed(findings: [Finding], shape: Shape, run: Run) -> Int {
   findings.sum(finding => if finding.shape == shape { finding.runs.count_of(run) } else { 0 })
@@ -50,6 +68,8 @@ spec fn are_different_patterns(findings: [Finding]) -> Bool {
 
 pub fn find_all(trace: Trace) -> List<Finding> {
   claim every finding in result { is_within(finding, trace) }
+  claim every finding in result { has_earlier_driver(finding, trace) }
+  claim every finding in result { fits_driver(finding, trace) }
   claim every shape, runs in trace.runs {
     if runs.size >= 3 {
       any finding in result { finding.shape == shape }
@@ -127,6 +147,8 @@ fn explain(trace: Trace, index: Size) -> List<Finding> {
     finding.shape == trace.runs.key_at(index) and is_within(finding, trace)
   }
 
+  claim every finding in result { has_earlier_driver(finding, trace) }
+  claim every finding in result { fits_driver(finding, trace) }
   claim if trace.runs.value_at(index).size >= 3 { result.size > 0 }
   claim result.sum(finding => time_of(finding.runs)) <= time_of(trace.runs.value_at(index))
   claim every run: Run {
@@ -141,6 +163,7 @@ fn explain(trace: Trace, index: Size) -> List<Finding> {
   var left = copy trace.runs.value_at(index)
   var excluded: List<Size> = [index]
   while left.size >= min_runs and findings.size < max_drivers {
+    invariant is_in_order(left)
     invariant are_different_patterns(findings)
     invariant every finding in findings {
       finding.kind is :loop and any at in excluded {
@@ -150,6 +173,7 @@ fn explain(trace: Trace, index: Size) -> List<Finding> {
 
     (driver_index, found) = likeliest_loop(trace, left, excluded) else break
     (inside, outside) = found.split(left)
+    proof found.follows_rows(trace.runs.value_at(driver_index), left)
     driver = Driver {
       shape: trace.runs.key_at(driver_index),
       rows: found.rows(),
@@ -171,9 +195,16 @@ fn explain(trace: Trace, index: Size) -> List<Finding> {
 
 // Returns the index of the driver's shape, and its loop.
 fn likeliest_loop(trace: Trace, runs: [Run], excluded: [Size]) -> (Size, Loop)? {
+  proved require is_in_order(runs)
+  proved require every index in 0..trace.runs.size {
+    excluded.has(index) or are_apart(trace.runs.value_at(index), runs)
+  }
+
   claim if result is some((index, chosen)) {
     index < trace.runs.size and not excluded.has(index) and chosen.run_count() >= min_runs
   }
+
+  claim if result is some((index, chosen)) { chosen.is_of(trace.runs.value_at(index), runs) }
 
   var best: (Size, Loop)? = none
   for index in 0..trace.runs.size {
@@ -190,6 +221,15 @@ fn likeliest_loop(trace: Trace, runs: [Run], excluded: [Size]) -> (Size, Loop)? 
 // A loop that skips most of its rows, as it does behind a cache, looks like a repeat. So the guess
 // is the latest earlier result with at least a row for each run.
 fn guess_driver(trace: Trace, own_index: Size, runs: [Run]) -> Driver? {
+  require own_index < trace.runs.size and runs.size > 0
+  claim if result is some(driver) {
+    driver.shape != trace.runs.key_at(own_index)
+      and driver.rows >= runs.size
+      and any earlier in trace.runs_of(driver.shape) {
+        earlier.rows == driver.rows and earlier.position < runs[0].position
+      }
+  }
+
   var best: (Size, Run)? = none
   for index in 0..trace.runs.size {
     if index == own_index { continue }

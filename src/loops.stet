@@ -3,7 +3,9 @@
 // With everything else left out, the two shapes take turns: some results of the driver, and then
 // some runs. Each such pair is a round. A plain loop has one round, and an inner loop has one for
 // each time around the outer loop.
-import ./trace { Run }
+import ./trace { Run, are_apart, is_in_order }
+
+part proofs/loops
 
 const max_runs_per_row = 3
 
@@ -25,8 +27,32 @@ pub type Loop {
   pub readonly result: Run,  // A result of the driver that was looped over.
 }
 
-// Both lists are in the order that they ran.
+pub spec fn results_before(results: [Run], run: Run) -> Int {
+  results.count(result => result.position < run.position)
+}
+
+// Equal, or off by up to a quarter (rounded up), or two or three times as many.
+spec fn is_count_for(count: Int, rows: Int) -> Bool {
+  4 * (count - rows).abs() < rows + 4 or count == 2 * rows or count == 3 * rows
+}
+
+// The runs that come between one result and the next are the right number for the rows of that
+// result, or of the last few together.
+pub spec fn follow_rows(runs: [Run], results: [Run]) -> Bool {
+  every run in runs {
+    any first in 0..results_before(results, run) {
+      is_count_for(
+        runs.count(other => results_before(results, other) == results_before(results, run)),
+        results[first..results_before(results, run)].sum(result => result.rows),
+      )
+    }
+  }
+}
+
 pub fn find(results: [Run], runs: [Run]) -> Loop? {
+  proved require is_in_order(results) and is_in_order(runs) and are_apart(results, runs)
+  claim if result is some(found) { found.is_of(results, runs) }
+
   rounds = fitting_rounds(results, runs)
   evidence = try rounds.first_where(round => round.is_evidence())
 
@@ -47,8 +73,17 @@ fn Round.is_evidence(self) -> Bool {
 }
 
 fn fitting_rounds(results: [Run], runs: [Run]) -> List<Round> {
+  proved require is_in_order(results) and is_in_order(runs) and are_apart(results, runs)
+  claim are_rounds_of(result, results, runs)
+
   var rounds = List<Round>(), first = 0, start = 0
   while first < results.size {
+    invariant 0 <= first <= results.size and 0 <= start <= runs.size
+    invariant are_rounds_of(rounds, results, runs)
+    invariant every round in rounds {
+      round.end <= start and seen_by(round, results, runs) <= first
+    }
+
     start += count_before(runs[start..], results[first].position)
     if start == runs.size { break }
 
@@ -59,7 +94,17 @@ fn fitting_rounds(results: [Run], runs: [Run]) -> List<Round> {
       runs.size
     }
 
-    if fit_round(results[first..next], start, end) is some(round) { rounds.push(round) }
+    prove first < next <= results.size and start < end <= runs.size
+    prove every at in start..end { results_before(results, runs[at]) == next } by {
+      results_before_is(results, runs[at], next)
+    }
+
+    if fit_round(results[first..next], start, end) is some(round) {
+      proof rows_are_latest(results, first, next, round.rows)
+      prove is_round_of(round, results, runs)
+      rounds.push(round)
+    }
+
     first = next
     start = end
   }
@@ -74,6 +119,15 @@ fn count_before(runs: [Run], position: Size) -> Size {
 
 // The code may loop over the latest result, or gather several and then loop over all of their rows.
 fn fit_round(results: [Run], start: Size, end: Size) -> Round? {
+  require start < end and results.size > 0
+  claim if result is some(round) {
+    round.start == start
+      and round.end == end
+      and is_count_for(end - start, round.rows)
+      and (round.rows == results[results.size - 1].rows
+        or round.rows == results.sum(each => each.rows))
+  }
+
   for fit in Fit.all {
     for used in [results.last_items(1), results] {
       rows = used.sum(result => result.rows)
@@ -121,10 +175,13 @@ pub fn Loop.split(self, runs: [Run]) -> (List<Run>, List<Run>) {
 
   claim every run in result.0 { runs.has(run) }
   claim every run in result.1 { runs.has(run) }
+  claim if is_in_order(runs) { is_in_order(result.1) }
+  claim result.0 == @runs_among(runs)
 
   var inside = List<Run>(), outside = List<Run>(), done = 0
   for index, round in @rounds {
     invariant inside.size == @rounds[..index].sum(earlier => earlier.end - earlier.start)
+    invariant inside == runs_in(@rounds[..index], runs)
 
     outside.extend(runs[done..round.start])
     inside.extend(runs[round.start..round.end])

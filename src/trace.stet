@@ -17,6 +17,25 @@ pub type Trace {
   pub readonly runs: Map<Shape, List<Run>> = Map(),  // In the order that the shapes first ran.
   pub readonly size: Size = 0,
 }
+  // Each run has a position of its own, and a shape's runs are in the order that they ran.
+  claim every _, runs in @runs {
+    is_in_order(runs) and every run in runs { run.position < @size }
+  }
+  claim every shape, runs in @runs {
+    every other, other_runs in @runs { shape == other or are_apart(runs, other_runs) }
+  }
+
+pub spec fn is_in_order(runs: [Run]) -> Bool {
+  every j in 0..runs.size {
+    every i in 0..j { runs[i].position < runs[j].position }
+  }
+}
+
+pub spec fn are_apart(runs: [Run], others: [Run]) -> Bool {
+  every run in runs {
+    every other in others { run.position != other.position }
+  }
+}
 
 pub fn Trace.new() -> Trace { Trace {} }
 

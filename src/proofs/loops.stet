@@ -1,0 +1,78 @@
+// Why a loop's runs follow its driver's rows.
+part of loops
+
+// How many of the driver's results came before the round's runs.
+spec fn seen_by(round: Round, results: [Run], runs: [Run]) -> Int {
+  if runs.get(round.start) is some(run) { results_before(results, run) } else { 0 }
+}
+
+spec fn is_latest_rows(rows: Int, results: [Run], seen: Int) -> Bool {
+  seen <= results.size
+    and any first in 0..seen { rows == results[first..seen].sum(result => result.rows) }
+}
+
+spec fn is_round_of(round: Round, results: [Run], runs: [Run]) -> Bool {
+  seen = seen_by(round, results, runs)
+  round.start < round.end <= runs.size
+    and is_count_for(round.end - round.start, round.rows)
+    and is_latest_rows(round.rows, results, seen)
+    and every at in round.start..round.end { results_before(results, runs[at]) == seen }
+}
+
+spec fn are_rounds_of(rounds: [Round], results: [Run], runs: [Run]) -> Bool {
+  (every round in rounds { is_round_of(round, results, runs) }) and every j in 0..rounds.size {
+    every i in 0..j {
+      seen_by(rounds[i], results, runs) < seen_by(rounds[j], results, runs)
+    }
+  }
+}
+
+pub spec fn Loop.is_of(self, results: [Run], runs: [Run]) -> Bool {
+  are_rounds_of(@rounds, results, runs)
+}
+
+spec fn runs_in(rounds: [Round], runs: [Run]) -> [Run] {
+  last = rounds.last() else return []
+  runs_in(rounds[..rounds.size - 1], runs)
+    + if last.start <= last.end <= runs.size { runs[last.start..last.end] } else { [] }
+}
+
+pub spec fn Loop.runs_among(self, runs: [Run]) -> [Run] { runs_in(@rounds, runs) }
+
+proof fn results_before_is(results: [Run], run: Run, count: Int) {
+  require 0 <= count <= results.size
+  require every at in 0..results.size { (results[at].position < run.position) == (at < count) }
+  claim results_before(results, run) == count
+}
+
+proof fn rows_are_latest(results: [Run], first: Int, next: Int, rows: Int) {
+  require 0 <= first < next <= results.size
+  require rows == results[next - 1].rows or rows == results[first..next].sum(result => result.rows)
+  claim is_latest_rows(rows, results, next)
+
+  prove results[next - 1..next].sum(result => result.rows) == results[next - 1].rows
+}
+
+proof fn rounds_stay_apart(rounds: [Round], results: [Run], runs: [Run]) {
+  require are_rounds_of(rounds, results, runs)
+  claim every run in runs_in(rounds, runs) {
+    any round in rounds {
+      results_before(results, run) == seen_by(round, results, runs)
+    }
+  }
+
+  claim every round in rounds {
+    runs_in(rounds, runs)
+        .count(run => results_before(results, run) == seen_by(round, results, runs))
+      == round.end - round.start
+  }
+
+  if rounds.size > 0 { rounds_stay_apart(rounds[..rounds.size - 1], results, runs) }
+}
+
+pub proof fn Loop.follows_rows(self, results: [Run], runs: [Run]) {
+  require @is_of(results, runs)
+  claim follow_rows(@runs_among(runs), results)
+
+  rounds_stay_apart(@rounds, results, runs)
+}
