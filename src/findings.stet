@@ -1,5 +1,5 @@
 // Finds the waste in one request. It's only ever given that request's trace.
-import ./loops { Loop }
+import ./loops { Loop, runs_for_each_row }
 import ./shapes { Shape }
 import ./trace { Run, Trace, are_apart, is_in_order }
 
@@ -41,9 +41,15 @@ spec fn fits_driver(finding: Finding, trace: Trace) -> Bool {
   results = trace.runs_of(driver.shape)
   match finding.kind {
     :loop => loops.follow_rows(finding.runs, results)
+      and 2 <= driver.rows <= results.sum(result => result.rows)
     :repeat => driver.rows >= finding.runs.size
       and any result in results { result.rows == driver.rows }
   }
+}
+
+// The finding is a loop of all these runs, and its driver returned exactly one row for each.
+spec fn is_exact_loop(finding: Finding, runs: [Run]) -> Bool {
+  finding.kind is :loop and finding.runs.size == runs.size and finding.driver?.rows == runs.size
 }
 
 // How many times the findings list this run of this shape.
@@ -78,6 +84,13 @@ pub fn find_all(trace: Trace) -> List<Finding> {
 
   claim result.sum(finding => time_of(finding.runs))
     <= trace.runs.values().sum(runs => time_of(runs))
+
+  // Whatever else the request ran, a query for each row of another is reported as a loop.
+  claim every shape, runs in trace.runs {
+    if any _, results in trace.runs { runs_for_each_row(runs, results) } {
+      any finding in result { finding.shape == shape and is_exact_loop(finding, runs) }
+    }
+  }
 
   // No run is counted twice, and at most two of a shape's runs are left out.
   claim every shape, runs in trace.runs {
@@ -149,6 +162,12 @@ fn explain(trace: Trace, index: Size) -> List<Finding> {
 
   claim every finding in result { has_earlier_driver(finding, trace) }
   claim every finding in result { fits_driver(finding, trace) }
+  claim every other in 0..trace.runs.size {
+    if runs_for_each_row(trace.runs.value_at(index), trace.runs.value_at(other)) {
+      result.size > 0 and is_exact_loop(result[0], trace.runs.value_at(index))
+    }
+  }
+
   claim if trace.runs.value_at(index).size >= 3 { result.size > 0 }
   claim result.sum(finding => time_of(finding.runs)) <= time_of(trace.runs.value_at(index))
   claim every run: Run {
@@ -164,6 +183,15 @@ fn explain(trace: Trace, index: Size) -> List<Finding> {
   var excluded: List<Size> = [index]
   while left.size >= min_runs and findings.size < max_drivers {
     invariant is_in_order(left)
+    invariant every finding in findings { fits_driver(finding, trace) }
+    invariant if findings.is_empty() { left == trace.runs.value_at(index) and excluded == [index] }
+    invariant every other in 0..trace.runs.size {
+      if findings.size > 0
+          and runs_for_each_row(trace.runs.value_at(index), trace.runs.value_at(other)) {
+        is_exact_loop(findings[0], trace.runs.value_at(index))
+      }
+    }
+
     invariant are_different_patterns(findings)
     invariant every finding in findings {
       finding.kind is :loop and any at in excluded {
@@ -201,13 +229,35 @@ fn likeliest_loop(trace: Trace, runs: [Run], excluded: [Size]) -> (Size, Loop)? 
   }
 
   claim if result is some((index, chosen)) {
-    index < trace.runs.size and not excluded.has(index) and chosen.run_count() >= min_runs
+    index < trace.runs.size and not excluded.has(index) and chosen.run_total() >= min_runs
   }
 
-  claim if result is some((index, chosen)) { chosen.is_of(trace.runs.value_at(index), runs) }
+  claim if result is some((index, chosen)) {
+    chosen.is_of(trace.runs.value_at(index), runs)
+      and chosen.is_counted(runs.size)
+      and 2 <= chosen.row_total() <= trace.runs.value_at(index).sum(each => each.rows)
+  }
+
+  claim every index in 0..trace.runs.size {
+    if not excluded.has(index) and runs_for_each_row(runs, trace.runs.value_at(index)) {
+      result is some((_, chosen)) and chosen.is_exact_for(runs.size)
+    }
+  }
 
   var best: (Size, Loop)? = none
   for index in 0..trace.runs.size {
+    invariant if best is some((at, chosen)) {
+      at < trace.runs.size
+        and chosen.is_of(trace.runs.value_at(at), runs)
+        and chosen.is_counted(runs.size)
+    }
+
+    invariant every done in 0..index {
+      if not excluded.has(done) and runs_for_each_row(runs, trace.runs.value_at(done)) {
+        best is some((_, chosen)) and chosen.is_exact_for(runs.size)
+      }
+    }
+
     if excluded.has(index) { continue }
     found = loops.find(trace.runs.value_at(index), runs) else continue
     if found.run_count() < min_runs { continue }

@@ -49,11 +49,23 @@ pub spec fn follow_rows(runs: [Run], results: [Run]) -> Bool {
   }
 }
 
+// The plain case of the waste: a query ran once, and then this shape ran once for each of its rows.
+pub spec fn runs_for_each_row(runs: [Run], results: [Run]) -> Bool {
+  results is [result]
+    and result.rows == runs.size >= 3
+    and every run in runs { result.position < run.position }
+}
+
 pub fn find(results: [Run], runs: [Run]) -> Loop? {
   proved require is_in_order(results) and is_in_order(runs) and are_apart(results, runs)
-  claim if result is some(found) { found.is_of(results, runs) }
+  claim if result is some(found) { found.is_of(results, runs) and found.is_counted(runs.size) }
+  claim if result is some(found) { 2 <= found.row_total() <= results.sum(each => each.rows) }
+  claim if runs_for_each_row(runs, results) {
+    result is some(found) and found.is_exact_for(runs.size)
+  }
 
   rounds = fitting_rounds(results, runs)
+  proof exact_rounds_have_a_row_for_each_run(rounds)
   evidence = try rounds.first_where(round => round.is_evidence())
 
   // A few rounds out of many can fit by chance.
@@ -75,11 +87,34 @@ fn Round.is_evidence(self) -> Bool {
 fn fitting_rounds(results: [Run], runs: [Run]) -> List<Round> {
   proved require is_in_order(results) and is_in_order(runs) and are_apart(results, runs)
   claim are_rounds_of(result, results, runs)
+  claim every round in result { is_sized(round) }
+  claim result.sum(round => round.end - round.start) <= runs.size
+  claim result.sum(round => round.rows) <= results.sum(each => each.rows)
+  claim if runs_for_each_row(runs, results) {
+    result is [round]
+      and round.fit is :exact
+      and round.rows == runs.size
+      and round.result == results[0]
+  }
 
   var rounds = List<Round>(), first = 0, start = 0
   while first < results.size {
     invariant 0 <= first <= results.size and 0 <= start <= runs.size
     invariant are_rounds_of(rounds, results, runs)
+    invariant every round in rounds { is_sized(round) }
+    invariant rounds.sum(round => round.end - round.start) <= start
+    invariant rounds.sum(round => round.rows) <= results[..first].sum(each => each.rows)
+    invariant if runs_for_each_row(runs, results) {
+      if first == 0 {
+        rounds.is_empty() and start == 0
+      } else {
+        rounds is [round]
+          and round.fit is :exact
+          and round.rows == runs.size
+          and round.result == results[0]
+      }
+    }
+
     invariant every round in rounds {
       round.end <= start and seen_by(round, results, runs) <= first
     }
@@ -128,6 +163,14 @@ fn fit_round(results: [Run], start: Size, end: Size) -> Round? {
         or round.rows == results.sum(each => each.rows))
   }
 
+  claim if result is some(round) {
+    is_sized(round) and round.rows <= results.sum(each => each.rows)
+  }
+
+  claim if results is [only] and only.rows == end - start {
+    result is some(round) and round.fit is :exact and round.result == only
+  }
+
   for fit in Fit.all {
     for used in [results.last_items(1), results] {
       rows = used.sum(result => result.rows)
@@ -155,18 +198,28 @@ fn count_exact_runs(rounds: [Round]) -> Int {
   rounds.sum(round => if round.fit is :exact { round.end - round.start } else { 0 })
 }
 
-pub fn Loop.run_count(self) -> Int { count_runs(@rounds) }
+pub fn Loop.run_count(self) -> Int {
+  claim result == @run_total()
 
-pub fn Loop.rows(self) -> Int { @rounds.sum(round => round.rows) }
+  count_runs(@rounds)
+}
+
+pub fn Loop.rows(self) -> Int {
+  claim result == @row_total()
+
+  @rounds.sum(round => round.rows)
+}
 
 // Of two drivers, the likelier has the higher score. A tie goes to the later result.
 pub fn Loop.score(self) -> (Bool, Int, Int, Size) {
+  claim result.0 == @is_mostly_exact and result.1 == @exact_total()
+
   (@is_mostly_exact, count_exact_runs(@rounds), @run_count(), @result.position)
 }
 
 // Splits the runs that `find` was given into those in the loop and the rest.
 pub fn Loop.split(self, runs: [Run]) -> (List<Run>, List<Run>) {
-  claim result.0.size == @run_count() and result.0.size + result.1.size == runs.size
+  claim result.0.size == @run_total() and result.0.size + result.1.size == runs.size
   claim result.0.sum(run => run.micros) + result.1.sum(run => run.micros)
     == runs.sum(run => run.micros)
   claim every run: Run {

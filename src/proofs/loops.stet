@@ -76,3 +76,43 @@ pub proof fn Loop.follows_rows(self, results: [Run], runs: [Run]) {
 
   rounds_stay_apart(@rounds, results, runs)
 }
+
+spec fn is_sized(round: Round) -> Bool {
+  round.start < round.end
+    and round.result.rows <= round.rows
+    and (round.fit is :close or round.rows == round.end - round.start)
+}
+
+pub spec fn Loop.row_total(self) -> Int {
+  opaque
+  @rounds.sum(round => round.rows)
+}
+
+pub spec fn Loop.run_total(self) -> Int {
+  opaque
+  @rounds.sum(round => round.end - round.start)
+}
+
+pub spec fn Loop.exact_total(self) -> Int {
+  opaque
+  @rounds.sum(round => if round.fit is :exact { round.end - round.start } else { 0 })
+}
+
+// The loop has no more than the `count` runs that it was found among. If they all fit exactly, it
+// has a row for each.
+pub spec fn Loop.is_counted(self, count: Int) -> Bool {
+  @exact_total() <= @run_total() <= count and (@exact_total() < count or @row_total() == count)
+}
+
+// No loop among `count` runs scores higher than this, apart from its position.
+pub spec fn Loop.is_exact_for(self, count: Int) -> Bool {
+  @is_mostly_exact and @exact_total() == count
+}
+
+proof fn exact_rounds_have_a_row_for_each_run(rounds: [Round]) {
+  require every round in rounds { is_sized(round) }
+
+  spec exact = rounds.sum(round => if round.fit is :exact { round.end - round.start } else { 0 })
+  spec all = rounds.sum(round => round.end - round.start)
+  claim exact <= all and (exact < all or rounds.sum(round => round.rows) == all)
+}
