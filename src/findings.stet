@@ -52,6 +52,25 @@ spec fn is_exact_loop(finding: Finding, runs: [Run]) -> Bool {
   finding.kind is :loop and finding.runs.size == runs.size and finding.driver?.rows == runs.size
 }
 
+// A loop is nested just when the result that it loops over came from a loop, and `outer` is what
+// drove that one.
+spec fn has_right_outer(finding: Finding, findings: [Finding]) -> Bool {
+  driver = finding.driver else return true
+  if driver.outer is some(outer) {
+    finding.kind is :loop and any other in findings {
+      loops_at(other, driver.position)
+        and other.shape == driver.shape
+        and other.driver?.shape == outer
+    }
+  } else {
+    finding.kind is :repeat or every other in findings { not loops_at(other, driver.position) }
+  }
+}
+
+spec fn loops_at(finding: Finding, position: Int) -> Bool {
+  finding.kind is :loop and any run in finding.runs { run.position == position }
+}
+
 // How many times the findings list this run of this shape.
 spec fn times_listed(findings: [Finding], shape: Shape, run: Run) -> Int {
   findings.sum(finding => if finding.shape == shape { finding.runs.count_of(run) } else { 0 })
@@ -92,6 +111,8 @@ pub fn find_all(trace: Trace) -> List<Finding> {
     }
   }
 
+  claim every finding in result { has_right_outer(finding, result) }
+
   // No run is counted twice, and at most two of a shape's runs are left out.
   claim every shape, runs in trace.runs {
     every run: Run { times_listed(result, shape, run) <= runs.count_of(run) }
@@ -104,6 +125,10 @@ pub fn find_all(trace: Trace) -> List<Finding> {
   for index in 0..trace.runs.size {
     invariant every finding in findings {
       any done in 0..index { trace.runs.key_at(done) == finding.shape }
+    }
+
+    invariant every finding in findings {
+      is_within(finding, trace) and is_unlinked(finding, trace)
     }
 
     invariant are_different_patterns(findings)
@@ -121,8 +146,25 @@ pub fn find_all(trace: Trace) -> List<Finding> {
     findings.append(explain(trace, index))
   }
 
+  prove every finding in findings {
+    every other in findings {
+      if finding.kind is :loop
+          and finding.driver is some(driver)
+          and loops_at(other, driver.position) {
+        other.shape == driver.shape
+      }
+    }
+  }
+
   link_nested_loops(edit findings)
   findings
+}
+
+spec fn is_unlinked(finding: Finding, trace: Trace) -> Bool {
+  driver = finding.driver else return finding.kind is :repeat
+  driver.outer is none
+    and (finding.kind is :repeat
+      or any result in trace.runs_of(driver.shape) { result.position == driver.position })
 }
 
 spec fn is_same_but_for_outer(a: Finding, b: Finding) -> Bool {
@@ -135,16 +177,50 @@ spec fn is_same_but_for_outer(a: Finding, b: Finding) -> Bool {
 }
 
 fn link_nested_loops(edit findings: List<Finding>) {
+  proved require every finding in findings {
+    finding.driver?.outer is none and (finding.kind is :repeat or finding.driver is not none)
+  }
+
+  proved require every finding in findings {
+    every other in findings {
+      if finding.kind is :loop
+          and finding.driver is some(driver)
+          and loops_at(other, driver.position) {
+        other.shape == driver.shape
+      }
+    }
+  }
+
+  claim every finding in findings { has_right_outer(finding, old findings) }
   claim findings.size == old findings.size
   claim every index, finding in findings { is_same_but_for_outer(finding, (old findings)[index]) }
 
   var loop_at = Map<Size, Size>()  // The index of the loop that each position's run is in.
   for index, finding in findings {
+    invariant every position, at in loop_at {
+      at < findings.size and loops_at(findings[at], position)
+    }
+
+    invariant every done in 0..index {
+      findings[done].kind is :repeat
+        or every run in findings[done].runs { loop_at.has(run.position) }
+    }
+
     if finding.kind is not :loop { continue }
     for run in finding.runs { loop_at[run.position] = index }
   }
 
   for index in 0..findings.size {
+    invariant findings.size == old findings.size
+    invariant every at, finding in findings {
+      is_same_but_for_outer(finding, (old findings)[at])
+        and if at < index {
+          has_right_outer(finding, old findings)
+        } else {
+          finding.driver?.outer is none
+        }
+    }
+
     if findings[index].kind is not :loop { continue }
     outer_index = loop_at.get(findings[index].driver?.position else continue) else continue
     outer = copy findings[outer_index].driver?.shape
@@ -168,6 +244,7 @@ fn explain(trace: Trace, index: Size) -> List<Finding> {
     }
   }
 
+  claim every finding in result { is_unlinked(finding, trace) }
   claim if trace.runs.value_at(index).size >= 3 { result.size > 0 }
   claim result.sum(finding => time_of(finding.runs)) <= time_of(trace.runs.value_at(index))
   claim every run: Run {
@@ -183,6 +260,7 @@ fn explain(trace: Trace, index: Size) -> List<Finding> {
   var excluded: List<Size> = [index]
   while left.size >= min_runs and findings.size < max_drivers {
     invariant is_in_order(left)
+    invariant every finding in findings { is_unlinked(finding, trace) }
     invariant every finding in findings { fits_driver(finding, trace) }
     invariant if findings.is_empty() { left == trace.runs.value_at(index) and excluded == [index] }
     invariant every other in 0..trace.runs.size {
@@ -274,6 +352,7 @@ fn guess_driver(trace: Trace, own_index: Size, runs: [Run]) -> Driver? {
   require own_index < trace.runs.size and runs.size > 0
   claim if result is some(driver) {
     driver.shape != trace.runs.key_at(own_index)
+      and driver.outer is none
       and driver.rows >= runs.size
       and any earlier in trace.runs_of(driver.shape) {
         earlier.rows == driver.rows and earlier.position < runs[0].position

@@ -158,6 +158,7 @@ fn fit_round(results: [Run], start: Size, end: Size) -> Round? {
   claim if result is some(round) {
     round.start == start
       and round.end == end
+      and results.has(round.result)
       and is_count_for(end - start, round.rows)
       and (round.rows == results[results.size - 1].rows
         or round.rows == results.sum(each => each.rows))

@@ -15,6 +15,7 @@ spec fn is_round_of(round: Round, results: [Run], runs: [Run]) -> Bool {
   seen = seen_by(round, results, runs)
   round.start < round.end <= runs.size
     and is_count_for(round.end - round.start, round.rows)
+    and results.has(round.result)
     and is_latest_rows(round.rows, results, seen)
     and every at in round.start..round.end { results_before(results, runs[at]) == seen }
 }
@@ -28,7 +29,7 @@ spec fn are_rounds_of(rounds: [Round], results: [Run], runs: [Run]) -> Bool {
 }
 
 pub spec fn Loop.is_of(self, results: [Run], runs: [Run]) -> Bool {
-  are_rounds_of(@rounds, results, runs)
+  are_rounds_of(@rounds, results, runs) and results.has(@result)
 }
 
 spec fn runs_in(rounds: [Round], runs: [Run]) -> [Run] {
