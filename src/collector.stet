@@ -17,9 +17,7 @@ pub fn collect(id: RequestId, trace: Trace) -> Size fails Refusal {
   found = cores.compute(() => findings.find_all(trace)) else fail Refusal.not_saved
   if found.is_empty() { return 0 }
 
-  database.change(rules.no_caller(), (state, _) => {
-    for finding in found { state.record(id, finding) }
-  }) catch e {
+  database.change(rules.no_caller(), (state, _) => state.record_all(id, found)) catch e {
     Log.line("can't save a request's patterns: {e}")
     fail Refusal.not_saved
   }

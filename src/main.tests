@@ -227,6 +227,63 @@ test "whatever fails, a confirmed request is kept, and a retry doesn't count it 
   })
 }
 
+type Request = a | b
+type Step = report(Request) | end(Request) | go_quiet | clear | lose_power | restart
+type Steps = List<Step> where it.size <= 12
+
+// What the server should hold, if each report is two runs of one shape that take 1 ms each.
+type Model { open: [Int; 2] = [0, 0], requests: Int = 0, runs: Int = 0 }
+
+// Returns the number of patterns that the request had.
+fn Model.end(edit self, request: Request) -> Int {
+  runs = replace(edit @open[Int(request)], 0)
+  if runs < 3 { return 0 }
+  @requests += 1
+  @runs += runs
+  1
+}
+
+test "the totals agree with a plain count, through ends, clears, crashes and restarts" (
+  steps: Steps,
+) {
+  with_server(() => {
+    var model = Model {}
+    for number, step in steps {
+      app = "app-{number}"
+      match step {
+        :report(request) => {
+          expect send(app, query(request.name, 1_000, 1, "commit").repeat(2)) == "OK\nOK\n"
+          model.open[Int(request)] += 2
+        }
+        :end(request) => expect send(app, "END {request.name}\n") == "OK {model.end(request)}\n"
+        :go_quiet => wait(32s)
+        :clear => {
+          expect send(app, "CLEAR\n") == "OK\n"
+          model = Model { open: model.open }
+        }
+        :lose_power => {
+          power_loss()
+          model.open = [0, 0]
+        }
+        :restart => send_sigterm()
+      }
+
+      if step is :go_quiet | :restart {
+        for request in Request.all { _ = model.end(request) }
+      }
+
+      if step is :lose_power | :restart { start([]) }
+      listing = send("reader-{number}", "TOP\n")
+      totals = "total_ms={model.runs}.000 requests={model.requests} runs={model.runs}"
+      expect if model.requests == 0 {
+        listing == "OK 0\n"
+      } else {
+        listing.starts_with("OK 3\n#1 repeat {totals}\n")
+      }
+    }
+  })
+}
+
 test "no literal is in a reply, a file or the log, even from a report that's refused" {
   with_server(() => {
     since = checkpoint()

@@ -21,6 +21,15 @@ pub data Pattern {
   slowest: Example,  // The request that spent longest in this pattern.
 }
 
+fn Pattern.continues(self, earlier: Pattern) -> Bool {
+  @kind == earlier.kind
+    and @shape == earlier.shape
+    and @driver == earlier.driver
+    and @requests >= earlier.requests
+    and @runs >= earlier.runs
+    and @micros >= earlier.micros
+}
+
 pub data Example { request: RequestId, runs: Size, micros: Int }
 
 type PatternKey = [u8; 32]
@@ -41,13 +50,89 @@ pub type State {
 pub State is store.Tables
 
 pub State is saved_state.Stored {
-  fn rules(_before: State, _after: State, edit _tx: saved_state.Tx) {}
+  fn rules(before: State, after: State, edit tx: saved_state.Tx) {
+    is_cleared_or_full = after.patterns.size() == 0 or after.patterns.size() >= max_patterns
+    totals_only_grow = is_cleared_or_full
+      or after.patterns.all_changes(before.patterns, (_, was, now) => {
+        was is none or (was is some(earlier) and now is some(later) and later.continues(earlier))
+      })
+
+    kept = tx.keeps_rule(
+      "a pattern keeps what it has, unless all are cleared or the table is full",
+      totals_only_grow,
+    )
+    proved require kept
+  }
 }
 
 pub const database = saved_state.Database<State>.new()
 
+// Each total has grown by what the finding had, from nothing if the pattern is new.
+spec fn has_added(before: Pattern?, after: Pattern, request: RequestId, finding: Finding) -> Bool {
+  micros = finding.runs.sum(run => run.micros)
+  after.requests == (before?.requests else 0) + 1
+    and after.runs == (before?.runs else 0) + finding.runs.size
+    and after.micros == (before?.micros else 0) + micros
+    and after.driver_rows == (before?.driver_rows else 0) + (finding.driver?.rows else 0)
+    and after.outer == (finding.driver?.outer else before?.outer)
+    and if before is some(earlier) and earlier.slowest.micros >= micros {
+      after.slowest == earlier.slowest
+    } else {
+      after.slowest.request == request
+        and after.slowest.micros == micros
+        and after.slowest.runs == finding.runs.size
+    }
+    and if before is some(earlier) {
+      after.kind == earlier.kind and after.shape == earlier.shape and after.driver == earlier.driver
+    } else {
+      after.kind == finding.kind
+        and after.shape == finding.shape
+        and after.driver == finding.driver?.shape
+    }
+}
+
+spec fn State.is_cheapest(self, key: PatternKey) -> Bool {
+  @patterns.row(key) is some(pattern) and every other: PatternKey {
+    if @patterns.row(other) is some(rival) { pattern.micros <= rival.micros }
+  }
+}
+
+spec fn State.continues(self, earlier: State) -> Bool {
+  @patterns.size() >= max_patterns or every key: PatternKey {
+    if earlier.patterns.row(key) is some(was) {
+      @patterns.row(key) is some(now) and now.continues(was)
+    }
+  }
+}
+
+pub fn State.record_all(edit self, request: RequestId, found: [Finding]) {
+  claim @patterns.has_same_origin(old @patterns) and @continues(old self)
+
+  for finding in found {
+    invariant @patterns.has_same_origin(old @patterns) and @continues(old self)
+
+    @record(request, finding)
+  }
+}
+
 // Adds one of a request's findings to its pattern.
-pub fn State.record(edit self, request: RequestId, finding: Finding) {
+fn State.record(edit self, request: RequestId, finding: Finding) {
+  spec own = key_of(finding)
+  spec needs_room = (old @patterns).row(own) is none and (old @patterns).size() >= 10_000
+  claim @patterns.row(own) is some(after)
+    and has_added((old @patterns).row(own), after, request, finding)
+
+  // No other pattern changes, except that the cheapest makes way when the table is full.
+  claim every other: PatternKey {
+    other == own
+      or @patterns.row(other) == (old @patterns).row(other)
+      or (needs_room and @patterns.row(other) is none and (old self).is_cheapest(other))
+  }
+
+  claim @patterns.size()
+    == (old @patterns).size()
+      + if (old @patterns).row(own) is none and not needs_room { 1 } else { 0 }
+
   key = key_of(finding)
   example = Example { request, runs: finding.runs.size, micros: finding.micros() }
   if not @patterns.has(key) { @make_room() }
@@ -79,19 +164,64 @@ fn key_of(finding: Finding) -> PatternKey {
 // A new pattern always gets in, since it may be about to become a costly one.
 fn State.make_room(edit self) {
   if @patterns.size() < max_patterns { return }
-  for key in @patterns.all_by(it => it.micros).limit(1).keys() { @patterns.remove(key) }
+  @patterns.remove(@cheapest() else panic("a full table has no rows"))
+}
+
+fn State.cheapest(self) -> PatternKey? {
+  claim if result is some(key) { @is_cheapest(key) }
+
+  @patterns.all_by(it => it.micros).limit(1).keys().first()
 }
 
 // Returns the patterns that took the most time, in order, after the first `skip` of them.
 pub fn State.ranking(self, count: Size, skip: Size) -> List<Pattern> {
-  var page = List<Pattern>(), rank = 0
-  for row in @patterns.all_by(it => it.micros).reversed() {
-    if page.size == count { break }
-    if rank >= skip { page.push(row.value()) }
-    rank += 1
+  claim every index, pattern in result {
+    @patterns.row(@costliest(skip + count)[skip + index]) == pattern
   }
 
-  page
+  claim result.size == max(@costliest(skip + count).size - skip, 0)
+  claim every j in 0..result.size {
+    every i in 0..j { result[i].micros >= result[j].micros }
+  }
+
+  // The first page leaves out no pattern that cost more than one that it lists.
+  claim every key: PatternKey {
+    if skip == 0 and @patterns.row(key) is some(saved) and not result.has(saved) {
+      result.size == count and every listed in result { listed.micros >= saved.micros }
+    }
+  }
+
+  keys = @costliest(skip + count)
+  keys[min(skip, keys.size)..].map(
+    key => @patterns.get(key) else panic("the index has a key with no row")
+  )
 }
 
-pub fn State.clear(edit self) { @patterns.clear() }
+spec fn State.cost(self, key: PatternKey) -> Int { @patterns.row(key)?.micros else 0 }
+
+fn State.costliest(self, count: Int) -> List<PatternKey> {
+  require count >= 0
+  claim result.size <= count
+  claim every other: PatternKey {
+    result.size == count or @patterns.row(other) is none or result.has(other)
+  }
+
+  claim every key in result { @patterns.row(key) is not none }
+  claim every j in 0..result.size {
+    every i in 0..j { @cost(result[i]) >= @cost(result[j]) }
+  }
+
+  claim every other: PatternKey {
+    if @patterns.row(other) is not none and not result.has(other) {
+      every key in result { @cost(key) >= @cost(other) }
+    }
+  }
+
+  @patterns.all_by(it => it.micros).reversed().limit(count).keys()
+}
+
+pub fn State.clear(edit self) {
+  claim @patterns.size() == 0
+
+  @patterns.clear()
+}

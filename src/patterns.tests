@@ -84,3 +84,35 @@ test "when the table is full, a new pattern replaces the cheapest" {
   state.record("r", finding("new", 5))
   expect names(state.ranking(9, max_patterns - 2)) == "t1 new"
 }
+
+type Tied = Int where 0 <= it <= 2
+
+test "the pages list each pattern once, even when totals tie" (times: List<Tied>) {
+  var state = State {}
+  for index, micros in times { state.record("r", finding("t{index}", micros)) }
+
+  var listed = List<Pattern>()
+  for skip in 0..times.size + 1 by 3 { listed.append(state.ranking(3, skip)) }
+  expect listed.map(pattern => copy pattern.shape.text).sorted()
+    == List.filled_by(times.size, index => "t{index}").sorted()
+  expect listed == state.ranking(times.size, 0)
+}
+
+test "a change that drops a pattern or lowers a total is refused, and others aren't" {
+  var before = State {}
+  before.record_all("r", [finding("a", 5), finding("b", 5)])
+  key = key_of(finding("a", 0))
+
+  var after = copy before, tx = saved_state.fake_tx("", Moment.epoch())
+  change = each("add", "clear", "drop", "lower", "rename")
+  match change {
+    "add" => after.record_all("r", [finding("a", 1), finding("c", 1)])
+    "clear" => after.clear()
+    "drop" => after.patterns.remove(key)
+    "lower" => _ = after.patterns.update(key, pattern => { pattern.micros -= 1 })
+    else => _ = after.patterns.update(key, pattern => { pattern.kind = :loop })
+  }
+
+  saved_state.run_rules(before, after, edit tx)
+  expect (tx.broken_rule is none) == (change is "add" | "clear")
+}
