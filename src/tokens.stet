@@ -19,7 +19,7 @@ const hex_digits = ascii_set("0123456789abcdefABCDEF_")
 const postgres_symbols =
   word_list("<=> <-> ->> #>> !~* <= >= <> != :: => || && -> #> @> <@ @@ << >> ~* !~")
 
-const mysql_symbols = word_list("<=> ->> /*! <= >= <> != := || && -> << >>")
+const mysql_symbols = word_list("<=> ->> <= >= <> != := || && -> << >>")
 
 pub fn word_list(text: Str) -> List<Text> { text.words().map(word => copy word) }
 
@@ -34,7 +34,12 @@ pub fn split(text: Str, dialect: Dialect) -> List<Token> {
   }
 }
 
-type Scanner { text: Str, dialect: Dialect, at: Size = 0 }
+type Scanner {
+  text: Str,
+  dialect: Dialect,
+  at: Size = 0,
+  is_in_code_comment: Bool = false,  // Between MySQL's `/*!` and its `*/`.
+}
 
 fn Scanner.rest(self) -> [u8] { @text.bytes[@at..] }
 
@@ -51,6 +56,8 @@ fn Scanner.read_token(edit self) -> Token {
       @at += 2
       @read_string(has_escapes: @dialect is :mysql)
     }
+    ['/', '*', '!', ..] if @dialect is :mysql => @read_code_comment_mark("/*!")
+    ['*', '/', ..] if @is_in_code_comment => @read_code_comment_mark("*/")
     [first, ..] if is_word_byte(first) => @read_word()
     ['!'..='~', ..] if @rest()[0] is not '\\' | '`' => @read_symbol()
     else => fail Refusal.unreadable
@@ -94,6 +101,14 @@ fn Scanner.skip_block_comment(edit self) {
       else => @at += 1
     }
   }
+}
+
+// The end has to be one token, or the `/` of `*/*` would open a comment, which a literal could
+// close.
+fn Scanner.read_code_comment_mark(edit self, mark: Str) -> Token {
+  @is_in_code_comment = mark == "/*!"
+  @at += mark.size
+  :symbol(mark)
 }
 
 // ## Values

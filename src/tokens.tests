@@ -50,7 +50,13 @@ test "MySQL has backticks, strings in double quotes, and escapes" {
   expect show("`Ann` `a``b` \"c\\\" d\" x 'e\\' f' y", :mysql) == "`Ann` `a``b` ? x ? y"
   expect show("a /* b /* c */ d # e\rf\ng -- h\ni--1", :mysql) == "a d g i - - ?"
   expect show("_binary 'a', _utf8mb4\"b\", _id", :mysql) == "? , ? , _id"
-  expect show("/*! '*/ a /*' */", :mysql) == "/*! ? * /"
+  expect show("/*! '*/ a /*' */", :mysql) == "/*! ? */"
+}
+
+test "a star after the end of a comment that MySQL runs doesn't open another comment" {
+  expect show("/*! a */* from t where b = '*/ ann -- '", :mysql) == "/*! a */ * from t where b = ?"
+  expect show("/*! a */ */* ann */ b", :mysql) == "/*! a */ * b"
+  expect show("a*/* ann */b", each(Dialect.all)) == "a * b"
 }
 
 test "digits in a name are kept, and a word after a number is its own token" {
