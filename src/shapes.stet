@@ -46,7 +46,7 @@ fn fold_values(parts: [Token]) -> List<Token> {
       while ends_with_sign(folded) { _ = folded.pop() }
       folded.push(:value)
       at += length
-      at += cast_length(parts[at..])
+      while starts_with_cast(parts[at..]) { at += 2 }
     } else {
       folded.push(parts[at])
       at += 1
@@ -77,12 +77,12 @@ fn ends_with_sign(parts: [Token]) -> Bool {
 
 // Drivers write `'2027-01-07'::date` for one row and `null` for the next, so a cast to a one-word
 // type is part of its literal.
-fn cast_length(rest: [Token]) -> Size {
+fn starts_with_cast(rest: [Token]) -> Bool {
   match rest {
-    [:symbol("::"), _, :symbol("(" | "[" | "."), ..] => 0
-    [:symbol("::"), _, :word("with" | "without" | "precision" | "varying"), ..] => 0
-    [:symbol("::"), :word(_), ..] => 2
-    else => 0
+    [:symbol("::"), _, :symbol("(" | "[" | "."), ..] => false
+    [:symbol("::"), _, :word("with" | "without" | "precision" | "varying"), ..] => false
+    [:symbol("::"), :word(_), ..] => true
+    else => false
   }
 }
 

@@ -13,6 +13,11 @@ test "signs, constants, casts and placeholders are all values" {
     == "select ? from t where a = ? and b - ? between ? and ?"
 }
 
+test "a value's own cast makes no difference when the statement casts it again" {
+  value = each("null", "'2027-01-07'", "'2027-01-07T09:00'::timestamp", "-1::int::text")
+  expect shape("a = {value}::date and b = {value}::numeric(9)") == "a = ? and b = ?::numeric(?)"
+}
+
 test "what only looks like a value is kept" {
   for statement in [
     "a is null or b is not null",

@@ -179,7 +179,7 @@ fn is_word_byte(byte: u8) -> Bool {
   byte is 'a'..='z' | 'A'..='Z' | '0'..='9' | '_' | '$' | 128..=255
 }
 
-// A word may turn out to be a string's prefix, as in `x'ff'`, or in MySQL's `_binary 'text'`.
+// A word may turn out to be a string's prefix, as in `x'ff'`, or in MySQL's `_binary x'ff'`.
 fn Scanner.read_word(edit self) -> Token {
   start = @at
   @skip_to(byte => not is_word_byte(byte))
@@ -190,6 +190,8 @@ fn Scanner.read_word(edit self) -> Token {
 
   if @dialect is :mysql and word.starts_with("_") {
     @skip_gap()
+    if @rest() is ['0', 'x' | 'b', ..] { return @read_number() }
+    if @rest() is ['x' | 'X' | 'b' | 'B', '\'', ..] { @at += 1 }
     if @is_at_string() { return @read_string(has_escapes: true) }
   }
 

@@ -50,6 +50,8 @@ test "MySQL has backticks, strings in double quotes, and escapes" {
   expect show("`Ann` `a``b` \"c\\\" d\" x 'e\\' f' y", :mysql) == "`Ann` `a``b` ? x ? y"
   expect show("a /* b /* c */ d # e\rf\ng -- h\ni--1", :mysql) == "a d g i - - ?"
   expect show("_binary 'a', _utf8mb4\"b\", _id", :mysql) == "? , ? , _id"
+  expect show("_binary X'ff', _binary 0xff, _latin1 b'01', _id x, _id 1", :mysql)
+    == "? , ? , ? , _id x , _id ?"
   expect show("/*! '*/ a /*' */", :mysql) == "/*! ? */"
 }
 
