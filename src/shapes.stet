@@ -146,7 +146,19 @@ fn is_repeated_row(output: [Token], start: Size) -> Bool {
   previous >= 1
     and output[comma] is :symbol(",")
     and output[previous - 1] is :word("values" | "value") | :symbol(",")
-    and output[previous..comma] == output[start..]
+    and ends_with(output[..comma], output[start..])
+}
+
+// Going backward, a comparison can't get past the earlier row's opening bracket. Going forward, it
+// could follow a long run of `,(` again at each `)`.
+fn ends_with(parts: [Token], row: [Token]) -> Bool {
+  require row.size <= parts.size
+
+  for back in 1..=row.size {
+    if parts[parts.size - back] != row[row.size - back] { return false }
+  }
+
+  true
 }
 
 // ## Text

@@ -87,6 +87,7 @@ fn longest_statements(port: net.Port) {
     "select 1 where a in ({"1,".repeat(524_000)}1)",
     "insert into t values {"(1),".repeat(262_000)}(1)",
     "select {"(".repeat(524_000)}{")".repeat(524_000)}",
+    "select {",(".repeat(349_000)}{")".repeat(349_000)}",
     "select {"a,".repeat(524_000)}a",
     "select {"-+".repeat(524_000)}1",
     "select {"/*".repeat(262_000)}{"*/".repeat(262_000)}",
@@ -94,11 +95,15 @@ fn longest_statements(port: net.Port) {
   ]
 
   reports = texts.flat_map(text => List.filled(3, query("long", 1, text)))
+  started = Clock.monotonic()
   replies = exchange(port, reports + ["END long", "TOP", "CLEAR"])
+
+  // These take about 3 seconds, and over a minute if the time for one grows with its size squared.
+  if Clock.monotonic() - started > 40s { panic("the longest statements took too long") }
   check_count(replies, "ERR", 0)
   check_count(replies, "  query   select ? where a in (?)", 1)
   check_count(replies, "  query   insert into t values (?)", 1)
-  check_count(replies, "#", 6)  // The signed number and the string share a shape.
+  check_count(replies, "#", 7)  // The signed number and the string share a shape.
 }
 
 fn longest_loop(port: net.Port) {
