@@ -16,6 +16,9 @@ pub type Command =
   | clear
 
 pub fn parse(line: [u8], dialect: Dialect) -> Command {
+  claim never panics
+  claim terminates
+
   (name, arguments) = next_word(line)
   match name {
     "QUERY" => parse_query(arguments, dialect)

@@ -15,6 +15,9 @@ pub type Shape { pub readonly text: Text }
 pub Shape is store.Row
 
 pub fn shape_of(statement: Str, dialect: Dialect) -> Shape {
+  claim never panics
+  claim terminates
+
   var parts = collapse_lists(fold_values(tokens.split(statement, dialect)))
   while parts.last() is some(:symbol(";")) { _ = parts.pop() }
   if parts.is_empty() { fail Refusal.unreadable }
@@ -91,43 +94,83 @@ fn starts_with_cast(rest: [Token]) -> Bool {
 // A bracket that's still open. `items` has the position in the output where each item starts.
 type Bracket { start: Size, items: List<Size> }
 
-// Drops each value in brackets that repeats the one before it, and each row that does, so that
-// `values (1, 2), (3, 4)` becomes `values (?)`.
-fn collapse_lists(parts: [Token]) -> List<Token> {
-  var output = List<Token>(), open = List<Bracket>()
-  for part in parts {
-    match part {
-      :symbol("(" | "[") => {
-        start = if output is [.., :word("row")] { output.size - 1 } else { output.size }
-        output.push(part)
-        open.push(Bracket { start, items: [output.size] })
-      }
-      :symbol(",") if not open.is_empty() => {
-        edit bracket = open[open.size - 1]
-        bracket.drop_repeated_item(edit output)
-        output.push(part)
-        bracket.items.push(output.size)
-      }
-      :symbol(")" | "]") if not open.is_empty() => {
-        var bracket = open.remove(open.size - 1)
-        if is_empty_list(output) { output.push(:value) }
-        bracket.drop_repeated_item(edit output)
-        output.push(part)
-        if is_repeated_row(output, bracket.start) {
-          output.truncate(bracket.start - 1)
-
-          // In a subquery, that row had begun an item of the outer bracket.
-          if not open.is_empty() { _ = open[open.size - 1].items.pop() }
-        }
-      }
-      else => output.push(part)
+type Collapser { output: List<Token> = [], open: List<Bracket> = [] }
+  claim every bracket in @open { bracket.lies_in(@output) }
+  claim every j in 0..@open.size {
+    every i in 0..j {
+      every item in @open[i].items { item <= @open[j].start }
     }
   }
 
-  output
+// Its first item follows its opening bracket, and each of the others follows a later comma.
+spec fn Bracket.lies_in(self, output: [Token]) -> Bool {
+  @items.size > 0
+    and (every item in @items { @start < item <= output.size })
+    and (every j in 0..@items.size {
+      every i in 0..j { @items[i] < @items[j] }
+    })
+    and output[@items[0] - 1] is :symbol("(" | "[")
+    and every at in 1..@items.size { output[@items[at] - 1] is :symbol(",") }
+}
+
+// Drops each value in brackets that repeats the one before it, and each row that does, so that
+// `values (1, 2), (3, 4)` becomes `values (?)`.
+fn collapse_lists(parts: [Token]) -> List<Token> {
+  var collapser = Collapser {}
+  for part in parts { collapser.add(part) }
+  collapser.output
+}
+
+fn Collapser.add(edit self, part: Token) {
+  match part {
+    :symbol("(" | "[") => @open_bracket(part)
+    :symbol(",") if not @open.is_empty() => @next_item(part)
+    :symbol(")" | "]") if not @open.is_empty() => @close_bracket(part)
+    else => @output.push(part)
+  }
+}
+
+fn Collapser.open_bracket(edit self, part: Token) {
+  proved require part is :symbol("(" | "[")
+  claim never panics
+
+  start = if @output is [.., :word("row")] { @output.size - 1 } else { @output.size }
+  @output.push(part)
+  @open.push(Bracket { start, items: [@output.size] })
+}
+
+fn Collapser.next_item(edit self, part: Token) {
+  proved require part is :symbol(",") and @open.size > 0
+  claim never panics
+
+  edit bracket = @open[@open.size - 1]
+  bracket.drop_repeated_item(edit @output)
+  @output.push(part)
+  bracket.items.push(@output.size)
+}
+
+fn Collapser.close_bracket(edit self, part: Token) {
+  proved require @open.size > 0
+  claim never panics
+
+  var bracket = @open.remove(@open.size - 1)
+  if is_empty_list(@output) { @output.push(:value) }
+  bracket.drop_repeated_item(edit @output)
+  @output.push(part)
+  if is_repeated_row(@output, bracket.start) {
+    @output.truncate(bracket.start - 1)
+
+    // In a subquery, that row had begun an item of the outer bracket.
+    if @open.last()?.items.last() == bracket.start { _ = @open[@open.size - 1].items.pop() }
+  }
 }
 
 fn Bracket.drop_repeated_item(edit self, edit output: List<Token>) {
+  proved require @lies_in(output)
+  claim never panics
+  claim @lies_in(output) and @start == old @start and output.is_prefix_of(old output)
+  claim @items.is_prefix_of(old @items)
+
   [.., previous, last] = @items else return
   if output[previous..last - 1] == output[last..] and output[last..].has(:value) {
     output.truncate(last - 1)

@@ -16,18 +16,30 @@ const digits = ascii_set("0123456789_")
 const hex_digits = ascii_set("0123456789abcdefABCDEF_")
 
 // Longer ones come first. Any other symbol is a single character.
-const postgres_symbols =
-  word_list("<=> <-> ->> #>> !~* <= >= <> != :: => || && -> #> @> <@ @@ << >> ~* !~")
+type Symbol = Text where it.size >= 2 and it.bytes.all(c => c is '!'..='~')
 
-const mysql_symbols = word_list("<=> ->> <= >= <> != := || && -> << >>")
+const postgres_symbols: List<Symbol> =
+  symbol_list("<=> <-> ->> #>> !~* <= >= <> != :: => || && -> #> @> <@ @@ << >> ~* !~")
+
+const mysql_symbols: List<Symbol> = symbol_list("<=> ->> <= >= <> != := || && -> << >>")
+
+fn symbol_list(text: Str) -> List<Symbol> {
+  text.words().map(word => Symbol.of(word) else panic("a bad symbol"))
+}
 
 pub fn word_list(text: Str) -> List<Text> { text.words().map(word => copy word) }
 
 // Fails if a quote or a comment isn't closed, or at a character that can't be outside quotes. Those
 // are the signs that quotes were paired wrongly, so that a literal may have been taken for words.
 pub fn split(text: Str, dialect: Dialect) -> List<Token> {
+  claim never panics
+  claim terminates
+
   var scanner = Scanner { text, dialect }, tokens = List<Token>()
   loop {
+    invariant scanner.text == text and scanner.is_between_chars()
+    decreases text.size - scanner.at
+
     scanner.skip_gap()
     if scanner.at == text.size { return tokens }
     tokens.push(scanner.read_token())
@@ -41,9 +53,24 @@ type Scanner {
   is_in_code_comment: Bool = false,  // Between MySQL's `/*!` and its `*/`.
 }
 
+spec fn Scanner.is_between_chars(self) -> Bool { @at <= @text.size and @text.is_boundary(@at) }
+
+// It has moved at least `least` bytes through the same text, and hasn't stopped inside a character.
+spec fn Scanner.has_moved(self, earlier: Scanner, least: Int) -> Bool {
+  @text == earlier.text
+    and @dialect == earlier.dialect
+    and @at >= earlier.at + least
+    and @is_between_chars()
+}
+
 fn Scanner.rest(self) -> [u8] { @text.bytes[@at..] }
 
 fn Scanner.read_token(edit self) -> Token {
+  proved require @is_between_chars() and @at < @text.size
+  claim never panics
+  claim terminates
+  claim if succeeds { @has_moved(old self, 1) }
+
   match @rest() {
     ['\'', ..] => @read_string(has_escapes: @dialect is :mysql)
     ['"', ..] if @dialect is :mysql => @read_string(has_escapes: true)
@@ -67,6 +94,11 @@ fn Scanner.read_token(edit self) -> Token {
 // ## Blanks and comments
 
 fn Scanner.skip_gap(edit self) {
+  proved require @is_between_chars()
+  claim never panics
+  claim terminates
+  claim if succeeds { @has_moved(old self, 0) }
+
   loop {
     @at = @text.bytes.skip(@at, blank)
     match (@dialect, @rest()) {
@@ -85,6 +117,11 @@ fn Scanner.skip_to(edit self, is_end: fn(u8) -> Bool) {
 }
 
 fn Scanner.skip_block_comment(edit self) {
+  proved require @is_between_chars() and @rest().starts_with("/*")
+  claim never panics
+  claim terminates
+  claim if succeeds { @has_moved(old self, 1) }
+
   var depth = 1
   @at += 2
   while depth > 0 {
@@ -115,6 +152,11 @@ fn Scanner.read_code_comment_mark(edit self, mark: Str) -> Token {
 
 // Strings that only have a gap between them are one literal. That covers a doubled quote too.
 fn Scanner.read_string(edit self, has_escapes: Bool) -> Token {
+  proved require @is_between_chars() and @is_at_string()
+  claim never panics
+  claim terminates
+  claim if succeeds { @has_moved(old self, 1) }
+
   while @is_at_string() {
     @skip_quotes(has_escapes)
     @skip_gap()
@@ -129,6 +171,11 @@ fn Scanner.is_at_string(self) -> Bool {
 
 // Moves from an opening quote to just after the next one like it.
 fn Scanner.skip_quotes(edit self, has_escapes: Bool) {
+  proved require @is_between_chars() and @at < @text.size and @rest()[0] < 128
+  claim never panics
+  claim terminates
+  claim if succeeds { @has_moved(old self, 1) }
+
   quoted = @rest()
   var index = 1
   while index < quoted.size and quoted[index] != quoted[0] {
@@ -152,6 +199,11 @@ fn Scanner.read_dollar_string(edit self) -> Token? {
 }
 
 fn Scanner.read_number(edit self) -> Token {
+  proved require @is_between_chars() and @rest() is ['0'..='9' | '.', ..]
+  claim never panics
+  claim terminates
+  claim if succeeds { @has_moved(old self, 1) }
+
   bytes = @text.bytes
   if @rest() is ['0', 'x' | 'X' | 'b' | 'B' | 'o' | 'O', first, ..] and hex_digits.has(first) {
     @at = bytes.skip(@at + 2, hex_digits)
@@ -181,6 +233,11 @@ fn is_word_byte(byte: u8) -> Bool {
 
 // A word may turn out to be a string's prefix, as in `x'ff'`, or in MySQL's `_binary x'ff'`.
 fn Scanner.read_word(edit self) -> Token {
+  proved require @is_between_chars() and @at < @text.size and is_word_byte(@rest()[0])
+  claim never panics
+  claim terminates
+  claim if succeeds { @has_moved(old self, 1) }
+
   start = @at
   @skip_to(byte => not is_word_byte(byte))
   word = @text[start..@at].lower_ascii()
@@ -199,12 +256,22 @@ fn Scanner.read_word(edit self) -> Token {
 }
 
 fn Scanner.read_quoted_name(edit self) -> Token {
+  proved require @is_between_chars() and @at < @text.size and @rest()[0] < 128
+  claim never panics
+  claim terminates
+  claim if succeeds { @has_moved(old self, 1) }
+
   start = @at
   while @rest().first() == @text[start] { @skip_quotes(has_escapes: false) }
   :quoted(@text[start..@at])
 }
 
 fn Scanner.read_symbol(edit self) -> Token {
+  proved require @is_between_chars() and @at < @text.size and @rest()[0] < 128
+  claim never panics
+  claim terminates
+  claim if succeeds { @has_moved(old self, 1) }
+
   start = @at
   long_symbols = if @dialect is :mysql { mysql_symbols[..] } else { postgres_symbols[..] }
   @at += long_symbols.first_where(symbol => @rest().starts_with(symbol))?.size else 1
