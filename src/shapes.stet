@@ -6,6 +6,8 @@ import server/store
 import ./refusal { Refusal }
 import ./tokens { Dialect, Token }
 
+part proofs/lists
+
 // A longer shape loses its middle, so that each one takes little room.
 const max_shape_size = 4_096
 
@@ -18,7 +20,7 @@ pub fn shape_of(statement: Str, dialect: Dialect) -> Shape {
   claim never panics
   claim terminates
 
-  var parts = collapse_lists(fold_values(tokens.split(statement, dialect)))
+  var parts = Collapser.of(fold_values(tokens.split(statement, dialect))).output
   while parts.last() is some(:symbol(";")) { _ = parts.pop() }
   if parts.is_empty() { fail Refusal.unreadable }
   Shape { text: shorten(write(parts)) }
@@ -115,10 +117,10 @@ spec fn Bracket.lies_in(self, output: [Token]) -> Bool {
 
 // Drops each value in brackets that repeats the one before it, and each row that does, so that
 // `values (1, 2), (3, 4)` becomes `values (?)`.
-fn collapse_lists(parts: [Token]) -> List<Token> {
+fn Collapser.of(parts: [Token]) -> Collapser {
   var collapser = Collapser {}
   for part in parts { collapser.add(part) }
-  collapser.output
+  collapser
 }
 
 fn Collapser.add(edit self, part: Token) {
@@ -196,6 +198,7 @@ fn is_repeated_row(output: [Token], start: Size) -> Bool {
 // could follow a long run of `,(` again at each `)`.
 fn ends_with(parts: [Token], row: [Token]) -> Bool {
   require row.size <= parts.size
+  claim result == (parts[parts.size - row.size..] == row)
 
   for back in 1..=row.size {
     if parts[parts.size - back] != row[row.size - back] { return false }
