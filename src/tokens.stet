@@ -2,6 +2,8 @@
 // which often quote them.
 import ./refusal { Refusal }
 
+part proofs/reading
+
 // The two disagree about what's a literal, and about where one ends.
 pub type Dialect = postgres | mysql
 
@@ -10,6 +12,18 @@ pub type Token =
   | word(Text)    // A keyword or a bare name, in lower case.
   | quoted(Text)  // A name, with its quotes.
   | symbol(Text)
+
+// A token, as a proof sees it.
+pub spec type Mark = value | word(List<u8>) | quoted(List<u8>) | symbol(List<u8>)
+
+pub spec fn mark_of(token: Token) -> Mark {
+  match token {
+    :value => :value
+    :word(text) => :word(text.bytes)
+    :quoted(text) => :quoted(text.bytes)
+    :symbol(text) => :symbol(text.bytes)
+  }
+}
 
 const blank = ascii_set_where(c => c is ' ' | '\t'..='\r')
 const digits = ascii_set("0123456789_")
@@ -34,10 +48,20 @@ pub fn word_list(text: Str) -> List<Text> { text.words().map(word => copy word) 
 pub fn split(text: Str, dialect: Dialect) -> List<Token> {
   claim never panics
   claim terminates
+  claim if reading(text.bytes, dialect) is some(marks) {
+    succeeds and result.map(token => mark_of(token)) == marks
+  }
 
   var scanner = Scanner { text, dialect }, tokens = List<Token>()
   loop {
     invariant scanner.text == text and scanner.is_between_chars()
+    invariant scanner.dialect == dialect
+    invariant if reading(text.bytes, dialect) is some(marks) {
+      not scanner.is_in_code_comment
+        and reading(scanner.rest(), dialect) is some(later)
+        and marks == tokens.map(token => mark_of(token)) + later
+    }
+
     decreases text.size - scanner.at
 
     scanner.skip_gap()
@@ -70,6 +94,9 @@ fn Scanner.read_token(edit self) -> Token {
   claim never panics
   claim terminates
   claim if succeeds { @has_moved(old self, 1) }
+  claim if not old @is_in_code_comment and first_step((old self).rest(), @dialect) is some(step) {
+    succeeds and @took(result, step) and not @is_in_code_comment
+  }
 
   match @rest() {
     ['\'', ..] => @read_string(has_escapes: @dialect is :mysql)
@@ -98,8 +125,13 @@ fn Scanner.skip_gap(edit self) {
   claim never panics
   claim terminates
   claim if succeeds { @has_moved(old self, 0) }
+  claim if after_gap((old self).rest(), @dialect) is some(after) { succeeds and @is_at(after) }
 
   loop {
+    invariant @has_moved(old self, 0)
+    invariant after_gap(@rest(), @dialect) == after_gap((old self).rest(), @dialect)
+
+    proof gap_skips_blanks(@rest(), @text.bytes.skip(@at, blank) - @at, @dialect)
     @at = @text.bytes.skip(@at, blank)
     match (@dialect, @rest()) {
       (:postgres, ['-', '-', ..]) => @skip_to(byte => byte is '\n' | '\r')
@@ -121,10 +153,17 @@ fn Scanner.skip_block_comment(edit self) {
   claim never panics
   claim terminates
   claim if succeeds { @has_moved(old self, 1) }
+  claim if after_comment((old self).rest()[2..], @dialect, 1) is some(after) {
+    succeeds and @is_at(after)
+  }
 
   var depth = 1
   @at += 2
   while depth > 0 {
+    invariant @at <= @text.size
+    invariant after_comment(@rest(), @dialect, depth)
+      == after_comment((old self).rest()[2..], @dialect, 1)
+
     match @rest() {
       [] => fail Refusal.unreadable
       ['*', '/', ..] => {
@@ -156,8 +195,16 @@ fn Scanner.read_string(edit self, has_escapes: Bool) -> Token {
   claim never panics
   claim terminates
   claim if succeeds { @has_moved(old self, 1) }
+  claim if value_step(after_strings((old self).rest(), @dialect, has_escapes)) is some(step) {
+    succeeds and @took(result, step)
+  }
 
   while @is_at_string() {
+    invariant @has_moved(old self, 0)
+    invariant if after_strings((old self).rest(), @dialect, has_escapes) is some(after) {
+      after_strings(@rest(), @dialect, has_escapes) == after
+    }
+
     @skip_quotes(has_escapes)
     @skip_gap()
   }
@@ -175,10 +222,17 @@ fn Scanner.skip_quotes(edit self, has_escapes: Bool) {
   claim never panics
   claim terminates
   claim if succeeds { @has_moved(old self, 1) }
+  claim if after_quote((old self).rest()[1..], (old self).rest()[0], has_escapes) is some(after) {
+    succeeds and @is_at(after)
+  }
 
   quoted = @rest()
   var index = 1
   while index < quoted.size and quoted[index] != quoted[0] {
+    invariant if after_quote(quoted[1..], quoted[0], has_escapes) is some(after) {
+      1 <= index < quoted.size and after_quote(quoted[index..], quoted[0], has_escapes) == after
+    }
+
     index += if has_escapes and quoted[index] == '\\' { 2 } else { 1 }
   }
 
@@ -188,6 +242,15 @@ fn Scanner.skip_quotes(edit self, has_escapes: Bool) {
 
 // Reads `$$text$$` or `$tag$text$tag$`, or returns none if there's no such opening.
 fn Scanner.read_dollar_string(edit self) -> Token? {
+  proved require @is_between_chars() and @rest() is ['$', ..]
+  claim if succeeds {
+    if result is none { self == old self } else { @has_moved(old self, 1) }
+  }
+
+  claim if after_dollar_string((old self).rest()) is some(after) {
+    succeeds and result == :value and @is_at(after)
+  }
+
   rest = @text.bytes[@at..]
   tag_end = 1 + try rest[1..].find_where(byte => byte == '$' or not is_word_byte(byte))
   if rest[tag_end] != '$' { return none }
@@ -203,6 +266,7 @@ fn Scanner.read_number(edit self) -> Token {
   claim never panics
   claim terminates
   claim if succeeds { @has_moved(old self, 1) }
+  claim result is :value and @is_at(after_number((old self).rest()))
 
   bytes = @text.bytes
   if @rest() is ['0', 'x' | 'X' | 'b' | 'B' | 'o' | 'O', first, ..] and hex_digits.has(first) {
@@ -237,6 +301,7 @@ fn Scanner.read_word(edit self) -> Token {
   claim never panics
   claim terminates
   claim if succeeds { @has_moved(old self, 1) }
+  claim if word_step((old self).rest(), @dialect) is some(step) { succeeds and @took(result, step) }
 
   start = @at
   @skip_to(byte => not is_word_byte(byte))
@@ -260,9 +325,18 @@ fn Scanner.read_quoted_name(edit self) -> Token {
   claim never panics
   claim terminates
   claim if succeeds { @has_moved(old self, 1) }
+  claim if name_step((old self).rest()) is some(step) { succeeds and @took(result, step) }
 
   start = @at
-  while @rest().first() == @text[start] { @skip_quotes(has_escapes: false) }
+  while @rest().first() == @text[start] {
+    invariant @has_moved(old self, 0)
+    invariant if after_name((old self).rest(), @text[start]) is some(after) {
+      after_name(@rest(), @text[start]) == after
+    }
+
+    @skip_quotes(has_escapes: false)
+  }
+
   :quoted(@text[start..@at])
 }
 
@@ -271,9 +345,18 @@ fn Scanner.read_symbol(edit self) -> Token {
   claim never panics
   claim terminates
   claim if succeeds { @has_moved(old self, 1) }
+  claim if symbol_step((old self).rest(), @dialect) is some(step) {
+    succeeds and @took(result, step)
+  }
 
   start = @at
   long_symbols = if @dialect is :mysql { mysql_symbols[..] } else { postgres_symbols[..] }
   @at += long_symbols.first_where(symbol => @rest().starts_with(symbol))?.size else 1
   :symbol(@text[start..@at])
+}
+
+// The size of the symbol that `rest` begins with.
+pub spec fn symbol_size(rest: [u8], dialect: Dialect) -> Int {
+  long_symbols = if dialect is :mysql { mysql_symbols[..] } else { postgres_symbols[..] }
+  long_symbols.first_where(symbol => rest.starts_with(symbol.bytes))?.size else 1
 }
