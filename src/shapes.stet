@@ -20,7 +20,32 @@ pub fn shape_of(statement: Str, dialect: Dialect) -> Shape {
   claim never panics
   claim terminates
 
-  var parts = Collapser.of(fold_values(tokens.split(statement, dialect))).output
+  shape_of_tokens(tokens.split(statement, dialect))
+}
+
+// Two statements that differ only in their literals, blanks and comments have the same shape, or
+// are both refused. So nothing that's saved or shown can depend on those.
+pub proof fn ignores_literals_and_gaps(
+  one: Str,
+  one_gap: [tokens.Filler],
+  one_pieces: [tokens.Piece],
+  other: Str,
+  other_gap: [tokens.Filler],
+  other_pieces: [tokens.Piece],
+  dialect: Dialect,
+) {
+  require tokens.is_statement(one.bytes, one_gap, one_pieces, dialect)
+  require tokens.is_statement(other.bytes, other_gap, other_pieces, dialect)
+  require tokens.marks_of(one_pieces) == tokens.marks_of(other_pieces)
+  claim if shape_of(one, dialect) returns shape { shape_of(other, dialect) == shape }
+  claim if shape_of(one, dialect) fails reason { shape_of(other, dialect) fails reason }
+
+  tokens.drops_literals_and_gaps(one, one_gap, one_pieces, dialect)
+  tokens.drops_literals_and_gaps(other, other_gap, other_pieces, dialect)
+}
+
+fn shape_of_tokens(all: [Token]) -> Shape {
+  var parts = Collapser.of(fold_values(all)).output
   while parts.last() is some(:symbol(";")) { _ = parts.pop() }
   if parts.is_empty() { fail Refusal.unreadable }
   Shape { text: shorten(write(parts)) }

@@ -2,7 +2,7 @@
 // which often quote them.
 import ./refusal { Refusal }
 
-part proofs/reading
+part grammar, proofs/reading, proofs/grammar
 
 // The two disagree about what's a literal, and about where one ends.
 pub type Dialect = postgres | mysql
@@ -30,7 +30,11 @@ const digits = ascii_set("0123456789_")
 const hex_digits = ascii_set("0123456789abcdefABCDEF_")
 
 // Longer ones come first. Any other symbol is a single character.
-type Symbol = Text where it.size >= 2 and it.bytes.all(c => c is '!'..='~')
+type Symbol = Text
+  where it.size >= 2
+    and it.bytes.all(
+      c => c is '!' | '#' | '&' | '*' | '-' | ':' | '<' | '=' | '>' | '@' | '|' | '~'
+    )
 
 const postgres_symbols: List<Symbol> =
   symbol_list("<=> <-> ->> #>> !~* <= >= <> != :: => || && -> #> @> <@ @@ << >> ~* !~")
@@ -68,6 +72,15 @@ pub fn split(text: Str, dialect: Dialect) -> List<Token> {
     if scanner.at == text.size { return tokens }
     tokens.push(scanner.read_token())
   }
+}
+
+// However a statement's literals and gaps are written, it's accepted, and its tokens hold none of
+// them.
+pub proof fn drops_literals_and_gaps(text: Str, gap: [Filler], pieces: [Piece], dialect: Dialect) {
+  require is_statement(text.bytes, gap, pieces, dialect)
+  claim split(text, dialect).map(token => mark_of(token)) == marks_of(pieces)
+
+  statement_is_read(text.bytes, gap, pieces, dialect)
 }
 
 type Scanner {
