@@ -4,6 +4,7 @@ import tasks
 import server/scenarios {
   checkpoint, power_loss, send_sigterm, set_disk_fault, start, wait, write_bytes,
 }
+import ./samples { Filling, Outline }
 
 with scenarios
 
@@ -307,6 +308,44 @@ test "no literal is in a reply, a file or the log, even from a report that's ref
       expect not replies.contains(literal)
       expect scenarios.count_writes_containing(literal) == 0
       expect not since.was_logged(literal)
+    }
+  })
+}
+
+test "in either dialect, no drawn literal is in a reply, a file or the log" (
+  outlines: (Outline, Outline),
+  fillings: (Filling, Filling, Filling),
+  dialect: Dialect,
+) {
+  scenarios.run(main, settings: ["--listen", "127.0.0.1:8090", "--dialect", dialect.name], () => {
+    since = checkpoint()
+    driver = "/* hunter2 */ explain " + samples.write(outlines.0, fillings.0, dialect)
+    texts = [fillings.0, fillings.1, fillings.2].map(
+      filling => samples.write(outlines.1, filling, dialect)
+    )
+
+    // One request is ended by END and the other by a shutdown. Bad lines follow.
+    var lines = ""
+    for request in ["ended", "open"] {
+      lines += query(request, 1, 3, driver) + texts.map(text => query(request, 1, 1, text)).join("")
+    }
+
+    lines += "END ended\n" + query("r", 1, 1, texts[0] + " 'hunter2") + query("r", -1, 1, texts[0])
+    lines += "QUERY r 1 1 hunter2\nEND hunter2 8675309\nTOP hunter2\nhunter2\n"
+    var replies = send("app", lines)
+    expect replies.starts_with("OK\n".repeat(8) + "OK 1\n") and replies.count("ERR ") == 6
+
+    send_sigterm()
+    start([])
+    replies += send("reader", "TOP\n")
+    expect replies.contains("OK 4\n#1 loop total_ms=0.006 requests=2 runs=6 driver_rows=6\n")
+
+    // The driver is found by the same searches, so they would find a literal.
+    expect replies.contains("explain") and scenarios.count_writes_containing("explain") > 0
+    for secret in samples.secrets {
+      expect not replies.contains(secret)
+      expect scenarios.count_writes_containing(secret) == 0
+      expect not since.was_logged(secret)
     }
   })
 }

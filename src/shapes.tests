@@ -1,3 +1,5 @@
+import ./samples { Filling, Outline }
+
 fn shape(statement: Str) -> Text { shape_of(statement, :postgres).text }
 
 test "a shape reads like its statement" {
@@ -123,6 +125,29 @@ test "whatever the values, the spacing and the lists, the shape is the same" (
     "with v as(values{rows})select*from t where a={values[0]}||b and c in({values.join(",")})"
   expect shape_of(statement, dialect).text
     == "with v as (values (?)) select * from t where a = ? || b and c in (?)"
+}
+
+test "any statement has the shape that it has with plain numbers, spaces and lists of one" (
+  outline: Outline,
+  filling: Filling,
+  dialect: Dialect,
+) {
+  plain = shape_of(samples.write(outline, samples.plain_filling, dialect), dialect)
+  expect shape_of(samples.write(outline, filling, dialect), dialect) == plain
+  expect not samples.secrets.any(secret => plain.text.contains(secret))
+}
+
+// Drivers often cut a long statement short before they log it.
+test "wherever a statement is cut off, it's refused or shows no literal" (
+  clause: samples.Clause,
+  filling: Filling,
+  dialect: Dialect,
+) {
+  statement = samples.write([clause], filling, dialect).first_bytes(300)
+  for size in 0..=statement.size {
+    cut = shape_of(statement.first_bytes(size), dialect) catch :unreadable { continue }
+    expect not cut.text.contains("hun") and not cut.text.contains("867")
+  }
 }
 
 type Piece = open | close | comma | number | name | row | minus | cast
