@@ -2,6 +2,7 @@
 import cores
 import tasks
 import server/rules
+import server/saved_state
 import ./findings
 import ./patterns { database }
 import ./refusal { Refusal }
@@ -14,6 +15,9 @@ const max_saves_at_once = 256
 // Returns the number of findings, once they're on disk. A save that fails isn't tried again, since
 // it may have worked, and the request would then be counted twice.
 pub fn collect(id: RequestId, trace: Trace) -> Size fails Refusal {
+  claim if succeeds and result > 0 { saved_state.Database.change returned _ }
+  claim saved_state.Database.change.calls.size <= 1
+
   found = cores.compute(() => findings.find_all(trace)) else fail Refusal.not_saved
   if found.is_empty() { return 0 }
 

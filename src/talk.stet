@@ -5,6 +5,7 @@ import tasks
 import server/config
 import server/listener
 import server/rules
+import server/saved_state
 import ./collector
 import ./listing
 import ./patterns { database }
@@ -54,6 +55,8 @@ fn parse(line: [u8], dialect: Dialect) -> protocol.Command {
 }
 
 fn run(command: protocol.Command, quiet_for: Duration) -> Text {
+  claim if succeeds and command is :clear { saved_state.Database.change returned _ }
+
   match command {
     :query(id, statement) => {
       if not config.has_memory_for_growth() { fail Refusal.full }
