@@ -58,17 +58,28 @@ test "a count may be off by a quarter, or be two or three for each row" {
   for runs in [15, 25, 40, 60] { expect found("p:20 a*{runs}") == "loop a*{runs} by p:20" }
   for runs in [26, 41, 80] { expect found("p:20 a*{runs}") == "repeat a*{runs}" }
   expect found("p:2 a*4") == "repeat a*4"
+  for runs in [3, 7] { expect found("p:5 a*{runs}") == "loop a*{runs} by p:5" }
+  expect found("p:5 a*8") == "repeat a*8"
 }
 
 test "a repeat is put down to the latest earlier result that had enough rows" {
   expect found("p:20 a*14") == "repeat a*14 by p:20"
   expect found("p:90 q:80 x:2 a*9 y:70") == "repeat a*9 by q:80"
+  expect found("p:90 q:80 p:70 a*9") == "repeat a*9 by p:70"
 }
 
 test "an exact count beats a close one, and a tie goes to the later result" {
   expect found("p:8 q:9 a*8") == "loop a*8 by p:8"
   expect found("p:8 q:8 a*8") == "loop a*8 by q:8"
   expect found("q:8 p:8 q:8 a*8") == "loop a*8 by q:8"
+}
+
+test "of two close counts, the one that explains more runs wins" {
+  expect found("p:9 a*2 q:7 a*6") == "loop a*8 by p:9"
+}
+
+test "a driver that's mostly exact beats one that's exact in a longer round, but mostly close" {
+  expect found("p:4 a*4 p:9 a*7 q:3 a*3") == "loop a*3 by q:3, loop a*11 by p:13"
 }
 
 test "one shape may be in several loops, and outside them" {
@@ -82,10 +93,12 @@ test "pages of one query are one loop" {
   expect found("p:9 a*9 p:9 a*9 p:2 a*2") == "repeat p*3, loop a*20 by p:20"
   expect found("p:9 p:4 a*13") == "loop a*13 by p:13"
   expect found("p:9 p:4 a*4") == "loop a*4 by p:4"
+  expect found("p:1 p:8 a*7") == "loop a*7 by p:8"
 }
 
 test "a round that fits by chance doesn't make a loop" {
   expect found("p:3 a*3 p:1 a*9 p:0 a*7") == "repeat p*3, repeat a*19"
+  expect found("p:3 a*3 p:0 a*3") == "repeat a*6"
 }
 
 test "runs beyond the eighth driver are a repeat" {

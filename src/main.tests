@@ -362,6 +362,27 @@ test "the options choose the dialect and the quiet time" {
   })
 }
 
+test "the quiet time is exactly the one in the options" {
+  settings: List<Str> = ["--listen", "127.0.0.1:8090", "--dialect", "mysql", "--quiet-for", "1m"]
+  scenarios.run(main, settings: settings, () => {
+    // A send takes 100 ms, so the third pause ends a request of three runs, and leaves two.
+    for pause in [59_700ms, 59_700ms, 60s, 59_700ms, 60s] {
+      expect send("app", query("r", 1_000, 1, "commit")) == "OK\n"
+      wait(pause)
+    }
+
+    wait(2s)
+    expect headlines() == "#1 repeat total_ms=3.000 requests=1 runs=3"
+  })
+}
+
+test "a long line is read in the server's dialect too" {
+  scenarios.run(main, settings: ["--listen", "127.0.0.1:8090", "--dialect", "mysql"], () => {
+    lines = query("r", 1, 1, "select \"{"hunter2".repeat(3_000)}\"").repeat(3)
+    expect send("app", lines + "END r\nTOP\n").contains("  query   select ?\n")
+  })
+}
+
 test "a bad report is refused, and the next one is taken" {
   with_server(() => {
     expect send("app", query("r", -1, 1, "select 1") + query("r", 1, 1, "select 1"))

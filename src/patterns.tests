@@ -45,6 +45,13 @@ test "one shape has a pattern for each kind and each driver" {
   expect state.ranking(9, 0).map(pattern => Int(pattern.driver_rows)) == [8, 4, 4]
 }
 
+test "each of a request's findings has its own pattern, even if their texts join up alike" {
+  driver = findings.Driver { shape: shapes.shape_of("b", :postgres), rows: 4, position: 0 }
+  var state = State {}
+  state.record_all("r", [finding("ab", 3), Finding { ..finding("a", 2), driver }, finding("c", 1)])
+  expect names(state.ranking(9, 0)) == "ab a c"
+}
+
 test "the ranking can be read in pages" {
   var state = State {}
   for (name, micros) in [("a", 2), ("b", 3), ("c", 1)] { state.record("r", finding(name, micros)) }

@@ -15,6 +15,20 @@ test "signs, constants, casts and placeholders are all values" {
     == "select ? from t where a = ? and b - ? between ? and ?"
 }
 
+test "a sign is part of the value wherever an operand can begin" {
+  places = """
+    all and any between by case default distinct div else escape first for from having in interval
+    like limit mod next not offset on or return returning rows select set then to when where xor
+    ( [ , = < + * ||
+    """
+
+  for place in places.words() {
+    for value in ["-1", "- -1", "+-1", ":id"] {
+      expect shape("a {place} {value}") == shape("a {place} 1")
+    }
+  }
+}
+
 test "a value's own cast makes no difference when the statement casts it again" {
   value = each("null", "'2027-01-07'", "'2027-01-07T09:00'::timestamp", "-1::int::text")
   expect shape("a = {value}::date and b = {value}::numeric(9)") == "a = ? and b = ?::numeric(?)"
@@ -38,6 +52,7 @@ test "value lists of any length share a shape" {
     ("(a, b) in ((?))", "(a,b) in ((1,2));(a,b) in ((1,2),(3,4),(5,6))"),
     ("in (lower(?))", "in (lower('a'));in (lower('a'), lower('b'))"),
     ("values (?) on conflict", "values (1, 2) on conflict;values (1, default), (3, 4) on conflict"),
+    ("t value(?)", "t value (1);t value (1), (2), (3)"),
     ("(values (?))", "(values (1));(values (1), (2), (3))"),
     ("in ((?) + (?))", "in ((1) + (2));in ((1) + (2), (3) + (4))"),
     ("values row(?)", "values row(1);values row(1), row(2), row(3)"),
@@ -77,6 +92,8 @@ test "a long shape keeps its two ends, and stays apart from others" {
 }
 
 expect shape("select \"a\nb\u{1b}\"") == `select "a\u000ab\u001b"`
+expect shape("select \"\u{7f}\u{9b}\u{202e}\"") == `select "\u007f\u009b\u202e"`
+expect shape("select 1;; ;") == "select ?"
 expect shape(" /* ann */ ;") fails :unreadable
 
 // ## Generated statements
