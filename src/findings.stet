@@ -259,7 +259,6 @@ fn explain(trace: Trace, index: Size) -> List<Finding> {
   var left = copy trace.runs.value_at(index)
   var excluded: List<Size> = [index]
   while left.size >= min_runs and findings.size < max_drivers {
-    invariant is_in_order(left)
     invariant every finding in findings { is_unlinked(finding, trace) }
     invariant every finding in findings { fits_driver(finding, trace) }
     invariant if findings.is_empty() { left == trace.runs.value_at(index) and excluded == [index] }
@@ -324,18 +323,6 @@ fn likeliest_loop(trace: Trace, runs: [Run], excluded: [Size]) -> (Size, Loop)? 
 
   var best: (Size, Loop)? = none
   for index in 0..trace.runs.size {
-    invariant if best is some((at, chosen)) {
-      at < trace.runs.size
-        and chosen.is_of(trace.runs.value_at(at), runs)
-        and chosen.is_counted(runs.size)
-    }
-
-    invariant every done in 0..index {
-      if not excluded.has(done) and runs_for_each_row(runs, trace.runs.value_at(done)) {
-        best is some((_, chosen)) and chosen.is_exact_for(runs.size)
-      }
-    }
-
     if excluded.has(index) { continue }
     found = loops.find(trace.runs.value_at(index), runs) else continue
     if found.run_count() < min_runs { continue }

@@ -233,10 +233,7 @@ pub fn Loop.split(self, runs: [Run]) -> (List<Run>, List<Run>) {
   claim result.0 == @runs_among(runs)
 
   var inside = List<Run>(), outside = List<Run>(), done = 0
-  for index, round in @rounds {
-    invariant inside.size == @rounds[..index].sum(earlier => earlier.end - earlier.start)
-    invariant inside == runs_in(@rounds[..index], runs)
-
+  for round in @rounds {
     outside.extend(runs[done..round.start])
     inside.extend(runs[round.start..round.end])
     done = round.end

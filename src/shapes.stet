@@ -40,6 +40,7 @@ pub proof fn ignores_literals_and_gaps(
   claim if shape_of(one, dialect) returns shape { shape_of(other, dialect) == shape }
   claim if shape_of(one, dialect) fails reason { shape_of(other, dialect) fails reason }
 
+  // Both have the same tokens, and a shape is made from those alone.
   tokens.drops_literals_and_gaps(one, one_gap, one_pieces, dialect)
   tokens.drops_literals_and_gaps(other, other_gap, other_pieces, dialect)
 }

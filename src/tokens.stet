@@ -58,8 +58,6 @@ pub fn split(text: Str, dialect: Dialect) -> List<Token> {
 
   var scanner = Scanner { text, dialect }, tokens = List<Token>()
   loop {
-    invariant scanner.text == text and scanner.is_between_chars()
-    invariant scanner.dialect == dialect
     invariant if reading(text.bytes, dialect) is some(marks) {
       not scanner.is_in_code_comment
         and reading(scanner.rest(), dialect) is some(later)
@@ -342,7 +340,6 @@ fn Scanner.read_quoted_name(edit self) -> Token {
 
   start = @at
   while @rest().first() == @text[start] {
-    invariant @has_moved(old self, 0)
     invariant if after_name((old self).rest(), @text[start]) is some(after) {
       after_name(@rest(), @text[start]) == after
     }

@@ -21,7 +21,6 @@ proof fn pieces_are_read(rest: [u8], pieces: [Piece], dialect: Dialect) {
     gap_is_skipped(piece.gap, next, dialect)
     pieces_start_with_no_gap(pieces[1..], dialect)
     lexeme_is_read(piece.lexeme, after, next, dialect)
-    prove pieces_text(pieces) == piece.lexeme.text() + after
     if first_step(piece.lexeme.text() + after, dialect) is some(step) {
       pieces_are_read(step.after, pieces[1..], dialect)
       prove marks_of(pieces) == [step.mark] + marks_of(pieces[1..])
@@ -32,17 +31,6 @@ proof fn pieces_are_read(rest: [u8], pieces: [Piece], dialect: Dialect) {
 proof fn pieces_start_with_no_gap(pieces: [Piece], dialect: Dialect) {
   require are_pieces(pieces, dialect)
   claim after_gap(pieces_text(pieces), dialect) == pieces_text(pieces)
-
-  if pieces.first() is some(piece) {
-    next = pieces_text(pieces[1..])
-    lexeme_is_no_gap(piece.lexeme, gap_text(piece.gap) + next, next, dialect)
-    prove pieces_text(pieces) == piece.lexeme.text() + (gap_text(piece.gap) + next)
-  }
-}
-
-proof fn lexeme_is_no_gap(lexeme: Lexeme, after: [u8], next: [u8], dialect: Dialect) {
-  require lexeme.is_valid(dialect), lexeme.can_precede(after, next, dialect)
-  claim after_gap(lexeme.text() + after, dialect) == lexeme.text() + after
 }
 
 // ## Gaps
@@ -54,7 +42,6 @@ proof fn gap_is_skipped(gap: [Filler], next: [u8], dialect: Dialect) {
   if gap.first() is some(filler) {
     gap_is_skipped(gap[1..], next, dialect)
     filler_is_skipped(filler, gap_text(gap[1..]) + next, dialect)
-    prove gap_text(gap) + next == filler.text() + (gap_text(gap[1..]) + next)
   }
 }
 
@@ -65,17 +52,8 @@ proof fn filler_is_skipped(filler: Filler, next: [u8], dialect: Dialect) {
   rest = filler.text() + next
   match filler {
     :blank(_) => prove rest[1..] == next
-    :dash_comment(_) | :hash_comment(_) => {
-      end = filler.text().size - 1
-      prove rest[end] == '\n'
-      prove line_size(rest, dialect) == end
-      prove after_gap(rest, dialect) == after_gap(rest[end..], dialect)
-      prove rest[end..][1..] == next
-    }
-    :block_comment(body) => {
-      comment_ends(body, 0, next, dialect)
-      prove rest[2..] == body[0..] + ['*', '/'] + next
-    }
+    :dash_comment(_) | :hash_comment(_) => {}
+    :block_comment(body) => { comment_ends(body, 0, next, dialect) }
   }
 }
 
@@ -84,15 +62,7 @@ proof fn comment_ends(body: [u8], at: Int, next: [u8], dialect: Dialect) {
   claim after_comment(body[at..] + ['*', '/'] + next, dialect, 1) == next
   decreases body.size - at
 
-  rest = body[at..] + ['*', '/'] + next
-  if at < body.size {
-    comment_ends(body, at + 1, next, dialect)
-    prove not appears_at(body + ['*', '/'], ['*', '/'], at)
-    prove dialect is :mysql or not appears_at(body + ['*', '/'], ['/', '*'], at)
-    prove rest[1..] == body[at + 1..] + ['*', '/'] + next
-  } else {
-    prove rest[2..] == next
-  }
+  if at < body.size { comment_ends(body, at + 1, next, dialect) }
 }
 
 // ## Lexemes
@@ -158,19 +128,9 @@ proof fn string_ends(
   claim after_strings([quote] + body + [quote] + after, dialect, has_escapes) == next
   decreases body.size
 
-  inside = ([quote] + body + [quote] + after)[1..]
-  prove inside == body + [quote] + after
   if body.first() is some(first) {
     size = if first == quote or (has_escapes and first == '\\') { 2 } else { 1 }
     string_ends(body[size..], quote, has_escapes, after, next, dialect)
-    shorter = [quote] + body[size..] + [quote] + after
-    prove inside[size..] == shorter[1..]
-    if first == quote {
-      prove inside[1..] == shorter
-      prove after_gap(shorter, dialect) == shorter
-    }
-  } else {
-    prove inside[1..] == after
   }
 }
 
@@ -179,15 +139,9 @@ proof fn name_ends(body: [u8], quote: u8, after: [u8]) {
   claim after_name([quote] + body + [quote] + after, quote) == after
   decreases body.size
 
-  inside = ([quote] + body + [quote] + after)[1..]
-  prove inside == body + [quote] + after
   if body.first() is some(first) {
     size = if first == quote { 2 } else { 1 }
     name_ends(body[size..], quote, after)
-    shorter = [quote] + body[size..] + [quote] + after
-    prove inside[1..] == if first == quote { shorter } else { shorter[1..] }
-  } else {
-    prove inside[1..] == after
   }
 }
 
@@ -197,16 +151,9 @@ proof fn dollar_string_ends(tag: [u8], body: [u8], after: [u8]) {
 
   rest = delimiter(tag) + body + delimiter(tag) + after
   inside = rest[tag.size + 2..]
-  prove rest[1..][tag.size] == '$'
-  prove rest[1..].find_where(byte => byte == '$' or not is_word_byte(byte)) == tag.size
   prove rest[..tag.size + 2] == delimiter(tag)
   prove inside == body + delimiter(tag) + after
   prove appears_at(inside, delimiter(tag), body.size)
-  prove every at in 0..body.size {
-    appears_at(inside, delimiter(tag), at) == appears_at(body + delimiter(tag), delimiter(tag), at)
-  }
-
-  prove inside.find_bytes(delimiter(tag)) == body.size
 }
 
 proof fn word_ends(word: [u8], after: [u8]) {
@@ -228,17 +175,10 @@ proof fn number_ends(whole: [u8], fraction: [u8], exponent: [u8], after: [u8]) {
   digits_end(whole, fraction + (exponent + after))
   prove whole + fraction + exponent + after == whole + (fraction + (exponent + after))
   if fraction.size > 0 {
-    digits_end(fraction[1..], exponent + after)
     prove (fraction + (exponent + after))[1..] == fraction[1..] + (exponent + after)
   }
 
   prove after_fraction(fraction + (exponent + after)) == exponent + after
-  if exponent.size > 0 {
-    digits_end(exponent[2..], after)
-    prove (exponent + after)[2..] == exponent[2..] + after
-  }
-
-  prove after_exponent(exponent + after) == after
 }
 
 // ## The grammar isn't empty
@@ -270,6 +210,4 @@ pub proof fn an_example_is_a_statement(contents: [u8], dialect: Dialect) {
   prove pieces_text(pieces[3..]) == ['o', 'r', ' ', '7'] and are_pieces(pieces[3..], dialect)
   quoted = ['\''] + body + ['\'', 'o', 'r', ' ', '7']
   prove pieces_text(pieces[2..]) == quoted and are_pieces(pieces[2..], dialect)
-  prove symbol_size(['='] + quoted, dialect) == 1
-  prove pieces_text(pieces[1..]) == ['='] + quoted and are_pieces(pieces[1..], dialect)
 }

@@ -50,8 +50,6 @@ proof fn rows_are_latest(results: [Run], first: Int, next: Int, rows: Int) {
   require 0 <= first < next <= results.size
   require rows == results[next - 1].rows or rows == results[first..next].sum(result => result.rows)
   claim is_latest_rows(rows, results, next)
-
-  prove results[next - 1..next].sum(result => result.rows) == results[next - 1].rows
 }
 
 proof fn rounds_stay_apart(rounds: [Round], results: [Run], runs: [Run]) {
