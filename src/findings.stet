@@ -3,6 +3,8 @@ import ./loops { Loop, runs_for_each_row }
 import ./shapes { Shape }
 import ./trace { Run, Trace, are_apart, is_in_order }
 
+part finding_rules, proofs/findings
+
 const min_runs = 3     // A shape that ran fewer times isn't worth a report.
 const max_drivers = 8  // For one shape in one request. This bounds the search.
 
@@ -20,76 +22,6 @@ pub data Driver {
 }
 
 pub fn Finding.micros(self) -> Int { @runs.sum(run => run.micros) }
-
-spec fn time_of(runs: [Run]) -> Int { runs.sum(run => run.micros) }
-
-// A finding is three or more runs that this request made of the finding's shape.
-spec fn is_within(finding: Finding, trace: Trace) -> Bool {
-  finding.runs.size >= 3 and every run in finding.runs { trace.runs_of(finding.shape).has(run) }
-}
-
-// A driver is another shape, which this request ran before any of the finding's runs.
-spec fn has_earlier_driver(finding: Finding, trace: Trace) -> Bool {
-  driver = finding.driver else return finding.kind is :repeat
-  driver.shape != finding.shape
-    and every run in finding.runs { loops.results_before(trace.runs_of(driver.shape), run) > 0 }
-}
-
-// A loop's runs follow its driver's rows. A repeat's driver had at least a row for each run.
-spec fn fits_driver(finding: Finding, trace: Trace) -> Bool {
-  driver = finding.driver else return true
-  results = trace.runs_of(driver.shape)
-  match finding.kind {
-    :loop => loops.follow_rows(finding.runs, results)
-      and 2 <= driver.rows <= results.sum(result => result.rows)
-    :repeat => driver.rows >= finding.runs.size
-      and any result in results { result.rows == driver.rows }
-  }
-}
-
-// The finding is a loop of all these runs, and its driver returned exactly one row for each.
-spec fn is_exact_loop(finding: Finding, runs: [Run]) -> Bool {
-  finding.kind is :loop and finding.runs.size == runs.size and finding.driver?.rows == runs.size
-}
-
-// A loop is nested just when the result that it loops over came from a loop, and `outer` is what
-// drove that one.
-spec fn has_right_outer(finding: Finding, findings: [Finding]) -> Bool {
-  driver = finding.driver else return true
-  if driver.outer is some(outer) {
-    finding.kind is :loop and any other in findings {
-      loops_at(other, driver.position)
-        and other.shape == driver.shape
-        and other.driver?.shape == outer
-    }
-  } else {
-    finding.kind is :repeat or every other in findings { not loops_at(other, driver.position) }
-  }
-}
-
-spec fn loops_at(finding: Finding, position: Int) -> Bool {
-  finding.kind is :loop and any run in finding.runs { run.position == position }
-}
-
-// How many times the findings list this run of this shape.
-spec fn times_listed(findings: [Finding], shape: Shape, run: Run) -> Int {
-  findings.sum(finding => if finding.shape == shape { finding.runs.count_of(run) } else { 0 })
-}
-
-spec fn runs_listed(findings: [Finding], shape: Shape) -> Int {
-  findings.sum(finding => if finding.shape == shape { finding.runs.size } else { 0 })
-}
-
-// A request that had two findings of one pattern would count as two requests in its totals.
-spec fn are_different_patterns(findings: [Finding]) -> Bool {
-  every j in 0..findings.size {
-    every i in 0..j {
-      findings[i].shape != findings[j].shape
-        or findings[i].kind != findings[j].kind
-        or findings[i].driver?.shape != findings[j].driver?.shape
-    }
-  }
-}
 
 pub fn find_all(trace: Trace) -> List<Finding> {
   claim every finding in result { is_within(finding, trace) }
@@ -146,34 +78,10 @@ pub fn find_all(trace: Trace) -> List<Finding> {
     findings.append(explain(trace, index))
   }
 
-  prove every finding in findings {
-    every other in findings {
-      if finding.kind is :loop
-          and finding.driver is some(driver)
-          and loops_at(other, driver.position) {
-        other.shape == driver.shape
-      }
-    }
-  }
+  prove has_one_shape_at_each_driver(findings)
 
   link_nested_loops(edit findings)
   findings
-}
-
-spec fn is_unlinked(finding: Finding, trace: Trace) -> Bool {
-  driver = finding.driver else return finding.kind is :repeat
-  driver.outer is none
-    and (finding.kind is :repeat
-      or any result in trace.runs_of(driver.shape) { result.position == driver.position })
-}
-
-spec fn is_same_but_for_outer(a: Finding, b: Finding) -> Bool {
-  a.kind == b.kind
-    and a.shape == b.shape
-    and a.runs == b.runs
-    and a.driver?.shape == b.driver?.shape
-    and a.driver?.rows == b.driver?.rows
-    and a.driver?.position == b.driver?.position
 }
 
 fn link_nested_loops(edit findings: List<Finding>) {
@@ -181,15 +89,7 @@ fn link_nested_loops(edit findings: List<Finding>) {
     finding.driver?.outer is none and (finding.kind is :repeat or finding.driver is not none)
   }
 
-  proved require every finding in findings {
-    every other in findings {
-      if finding.kind is :loop
-          and finding.driver is some(driver)
-          and loops_at(other, driver.position) {
-        other.shape == driver.shape
-      }
-    }
-  }
+  proved require has_one_shape_at_each_driver(findings)
 
   claim every finding in findings { has_right_outer(finding, old findings) }
   claim findings.size == old findings.size

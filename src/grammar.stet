@@ -2,8 +2,8 @@
 // never built. It follows the two databases' rules and not the scanner, so keep the two apart.
 //
 // It leaves out nested comments, MySQL's `/*! … */`, a line comment with no line break after it,
-// strings side by side, `U&'…'`, `_binary` before a gap or a hex string, numbers with `_`, `0b` or
-// `0o`, and a word that touches a number.
+// strings side by side, `U&'…'`, `_binary` before a gap or a hex string, numbers with `_`, `0X`,
+// `0b` or `0o`, a name that begins with `$`, and a word that touches the number before it.
 part of tokens
 
 // A statement is a gap, and then some pieces.

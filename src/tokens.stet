@@ -29,13 +29,14 @@ const blank = ascii_set_where(c => c is ' ' | '\t'..='\r')
 const digits = ascii_set("0123456789_")
 const hex_digits = ascii_set("0123456789abcdefABCDEF_")
 
-// Longer ones come first. Any other symbol is a single character.
-type Symbol = Text
-  where it.size >= 2
-    and it.bytes.all(
-      c => c is '!' | '#' | '&' | '*' | '-' | ':' | '<' | '=' | '>' | '@' | '|' | '~'
-    )
+fn is_operator_byte(byte: u8) -> Bool {
+  byte is '!' | '#' | '&' | '*' | '-' | ':' | '<' | '=' | '>' | '@' | '|' | '~'
+}
 
+// A long symbol can't hold any part of a literal.
+type Symbol = Text where it.size >= 2 and it.bytes.all(byte => is_operator_byte(byte))
+
+// Longer ones come first. Any other symbol is a single character.
 const postgres_symbols: List<Symbol> =
   symbol_list("<=> <-> ->> #>> !~* <= >= <> != :: => || && -> #> @> <@ @@ << >> ~* !~")
 

@@ -1,0 +1,72 @@
+// The terms that the claims on `find_all` use.
+part of findings
+
+spec fn time_of(runs: [Run]) -> Int { runs.sum(run => run.micros) }
+
+// A finding is three or more runs that this request made of the finding's shape.
+spec fn is_within(finding: Finding, trace: Trace) -> Bool {
+  finding.runs.size >= 3 and every run in finding.runs { trace.runs_of(finding.shape).has(run) }
+}
+
+// A driver is another shape, which this request ran before any of the finding's runs.
+spec fn has_earlier_driver(finding: Finding, trace: Trace) -> Bool {
+  driver = finding.driver else return finding.kind is :repeat
+  driver.shape != finding.shape
+    and every run in finding.runs { loops.results_before(trace.runs_of(driver.shape), run) > 0 }
+}
+
+// A loop's runs follow its driver's rows. A repeat's driver had at least a row for each run.
+spec fn fits_driver(finding: Finding, trace: Trace) -> Bool {
+  driver = finding.driver else return true
+  results = trace.runs_of(driver.shape)
+  match finding.kind {
+    :loop => loops.follow_rows(finding.runs, results)
+      and 2 <= driver.rows <= results.sum(result => result.rows)
+    :repeat => driver.rows >= finding.runs.size
+      and any result in results { result.rows == driver.rows }
+  }
+}
+
+// The finding is a loop of all these runs, and its driver returned exactly one row for each.
+spec fn is_exact_loop(finding: Finding, runs: [Run]) -> Bool {
+  finding.kind is :loop and finding.runs.size == runs.size and finding.driver?.rows == runs.size
+}
+
+// A loop is nested just when the result at its driver's `position` came from a loop, and `outer` is
+// what drove that one. Which of the driver's results that is, is only tested.
+spec fn has_right_outer(finding: Finding, findings: [Finding]) -> Bool {
+  driver = finding.driver else return true
+  if driver.outer is some(outer) {
+    finding.kind is :loop and any other in findings {
+      loops_at(other, driver.position)
+        and other.shape == driver.shape
+        and other.driver?.shape == outer
+    }
+  } else {
+    finding.kind is :repeat or every other in findings { not loops_at(other, driver.position) }
+  }
+}
+
+spec fn loops_at(finding: Finding, position: Int) -> Bool {
+  finding.kind is :loop and any run in finding.runs { run.position == position }
+}
+
+// How many times the findings list this run of this shape.
+spec fn times_listed(findings: [Finding], shape: Shape, run: Run) -> Int {
+  findings.sum(finding => if finding.shape == shape { finding.runs.count_of(run) } else { 0 })
+}
+
+spec fn runs_listed(findings: [Finding], shape: Shape) -> Int {
+  findings.sum(finding => if finding.shape == shape { finding.runs.size } else { 0 })
+}
+
+// A request that had two findings of one pattern would count as two requests in its totals.
+spec fn are_different_patterns(findings: [Finding]) -> Bool {
+  every j in 0..findings.size {
+    every i in 0..j {
+      findings[i].shape != findings[j].shape
+        or findings[i].kind != findings[j].kind
+        or findings[i].driver?.shape != findings[j].driver?.shape
+    }
+  }
+}
