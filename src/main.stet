@@ -31,7 +31,7 @@ fn main() {
   system.private_file_modes()  // so that this machine's other users can't read what it saves
   options = cli.read<Options>("spotter")
   folder: Path = options.data?.path() else "data"
-  with saved_state.Store = database.open_in(folder, saved_state.Options {}),
+  with saved_state.Store = database.open_in(folder, patterns.options),
       Requests = OpenRequests.new() {
     database.upkeep().run(() => serve(options))
   }

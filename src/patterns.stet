@@ -67,6 +67,10 @@ pub State is saved_state.Stored {
 
 pub const database = saved_state.Database<State>.new()
 
+// A request's patterns are saved in one change. It may have 9,000, each with three shapes of 4 KB,
+// and escaping can double those.
+pub const options: saved_state.Options = saved_state.Options { max_change_bytes: 256 << 20 }
+
 // Each total has grown by what the finding had, from nothing if the pattern is new.
 spec fn has_added(before: Pattern?, after: Pattern, request: RequestId, finding: Finding) -> Bool {
   micros = finding.runs.sum(run => run.micros)

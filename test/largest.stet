@@ -15,6 +15,7 @@ fn main() {
   timed("longest loop", () => longest_loop(port))
   timed("most shapes", () => most_shapes(port))
   timed("most patterns", () => most_patterns(port))
+  timed("largest save", () => largest_save(port))
   timed("most open requests", () => most_open_requests(port))
   stop(server)
   timed("shutdown during the slowest END", () => shutdown_during_end(program, port))
@@ -132,6 +133,19 @@ fn most_patterns(port: net.Port) {
   for each_reply in replies { check_count(each_reply, "OK 1000", 1) }
   check_count(exchange(port, ["TOP 100"]), "#", 100)
   check_count(exchange(port, ["TOP 100 9950", "CLEAR"]), "#", 50)
+}
+
+// Nine patterns for each of 600 shapes, whose names are long and full of quotes, take over 80 MB.
+fn largest_save(port: net.Port) {
+  name = "\"".repeat(4_200)
+  each_shape = List.filled_by(600, index => query("big", 1, "table t{index} {name}"))
+  var reports = List.filled(3, each_shape).join([])
+  for driver in 0..8 {
+    reports.push(query("big", 3, "table driver{driver} {name}"))
+    for _ in 0..3 { reports.extend(each_shape) }
+  }
+
+  check_count(exchange(port, reports + ["END big", "CLEAR"]), "OK 5400", 1)
 }
 
 // These are still open at the shutdown, and one in ten has a pattern to save then.
