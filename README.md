@@ -60,14 +60,33 @@ A pattern takes at least three runs of one shape in one request. A `?` stands fo
 `total_ms`, `runs` and `driver_rows` are totals over the `requests` that had the pattern, and `slowest` is the one that spent longest in it. The time is that of the repeated query alone.
 
 ## What's proved, and what's tested
-Proved, of the functions that keep open requests and examine one that has ended:
-- A statement is added to its own request, and leaves every other request as it was. Ending a request hands over just its statements and forgets them, so an identifier that's used again starts with nothing. None of this can panic.
-- Each finding has at least three runs, all of which that request made of that shape.
-- Every shape that a request ran three times or more gets a finding.
-- A request's findings never add up to more time than its statements took.
+Each proof is about the functions named here. The code that passes values from one to the next is only tested.
 
-The rest is only tested:
-- Removing literals, and giving one shape to statements that differ in values, spacing or list length. The tests generate values in both dialects, and search the replies, the files and the log for literals. The compiler does ensure that only src/shapes.stet makes a shape, which is the only form in which a statement is kept.
-- Telling a loop from a repeat, choosing its driver, and putting no run in two findings. The driver is an inference from counts, and can be wrong when counts match by chance.
-- Parsing commands and passing them to those functions, the saved totals, the ranking, and surviving crashes and disk faults.
-- The largest inputs, on the built server. NOTES.md has the limits.
+**Literals and shapes** (src/tokens.stet, src/shapes.stet)
+- Proved: two statements that differ only in their strings, numbers, `?` or `$1` placeholders, blanks and comments get the same shape, so a shape tells nothing of those. That's for both dialects, and for statements written as src/grammar.stet says. Its first lines list the rarer forms that it leaves out, such as nested comments.
+- Proved, of the step that shortens lists: a bracketed list of one or more plain values comes out the same at any length, and so do an insert's rows of one value.
+- Proved: parsing any line ends, and never panics. How long it takes is only tested.
+- The compiler ensures that only src/shapes.stet makes a shape, which is the only form in which a statement is kept.
+- Only tested: the forms that the grammar leaves out, statements that are cut off, signs, `null`, `true`, casts, named placeholders, other lists and rows, and that different statements get different shapes. The tests draw statements in both dialects, and search the replies, the files and the log for their literals.
+
+**Requests** (src/requests.stet)
+- Proved: a statement is added to its own request, and leaves every other as it was. An identifier that's used again, after `END` or the quiet time, starts with nothing.
+- Proved: ending a request hands over just its statements, and forgets them. A sweep hands over every quiet request once, and leaves the others as they were. None of this can panic.
+- Only tested: working out the quiet time from the clock and the option, and saving open requests at a shutdown.
+
+**Findings** (`find_all`, for one request that has ended)
+- Proved: each finding has at least three runs, all of which that request made of that shape. No run is in two findings, and at most two of a shape's runs are in none. No two findings are of the same pattern.
+- Proved: a driver has another shape, and ran in that request before every one of the finding's runs. Between one of its results and the next, a loop's runs fit the rows of that result or of the last few, as the table above says. A repeat's driver had a result with at least a row for each run.
+- Proved: if a query ran once and returned three rows or more, and a shape ran just that many times, all afterward, then they're reported as one loop, with a driver that returned that many rows.
+- Proved: a nested loop's driver did run in a loop, which the `outer` query drove.
+- Only tested: finding the other loops and nestings, choosing among drivers that fit, and the exact `driver_rows` of other loops. The driver is an inference from counts, and can be wrong when counts match by chance.
+- That examining a request ends, and doesn't panic, is only tested too.
+
+**Saved patterns** (src/patterns.stet, src/collector.stet, src/talk.stet). These proofs take the store's word for what its tables and indexes do.
+- Proved: recording a finding adds exactly its time, runs and rows to one pattern, and keeps the slowest request. No other pattern changes, except that a new one replaces a cheapest one when 10,000 are kept.
+- Proved of every change, and checked as it's saved: no pattern is lost, and no pattern's time, runs or requests go down, unless the change leaves the table empty or full.
+- Proved: every page of the ranking is saved patterns, costliest first, and the first page leaves out none that cost more than one that it lists.
+- Proved: patterns are only confirmed to `END`, and `CLEAR` only succeeds, after the store has said that the change is saved. Collecting a request makes at most one change.
+- Only tested: that each finding is recorded, that different patterns get different keys, that the pages list each pattern once, the text of the listing, and surviving crashes and disk faults.
+
+The largest inputs are tested on the built server. NOTES.md has the limits.
