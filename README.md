@@ -64,7 +64,7 @@ Each proof is about the functions named here. The code that passes values from o
 
 **Literals and shapes** (src/tokens.stet, src/shapes.stet)
 - Proved: two statements that differ only in their strings, numbers, `?` or `$1` placeholders, blanks and comments get the same shape, so a shape tells nothing of those. That's for both dialects, and for statements written as src/grammar.stet says. Its first lines list the rarer forms that it leaves out, such as nested comments.
-- Proved, of the step that shortens lists: a bracketed list of one or more plain values comes out the same at any length, and so do an insert's rows of one value.
+- Proved, of the step that shortens lists: a bracketed list of one or more plain values comes out the same at any length, and so do an insert's rows of one value, outside any brackets.
 - Proved: parsing any line ends, and never panics. How long it takes is only tested.
 - The compiler ensures that only src/shapes.stet makes a shape, which is the only form in which a statement is kept.
 - Only tested: the forms that the grammar leaves out, statements that are cut off, signs, `null`, `true`, casts, named placeholders, other lists and rows, and that different statements get different shapes. The tests draw statements in both dialects, and search the replies, the files and the log for their literals.
