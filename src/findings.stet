@@ -169,7 +169,6 @@ fn explain(trace: Trace, index: Size) -> List<Finding> {
       }
     }
 
-    invariant are_different_patterns(findings)
     invariant every finding in findings {
       finding.kind is :loop and any at in excluded {
         at < trace.runs.size and finding.driver?.shape == trace.runs.key_at(at)

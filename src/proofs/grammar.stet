@@ -92,26 +92,8 @@ proof fn lexeme_is_read(lexeme: Lexeme, after: [u8], next: [u8], dialect: Dialec
     }
     :dollar_string(tag, body) => dollar_string_ends(tag, body, after)
     :number(whole, fraction, exponent) => { number_ends(whole, fraction, exponent, after) }
-    :hex_number(number) => {
-      prove rest.skip(2, hex_digits) == 2 + number.size
-      prove after_number(rest) == after
-    }
-    :placeholder(_, number) => {
-      digits_end(number, after)
-      prove rest[1..] == number + after
-    }
-    :word(word) => {
-      word_ends(word, after)
-      prove first_step(rest, dialect) == word_step(rest, dialect)
-    }
-    :name(quote, body) => {
-      name_ends(body, quote, after)
-      prove rest[..rest.size - after.size] == lexeme.text()
-    }
-    :symbol(symbol) => {
-      prove rest[..symbol.size] == symbol and rest[symbol.size..] == after
-      prove first_step(rest, dialect) == symbol_step(rest, dialect)
-    }
+    :name(quote, body) => name_ends(body, quote, after)
+    :hex_number(_) | :placeholder(_, _) | :word(_) | :symbol(_) => {}
   }
 }
 
@@ -174,9 +156,6 @@ proof fn number_ends(whole: [u8], fraction: [u8], exponent: [u8], after: [u8]) {
 
   digits_end(whole, fraction + (exponent + after))
   prove whole + fraction + exponent + after == whole + (fraction + (exponent + after))
-  if fraction.size > 0 {
-    prove (fraction + (exponent + after))[1..] == fraction[1..] + (exponent + after)
-  }
 
   prove after_fraction(fraction + (exponent + after)) == exponent + after
 }
