@@ -4,35 +4,66 @@ import exec
 import json
 import net
 import settings
+import tasks
 import server/listener
+
+// More than fit at once. Without a limit, filling might go on as fast as requests go quiet.
+const max_requests = 400
+
+// What takes up a request's memory. With `long_drivers`, its findings are far larger than it is.
+type Bulk = long_shapes | long_drivers | many_runs
+type Ending = shutdown | quiet_time | ends_at_once
 
 fn main() {
   program = Env.get("PROGRAM") else panic("PROGRAM isn't set")
   port = settings.port("PORT") else panic("PORT isn't set")
 
-  server = start(program, port)
-  taken = fill(port)
-  stop(server)
+  var losses = List<Text>()
+  for bulk in Bulk.all {
+    for ending in Ending.all {
+      (taken, saved) = fill_and_end(program, port, bulk, ending)
+      if saved != taken { losses.push("{bulk.name} {ending.name}: {saved} of {taken}") }
+    }
+  }
 
-  restarted = start(program, port)
-  saved = saved_requests(port)
-  stop(restarted)
-  if saved != taken { panic("{taken} requests were taken, and {saved} were saved") }
+  if not losses.is_empty() { panic("only some requests were saved: {losses.join(", ")}") }
 }
 
-fn start(program: Str, port: net.Port) -> exec.Child {
+// Returns how many requests the server took, and how many it saved.
+fn fill_and_end(program: Str, port: net.Port, bulk: Bulk, ending: Ending) -> (Int, Int) {
+  folder = "{bulk.name}-{ending.name}"
+  server = start(program, port, folder, if ending is :quiet_time { "2s" } else { "1h" })
+  taken = fill(port, bulk)
+  match ending {
+    :shutdown => {}
+    :quiet_time => _ = tasks.sleep(3s)
+    :ends_at_once => _ = tasks.map_index(taken, request => {
+      _ = exchange(port, ["END r{request}"]) catch _ { return }  // The count shows what was lost.
+    })
+  }
+
+  stop(server)
+  restarted = start(program, port, folder, "1h")
+  saved = saved_requests(port)
+  stop(restarted)
+  (taken, saved)
+}
+
+fn start(program: Str, port: net.Port, folder: Str, quiet_for: Str) -> exec.Child {
   arguments: List<Text> = [
     "--listen",
     "127.0.0.1:{port}",
     "--dialect",
     "postgres",
+    "--data",
+    folder,
     "--quiet-for",
-    "1h",
+    quiet_for,
   ]
   :started(server) = exec.start(exec.any_program(program, arguments), exec.Start {
     output: :pipe,
     error: :inherit,
-    settings: [exec.EnvVar { name: "STET_MEMORY", value: "200M" }],
+    settings: [exec.EnvVar { name: "STET_MEMORY", value: "40M" }],
   }) else panic("the server didn't start")
 
   if Exec.stream(server, :output)?.next() is none { panic("the server didn't start") }
@@ -61,16 +92,26 @@ fn query(request: Int, micros: Int, rows: Int, text: Str) -> Text {
 
 // Reports requests until the server is full, and returns how many it took in whole. Each ends with
 // three slow commits, so the costliest pattern counts them.
-fn fill(port: net.Port) -> Int {
-  padding = "a".repeat(4_000)
-  for request in 0..1_000 {
-    shapes = List.filled_by(100, index => query(request, 1, 1, "table t{request}_{index}{padding}"))
+fn fill(port: net.Port, bulk: Bulk) -> Int {
+  for request in 0..max_requests {
     commits = List.filled(3, query(request, 1_000_000, 1, "commit"))
-    replies = exchange(port, List.filled(3, shapes).join([]) + commits)
+    replies = exchange(port, reports(request, bulk) + commits)
     if replies.last_items(3).any(reply => reply != "OK") { return request }
   }
 
-  panic("the server never filled up")
+  max_requests
+}
+
+fn reports(request: Int, bulk: Bulk) -> List<Text> {
+  padding = "a".repeat(4_000)
+  match bulk {
+    :long_shapes =>
+      List.filled_by(60, index => query(request, 1, 1, "table t{request}_{index / 3}{padding}"))
+    :long_drivers => [query(request, 1, 3, "table d{padding}")]
+      + List.filled_by(300, index => query(request, 1, 1, "table t{index % 100}"))
+      + List.filled_by(20, index => query(request, 1, 1, "table u{index}{padding}"))
+    :many_runs => List.filled(4_100, query(request, 1, 1, "begin"))
+  }
 }
 
 fn saved_requests(port: net.Port) -> Int {
