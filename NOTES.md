@@ -36,7 +36,7 @@
 **Limits**
 - A line has up to 1 MiB, a duration up to a day, and a row count up to 10^12.
 - A request has up to 100,000 statements of 1,000 shapes. Reports beyond that are refused, and the rest are still examined. A shape has up to eight drivers in one request, and its other runs are a repeat.
-- Up to 200,000 requests are open at once. Reports are also refused when memory is short.
+- Up to 200,000 requests are open at once. Reports are also refused when memory is short, and requests that have ended are then saved one at a time.
 - 10,000 patterns are kept. After that, a new one replaces the one with the least time.
 
 **Failures**

@@ -7,10 +7,17 @@ import ./findings
 import ./patterns { database }
 import ./refusal { Refusal }
 import ./requests { RequestId, Requests }
+import ./room
 import ./trace { Trace }
 
 // The store syncs changes together if they wait at the same time.
 const max_saves_at_once = 256
+
+// Reports mustn't take this much of the memory, since a save needs some even while it waits.
+pub const spare_bytes = max_saves_at_once * (32 << 10)
+
+// A finding is copied several times on its way to the disk.
+const copies = 8
 
 // Returns the number of findings, once they're on disk. A save that fails isn't tried again, since
 // it may have worked, and the request would then be counted twice.
@@ -18,6 +25,7 @@ pub fn collect(id: RequestId, trace: Trace) -> Size fails Refusal {
   claim if succeeds and result > 0 { saved_state.Database.change returned _ }
   claim saved_state.Database.change.calls.size <= 1
 
+  _reservation = room.wait_for(copies * findings.most_bytes(trace)) else fail Refusal.not_saved
   found = cores.compute(() => findings.find_all(trace)) else fail Refusal.not_saved
   if found.is_empty() { return 0 }
 
@@ -43,8 +51,10 @@ pub fn collect_all() {
 }
 
 fn sweep(since: MonotonicTime) {
-  _ = tasks.map(Requests.end_quiet(since), max_tasks: max_saves_at_once, ended => {
+  var quiet = Requests.end_quiet(since)
+  tasks.each(edit quiet, max_tasks: max_saves_at_once, (_, ended) => {
     collect_quiet(ended.id, ended.trace)
+    ended.trace = Trace.new()  // The rest may need its memory.
   })
 }
 

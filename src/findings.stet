@@ -23,6 +23,13 @@ pub data Driver {
 
 pub fn Finding.micros(self) -> Int { @runs.sum(run => run.micros) }
 
+// Roughly the most memory that a trace's findings could take. Each has its runs and three shapes.
+pub fn most_bytes(trace: Trace) -> Size {
+  count = trace.runs.map((_, runs) => min(runs.size / min_runs, max_drivers + 1)).sum()
+  longest = trace.runs.map((shape, _) => shape.text.size).max() else 0
+  count * (256 + 3 * longest) + 24 * trace.size
+}
+
 pub fn find_all(trace: Trace) -> List<Finding> {
   claim every finding in result { is_within(finding, trace) }
   claim every finding in result { has_earlier_driver(finding, trace) }

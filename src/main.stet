@@ -11,6 +11,7 @@ import server/saved_state
 import ./collector
 import ./patterns { database }
 import ./requests { OpenRequests, Requests }
+import ./room { Reservations, Room }
 import ./talk
 import ./tokens { Dialect }
 
@@ -32,7 +33,8 @@ fn main() {
   options = cli.read<Options>("spotter")
   folder: Path = options.data?.path() else "data"
   with saved_state.Store = database.open_in(folder, patterns.options),
-      Requests = OpenRequests.new() {
+      Requests = OpenRequests.new(),
+      Room = Reservations.new() {
     database.upkeep().run(() => serve(options))
   }
 }

@@ -59,7 +59,7 @@ fn run(command: protocol.Command, quiet_for: Duration) -> Text {
 
   match command {
     :query(id, statement) => {
-      if not config.has_memory_for_growth() { fail Refusal.full }
+      if not config.has_memory_for_growth(collector.spare_bytes) { fail Refusal.full }
       now = Clock.monotonic()
       if Requests.add(id, statement, now, quiet_since: now - quiet_for) is some(earlier) {
         tasks.uncanceled(forever, () => collector.collect_quiet(id, earlier))
