@@ -123,3 +123,17 @@ test "a change that drops a pattern or lowers a total is refused, and others are
   saved_state.run_rules(before, after, edit tx)
   expect (tx.broken_rule is none) == (change is "add" | "clear")
 }
+
+// A table with room for this many patterns, beside others that are too costly to be replaced.
+fn state_with_room(places: Size) -> State {
+  var state = State {}
+  for number in places..max_patterns { state.record("r", finding("t{number}", 1_000_000_000)) }
+  state
+}
+
+test "two cheap patterns that keep coming back rise in a full table" {
+  var state = state_with_room(2)
+  state.record_all("r", [finding("old", 30), finding("older", 30)])
+  for _ in 0..500 { state.record_all("r", [finding("a", 7), finding("b", 6)]) }
+  expect names(state.ranking(2, max_patterns - 2)) == "a b"
+}
