@@ -137,3 +137,28 @@ test "two cheap patterns that keep coming back rise in a full table" {
   for _ in 0..500 { state.record_all("r", [finding("a", 7), finding("b", 6)]) }
   expect names(state.ranking(2, max_patterns - 2)) == "a b"
 }
+
+type Reports = List<(Name, u8)> where 2 <= it.size <= 6
+
+// With three places to compete for, a place's share is a third of all the time. Filling the table
+// is slow, so each run of the test has several trials.
+test "a full table lists each pattern with more than a place's share, and loses no more than that" (
+  trials: [([u8; 3], Reports); 20],
+) {
+  nearly_full = state_with_room(3)
+  for (once, often) in trials {
+    var state = copy nearly_full, totals = Map<Text, Int>()
+    reports = List.filled_by(3, index => ("once{index}", once[index]))
+      + List.filled(20, often.map(((name, micros)) => (copy name.name, micros))).join([])
+    for (name, micros) in reports {
+      state.record("r", finding(name, micros))
+      totals.get_or_insert(name, 0) += micros
+    }
+
+    share = totals.values().sum() / 3
+    for name, total in totals {
+      listed = state.patterns.get(key_of(finding(name, 0)))?.micros else 0
+      expect total - share <= listed <= total
+    }
+  }
+}
