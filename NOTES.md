@@ -37,7 +37,7 @@
 - A line has up to 1 MiB, a duration up to a day, and a row count up to 10^12.
 - A request has up to 100,000 statements of 1,000 shapes. Reports beyond that are refused, and the rest are still examined. A shape has up to eight drivers in one request, and its other runs are a repeat.
 - Up to 200,000 requests are open at once. Reports are also refused when memory is short, and requests that have ended are then saved one at a time.
-- 10,000 patterns are kept. After that, a new one replaces the one with the least time.
+- 10,000 patterns are kept. After that, a new one replaces the one with the lowest standing, even one of the same request. A pattern's standing is its time, plus the standing of the one that it replaced. So one with over a 10,000th of all the time since `CLEAR` is always listed, and its total is short by no more than that.
 
 **Failures**
 - Open requests are only in memory. A shutdown ends and saves them, however long that takes, and a crash loses them.

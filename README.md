@@ -83,7 +83,7 @@ Each proof is about the functions named here. The code that passes values from o
 - That examining a request ends, and doesn't panic, is only tested too.
 
 **Saved patterns** (src/patterns.stet, src/collector.stet, src/talk.stet). These proofs take the store's word for what its tables and indexes do.
-- Proved: recording a finding adds exactly its time, runs and rows to one pattern, and keeps the slowest request. No other pattern changes, except that a new one replaces a cheapest one when 10,000 are kept.
+- Proved: recording a finding adds exactly its time, runs and rows to one pattern, and keeps the slowest request. No other pattern changes, except that when 10,000 are kept, a new one replaces one with the lowest standing (NOTES.md). That this keeps the costly ones is only tested.
 - Proved of every change, and checked as it's saved: no pattern is lost, and no pattern's time, runs or requests go down, unless the change leaves the table empty or full.
 - Proved: every page of the ranking is saved patterns, costliest first, and the first page leaves out none that cost more than one that it lists.
 - Proved: patterns are only confirmed to `END`, and `CLEAR` only succeeds, after the store has said that the change is saved. Collecting a request makes at most one change.

@@ -18,8 +18,16 @@ pub data Pattern {
   runs: i128,
   micros: i128,
   driver_rows: i128,
-  slowest: Example,  // The request that spent longest in this pattern.
+  slowest: Example,      // The request that spent longest in this pattern.
+  head_start: i128 = 0,  // The standing of the pattern that it replaced in a full table.
 }
+
+// A full table gives up the pattern with the lowest standing. By time alone, that would nearly
+// always be the newest, so new patterns would replace each other before any could add up.
+//
+// This is the Space-Saving algorithm. The standings add up to all the time that was recorded, and a
+// pattern that isn't kept has cost no more than the lowest of them.
+fn Pattern.standing(self) -> i128 { @head_start + @micros }
 
 fn Pattern.continues(self, earlier: Pattern) -> Bool {
   @kind == earlier.kind
@@ -34,14 +42,17 @@ pub data Example { request: RequestId, runs: Size, micros: Int }
 
 type PatternKey = [u8; 32]
 
-// An i128 can't be a key, so a total is indexed by its high and low halves.
-data ByCost { micros: store.Index<(Int, u64)> }
+data ByCost { micros: store.Index<(Int, u64)>, standing: store.Index<(Int, u64)> }
 
 ByCost is store.Indexes<PatternKey, Pattern> {
   fn add_keys(edit self, _key: PatternKey, pattern: Pattern) {
-    @micros.add((Int(pattern.micros >> 64), u64.wrap(pattern.micros)))
+    @micros.add(halves(pattern.micros))
+    @standing.add(halves(pattern.standing()))
   }
 }
+
+// An i128 can't be a key, so a total is indexed by its high and low halves.
+fn halves(total: i128) -> (Int, u64) { (Int(total >> 64), u64.wrap(total)) }
 
 pub type State {
   patterns: store.Table<PatternKey, Pattern, store.InMemory, ByCost> = store.Table(),
@@ -87,7 +98,10 @@ spec fn has_added(before: Pattern?, after: Pattern, request: RequestId, finding:
         and after.slowest.runs == finding.runs.size
     }
     and if before is some(earlier) {
-      after.kind == earlier.kind and after.shape == earlier.shape and after.driver == earlier.driver
+      after.kind == earlier.kind
+        and after.shape == earlier.shape
+        and after.driver == earlier.driver
+        and after.head_start == earlier.head_start
     } else {
       after.kind == finding.kind
         and after.shape == finding.shape
@@ -95,9 +109,11 @@ spec fn has_added(before: Pattern?, after: Pattern, request: RequestId, finding:
     }
 }
 
-spec fn State.is_cheapest(self, key: PatternKey) -> Bool {
+spec fn State.is_lowest(self, key: PatternKey) -> Bool {
   @patterns.row(key) is some(pattern) and every other: PatternKey {
-    if @patterns.row(other) is some(rival) { pattern.micros <= rival.micros }
+    if @patterns.row(other) is some(rival) {
+      pattern.head_start + pattern.micros <= rival.head_start + rival.micros
+    }
   }
 }
 
@@ -126,11 +142,16 @@ fn State.record(edit self, request: RequestId, finding: Finding) {
   claim @patterns.row(own) is some(after)
     and has_added((old @patterns).row(own), after, request, finding)
 
-  // No other pattern changes, except that the cheapest makes way when the table is full.
+  // No other pattern changes, except that the lowest makes way when the table is full, and the
+  // new one starts from its standing.
   claim every other: PatternKey {
     other == own
       or @patterns.row(other) == (old @patterns).row(other)
-      or (needs_room and @patterns.row(other) is none and (old self).is_cheapest(other))
+      or (needs_room
+        and @patterns.row(other) is none
+        and (old self).is_lowest(other)
+        and (old @patterns).row(other) is some(lowest)
+        and @patterns.row(own)?.head_start == lowest.head_start + lowest.micros)
   }
 
   claim @patterns.size()
@@ -139,7 +160,7 @@ fn State.record(edit self, request: RequestId, finding: Finding) {
 
   key = key_of(finding)
   example = Example { request, runs: finding.runs.size, micros: finding.micros() }
-  if not @patterns.has(key) { @make_room() }
+  head_start = if @patterns.has(key) { 0 } else { @make_room() }
   var pattern = @patterns.get(key) else Pattern {
     kind: finding.kind,
     shape: finding.shape,
@@ -149,6 +170,7 @@ fn State.record(edit self, request: RequestId, finding: Finding) {
     micros: 0,
     driver_rows: 0,
     slowest: example,
+    head_start,
   }
 
   pattern.requests += 1
@@ -165,16 +187,20 @@ fn key_of(finding: Finding) -> PatternKey {
   sha256.sha256("{finding.kind.name}\n{finding.shape.text}\n{finding.driver?.shape.text else ""}")
 }
 
-// A new pattern always gets in, since it may be about to become a costly one.
-fn State.make_room(edit self) {
-  if @patterns.size() < max_patterns { return }
-  @patterns.remove(@cheapest() else panic("a full table has no rows"))
+// A new pattern always gets in, since it may be about to become a costly one. Returns its head
+// start.
+fn State.make_room(edit self) -> i128 {
+  if @patterns.size() < max_patterns { return 0 }
+  key = @lowest() else panic("a full table has no rows")
+  standing = @patterns.get(key)?.standing() else panic("the index has a key with no row")
+  @patterns.remove(key)
+  standing
 }
 
-fn State.cheapest(self) -> PatternKey? {
-  claim if result is some(key) { @is_cheapest(key) }
+fn State.lowest(self) -> PatternKey? {
+  claim if result is some(key) { @is_lowest(key) }
 
-  @patterns.all_by(it => it.micros).limit(1).keys().first()
+  @patterns.all_by(it => it.standing).limit(1).keys().first()
 }
 
 // Returns the patterns that took the most time, in order, after the first `skip` of them.
