@@ -87,3 +87,15 @@ test "any text is split or refused, without a panic" (text: Str, dialect: Dialec
     return
   }
 }
+
+// A server that's older than a comment's version skips it, and before 8.1 `$a$` is a name.
+test "a statement whose literals depend on MySQL's version is refused" {
+  text = each(
+    "select /*!99999 it's */ 'ann -- '",
+    "select /*!99999 it's */ 'ann */ -- '",
+    "select $a$, '$a$ ann -- '",
+    "select /*! straight_join",
+  )
+
+  expect split(text, :mysql) fails :unreadable
+}
