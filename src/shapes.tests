@@ -167,6 +167,23 @@ test "wherever a statement is cut off, it's refused or shows no literal" (
   }
 }
 
+type Traps = List<samples.Trap> where it.size <= 3
+
+// These are the things that the grammar leaves out, and that may hold a quote or seem to be one.
+test "after any odd comment or name that MySQL allows, a literal is refused or hidden" (
+  inside: Traps,
+  in_literal: Traps,
+) {
+  words = inside.map(trap => trap.text.replace("*", "")).join(" ")
+  odd: Text = each("/*!99999 {words} */", "/*+ {words} */", "$$", "$ta$", "$ta", "1$$")
+  for ending in ["", "-- ", "#"] {
+    contents = in_literal.map(trap => "{trap.text}$ hunter2 ").join("") + "hunter2 {ending}"
+    literal = contents.replace("\\", "\\\\").replace("'", "''")
+    read = shape_of("select {odd} , '{literal}'", :mysql) catch :unreadable { continue }
+    expect not read.text.contains("hunter2")
+  }
+}
+
 type Piece = open | close | comma | number | name | row | minus | cast
 
 table piece_text(piece: Piece) -> Str {
