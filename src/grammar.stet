@@ -119,7 +119,8 @@ spec fn Lexeme.is_valid(self, dialect: Dialect) -> Bool {
   match self {
     :string(prefix, quote, body) => is_string_start(prefix, quote, dialect)
       and is_quoted_body(body, quote, has_escapes: dialect is :mysql or prefix is ['e' | 'E'])
-    :dollar_string(tag, body) => (tag.is_empty() or (is_name(tag) and not tag.has('$')))
+    :dollar_string(tag, body) => dialect is :postgres
+      and (tag.is_empty() or (is_name(tag) and not tag.has('$')))
       and is_before_any(body, delimiter(tag), delimiter(tag))
     :number(whole, fraction, exponent) => are_digits(whole)
       and (fraction.is_empty() or (fraction[0] == '.' and are_digits(fraction[1..])))

@@ -60,17 +60,21 @@ pub fn split(text: Str, dialect: Dialect) -> List<Token> {
   var scanner = Scanner { text, dialect }, tokens = List<Token>()
   loop {
     invariant if reading(text.bytes, dialect) is some(marks) {
-      not scanner.is_in_code_comment
+      scanner.code_comment is none
         and reading(scanner.rest(), dialect) is some(later)
         and marks == tokens.map(token => mark_of(token)) + later
     }
 
+    invariant (scanner.code_comment else 0) <= scanner.at
     decreases text.size - scanner.at
 
     scanner.skip_gap()
-    if scanner.at == text.size { return tokens }
+    if scanner.at == text.size { break }
     tokens.push(scanner.read_token())
   }
+
+  if scanner.code_comment is not none { fail Refusal.unreadable }
+  tokens
 }
 
 // However a statement's literals and gaps are written, it's accepted, and its tokens hold none of
@@ -86,7 +90,7 @@ type Scanner {
   text: Str,
   dialect: Dialect,
   at: Size = 0,
-  is_in_code_comment: Bool = false,  // Between MySQL's `/*!` and its `*/`.
+  code_comment: Size? = none,  // Between MySQL's `/*!` and its `*/`, where its contents begin.
 }
 
 spec fn Scanner.is_between_chars(self) -> Bool { @at <= @text.size and @text.is_boundary(@at) }
@@ -102,12 +106,12 @@ spec fn Scanner.has_moved(self, earlier: Scanner, least: Int) -> Bool {
 fn Scanner.rest(self) -> [u8] { @text.bytes[@at..] }
 
 fn Scanner.read_token(edit self) -> Token {
-  proved require @is_between_chars() and @at < @text.size
+  proved require @is_between_chars() and @at < @text.size and (@code_comment else 0) <= @at
   claim never panics
   claim terminates
-  claim if succeeds { @has_moved(old self, 1) }
-  claim if not old @is_in_code_comment and first_step((old self).rest(), @dialect) is some(step) {
-    succeeds and @took(result, step) and not @is_in_code_comment
+  claim if succeeds { @has_moved(old self, 1) and (@code_comment else 0) <= @at }
+  claim if old @code_comment is none and first_step((old self).rest(), @dialect) is some(step) {
+    succeeds and @took(result, step) and @code_comment is none
   }
 
   match @rest() {
@@ -122,8 +126,8 @@ fn Scanner.read_token(edit self) -> Token {
       @at += 2
       @read_string(has_escapes: @dialect is :mysql)
     }
-    ['/', '*', '!', ..] if @dialect is :mysql => @read_code_comment_mark("/*!")
-    ['*', '/', ..] if @is_in_code_comment => @read_code_comment_mark("*/")
+    ['/', '*', '!', ..] if @dialect is :mysql => @open_code_comment()
+    ['*', '/', ..] if @code_comment is some(start) => @close_code_comment(start)
     [first, ..] if is_word_byte(first) => @read_word()
     ['!'..='~', ..] if @rest()[0] is not '\\' | '`' => @read_symbol()
     else => fail Refusal.unreadable
@@ -191,12 +195,25 @@ fn Scanner.skip_block_comment(edit self) {
   }
 }
 
+fn Scanner.open_code_comment(edit self) -> Token {
+  if @code_comment is not none { fail Refusal.unreadable }
+  @at += 3
+  @code_comment = @at
+  :symbol("/*!")
+}
+
 // The end has to be one token, or the `/` of `*/*` would open a comment, which a literal could
 // close.
-fn Scanner.read_code_comment_mark(edit self, mark: Str) -> Token {
-  @is_in_code_comment = mark == "/*!"
-  @at += mark.size
-  :symbol(mark)
+fn Scanner.close_code_comment(edit self, start: Size) -> Token {
+  // An older server skips `/*!80000 … */` without pairing its quotes, and mustn't end it elsewhere.
+  contents = @text.bytes[start..@at + 1]
+  if contents is ['0'..='9', ..] and (contents.contains("*/") or contents.contains("/*")) {
+    fail Refusal.unreadable
+  }
+
+  @at += 2
+  @code_comment = none
+  :symbol("*/")
 }
 
 // ## Values
@@ -252,20 +269,22 @@ fn Scanner.skip_quotes(edit self, has_escapes: Bool) {
   @at += index + 1
 }
 
-// Reads `$$text$$` or `$tag$text$tag$`, or returns none if there's no such opening.
+// Reads `$$text$$` or `$tag$text$tag$`, or returns none if there's no such opening. In MySQL,
+// that opening is a string or a name, depending on the version, so it's refused.
 fn Scanner.read_dollar_string(edit self) -> Token? {
   proved require @is_between_chars() and @rest() is ['$', ..]
   claim if succeeds {
     if result is none { self == old self } else { @has_moved(old self, 1) }
   }
 
-  claim if after_dollar_string((old self).rest()) is some(after) {
+  claim if @dialect is :postgres and after_dollar_string((old self).rest()) is some(after) {
     succeeds and result == :value and @is_at(after)
   }
 
   rest = @text.bytes[@at..]
   tag_end = 1 + try rest[1..].find_where(byte => byte == '$' or not is_word_byte(byte))
   if rest[tag_end] != '$' { return none }
+  if @dialect is :mysql { fail Refusal.unreadable }
 
   delimiter = rest[..tag_end + 1]
   size = rest[delimiter.size..].find_bytes(delimiter) else fail Refusal.unreadable

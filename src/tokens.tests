@@ -20,8 +20,6 @@ test "a literal is one token in either dialect" {
     "x'ff'",
     "B'01'",
     `U&'\0061'`,
-    "$$it's$$",
-    "$fn$ $$ $f $fn$",
     "7",
     "1.5",
     "1.",
@@ -40,7 +38,8 @@ test "a literal is one token in either dialect" {
   expect show("A={literal},b", each(Dialect.all)) == "a = ? , b"
 }
 
-test "Postgres has quoted names, nested comments and plain backslashes" {
+test "Postgres has quoted names, nested comments, dollar quotes and plain backslashes" {
+  expect show("A={each("$$it's$$", "$fn$ $$ $f $fn$")},b", :postgres) == "a = ? , b"
   expect show(`"Ann" "a""b" 'c:\' x`, :postgres) == `"Ann" "a""b" ? x`
   expect show("a /* b /* c */ d */ e --f\rg # h", :postgres) == "a e g # h"
   expect show("E'a' -- b\n'c\\' d' e", :postgres) == "? e"
@@ -53,6 +52,8 @@ test "MySQL has backticks, strings in double quotes, and escapes" {
   expect show("_binary X'ff', _binary 0xff, _latin1 b'01', _id x, _id 1", :mysql)
     == "? , ? , ? , _id x , _id ?"
   expect show("/*! '*/ a /*' */", :mysql) == "/*! ? */"
+  expect show("/*!40001 sql_no_cache */ * /*!80000 'a'*/", :mysql)
+    == "/*! ? sql_no_cache */ * /*! ? ? */"
 }
 
 test "a star after the end of a comment that MySQL runs doesn't open another comment" {

@@ -145,7 +145,7 @@ spec fn first_step(rest: [u8], dialect: Dialect) -> Step? {
     ['`', ..] if dialect is :mysql => name_step(rest)
     ['0'..='9', ..] | ['.', '0'..='9', ..] => value_step(after_number(rest))
     ['$', '0'..='9', ..] | ['?', ..] => value_step(after_digits(rest[1..]))
-    ['$', ..] => value_step(after_dollar_string(rest))
+    ['$', ..] => if dialect is :postgres { value_step(after_dollar_string(rest)) } else { none }
     ['u' | 'U', '&', '\'', ..] => value_step(after_strings(rest[2..], dialect, dialect is :mysql))
     ['/', '*', ..] | ['\\' | '`', ..] => none
     [first, ..] if is_word_byte(first) => word_step(rest, dialect)
