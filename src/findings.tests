@@ -89,6 +89,12 @@ test "one shape may be in several loops, and outside them" {
   expect found("p:8 a*5 q:3 a*3") == "loop a*8 by p:8"
 }
 
+test "a loop keeps its driver when the request goes on to run the same shape for other reasons" {
+  expect found("p:10 a*10 x a*4") == "loop a*10 by p:10, repeat a*4"
+  expect found("p:10 a*10 q:20 a*8") == "loop a*10 by p:10, repeat a*8 by q:20"
+  expect found("p:4 a*4 q:2 a*2") == "loop a*4 by p:4"
+}
+
 test "pages of one query are one loop" {
   expect found("p:9 a*9 p:9 a*9 p:2 a*2") == "repeat p*3, loop a*20 by p:20"
   expect found("p:9 p:4 a*13") == "loop a*13 by p:13"
