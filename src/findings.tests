@@ -156,6 +156,29 @@ test "two loops that an application nests are always found" (
   expect found(script) == "loop a*{outer} by p:{outer}, loop b*{inner} by a:{inner} in p"
 }
 
+type Many = Int where 3 <= it <= 40
+
+test "a loop that makes most of a shape's runs is found, whatever the request does around it" (
+  rows: Many,
+  has_other_query: Bool,
+  before: Few,
+  later: List<Few>,
+) {
+  body = if has_other_query { "a b " } else { "a " }
+  var script = "a*{before} p:{rows} {body.repeat(rows)}", left = rows - 1
+  for index, runs in later.first_items(20) {
+    script.add(" other{index}:0 a*{min(runs, left)}")
+    left -= min(runs, left)
+  }
+
+  expect find_all(trace_of(script)).any(finding => {
+    finding.kind is :loop
+      and finding.shape.text == "a"
+      and finding.driver?.shape.text == "p"
+      and finding.runs.size >= rows
+  })
+}
+
 type Name = a | b | c
 
 test "in any request, each repeated shape is reported, and no run is reported twice" (
