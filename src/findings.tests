@@ -90,9 +90,16 @@ test "one shape may be in several loops, and outside them" {
 }
 
 test "a loop keeps its driver when the request goes on to run the same shape for other reasons" {
-  expect found("p:10 a*10 x a*4") == "loop a*10 by p:10, repeat a*4"
+  expect found("p:10 a*10 x a*4") == "loop a*10 by p:10, repeat a*4 by p:10"
   expect found("p:10 a*10 q:20 a*8") == "loop a*10 by p:10, repeat a*8 by q:20"
   expect found("p:4 a*4 q:2 a*2") == "loop a*4 by p:4"
+}
+
+test "runs aren't cut short to fit a result unless they pause just there, and most are before it" {
+  expect found("p:6 a*9") == "repeat a*9"
+  expect found("p:6 a*2 x a*4 y a*3") == "repeat a*9"
+  expect found("p:3 a*3 x a*8") == "repeat a*11"
+  expect found("p:6 q:10 a*6 x a*3") == "loop a*9 by q:10"
 }
 
 test "pages of one query are one loop" {

@@ -134,7 +134,9 @@ fn fitting_rounds(results: [Run], runs: [Run]) -> List<Round> {
       results_before_is(results, runs[at], next)
     }
 
-    if fit_round(results[first..next], start, end) is some(round) {
+    fitted = fit_round(results[first..next], start, end)
+      else fit_first_runs(results[next - 1], runs[start..end], start)
+    if fitted is some(round) {
       proof rows_are_latest(results, first, next, round.rows)
       prove is_round_of(round, results, runs)
       rounds.push(round)
@@ -182,6 +184,20 @@ fn fit_round(results: [Run], start: Size, end: Size) -> Round? {
   }
 
   none
+}
+
+// The code may finish a loop, and later run the same shape for another reason. The sign of that is
+// a run for each row, and then more other statements than came between any two of those.
+fn fit_first_runs(driving: Run, runs: [Run], start: Size) -> Round? {
+  rows = driving.rows
+  if rows < 3 or rows >= runs.size { return none }
+
+  pause = runs[rows].position - runs[rows - 1].position
+  for at in 1..rows {
+    if runs[at].position - runs[at - 1].position >= pause { return none }
+  }
+
+  Round { start, end: start + rows, rows, fit: :close, result: driving }
 }
 
 // A close fit allows for a few rows that are skipped or cached, or for a few runs for each row.
