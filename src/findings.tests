@@ -130,6 +130,10 @@ test "a loop is nested if its driver ran in a loop" {
     == "loop a*3 by p:3, loop b*3 by a:3 in p, loop c*6 by b:6 in a"
 }
 
+test "a loop is nested even if the request first runs it on its own" {
+  expect found("a:7 b*7 p:3 a:2 b*2 a:3 b*3 a:4 b*4") == "loop a*3 by p:3, loop b*16 by a:16 in p"
+}
+
 test "a loop isn't nested just because its driver's shape was in a loop elsewhere" {
   expect found("a:7 b*7 p:3 a:0*3") == "loop a*3 by p:3, loop b*7 by a:7"
 }
