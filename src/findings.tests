@@ -167,6 +167,19 @@ test "two loops that an application nests are always found" (
   expect found(script) == "loop a*{outer} by p:{outer}, loop b*{inner} by a:{inner} in p"
 }
 
+test "a nested loop is found however often the request runs its inner part alone" (
+  before: List<Several>,
+  nested: [Several; 7],
+  after: List<Several>,
+) {
+  // The outer loop has to make most of the runs that follow its driver.
+  later = inner_loops(after.first_items(6))
+  findings = find_all(trace_of("{inner_loops(before)} p:7 {inner_loops(nested)} x {later}"))
+  expect findings.any(finding => finding.shape.text == "b" and finding.driver?.outer?.text == "p")
+}
+
+fn inner_loops(counts: [Several]) -> Text { counts.map(rows => "a:{rows} b*{rows}").join(" ") }
+
 type Many = Int where 3 <= it <= 40
 
 test "a loop that makes most of a shape's runs is found, whatever the request does around it" (
