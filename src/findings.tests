@@ -93,6 +93,10 @@ test "a loop keeps its driver when the request goes on to run the same shape for
   expect found("p:10 a*10 x a*4") == "loop a*10 by p:10, repeat a*4 by p:10"
   expect found("p:10 a*10 q:20 a*8") == "loop a*10 by p:10, repeat a*8 by q:20"
   expect found("p:4 a*4 q:2 a*2") == "loop a*4 by p:4"
+  expect found("x p:4 a*4 x a*2") == "loop a*4 by p:4"
+  expect found(
+    "p:7 a:3 b*3 a:3 b*3 a:3 b*3 a:3 b*3 a:3 b*3 a:4 b*4 a:3 b*3 x {"a:3 b*3 ".repeat(3)}"
+  ) == "loop a*7 by p:7, repeat a*3 by p:7, loop b*31 by a:31 in p"
 }
 
 test "runs aren't cut short to fit a result unless they pause just there, and most are before it" {

@@ -186,18 +186,25 @@ fn fit_round(results: [Run], start: Size, end: Size) -> Round? {
   none
 }
 
-// The code may finish a loop, and later run the same shape for another reason. The sign of that is
-// a run for each row, and then more other statements than came between any two of those.
+// The code may finish a loop, and later run the same shape for another reason.
 fn fit_first_runs(driving: Run, runs: [Run], start: Size) -> Round? {
   rows = driving.rows
-  if rows < 3 or rows >= runs.size { return none }
+  if rows < 3 or rows >= runs.size or not has_moved_on(runs[..rows], runs[rows]) { return none }
+  Round { start, end: start + rows, rows, fit: :close, result: driving }
+}
 
-  pause = runs[rows].position - runs[rows - 1].position
-  for at in 1..rows {
-    if runs[at].position - runs[at - 1].position >= pause { return none }
+// The sign of a loop's end is a new shape, when there had been none since its first time around. Or
+// it's more other statements than came between any two of its runs.
+fn has_moved_on(runs: [Run], next: Run) -> Bool {
+  require runs.size >= 3
+
+  last = runs[runs.size - 1]
+  if runs[1].shapes_seen == last.shapes_seen < next.shapes_seen { return true }
+  for at in 1..runs.size {
+    if runs[at].position - runs[at - 1].position >= next.position - last.position { return false }
   }
 
-  Round { start, end: start + rows, rows, fit: :close, result: driving }
+  true
 }
 
 // A close fit allows for a few rows that are skipped or cached, or for a few runs for each row.

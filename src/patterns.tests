@@ -5,6 +5,7 @@ import ./trace { Micros, Run }
 fn finding(name: Str, micros: Micros) -> Finding {
   runs = List.filled_by(3, position => Run {
     position,
+    shapes_seen: 0,
     micros: if position == 0 { micros } else { 0 },
     rows: 1,
   })

@@ -10,8 +10,9 @@ pub type Rows = Int where 0 <= it <= 1_000_000_000_000
 
 pub data Statement { shape: Shape, micros: Micros, rows: Rows }
 
-// One time that a shape was run. `position` counts the request's earlier statements.
-pub data Run { position: Size, micros: Micros, rows: Rows }
+// One time that a shape was run. `position` counts the request's earlier statements, and
+// `shapes_seen` their shapes.
+pub data Run { position: Size, shapes_seen: Size, micros: Micros, rows: Rows }
 
 pub type Trace {
   pub readonly runs: Map<Shape, List<Run>> = Map(),  // In the order that the shapes first ran.
@@ -50,8 +51,14 @@ pub fn Trace.add(edit self, statement: Statement) {
   claim if succeeds {
     @size == old @size + 1
       and @runs_of(statement.shape)
-        == (old self).runs_of(statement.shape)
-          + [Run { position: old @size, micros: statement.micros, rows: statement.rows }]
+        == (old self).runs_of(statement.shape) + [
+          Run {
+            position: old @size,
+            shapes_seen: old @runs.size,
+            micros: statement.micros,
+            rows: statement.rows,
+          },
+        ]
   }
 
   claim every other: Shape {
@@ -63,7 +70,13 @@ pub fn Trace.add(edit self, statement: Statement) {
     fail Refusal.request_full
   }
 
-  run = Run { position: @size, micros: statement.micros, rows: statement.rows }
+  run = Run {
+    position: @size,
+    shapes_seen: @runs.size,
+    micros: statement.micros,
+    rows: statement.rows,
+  }
+
   @runs.get_or_insert(statement.shape, []).push(run)
   @size += 1
 }
