@@ -29,7 +29,7 @@
 - A loop needs a driver of another shape, and a result of two rows or more, or three if the counts aren't equal. A query that drives itself, as in a tree walk, is a repeat.
 - If more runs follow a loop than its rows allow, the loop still counts as a close fit, provided that it has a run for each row and over half of the runs, and that the request then moves on. The sign of that is its first new shape since the loop's second run, or more statements than came between any two of the loop's runs.
 - An equal count beats a close one, and then the driver that explains more runs wins, and then the later one.
-- A shape has one pattern for each driver and kind. A loop is listed as nested once any request has nested it.
+- A shape has one pattern for each driver and kind. A loop is listed as nested once any request has nested any part of it.
 
 **Requests**
 - A report that comes after its request's quiet time begins a new request. If the old one hasn't been saved yet, the report's `OK` waits for that.

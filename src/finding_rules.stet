@@ -32,19 +32,21 @@ spec fn is_exact_loop(finding: Finding, runs: [Run]) -> Bool {
   finding.kind is :loop and finding.runs.size == runs.size and finding.driver?.rows == runs.size
 }
 
-// A loop is nested just when the result at its driver's `position` came from a loop, and `outer` is
-// what drove that one. Which of the driver's results that is, is only tested.
+// A loop is nested just when a result at one of its driver's `positions` came from a loop, and
+// `outer` is what drove that one. Which of the driver's results those are, is only tested.
 spec fn has_right_outer(finding: Finding, findings: [Finding]) -> Bool {
   driver = finding.driver else return true
   if driver.outer is some(outer) {
     finding.kind is :loop and any other in findings {
-      loops_at(other, driver.position)
-        and other.shape == driver.shape
-        and other.driver?.shape == outer
+      ran_driver(other, driver) and other.shape == driver.shape and other.driver?.shape == outer
     }
   } else {
-    finding.kind is :repeat or every other in findings { not loops_at(other, driver.position) }
+    finding.kind is :repeat or every other in findings { not ran_driver(other, driver) }
   }
+}
+
+spec fn ran_driver(finding: Finding, driver: Driver) -> Bool {
+  any position in driver.positions { loops_at(finding, position) }
 }
 
 spec fn loops_at(finding: Finding, position: Int) -> Bool {

@@ -17,8 +17,8 @@ pub data Finding { kind: Kind, shape: Shape, runs: List<Run>, driver: Driver? }
 pub data Driver {
   shape: Shape,
   rows: Int,
-  position: Size,        // Of a result that was looped over.
-  outer: Shape? = none,  // If the driver ran in a loop itself, that loop's driver.
+  positions: List<Size>,  // Of the results that were looped over.
+  outer: Shape? = none,   // If the driver ran in a loop itself, that loop's driver.
 }
 
 pub fn Finding.micros(self) -> Int { @runs.sum(run => run.micros) }
@@ -129,7 +129,9 @@ fn link_nested_loops(edit findings: List<Finding>) {
     }
 
     if findings[index].kind is not :loop { continue }
-    outer_index = loop_at.get(findings[index].driver?.position else continue) else continue
+    positions = findings[index].driver?.positions else continue
+    nested = positions.first_where(position => loop_at.has(position)) else continue
+    outer_index = loop_at[nested]
     outer = copy findings[outer_index].driver?.shape
     if edit findings[index].driver is some(driver) { driver.outer = outer }
   }
@@ -185,10 +187,11 @@ fn explain(trace: Trace, index: Size) -> List<Finding> {
     (driver_index, found) = likeliest_loop(trace, left, excluded) else break
     (inside, outside) = found.split(left)
     proof found.follows_rows(trace.runs.value_at(driver_index), left)
+    proof found.positions_are_results(trace.runs.value_at(driver_index), left)
     driver = Driver {
       shape: trace.runs.key_at(driver_index),
       rows: found.rows(),
-      position: found.result.position,
+      positions: found.positions(),
     }
 
     findings.push(Finding { kind: :loop, shape, runs: inside, driver })
@@ -263,5 +266,9 @@ fn guess_driver(trace: Trace, own_index: Size, runs: [Run]) -> Driver? {
   }
 
   (driver_index, driving) = try best
-  Driver { shape: trace.runs.key_at(driver_index), rows: driving.rows, position: driving.position }
+  Driver {
+    shape: trace.runs.key_at(driver_index),
+    rows: driving.rows,
+    positions: [driving.position],
+  }
 }

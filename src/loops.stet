@@ -24,7 +24,7 @@ data Round {
 pub type Loop {
   rounds: List<Round>,
   is_mostly_exact: Bool,
-  pub readonly result: Run,  // A result of the driver that was looped over.
+  result: Run,  // The first result of the driver that was looped over.
 }
 
 pub spec fn results_before(results: [Run], run: Run) -> Int {
@@ -232,6 +232,11 @@ pub fn Loop.rows(self) -> Int {
   claim result == @row_total()
 
   @rounds.sum(round => round.rows)
+}
+
+// The positions of the driver's results that were looped over.
+pub fn Loop.positions(self) -> List<Size> {
+  @rounds.filter(round => round.is_evidence()).map(round => round.result.position)
 }
 
 // Of two drivers, the likelier has the higher score. A tie goes to the later result.

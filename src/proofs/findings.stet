@@ -4,8 +4,9 @@ part of findings
 spec fn is_unlinked(finding: Finding, trace: Trace) -> Bool {
   driver = finding.driver else return finding.kind is :repeat
   driver.outer is none
-    and (finding.kind is :repeat
-      or any result in trace.runs_of(driver.shape) { result.position == driver.position })
+    and (finding.kind is :repeat or every position in driver.positions {
+      any result in trace.runs_of(driver.shape) { result.position == position }
+    })
 }
 
 spec fn is_same_but_for_outer(a: Finding, b: Finding) -> Bool {
@@ -14,15 +15,13 @@ spec fn is_same_but_for_outer(a: Finding, b: Finding) -> Bool {
     and a.runs == b.runs
     and a.driver?.shape == b.driver?.shape
     and a.driver?.rows == b.driver?.rows
-    and a.driver?.position == b.driver?.position
+    and a.driver?.positions == b.driver?.positions
 }
 
 spec fn has_one_shape_at_each_driver(findings: [Finding]) -> Bool {
   every finding in findings {
     every other in findings {
-      if finding.kind is :loop
-          and finding.driver is some(driver)
-          and loops_at(other, driver.position) {
+      if finding.kind is :loop and finding.driver is some(driver) and ran_driver(other, driver) {
         other.shape == driver.shape
       }
     }

@@ -76,6 +76,13 @@ pub proof fn Loop.follows_rows(self, results: [Run], runs: [Run]) {
   rounds_stay_apart(@rounds, results, runs)
 }
 
+pub proof fn Loop.positions_are_results(self, results: [Run], runs: [Run]) {
+  require @is_of(results, runs)
+  claim every position in @positions() {
+    any result in results { result.position == position }
+  }
+}
+
 spec fn is_sized(round: Round) -> Bool {
   round.start < round.end
     and round.result.rows <= round.rows
