@@ -34,6 +34,12 @@ test "a value's own cast makes no difference when the statement casts it again" 
   expect shape("a = {value}::date and b = {value}::numeric(9)") == "a = ? and b = ?::numeric(?)"
 }
 
+test "an array or a value with a type has the shape of any other value" {
+  value = each("array[1, 2]", "'\{1,2}'::int2[]", "'\{99999}'::int4[]", "date '2027-01-07'")
+  expect shape("a = any({value})") == shape("a = any('\{}')")
+  expect shape("values (1, {value}), (2, null), (3, {value})") == "values (?)"
+}
+
 test "what only looks like a value is kept" {
   for statement in [
     "a is null or b is not null",
