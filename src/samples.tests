@@ -48,6 +48,9 @@ pub type Style =
   | prefixed
   | continued
   | cast_or_binary
+  | long_cast
+  | typed
+  | array
   | whole
   | signed
   | decimal
@@ -55,6 +58,15 @@ pub type Style =
   | null
   | boolean
   | placeholder
+
+const long_types: List<Text> = [
+  "int2[]",
+  "numeric(8675309, 2)",
+  "double precision",
+  "character varying(9)[][]",
+  "timestamp(3) with time zone",
+  "public.\"Role\"",
+]
 
 pub type Gap = nothing | space | line_break | comment | nested_or_hash | line_comment
 
@@ -138,6 +150,12 @@ fn Choice.value(self, dialect: Dialect) -> Text {
     (:cast_or_binary, :postgres) => "'{plain}'{"::text".repeat(@count)}"
     (:cast_or_binary, :mysql) =>
       ["_binary'{plain}'", "_binary X'8675309a'", "_binary 0x8675309a"][@count - 1]
+    (:long_cast, :postgres) => "'{plain}'::{long_types[@traps.size % long_types.size]}"
+    (:array, :postgres) => {
+      items = List.filled(@count - 1, "'{plain}'").join(", ")
+      ["ARRAY[{items}]", "array[[{items}], [-8675309]]", "array[{items}]::text[]"][@traps.size % 3]
+    }
+    (:typed | :long_cast | :array, _) => "{["DATE", "time", "timestamp"][@count - 1]} '{plain}'"
     (:whole, _) => "8675309"
     (:signed, _) => ["-8675309", "+8675309", "- .8675309"][@count - 1]
     (:decimal, _) => ["8675309.", "1.8675309e-3", "1E8675309"][@count - 1]
