@@ -70,17 +70,26 @@ fn is_before_operand(parts: [Token]) -> Bool {
 // ## Values
 
 // Makes one token of each value that's spelled with words or symbols, such as `null` or `-1::int`.
+// Drivers choose a value's type and form by the value, as in `null`, `'{}'` and `array[1]::int2[]`,
+// so those are part of it.
 fn fold_values(parts: [Token]) -> List<Token> {
   var folded = List<Token>(), at = 0
   while at < parts.size {
     if value_length(folded, parts[at..]) is some(length) {
       while ends_with_sign(folded) { _ = folded.pop() }
-      folded.push(:value)
       at += length
-      while starts_with_cast(parts[at..]) { at += 2 }
+    } else if parts[at] is :symbol("]") and array_start(folded) is some(start) {
+      folded.truncate(start)
+      at += 1
     } else {
       folded.push(parts[at])
       at += 1
+      continue
+    }
+
+    folded.push(:value)
+    while parts[at..] is [:symbol("::"), ..] and type_length(parts[at + 1..]) is some(length) {
+      at += 1 + length
     }
   }
 
@@ -93,6 +102,10 @@ fn value_length(before: [Token], rest: [Token]) -> Size? {
     [:value | :word("true" | "false"), ..] => 1
     [:word("null"), ..] if before is not [.., :word("is")] | [.., :word("is"), :word("not")] => 1
     [:word("default"), :symbol("," | ")"), ..] => 1
+    [:word("date" | "time" | "timestamp" | "timestamptz"), ..] if is_before_operand(before) => {
+      length = try type_length(rest)
+      if rest[length..] is [:value, ..] { length + 1 } else { none }
+    }
 
     // These placeholders would be a slice or a remainder if they came after an operand.
     [:symbol(":"), :word(_), ..] | [:symbol("%"), :word("s"), ..] if is_before_operand(before) => 2
@@ -106,14 +119,34 @@ fn ends_with_sign(parts: [Token]) -> Bool {
   parts.last() is some(:symbol("+" | "-")) and is_before_operand(parts[..parts.size - 1])
 }
 
-// Drivers write `'2027-01-07'::date` for one row and `null` for the next, so a cast to a one-word
-// type is part of its literal.
-fn starts_with_cast(rest: [Token]) -> Bool {
-  match rest {
-    [:symbol("::"), _, :symbol("(" | "[" | "."), ..] => false
-    [:symbol("::"), _, :word("with" | "without" | "precision" | "varying"), ..] => false
-    [:symbol("::"), :word(_), ..] => true
-    else => false
+// Returns where an array begins, if `parts` ends with all of one but its `]`, and it only holds
+// values. An inner array needs no `array` before it.
+fn array_start(parts: [Token]) -> Size? {
+  open = try parts.find_last_where(part => part is not :value | :symbol(","))
+  match parts[..=open] {
+    [.., :word("array"), :symbol("[")] => open - 1
+    [.., :symbol("[" | ","), :symbol("[")] => open
+    else => none
+  }
+}
+
+// Returns how many tokens make up the type that `parts` begins with, such as `numeric(9, 2)[]`.
+fn type_length(parts: [Token]) -> Size? {
+  var length: Size = match parts {
+    [:word(_) | :quoted(_), :symbol("."), :word(_) | :quoted(_), ..] => 3
+    [:word(_), :word("precision" | "varying"), ..] => 2
+    [:word(_) | :quoted(_), ..] => 1
+    else => return none
+  }
+
+  loop {
+    length += match parts[length..] {
+      [:symbol("["), :symbol("]"), ..] => 2
+      [:symbol("("), :value, :symbol(")"), ..] => 3
+      [:symbol("("), :value, :symbol(","), :value, :symbol(")"), ..] => 5
+      [:word("with" | "without"), :word("time"), :word("zone"), ..] => 3
+      else => return length
+    }
   }
 }
 
@@ -182,7 +215,7 @@ fn Collapser.close_bracket(edit self, part: Token) {
   claim never panics
 
   var bracket = @open.remove(@open.size - 1)
-  if is_empty_list(@output) { @output.push(:value) }
+  if @output is [.., :word("in"), :symbol("(")] { @output.push(:value) }
   bracket.drop_repeated_item(edit @output)
   @output.push(part)
   if is_repeated_row(@output, bracket.start) {
@@ -204,10 +237,6 @@ fn Bracket.drop_repeated_item(edit self, edit output: List<Token>) {
     output.truncate(last - 1)
     _ = @items.pop()
   }
-}
-
-fn is_empty_list(output: [Token]) -> Bool {
-  output is [.., :word("in"), :symbol("(")] | [.., :word("array"), :symbol("[")]
 }
 
 // The rows of an insert have no bracket around them all, so they aren't items.

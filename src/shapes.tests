@@ -31,7 +31,7 @@ test "a sign is part of the value wherever an operand can begin" {
 
 test "a value's own cast makes no difference when the statement casts it again" {
   value = each("null", "'2027-01-07'", "'2027-01-07T09:00'::timestamp", "-1::int::text")
-  expect shape("a = {value}::date and b = {value}::numeric(9)") == "a = ? and b = ?::numeric(?)"
+  expect shape("a = {value}::date and b = {value}::numeric(9)") == "a = ? and b = ?"
 }
 
 test "an array or a value with a type has the shape of any other value" {
@@ -44,7 +44,9 @@ test "what only looks like a value is kept" {
   for statement in [
     "a is null or b is not null",
     "a - ? + (b) - ? + c % s + d[? : e]",
-    "?::numeric(?) + ?::int[] + ?::double precision + a::text",
+    "a::numeric(?) + a::int[] + a::double precision + a::text",
+    "array[a, ?] || array[[?, b]] || c[?][?]",
+    "date(a) + date - ? + time",
     "pow(a, a)",
   ] {
     expect shape(statement) == statement
@@ -54,7 +56,7 @@ test "what only looks like a value is kept" {
 test "value lists of any length share a shape" {
   for (expected, statements) in [
     ("a in (?)", "a in ();a in (1);a in (1, -2, null, 'x'::uuid)"),
-    ("any (array[?])", "any(array[]);any(array[1]);any(array[1,2,3])"),
+    ("any (?)", "any(array[]);any(array[1]);any(array[1,2,3])"),
     ("(a, b) in ((?))", "(a,b) in ((1,2));(a,b) in ((1,2),(3,4),(5,6))"),
     ("in (lower(?))", "in (lower('a'));in (lower('a'), lower('b'))"),
     ("values (?) on conflict", "values (1, 2) on conflict;values (1, default), (3, 4) on conflict"),
