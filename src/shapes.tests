@@ -29,6 +29,11 @@ test "a sign is part of the value wherever an operand can begin" {
   }
 }
 
+test "an operator after a column isn't a sign, and a sign after a keyword isn't an operator" {
+  expect shape("update seq set next = next + 1") == "update seq set next = next + ?"
+  expect shape("a between symmetric -1 and 1") == shape("a between symmetric 1 and 1")
+}
+
 test "a value's own cast makes no difference when the statement casts it again" {
   value = each("null", "'2027-01-07'", "'2027-01-07T09:00'::timestamp", "-1::int::text")
   expect shape("a = {value}::date and b = {value}::numeric(9)") == "a = ? and b = ?"
