@@ -34,6 +34,32 @@ test "an operator after a column isn't a sign, and a sign after a keyword isn't 
   expect shape("a between symmetric -1 and 1") == shape("a between symmetric 1 and 1")
 }
 
+test "whatever a column is called, the operator after it is kept" {
+  // Postgres doesn't reserve these, and any word may follow a table's name.
+  operand: Text = each(
+    each("first", "next", "rows", "range", "groups", "zone", "price"),
+    "t.{each(keywords.keys())}",
+    "a::timestamp {each("with", "without")} time zone",
+  )
+
+  statement = "select {operand} {each("+", "-")} ? from t"
+  expect shape(statement) == statement
+}
+
+test "wherever a number may stand in a statement, its sign makes no difference" {
+  for statement in [
+    "select distinctrow @",
+    "select high_priority @",
+    "select straight_join @",
+    "select sql_no_cache sql_calc_found_rows @",
+    "a between symmetric @ and @ or a between asymmetric @ and @",
+    "fetch first @ rows only; fetch next @ from c; fetch relative @ from c",
+    "set time zone @; set local time zone @; select a at time zone @",
+  ] {
+    expect shape(statement.replace("@", "-1")) == shape(statement.replace("@", "1"))
+  }
+}
+
 test "a value's own cast makes no difference when the statement casts it again" {
   value = each("null", "'2027-01-07'", "'2027-01-07T09:00'::timestamp", "-1::int::text")
   expect shape("a = {value}::date and b = {value}::numeric(9)") == "a = ? and b = ?"
