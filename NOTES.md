@@ -19,7 +19,7 @@
 **Shapes**
 - Comments and a final `;` are dropped, and bare words are put in lower case. Names are kept, even ones with digits, such as `events_2027`.
 - Signed numbers, `true`, `false`, `null` (except after `is` or `is not`), `default` in a list, and placeholders (`?`, `$1`, `:id`, `%s`, `%(id)s`) are values. So is an `array[…]` of values, a value with `::` casts, one with a MySQL character set (`_binary x'ff'`), and one after `date`, `time`, `timestamp` or `timestamptz`. Any other type before a value (`interval '1 day'`), and `cast(… as …)`, stay in the shape, so those differ from `null`.
-- A sign is part of a value after a symbol or a common keyword. After any other word it's taken for an operator, and stays in the shape.
+- A sign, or the `:` or `%` of a placeholder, is part of a value after a symbol or a common keyword. After any other word, or a closing bracket, it's taken for an operator, and stays in the shape.
 - Any bracketed list loses the values that repeat their neighbor, so `round(1.5, 2)` is `round(?)`. A chain of `or`s or `when`s isn't a list, and keeps its length.
 - A statement with an unclosed quote or comment, or with a backslash outside quotes, is refused, since its literals can't be told from its words. So is one with a backtick, in Postgres. In MySQL, so is one that its versions read differently: with `$$` or `$a$` outside quotes, or with `/*` or `*/` inside a `/*!80000 … */`.
 - A shape of over 4,096 bytes is shown with a hash in place of its middle. Control characters in a name are shown as `\u000a`.

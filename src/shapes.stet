@@ -54,16 +54,21 @@ fn shape_of_tokens(all: [Token]) -> Shape {
 
 // The keywords that an operand may follow. After one, `-` is a sign and `(` isn't a call.
 const keywords = Set.of(tokens.word_list("""
-  all and any as between binary by case default distinct div else escape exists first for from
-  groups having ilike in interval is join like limit mod next not offset on or over placing range
-  regexp return returning rlike rows select set some then to union using values when where xor zone
+  all and any as asymmetric between binary by case default distinct distinctrow div else escape
+  exists for from having high_priority ilike in interval is join like limit mod not offset on or
+  over placing regexp return returning rlike select set some sql_calc_found_rows sql_no_cache
+  straight_join symmetric then to union using values when where xor
   """))
 
+// Words such as `next` and `zone` are only keywords in a phrase, and otherwise name a column.
 fn is_before_operand(parts: [Token]) -> Bool {
-  match parts.last() else return true {
-    :value | :quoted(_) => false
-    :word(word) => keywords.has(word)
-    :symbol(symbol) => symbol is not ")" | "]"
+  match parts {
+    [] => true
+    [.., :value | :quoted(_)] | [.., :symbol("."), :word(_)] => false
+    [.., :word("fetch"), :word("first" | "next" | "absolute" | "relative")] => true
+    [.., :word(before), :word("time"), :word("zone")] => before is not "with" | "without"
+    [.., :word(word)] => keywords.has(word)
+    [.., :symbol(symbol)] => symbol is not ")" | "]"
   }
 }
 

@@ -17,8 +17,8 @@ test "signs, constants, casts and placeholders are all values" {
 
 test "a sign is part of the value wherever an operand can begin" {
   places = """
-    all and any between by case default distinct div else escape first for from having in interval
-    like limit mod next not offset on or return returning rows select set then to when where xor
+    all and any between by case default distinct div else escape for from having in interval
+    like limit mod not offset on or return returning select set then to when where xor
     ( [ , = < + * ||
     """
 
@@ -47,6 +47,7 @@ test "whatever a column is called, the operator after it is kept" {
 }
 
 test "wherever a number may stand in a statement, its sign makes no difference" {
+  value = each("-1", "- -1", "+-1", ":id")
   for statement in [
     "select distinctrow @",
     "select high_priority @",
@@ -56,7 +57,7 @@ test "wherever a number may stand in a statement, its sign makes no difference" 
     "fetch first @ rows only; fetch next @ from c; fetch relative @ from c",
     "set time zone @; set local time zone @; select a at time zone @",
   ] {
-    expect shape(statement.replace("@", "-1")) == shape(statement.replace("@", "1"))
+    expect shape(statement.replace("@", value)) == shape(statement.replace("@", "1"))
   }
 }
 
