@@ -1,6 +1,7 @@
 // Moves a request that has ended into the saved patterns.
 import cores
 import tasks
+import server/config
 import server/rules
 import server/saved_state
 import ./findings
@@ -25,7 +26,9 @@ pub fn collect(id: RequestId, trace: Trace) -> Size fails Refusal {
   claim if succeeds and result > 0 { saved_state.Database.change returned _ }
   claim saved_state.Database.change.calls.size <= 1
 
-  _reservation = room.wait_for(copies * findings.most_bytes(trace)) else fail Refusal.not_saved
+  needed = copies * findings.most_bytes(trace)
+  _reservation =
+    room.wait_for(needed, bytes => config.has_memory_for_growth(bytes)) else fail Refusal.not_saved
   found = cores.compute(() => findings.find_all(trace)) else fail Refusal.not_saved
   if found.is_empty() { return 0 }
 

@@ -4,6 +4,7 @@
 // the protocol.
 import cli
 import net
+import semaphore
 import system
 import tasks
 import server/listener
@@ -11,7 +12,7 @@ import server/saved_state
 import ./collector
 import ./patterns { database }
 import ./requests { OpenRequests, Requests }
-import ./room { Reservations, Room }
+import ./room { Line, Reservations, Room }
 import ./talk
 import ./tokens { Dialect }
 
@@ -34,7 +35,8 @@ fn main() {
   folder: Path = options.data?.path() else "data"
   with saved_state.Store = database.open_in(folder, patterns.options),
       Requests = OpenRequests.new(),
-      Room = Reservations.new() {
+      Room = Reservations.new(),
+      Line = semaphore.Semaphore.new(1) {
     database.upkeep().run(() => serve(options))
   }
 }

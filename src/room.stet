@@ -1,9 +1,12 @@
 // Shares out the memory for examining and saving requests that have ended. They go side by side
 // while there's room, and one at a time when the server is full, which frees memory as they go.
+import semaphore
 import tasks
-import server/config
 
 pub shared port Room = Reservations { total, reserve, release }
+
+// Only the first in line waits for room, so that small requests can't keep overtaking a large one.
+pub shared port Line = semaphore.Semaphore
 
 // The bytes that each reservation holds, by its number.
 pub type Reservations { held: Map<u64, Size> = Map(), next: u64 = 0 }
@@ -14,14 +17,17 @@ const released = tasks.Notify.new()
 
 pub fn Reservations.new() -> Reservations { Reservations {} }
 
-// Waits until there's room for this many bytes, or nothing else holds any. Returns none if it's
-// canceled first.
-pub fn wait_for(bytes: Size) -> Reservation? {
-  :ok(reservation) = released.wait_for_item(() => {
+// Waits until this many bytes fit beside those that are held, or none are held. Returns none if
+// it's canceled first.
+pub fn wait_for(bytes: Size, fits: nonblocking fn(Int) -> Bool) -> Reservation? {
+  next = semaphore.with_permit(Line, () => released.wait_for_item(() => {
     held = Room.total()
-    if held == 0 or config.has_memory_for_growth(held + bytes) { Room.reserve(bytes) } else { none }
-  }) else return none
+    if held == 0 or fits(held + bytes) { Room.reserve(bytes) } else { none }
+  })) catch _ {
+    return none
+  }
 
+  :ok(reservation) = take next else return none
   reservation
 }
 
