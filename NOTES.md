@@ -6,6 +6,12 @@
 - **Whose identifier is it?** One identifier is one request on every connection, since an application may report through a pool. Applications that share a server have to keep their identifiers apart.
 - **Is an identifier a literal value?** It's taken not to be. A pattern shows the identifier of its slowest request, so that a developer can find the code.
 - **Who may read?** The spec names no accounts, so anyone who can connect may use every command.
+- **Does the quiet time run while the server holds up a connection?** It does. A connection's later lines wait while `END` examines and saves, which takes seconds for the largest requests or on a slow disk. If that outlasts the quiet time, another request on that connection is cut in two, and its loop may be missed. Stopping the clock would avoid that, but could join two requests that use one identifier.
+- **How sure should a driver be?** It's inferred from counts alone, so an unrelated result of about the right size can be blamed for a loop that skips most of its rows. A loop is only a `repeat`, often with no driver, if it has four or more runs for each row, or under half of the runs that follow its driver. Reports that named their call site would settle both.
+- **Are these value lists?** Chains of `or`, `when` or `union all` (as in a bulk update), and .NET's `in (@ids1, @ids2)`, have a shape for each length, since `@ids1` is also a MySQL variable. Collapsing them would find more loops, and merge some statements that differ.
+- **Is a generated name a literal?** It's taken not to be, so `savepoint s14_x1` and `tenant_7.orders` are shown, and each counts toward a request's 1,000 shapes. So is any other text outside quotes, such as rows pasted after `copy … from stdin`.
+- **Is MySQL's unquoted `2027_orders` a name?** It's read as a number and a word, and shown as `? orders`, so it shares a shape with `2026_orders`. Reading it as a name would show the number in a mistyped `id = 17and`.
+- **Is MariaDB's dialect needed?** It isn't read. Its `/*M! … */` is taken for a comment, so a literal in one that holds `*/` could be shown.
 
 ## Rules that must always hold
 1. No literal value from my statements is ever stored, logged or shown to a reader.
@@ -17,10 +23,10 @@
 
 ## Other rules
 **Shapes**
-- Comments and a final `;` are dropped, and bare words are put in lower case. Names are kept, even ones with digits, such as `events_2027`.
+- Comments and a final `;` are dropped, and bare words are put in lower case. Names are kept, even ones with digits after their first letter, such as `events_2027`.
 - Signed numbers, `true`, `false`, `null` (except after `is` or `is not`), `default` in a list, and placeholders (`?`, `$1`, `:id`, `%s`, `%(id)s`) are values. So is an `array[…]` of values, a value with `::` casts, one with a MySQL character set (`_binary x'ff'`), and one after `date`, `time`, `timestamp` or `timestamptz`. Any other type before a value (`interval '1 day'`), and `cast(… as …)`, stay in the shape, so those differ from `null`.
 - A sign, or the `:` or `%` of a placeholder, is part of a value after a symbol or a common keyword. After any other word, or a closing bracket, it's taken for an operator, and stays in the shape.
-- Any bracketed list loses the values that repeat their neighbor, so `round(1.5, 2)` is `round(?)`. A chain of `or`s or `when`s isn't a list, and keeps its length.
+- Any bracketed list loses the values that repeat their neighbor, so `round(1.5, 2)` is `round(?)`. A bracketed item that repeats the one before it is dropped too, so `select a, (b), (b)` is `select a, (b)`.
 - A statement with an unclosed quote or comment, or with a backslash outside quotes, is refused, since its literals can't be told from its words. So is one with a backtick, in Postgres. In MySQL, so is one that its versions read differently: with `$$` or `$a$` outside quotes, or with `/*` or `*/` inside a `/*!80000 … */`.
 - A shape of over 4,096 bytes is shown with a hash in place of its middle. Control characters in a name are shown as `\u000a`.
 
@@ -42,4 +48,4 @@
 
 **Failures**
 - Open requests are only in memory. A shutdown ends and saves them, however long that takes, and a crash loses them.
-- If a request's patterns can't be saved, they're dropped and not tried again, so that none is counted twice.
+- If a request's patterns can't be saved, they're dropped and not tried again, so that none is counted twice. That happens if the disk is full, or if one request's patterns need more memory than is left.

@@ -11,7 +11,7 @@ A TCP server for the application that's slow though none of its queries is. The 
 | `--listen HOST:PORT` | There's no sign-in or encryption, and reports hold literals on their way in, so use this machine or a private network. |
 | `--dialect postgres` or `mysql` | It has to match the database, with its default quoting. In Postgres `"ann"` is a name, and names are shown. |
 | `--data DIR` | Where the patterns are saved. The default is `data`. |
-| `--quiet-for 30s` | A request with no report for this long has ended. Make it longer than your slowest statement. |
+| `--quiet-for 30s` | A request with no report for this long has ended. Make it longer than your slowest statement, and than the slowest reply to `END`. |
 
 Then report a request, and read the ranking, here from bash:
 
@@ -67,12 +67,12 @@ Each proof is about the functions named here. The code that passes values from o
 - Proved, of the step that shortens lists: a bracketed list of one or more plain values comes out the same at any length, and so do an insert's rows of one value, outside any brackets.
 - Proved: parsing any line ends, and never panics. How long it takes is only tested.
 - The compiler ensures that only src/shapes.stet makes a shape, which is the only form in which a statement is kept.
-- Only tested: the forms that the grammar leaves out, statements that are cut off, signs, `null`, `true`, casts, named placeholders, other lists and rows, and that different statements get different shapes. The tests draw statements in both dialects, and search the replies, the files and the log for their literals.
+- Only tested: the forms that the grammar leaves out, statements that are cut off, signs, `null`, `true`, casts, arrays, named placeholders, other lists and rows, and that different statements get different shapes. The tests draw statements in both dialects, and search the replies, the files and the log for their literals.
 
 **Requests** (src/requests.stet)
 - Proved: a statement is added to its own request, and leaves every other as it was. An identifier that's used again, after `END` or the quiet time, starts with nothing.
 - Proved: ending a request hands over just its statements, and forgets them. A sweep hands over every quiet request once, and leaves the others as they were. None of this can panic.
-- Only tested: working out the quiet time from the clock and the option, and saving open requests at a shutdown.
+- Only tested: working out the quiet time from the clock and the option, and saving open requests at a shutdown or when memory is short.
 
 **Findings** (`find_all`, for one request that has ended)
 - Proved: each finding has at least three runs, all of which that request made of that shape. No run is in two findings, and at most two of a shape's runs are in none. No two findings are of the same pattern.
@@ -84,9 +84,9 @@ Each proof is about the functions named here. The code that passes values from o
 
 **Saved patterns** (src/patterns.stet, src/collector.stet, src/talk.stet). These proofs take the store's word for what its tables and indexes do.
 - Proved: recording a finding adds exactly its time, runs and rows to one pattern, and keeps the slowest request. No other pattern changes, except that when 10,000 are kept, a new one replaces one with the lowest standing (NOTES.md). That this keeps the costly ones is only tested.
-- Proved of every change, and checked as it's saved: no pattern is lost, and no pattern's time, runs or requests go down, unless the change leaves the table empty or full.
+- Proved of every change, and checked as it's saved: no pattern is lost, and no pattern's time, runs or requests go down, unless the change leaves the table empty or full. So it says nothing once 10,000 are kept.
 - Proved: every page of the ranking is saved patterns, costliest first, and the first page leaves out none that cost more than one that it lists.
 - Proved: patterns are only confirmed to `END`, and `CLEAR` only succeeds, after the store has said that the change is saved. Collecting a request makes at most one change.
 - Only tested: that each finding is recorded, that different patterns get different keys, that the pages list each pattern once, the text of the listing, and surviving crashes and disk faults.
 
-The largest inputs are tested on the built server. NOTES.md has the limits.
+The largest inputs, and a full memory, are tested on the built server. NOTES.md has the limits.
