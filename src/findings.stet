@@ -118,7 +118,6 @@ fn link_nested_loops(edit findings: List<Finding>) {
   }
 
   for index in 0..findings.size {
-    invariant findings.size == old findings.size
     invariant every at, finding in findings {
       is_same_but_for_outer(finding, (old findings)[at])
         and if at < index {

@@ -99,6 +99,7 @@ fn fitting_rounds(results: [Run], runs: [Run]) -> List<Round> {
 
   var rounds = List<Round>(), first = 0, start = 0
   while first < results.size {
+    // The rounds so far are in order, and each fits the results just before it.
     invariant 0 <= first <= results.size and 0 <= start <= runs.size
     invariant are_rounds_of(rounds, results, runs)
     invariant every round in rounds { is_sized(round) }

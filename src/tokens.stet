@@ -65,7 +65,6 @@ pub fn split(text: Str, dialect: Dialect) -> List<Token> {
         and marks == tokens.map(token => mark_of(token)) + later
     }
 
-    invariant (scanner.code_comment else 0) <= scanner.at
     decreases text.size - scanner.at
 
     scanner.skip_gap()
