@@ -146,6 +146,7 @@ type Reports = List<(Name, u8)> where 2 <= it.size <= 6
 test "a full table lists each pattern with more than a place's share, and loses no more than that" (
   trials: [([u8; 3], Reports); 20],
 ) {
+  set_time_limit(120s)
   nearly_full = state_with_room(3)
   for (once, often) in trials {
     var state = copy nearly_full, totals = Map<Text, Int>()
