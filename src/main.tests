@@ -414,3 +414,43 @@ test "a shutdown doesn't wait for an idle client" {
     expect checkpoint().at - since.at < 1000
   })
 }
+
+// ## Whole requests
+
+// A report of request `r`, which took a millisecond.
+fn ran(text: Str, rows: Int) -> Text { query("r", 1_000, rows, text) }
+
+test "a savepoint for each row is a loop, and leaves room for the job's later loops" {
+  with_server(() => {
+    var lines = ran("select * from posts", 600)
+    for id in 1..=600 {
+      lines += ran("SAVEPOINT \"s1_x{id}\"", 0)
+      lines += ran("update posts set a=1 where id={id}", 1)
+      lines += ran("RELEASE SAVEPOINT \"s1_x{id}\"", 0)
+    }
+
+    lines += ran("select * from orders", 500) + ran("{find_user}7", 1).repeat(500)
+    replies = send("app", lines)
+    expect replies.count("ERR") == 0 and replies == "OK\n".repeat(2_302)
+    expect send("app", "END r\n") == "OK 4\n"
+
+    costliest = send("reader", "TOP 3\n")
+    for shape in ["savepoint ?", "release savepoint ?", "update posts set a = ? where id = ?"] {
+      expect costliest.contains("""
+        loop total_ms=600.000 requests=1 runs=600 driver_rows=600
+          query   {shape}
+          driver  select * from posts
+
+        """)
+    }
+
+    expect send("reader", "TOP 1 3\n") == """
+      OK 4
+      #4 loop total_ms=500.000 requests=1 runs=500 driver_rows=500
+        query   select * from users where id = ?
+        driver  select * from orders
+        slowest r ms=500.000 runs=500
+
+      """
+  })
+}

@@ -124,6 +124,22 @@ test "statements that differ in more than that have different shapes" {
   expect Set.of(endings.map(ending => shape("select 1 from t where {ending}"))).size == endings.size
 }
 
+test "a savepoint's name is a value, and the other words stay" {
+  dialect = each(Dialect.all)
+  for (statement, expected) in [
+    ("ROLLBACK TO SAVEPOINT sp_3", "rollback to savepoint ?"),
+    ("rollback work to a", "rollback work to ?"),
+    ("release a", "release ?"),
+    (
+      "savepoint a; update t set b = 1; release savepoint a",
+      "savepoint ?; update t set b = ?; release savepoint ?",
+    ),
+    ("select savepoint, release from t", "select savepoint, release from t"),
+  ] {
+    expect shape_of(statement, dialect).text == expected
+  }
+}
+
 test "a long shape keeps its two ends, and stays apart from others" {
   columns = "é,".repeat(2_000)
   long = shape("select {columns} a, {columns} z from t where id = 7")
