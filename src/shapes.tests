@@ -240,6 +240,64 @@ test "after any odd comment or name that MySQL allows, a literal is refused or h
   }
 }
 
+const savepoint_commands: List<Text> = [
+  "savepoint",
+  "release",
+  "release savepoint",
+  "rollback to",
+  "rollback to savepoint",
+  "rollback work to",
+  "rollback work to savepoint",
+  "rollback transaction to",
+  "rollback transaction to savepoint",
+]
+
+// The ways that a dialect can spell a name. Postgres doesn't reserve these words.
+fn names(contents: Str, dialect: Dialect) -> List<Text> {
+  bare = tokens.word_list("s1_x{contents.size} _sp é$ savepoint release work transaction date")
+  quoted = "\"{contents.replace("\"", "\"\"")}\""
+  bare + match dialect {
+    :postgres => [quoted, "U&{quoted}", "u&{quoted} UESCAPE '!'"]
+    :mysql => ["`{contents.replace("`", "``")}`", "\"sp\"", "{contents.size}_sp", "3e85fa"]
+  }
+}
+
+test "whatever a savepoint is called, in any command and any place, the shape is the same" (
+  traps: Traps,
+  gap: Gap,
+  dialect: Dialect,
+) {
+  space = "{gap.write()} "
+  for command in savepoint_commands {
+    for name in names("sp" + traps.map(trap => copy trap.text).join(""), dialect) {
+      statement = "{command.upper_ascii().replace(" ", space)}{space}{name}{space}"
+      expect shape_of(statement, dialect).text == "{command} ?"
+      expect shape_of("begin;{statement};{statement};commit", dialect).text
+        == "begin; {command} ?; {command} ?; commit"
+    }
+  }
+}
+
+test "a savepoint's words are names anywhere but at the start of a statement" {
+  before = each("select", "begin; select", "select a,", "update t.", "alter table t add")
+  statement = "{before} {each(savepoint_commands)} a".replace(". ", ".")
+  expect shape_of(statement, each(Dialect.all)).text == statement
+}
+
+test "the words around a savepoint's name stay in the shape" {
+  dialect = each(Dialect.all)
+  for statement in [
+    "rollback work",
+    "rollback transaction and chain",
+    "rollback and no release",
+    "commit release; select a",
+    "savepoint; release; rollback to; a",
+    "savepoint ? on rollback retain cursors",
+  ] {
+    expect shape_of(statement.replace("?", "a"), dialect).text == statement
+  }
+}
+
 type Piece = open | close | comma | number | name | row | minus | cast
 
 table piece_text(piece: Piece) -> Str {
