@@ -103,6 +103,7 @@ fn fold_values(parts: [Token]) -> List<Token> {
 
 // Returns how many tokens make up the value that `rest` begins with, if it begins with one.
 fn value_length(before: [Token], rest: [Token]) -> Size? {
+  if is_before_savepoint_name(before) { return savepoint_name_length(rest) }
   match rest {
     [:value | :word("true" | "false"), ..] => 1
     [:word("null"), ..] if before is not [.., :word("is")] | [.., :word("is"), :word("not")] => 1
@@ -116,6 +117,32 @@ fn value_length(before: [Token], rest: [Token]) -> Size? {
     [:symbol(":"), :word(_), ..] | [:symbol("%"), :word("s"), ..] if is_before_operand(before) => 2
     [:symbol("%"), :symbol("("), :word(_), :symbol(")"), :word("s"), ..]
       if is_before_operand(before) => 5
+    else => none
+  }
+}
+
+// Frameworks make up a new name for each savepoint, so the name is a value.
+fn is_before_savepoint_name(parts: [Token]) -> Bool {
+  command_length = match parts {
+    [.., :word("rollback"), :word("work" | "transaction"), :word("to"), :word("savepoint")] => 4
+    [.., :word("rollback"), :word("work" | "transaction"), :word("to")] => 3
+    [.., :word("rollback"), :word("to"), :word("savepoint")] => 3
+    [.., :word("rollback"), :word("to")] | [.., :word("release"), :word("savepoint")] => 2
+    [.., :word("savepoint" | "release")] => 1
+    else => return false
+  }
+
+  parts[..parts.size - command_length] is [] | [.., :symbol(";")]
+}
+
+fn savepoint_name_length(rest: [Token]) -> Size? {
+  match rest {
+    // With nothing after it, `savepoint` is the name.
+    [:word("savepoint"), next, ..] if next is not :symbol(";") => none
+    [:word("u"), :symbol("&"), :quoted(_), :word("uescape"), :value, ..] => 5
+    [:word("u"), :symbol("&"), :quoted(_), ..] => 3
+    [:value, :word(_)] | [:value, :word(_), :symbol(";"), ..] => 2  // MySQL allows `1_sp`.
+    [:value | :word(_) | :quoted(_), ..] => 1
     else => none
   }
 }
