@@ -8,8 +8,10 @@ import ./samples { Filling, Outline }
 
 with scenarios
 
-fn with_server(scenario: fn()) {
-  scenarios.run(main, settings: ["--listen", "127.0.0.1:8090", "--dialect", "postgres"], scenario)
+fn with_server(scenario: fn()) { with_server_for(:postgres, scenario) }
+
+fn with_server_for(dialect: Dialect, scenario: fn()) {
+  scenarios.run(main, settings: ["--listen", "127.0.0.1:8090", "--dialect", dialect.name], scenario)
 }
 
 // Sends text on the named connection, which stays open, and returns what arrives within a second.
@@ -317,7 +319,7 @@ test "in either dialect, no drawn literal is in a reply, a file or the log" (
   fillings: (Filling, Filling, Filling),
   dialect: Dialect,
 ) {
-  scenarios.run(main, settings: ["--listen", "127.0.0.1:8090", "--dialect", dialect.name], () => {
+  with_server_for(dialect, () => {
     since = checkpoint()
     driver = "/* hunter2 */ explain " + samples.write(outlines.0, fillings.0, dialect)
     texts = [fillings.0, fillings.1, fillings.2].map(
@@ -377,7 +379,7 @@ test "the quiet time is exactly the one in the options" {
 }
 
 test "a long line is read in the server's dialect too" {
-  scenarios.run(main, settings: ["--listen", "127.0.0.1:8090", "--dialect", "mysql"], () => {
+  with_server_for(:mysql, () => {
     lines = query("r", 1, 1, "select \"{"hunter2".repeat(3_000)}\"").repeat(3)
     expect send("app", lines + "END r\nTOP\n").contains("  query   select ?\n")
   })
@@ -450,6 +452,25 @@ test "a savepoint for each row is a loop, and leaves room for the job's later lo
         query   select * from users where id = ?
         driver  select * from orders
         slowest r ms=500.000 runs=500
+
+      """
+  })
+}
+
+test "lists of .NET's placeholders are one loop, whatever their lengths" {
+  with_server_for(each(Dialect.all), () => {
+    lookups = ["@ids1", "@ids1, @ids2", "@ids1,@ids2,@ids3"].map(
+      list => ran("select * from tags where id in ({list})", 1)
+    )
+
+    lines = ran("select * from posts", 6) + lookups.join("").repeat(2)
+    expect send("app", lines + "END r\n") == "OK\n".repeat(7) + "OK 1\n"
+    expect send("reader", "TOP\n") == """
+      OK 4
+      #1 loop total_ms=6.000 requests=1 runs=6 driver_rows=6
+        query   select * from tags where id in (?)
+        driver  select * from posts
+        slowest r ms=6.000 runs=6
 
       """
   })

@@ -15,6 +15,24 @@ test "signs, constants, casts and placeholders are all values" {
     == "select ? from t where a = ? and b - ? between ? and ?"
 }
 
+test "a placeholder of .NET is a value, with or without a space before it" {
+  statement = "select * from t where {each("id=@p0", "id = @__id_0", "id = 7")}"
+  expect shape_of(statement, each(Dialect.all)).text == "select * from t where id = ?"
+}
+
+test "a system variable, an operator with an at sign, and an account's host aren't placeholders" {
+  for (dialect, statement) in [
+    (Dialect.mysql, "select @@version"),
+    (Dialect.mysql, "set @@session.sql_mode = @@global.sql_mode"),
+    (Dialect.mysql, "show grants for ann @localhost"),
+    (Dialect.postgres, "select * from t where a @> b and c <@ d and e @@ f"),
+  ] {
+    expect shape_of(statement, dialect).text == statement
+  }
+
+  expect shape("a@>b and c<@d and e@@f") == "a @> b and c <@ d and e @@ f"
+}
+
 test "a sign is part of the value wherever an operand can begin" {
   places = """
     all and any between by case default distinct div else escape for from having in interval
