@@ -58,6 +58,7 @@ pub type Style =
   | null
   | boolean
   | placeholder
+  | named_placeholder
 
 const long_types: List<Text> = [
   "int2[]",
@@ -125,6 +126,9 @@ fn Writer.add_one(edit self, char: Str, choice: Choice) {
 
   // Two dashes that touch would be a comment.
   if @text.ends_with("-") and text.starts_with("-") { @text.push(' ') }
+
+  // Postgres has an operator `<@`.
+  if @dialect is :postgres and @text.ends_with("<") and text.starts_with("@") { @text.push(' ') }
   @text.add(text)
 }
 
@@ -163,6 +167,7 @@ fn Choice.value(self, dialect: Dialect) -> Text {
     (:null, _) => "NULL"
     (:boolean, _) => ["true", "FALSE", "True"][@count - 1]
     (:placeholder, _) => ["?", "$8675309", "%(id)s"][@count - 1]
+    (:named_placeholder, _) => "{[":", "@", "@__"][@count - 1]}hunter2_{@traps.size}"
   }
 }
 

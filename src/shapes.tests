@@ -20,6 +20,27 @@ test "a placeholder of .NET is a value, with or without a space before it" {
   expect shape_of(statement, each(Dialect.all)).text == "select * from t where id = ?"
 }
 
+test "after any word or symbol, a name with an at sign is a value just if one with a colon is" {
+  dialect = each(Dialect.all)
+  symbols = tokens.word_list("( ) [ ] , ; . = < > <= >= <> != <=> << + - * / % || && -> @ @> <@ @@")
+  for place in keywords.keys() + tokens.word_list("a 1 into t.set") + symbols {
+    with_colon = shape_of("a {place} :name", dialect).text
+    for space in [" ", ""] {
+      // These would run together as an operator.
+      if space == "" and (place.ends_with("@") or (place == "<" and dialect is :postgres)) {
+        continue
+      }
+
+      with_at = shape_of("a {place}{space}@name", dialect).text
+      expect if with_colon.contains("name") {
+        with_at.ends_with("@name")
+      } else {
+        with_at == with_colon
+      }
+    }
+  }
+}
+
 test "a system variable, an operator with an at sign, and an account's host aren't placeholders" {
   for (dialect, statement) in [
     (Dialect.mysql, "select @@version"),
