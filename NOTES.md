@@ -8,14 +8,14 @@
 - **Who may read?** The spec names no accounts, so anyone who can connect may use every command.
 - **Does the quiet time run while the server holds up a connection?** It does. A connection's later lines wait while `END` examines and saves, which takes seconds for the largest requests or on a slow disk. If that outlasts the quiet time, another request on that connection is cut in two, and its loop may be missed. Stopping the clock would avoid that, but could join two requests that use one identifier.
 - **How sure should a driver be?** It's inferred from counts alone, so an unrelated result of about the right size can be blamed for a loop that skips most of its rows. A loop is only a `repeat`, often with no driver, if it has four or more runs for each row, or under half of the runs that follow its driver. Reports that named their call site would settle both.
-- **Are these value lists?** Chains of `or`, `when` or `union all` (as in a bulk update), and .NET's `in (@ids1, @ids2)`, have a shape for each length, since `@ids1` is also a MySQL variable. Collapsing them would find more loops, and merge some statements that differ.
+- **Are these value lists?** Chains of `or`, `when` or `union all` (as in a bulk update) have a shape for each length. Collapsing them would find more loops, and merge some statements that differ.
 - **Is a generated name a literal?** It's taken not to be, so `tenant_7.orders` is shown, and counts toward a request's 1,000 shapes. So is any other text outside quotes, such as rows pasted after `copy … from stdin`.
 - **Is MySQL's unquoted `2027_orders` a name?** It's read as a number and a word, and shown as `? orders`, so it shares a shape with `2026_orders`. Reading it as a name would show the number in a mistyped `id = 17and`.
 - **Is MariaDB's dialect needed?** It isn't read. Its `/*M! … */` is taken for a comment, so a literal in one that holds `*/` could be shown.
 
 ## Rules that must always hold
 1. No literal value from my statements is ever stored, logged or shown to a reader.
-2. Statements that differ only in literals, savepoint names, spacing or the length of a value list share one shape.
+2. Statements that differ only in literals, savepoint names, placeholder names, spacing or the length of a list of values or placeholders share one shape.
 3. Repetition across separate requests is never reported as a loop.
 4. If my request runs a query for every row of another, I'm told, and I'm told which query drove it.
 5. No statement's time is counted twice, and the pattern that cost the most time comes first.
@@ -24,9 +24,10 @@
 ## Other rules
 **Shapes**
 - Comments and a final `;` are dropped, and bare words are put in lower case. Names are kept, even ones with digits after their first letter, such as `events_2027`.
-- Signed numbers, `true`, `false`, `null` (except after `is` or `is not`), `default` in a list, and placeholders (`?`, `$1`, `:id`, `%s`, `%(id)s`) are values. So is an `array[…]` of values, a value with `::` casts, one with a MySQL character set (`_binary x'ff'`), and one after `date`, `time`, `timestamp` or `timestamptz`. Any other type before a value (`interval '1 day'`), and `cast(… as …)`, stay in the shape, so those differ from `null`.
+- Signed numbers, `true`, `false`, `null` (except after `is` or `is not`), `default` in a list, and placeholders (`?`, `$1`, `:id`, `@id`, `%s`, `%(id)s`) are values. So is an `array[…]` of values, a value with `::` casts, one with a MySQL character set (`_binary x'ff'`), and one after `date`, `time`, `timestamp` or `timestamptz`. Any other type before a value (`interval '1 day'`), and `cast(… as …)`, stay in the shape, so those differ from `null`.
 - A savepoint's name, bare or quoted, is a value. That's the name in a statement that begins `savepoint`, `release [savepoint]` or `rollback [work | transaction] to [savepoint]`, also after a `;`. If nothing follows the word `savepoint` in the last two, it's the name, as it is to Postgres.
-- A sign, or the `:` or `%` of a placeholder, is part of a value after a symbol or a common keyword. After any other word, or a closing bracket, it's taken for an operator, and stays in the shape.
+- A sign, or the `:`, `@` or `%` of a placeholder, is part of a value after a symbol or a common keyword. After any other word, or a closing bracket, it's taken for an operator, and stays in the shape.
+- Spacing makes no difference, so Postgres's `@ a` (an absolute value) and `b ^@ a` are read as having the placeholder `@a`, and are shown as `?` and `b ^ ?`.
 - Any bracketed list loses the values that repeat their neighbor, so `round(1.5, 2)` is `round(?)`. A bracketed item that repeats the one before it is dropped too, so `select a, (b), (b)` is `select a, (b)`.
 - A statement with an unclosed quote or comment, or with a backslash outside quotes, is refused, since its literals can't be told from its words. So is one with a backtick, in Postgres. In MySQL, so is one that its versions read differently: with `$$` or `$a$` outside quotes, or with `/*` or `*/` inside a `/*!80000 … */`.
 - A shape of over 4,096 bytes is shown with a hash in place of its middle. Control characters in a name are shown as `\u000a`.

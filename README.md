@@ -59,6 +59,8 @@ A pattern takes at least three runs of one shape in one request. A `?` stands fo
 
 `total_ms`, `runs` and `driver_rows` are totals over the `requests` that had the pattern, and `slowest` is the one that spent longest in it. The time is that of the repeated query alone.
 
+.NET's `@name` is a placeholder, so a MySQL variable is shown as `?` too, though `@@version` isn't. In Postgres `<@` is always an operator, even just before a name, so `id<@p0` is shown as `id <@ p0`, and has a shape for each name. Write `id < @p0`.
+
 ## What's proved, and what's tested
 Each proof is about the functions named here. The code that passes values from one to the next is only tested.
 

@@ -20,7 +20,7 @@ pub fn shape_of(statement: Str, dialect: Dialect) -> Shape {
   claim never panics
   claim terminates
 
-  shape_of_tokens(tokens.split(statement, dialect))
+  shape_of_tokens(tokens.split(statement, dialect), dialect)
 }
 
 // Two statements that differ only in their literals, blanks and comments have the same shape, or
@@ -45,11 +45,11 @@ pub proof fn ignores_literals_and_gaps(
   tokens.drops_literals_and_gaps(other, other_gap, other_pieces, dialect)
 }
 
-fn shape_of_tokens(all: [Token]) -> Shape {
+fn shape_of_tokens(all: [Token], dialect: Dialect) -> Shape {
   var parts = Collapser.of(fold_values(all)).output
   while parts.last() is some(:symbol(";")) { _ = parts.pop() }
   if parts.is_empty() { fail Refusal.unreadable }
-  Shape { text: shorten(write(parts)) }
+  Shape { text: shorten(write(parts, dialect)) }
 }
 
 // The keywords that an operand may follow. After one, `-` is a sign and `(` isn't a call.
@@ -113,8 +113,9 @@ fn value_length(before: [Token], rest: [Token]) -> Size? {
       if rest[length..] is [:value, ..] { length + 1 } else { none }
     }
 
-    // These placeholders would be a slice or a remainder if they came after an operand.
-    [:symbol(":"), :word(_), ..] | [:symbol("%"), :word("s"), ..] if is_before_operand(before) => 2
+    // After an operand, these would be a slice, an account's host or a remainder.
+    [:symbol(":" | "@"), :word(_), ..] | [:symbol("%"), :word("s"), ..]
+      if is_before_operand(before) => 2
     [:symbol("%"), :symbol("("), :word(_), :symbol(")"), :word("s"), ..]
       if is_before_operand(before) => 5
     else => none
@@ -296,10 +297,10 @@ fn ends_with(parts: [Token], row: [Token]) -> Bool {
 
 // ## Text
 
-fn write(parts: [Token]) -> Text {
+fn write(parts: [Token], dialect: Dialect) -> Text {
   var text = ""
   for index, part in parts {
-    if index > 0 and has_space_between(parts[index - 1], part) { text.push(' ') }
+    if index > 0 and has_space_between(parts[index - 1], part, dialect) { text.push(' ') }
     match part {
       :value => text.push('?')
       :symbol(symbol) => text.add(symbol)
@@ -310,9 +311,10 @@ fn write(parts: [Token]) -> Text {
   text
 }
 
-fn has_space_between(left: Token, right: Token) -> Bool {
+fn has_space_between(left: Token, right: Token, dialect: Dialect) -> Bool {
   match (left, right) {
     (:symbol("(" | "[" | "." | "::" | "@"), _) => false
+    (:symbol("@@"), _) if dialect is :mysql => false  // It begins a name, as in `@@version`.
     (_, :symbol("," | ")" | "[" | "]" | "." | "::" | ";")) => false
     (:word(word), :symbol("(")) => keywords.has(word)
     else => true

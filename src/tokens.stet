@@ -40,7 +40,7 @@ type Symbol = Text where it.size >= 2 and it.bytes.all(byte => is_operator_byte(
 const postgres_symbols: List<Symbol> =
   symbol_list("<=> <-> ->> #>> !~* <= >= <> != :: => || && -> #> @> <@ @@ << >> ~* !~")
 
-const mysql_symbols: List<Symbol> = symbol_list("<=> ->> <= >= <> != := || && -> << >>")
+const mysql_symbols: List<Symbol> = symbol_list("<=> ->> <= >= <> != := || && -> @@ << >>")
 
 fn symbol_list(text: Str) -> List<Symbol> {
   text.words().map(word => Symbol.of(word) else panic("a bad symbol"))
