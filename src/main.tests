@@ -422,6 +422,9 @@ test "a shutdown doesn't wait for an idle client" {
 // A report of request `r`, which took a millisecond.
 fn ran(text: Str, rows: Int) -> Text { query("r", 1_000, rows, text) }
 
+const unreadable =
+  "ERR unreadable: the statement is empty, cut off, or not in the server's dialect\n"
+
 test "a savepoint for each row is a loop, and leaves room for the job's later loops" {
   with_server(() => {
     var lines = ran("select * from posts", 600)
@@ -473,5 +476,26 @@ test "lists of .NET's placeholders are one loop, whatever their lengths" {
         slowest r ms=6.000 runs=6
 
       """
+  })
+}
+
+test "rows that are pasted after a copy are refused, and aren't in a reply, a file or the log" {
+  with_server(() => {
+    since = checkpoint()
+    for text in [
+      "copy users (id, password) from stdin;\n1\thunter2\n",
+      "COPY users FROM STDIN WITH (FORMAT csv);\n1,hunter2",
+    ] {
+      expect send("app", ran(text, 1).repeat(3)) == unreadable.repeat(3)
+    }
+
+    expect send("app", "END r\nTOP\n") == "OK 0\nOK 0\n"
+    expect send("app", ran("copy users from stdin; -- load", 1).repeat(3) + "END r\nTOP\n")
+      .contains("  query   copy users from stdin\n")
+
+    // The copy that was taken is found by the same search, so it would find a row.
+    send_sigterm()
+    expect scenarios.count_writes_containing("from stdin") > 0
+    expect scenarios.count_writes_containing("hunter2") == 0 and not since.was_logged("hunter2")
   })
 }
