@@ -337,6 +337,47 @@ test "the words around a savepoint's name stay in the shape" {
   }
 }
 
+// To Postgres, `from stdout` is another way to write `from stdin`.
+const copies_from_client: List<Text> = [
+  "copy users from stdin",
+  "COPY public.\"Users\" ( id , \"from\" ) FROM STDIN WITH ( FORMAT csv , DELIMITER ';' )",
+  "copy binary stdin from stdin",
+  "copy t.from with oids from stdin using delimiters ',' csv header",
+  "copy users from stdin where a is distinct from b",
+  "copy users from stdout",
+]
+
+test "a copy from the client is taken alone, and refused with any rows after it" (
+  cells: Traps,
+  gap: Gap,
+  dialect: Dialect,
+) {
+  row = cells.map(trap => "\t{trap.text}hunter2").join("")
+  for before in ["", "begin;", "copy a to stdout; select ';' from t ; "] {
+    for command in copies_from_client {
+      statement = before + command.replace(" ", "{gap.write()} ")
+      expect shape_of("{statement};{gap.write()}", dialect) == shape_of(statement, dialect)
+      for start in ["1", "hunter2", "'a'", ";", "select 1;", "/**/ -"] {
+        expect shape_of("{statement};{gap.write()}\n{start}{row}", dialect) fails :unreadable
+      }
+    }
+  }
+}
+
+test "a statement that takes no rows from the client may have others after it" {
+  statement = each(
+    "copy users to stdout",
+    "copy stdin from ?",
+    "copy users from program ?",
+    "copy users from ? where a is distinct from stdin",
+    "copy(select * from stdin) to stdout",
+    "select copy from stdin",
+    "copy; select * from stdin",
+  )
+
+  expect shape("{statement}; select a") == "{statement}; select a"
+}
+
 type Piece = open | close | comma | number | name | row | minus | cast
 
 table piece_text(piece: Piece) -> Str {
