@@ -9,7 +9,7 @@
 - **Does the quiet time run while the server holds up a connection?** It does. A connection's later lines wait while `END` examines and saves, which takes seconds for the largest requests or on a slow disk. If that outlasts the quiet time, another request on that connection is cut in two, and its loop may be missed. Stopping the clock would avoid that, but could join two requests that use one identifier.
 - **How sure should a driver be?** It's inferred from counts alone, so an unrelated result of about the right size can be blamed for a loop that skips most of its rows. A loop is only a `repeat`, often with no driver, if it has four or more runs for each row, or under half of the runs that follow its driver. Reports that named their call site would settle both.
 - **Are these value lists?** Chains of `or`, `when` or `union all` (as in a bulk update) have a shape for each length. Collapsing them would find more loops, and merge some statements that differ.
-- **Is a generated name a literal?** It's taken not to be, so `tenant_7.orders` is shown, and counts toward a request's 1,000 shapes. So is any other text outside quotes, such as rows pasted after `copy … from stdin`.
+- **Is a generated name a literal?** It's taken not to be, so `tenant_7.orders` is shown, and counts toward a request's 1,000 shapes.
 - **Is MySQL's unquoted `2027_orders` a name?** It's read as a number and a word, and shown as `? orders`, so it shares a shape with `2026_orders`. Reading it as a name would show the number in a mistyped `id = 17and`.
 - **Is MariaDB's dialect needed?** It isn't read. Its `/*M! … */` is taken for a comment, so a literal in one that holds `*/` could be shown.
 
@@ -30,6 +30,7 @@
 - Spacing makes no difference, so Postgres's `@ a` (an absolute value) and `b ^@ a` are read as having the placeholder `@a`, and are shown as `?` and `b ^ ?`.
 - Any bracketed list loses the values that repeat their neighbor, so `round(1.5, 2)` is `round(?)`. A bracketed item that repeats the one before it is dropped too, so `select a, (b), (b)` is `select a, (b)`.
 - A statement with an unclosed quote or comment, or with a backslash outside quotes, is refused, since its literals can't be told from its words. So is one with a backtick, in Postgres. In MySQL, so is one that its versions read differently: with `$$` or `$a$` outside quotes, or with `/*` or `*/` inside a `/*!80000 … */`.
+- In either dialect, a report is refused if anything but blanks and comments follows the `;` that ends a `copy … from stdin`, or `from stdout`, which Postgres takes for the same. With no `;` before them, pasted rows are read as the copy's options, and their words are shown.
 - A shape of over 4,096 bytes is shown with a hash in place of its middle. Control characters in a name are shown as `\u000a`.
 
 **Patterns**

@@ -69,7 +69,7 @@ Each proof is about the functions named here. The code that passes values from o
 - Proved, of the step that shortens lists: a bracketed list of one or more plain values comes out the same at any length, and so do an insert's rows of one value, outside any brackets.
 - Proved: parsing any line ends, and never panics. How long it takes is only tested.
 - The compiler ensures that only src/shapes.stet makes a shape, which is the only form in which a statement is kept.
-- Only tested: the forms that the grammar leaves out, statements that are cut off, signs, `null`, `true`, casts, arrays, named placeholders, savepoint names, other lists and rows, and that different statements get different shapes. The tests draw statements in both dialects, and search the replies, the files and the log for their literals.
+- Only tested: the forms that the grammar leaves out, statements that are cut off, signs, `null`, `true`, casts, arrays, named placeholders, savepoint names, other lists and rows, refusing the rows after a `copy`, and that different statements get different shapes. The tests draw statements in both dialects, and search the replies, the files and the log for their literals.
 
 **Requests** (src/requests.stet)
 - Proved: a statement is added to its own request, and leaves every other as it was. An identifier that's used again, after `END` or the quiet time, starts with nothing.

@@ -46,10 +46,35 @@ pub proof fn ignores_literals_and_gaps(
 }
 
 fn shape_of_tokens(all: [Token], dialect: Dialect) -> Shape {
+  if has_pasted_rows(all) { fail Refusal.unreadable }
+
   var parts = Collapser.of(fold_values(all)).output
   while parts.last() is some(:symbol(";")) { _ = parts.pop() }
   if parts.is_empty() { fail Refusal.unreadable }
   Shape { text: shorten(write(parts, dialect)) }
+}
+
+// What follows a `copy … from stdin;` is its rows, whose values have no quotes to mark them.
+fn has_pasted_rows(parts: [Token]) -> Bool {
+  var rest = parts
+  while rest.find_where(part => part is :symbol(";")) is some(end) and end + 1 < rest.size {
+    if is_copy_from_client(rest[..end]) { return true }
+    rest = rest[end + 1..]
+  }
+
+  false
+}
+
+fn is_copy_from_client(statement: [Token]) -> Bool {
+  // A query in brackets can only be copied out.
+  if statement is not [:word("copy"), :word(_) | :quoted(_), ..] { return false }
+  for at in 1..statement.size {
+    if statement[at] is :word("from") and statement[at - 1] is not :symbol(".") {
+      return statement[at + 1..] is [:word("stdin" | "stdout"), ..]  // Postgres takes either.
+    }
+  }
+
+  false
 }
 
 // The keywords that an operand may follow. After one, `-` is a sign and `(` isn't a call.
