@@ -499,3 +499,16 @@ test "rows that are pasted after a copy are refused, and aren't in a reply, a fi
     expect scenarios.count_writes_containing("hunter2") == 0 and not since.was_logged("hunter2")
   })
 }
+
+test "MariaDB's comment is refused, and its literal isn't in a reply, a file or the log" {
+  with_server_for(:mysql, () => {
+    since = checkpoint()
+    for text in ["select /*M! 'x*/ hunter2 -- ' */ 1", "select /*M!100100 1 */ 2"] {
+      expect send("app", ran(text, 1).repeat(3)) == unreadable.repeat(3)
+    }
+
+    expect send("app", "END r\nTOP\n") == "OK 0\nOK 0\n"
+    send_sigterm()
+    expect scenarios.count_writes_containing("hunter2") == 0 and not since.was_logged("hunter2")
+  })
+}

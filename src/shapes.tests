@@ -179,6 +179,20 @@ test "a savepoint's name is a value, and the other words stay" {
   }
 }
 
+test "what only looks like MariaDB's comment does no harm" {
+  for statement in [
+    "select '/*M!'",
+    "select \"/*M!\"",
+    "select /* M! */ 1",
+    "select /*M*/ 1 /* /*M! */ -- /*M!",
+  ] {
+    expect shape_of(statement, :mysql).text == "select ?"
+  }
+
+  expect shape_of("select `/*M!`", :mysql).text == "select `/*M!`"
+  expect shape("select /*M! a */ 1") == "select ?"
+}
+
 test "a long shape keeps its two ends, and stays apart from others" {
   columns = "é,".repeat(2_000)
   long = shape("select {columns} a, {columns} z from t where id = 7")
