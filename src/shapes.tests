@@ -293,6 +293,19 @@ test "after any odd comment or name that MySQL allows, a literal is refused or h
   }
 }
 
+test "in any comment that MySQL or MariaDB runs, a literal is refused or hidden" (traps: Traps) {
+  opening = "/*{each("!", "M!")}{each("", "50001", "100100")}"
+
+  // A gap is skipped in its own way after a string, and after what may be a character set.
+  before = each("", "select", "select 'a'", "select _utf8", "select a*", "select /*! a")
+  for ending in ["", "-- ", "#"] {
+    contents = traps.map(trap => "{trap.text} hunter2 ").join("") + "*/ hunter2 {ending}"
+    literal = contents.replace("\\", "\\\\").replace("'", "''")
+    read = shape_of("{before}{opening} '{literal}' */ 1", :mysql) catch :unreadable { continue }
+    expect not read.text.contains("hunter2")
+  }
+}
+
 const savepoint_commands: List<Text> = [
   "savepoint",
   "release",
