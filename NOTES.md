@@ -11,7 +11,6 @@
 - **Are these value lists?** Chains of `or`, `when` or `union all` (as in a bulk update) have a shape for each length. Collapsing them would find more loops, and merge some statements that differ.
 - **Is a generated name a literal?** It's taken not to be, so `tenant_7.orders` is shown, and counts toward a request's 1,000 shapes.
 - **Is MySQL's unquoted `2027_orders` a name?** It's read as a number and a word, and shown as `? orders`, so it shares a shape with `2026_orders`. Reading it as a name would show the number in a mistyped `id = 17and`.
-- **Is MariaDB's dialect needed?** It isn't read. Its `/*M! … */` is taken for a comment, so a literal in one that holds `*/` could be shown.
 
 ## Rules that must always hold
 1. No literal value from my statements is ever stored, logged or shown to a reader.
@@ -29,7 +28,7 @@
 - A sign, or the `:`, `@` or `%` of a placeholder, is part of a value after a symbol or a common keyword. After any other word, or a closing bracket, it's taken for an operator, and stays in the shape.
 - Spacing makes no difference, so Postgres's `@ a` (an absolute value) and `b ^@ a` are read as having the placeholder `@a`, and are shown as `?` and `b ^ ?`.
 - Any bracketed list loses the values that repeat their neighbor, so `round(1.5, 2)` is `round(?)`. A bracketed item that repeats the one before it is dropped too, so `select a, (b), (b)` is `select a, (b)`.
-- A statement with an unclosed quote or comment, or with a backslash outside quotes, is refused, since its literals can't be told from its words. So is one with a backtick, in Postgres. In MySQL, so is one that its versions read differently: with `$$` or `$a$` outside quotes, or with `/*` or `*/` inside a `/*!80000 … */`.
+- A statement with an unclosed quote or comment, or with a backslash outside quotes, is refused, since its literals can't be told from its words. So is one with a backtick, in Postgres. In MySQL, so is one that its versions read differently: with `$$` or `$a$` outside quotes, with `/*` or `*/` inside a `/*!80000 … */`, or with a comment that opens with MariaDB's `/*M!`.
 - In either dialect, a report is refused if anything but blanks and comments follows the `;` that ends a `copy … from stdin`, or `from stdout`, which Postgres takes for the same. With no `;` before them, pasted rows are read as the copy's options, and their words are shown.
 - A shape of over 4,096 bytes is shown with a hash in place of its middle. Control characters in a name are shown as `\u000a`.
 

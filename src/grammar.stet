@@ -1,9 +1,10 @@
 // How a statement is written, for the claim that its literals and gaps make no difference. This is
 // never built. It follows the two databases' rules and not the scanner, so keep the two apart.
 //
-// It leaves out nested comments, MySQL's `/*! … */`, a line comment with no line break after it,
-// strings side by side, `U&'…'`, `_binary` before a gap or a hex string, numbers with `_`, `0X`,
-// `0b` or `0o`, a name that begins with `$`, and a word that touches the number before it.
+// It leaves out nested comments, MySQL's `/*! … */`, MariaDB's `/*M! … */`, a line comment with no
+// line break after it, strings side by side, `U&'…'`, `_binary` before a gap or a hex string,
+// numbers with `_`, `0X`, `0b` or `0o`, a name that begins with `$`, and a word that touches the
+// number before it.
 part of tokens
 
 // A statement is a gap, and then some pieces.
@@ -106,7 +107,7 @@ spec fn Filler.is_valid(self, dialect: Dialect) -> Bool {
     (:block_comment(body), :postgres) =>
       is_before_any(body, ['*', '/'], ['*', '/']) and is_before_any(body, ['*', '/'], ['/', '*'])
     (:block_comment(body), :mysql) =>
-      is_before_any(body, ['*', '/'], ['*', '/']) and body is not ['!', ..]
+      is_before_any(body, ['*', '/'], ['*', '/']) and body is not ['!', ..] | ['M', '!', ..]
   }
 }
 

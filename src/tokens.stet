@@ -153,6 +153,8 @@ fn Scanner.skip_gap(edit self) {
       (:mysql, ['#', ..] | ['-', '-'] | ['-', '-', 0..=32 | 127, ..]) =>
         @skip_to(byte => byte == '\n')
       (:mysql, ['/', '*', '!', ..]) => return  // MySQL runs what's inside, so it's read as code.
+      // MariaDB runs this and MySQL skips it, so they may end it in different places.
+      (:mysql, ['/', '*', 'M', '!', ..]) => fail Refusal.unreadable
       (_, ['/', '*', ..]) => @skip_block_comment()
       else => return
     }

@@ -49,6 +49,7 @@ spec fn after_gap(rest: [u8], dialect: Dialect) -> [u8]? {
   match rest {
     [' ' | '\t'..='\r', ..] => after_gap(rest[1..], dialect)
     ['/', '*', '!', ..] if dialect is :mysql => rest
+    ['/', '*', 'M', '!', ..] if dialect is :mysql => none
     ['/', '*', ..] => after_gap(try after_comment(rest[2..], dialect, 1), dialect)
     else => rest
   }
