@@ -512,3 +512,25 @@ test "MariaDB's comment is refused, and its literal isn't in a reply, a file or 
     expect scenarios.count_writes_containing("hunter2") == 0 and not since.was_logged("hunter2")
   })
 }
+
+test "a loop that runs twice for each row is nested too, if its driver ran in a loop" {
+  with_server(() => {
+    each_post =
+      ran("select * from comments where post_id = 1", 4) + ran("{find_user}1", 1).repeat(8)
+    lines = ran("select * from posts", 3) + each_post.repeat(3)
+    expect send("app", lines + "END r\n") == "OK\n".repeat(28) + "OK 2\n"
+    expect send("reader", "TOP\n") == """
+      OK 9
+      #1 nested total_ms=24.000 requests=1 runs=24 driver_rows=12
+        query   select * from users where id = ?
+        driver  select * from comments where post_id = ?
+        outer   select * from posts
+        slowest r ms=24.000 runs=24
+      #2 loop total_ms=3.000 requests=1 runs=3 driver_rows=3
+        query   select * from comments where post_id = ?
+        driver  select * from posts
+        slowest r ms=3.000 runs=3
+
+      """
+  })
+}
