@@ -138,8 +138,21 @@ test "a loop is nested even if the request first runs it on its own" {
   expect found("a:7 b*7 p:3 a:2 b*2 a:3 b*3 a:4 b*4") == "loop a*3 by p:3, loop b*16 by a:16 in p"
 }
 
+test "a loop is nested even if the results that came from a loop are its smaller ones" {
+  expect found("a:7 b*7 p:3 {"a:2 b*4 ".repeat(3)}") == "loop a*3 by p:3, loop b*19 by a:13 in p"
+  expect found("a:7 b*7 p:3 a b a b a b") == "loop a*3 by p:3, loop b*10 by a:10 in p"
+  expect found("a:9 p:3 a:4*3 b*21") == "loop a*3 by p:3, loop b*21 by a:21 in p"
+}
+
+test "of two outer loops, one whose results are large enough to show a loop is named" {
+  expect found("q:3 a b a b a b p:3 {"a:5 b*5 ".repeat(3)}")
+    == "loop a*3 by p:3, loop a*3 by q:3, loop b*18 by a:18 in p"
+}
+
 test "a loop isn't nested just because its driver's shape was in a loop elsewhere" {
   expect found("a:7 b*7 p:3 a:0*3") == "loop a*3 by p:3, loop b*7 by a:7"
+  expect found("a:7 p:3 a:0*3 b*7") == "loop a*3 by p:3, loop b*7 by a:7"
+  expect found("p:3 a:4*3 x a:5 a:7 b*7") == "loop a*3 by p:3, loop b*7 by a:7"
 }
 
 test "an inner loop keeps its driver beside a query with nearly the same counts" {
