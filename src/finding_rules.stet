@@ -32,8 +32,15 @@ spec fn is_exact_loop(finding: Finding, runs: [Run]) -> Bool {
   finding.kind is :loop and finding.runs.size == runs.size and finding.driver?.rows == runs.size
 }
 
+// A loop's driver has the position of every result whose rows it ran over, whatever the fit.
+spec fn has_every_position(finding: Finding, trace: Trace) -> Bool {
+  driver = finding.driver else return true
+  finding.kind is :repeat
+    or loops.follow_rows_at(finding.runs, trace.runs_of(driver.shape), driver.positions)
+}
+
 // A loop is nested just when a result at one of its driver's `positions` came from a loop, and
-// `outer` is what drove that one. Which of the driver's results those are, is only tested.
+// `outer` is what drove that one.
 spec fn has_right_outer(finding: Finding, findings: [Finding]) -> Bool {
   driver = finding.driver else return true
   if driver.outer is some(outer) {

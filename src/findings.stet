@@ -50,6 +50,8 @@ pub fn find_all(trace: Trace) -> List<Finding> {
     }
   }
 
+  // If a loop ran over rows that came from a loop, it's nested.
+  claim every finding in result { has_every_position(finding, trace) }
   claim every finding in result { has_right_outer(finding, result) }
 
   // No run is counted twice, and at most two of a shape's runs are left out.

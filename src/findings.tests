@@ -197,6 +197,58 @@ test "a nested loop is found however often the request runs its inner part alone
 
 fn inner_loops(counts: [Several]) -> Text { counts.map(rows => "a:{rows} b*{rows}").join(" ") }
 
+// The counts that README.md allows for a loop.
+type Count = equal | fewer | more | twice | three_times
+
+fn Count.runs_for(self, rows: Int) -> Int {
+  match self {
+    :equal => rows
+    :fewer => rows - rows.ceil_div(4)
+    :more => rows + rows.ceil_div(4)
+    :twice => 2 * rows
+    :three_times => 3 * rows
+  }
+}
+
+fn has_b_by_a_in_p(script: Str) -> Bool {
+  find_all(trace_of(script)).any(finding => {
+    finding.shape.text == "b"
+      and finding.driver?.shape.text == "a"
+      and finding.driver?.outer?.text == "p"
+  })
+}
+
+test "a nested loop is found whatever count each of its two loops has" (rows: [Several; 12]) {
+  inner_rows = rows[..each(Count.all).runs_for(4)]
+  inner = each(Count.all)
+  depth_first = inner_rows.map(count => "a:{count} b*{inner.runs_for(count)}").join(" ")
+  expect has_b_by_a_in_p("p:4 {depth_first}")
+
+  gathered = inner_rows.map(count => "a:{count}").join(" ")
+  total = inner_rows.sum(count => Int(count))
+  expect has_b_by_a_in_p("p:4 {gathered} b*{inner.runs_for(total)}")
+}
+
+type Small = Int where 2 <= it <= 6
+
+test "one small result from a loop nests a larger loop, wherever it is and whatever its count" (
+  rows: Small,
+  place: Few,
+) {
+  var results = List.filled(3, "a:0")
+  results[place % 3] = "a:{rows}"
+  count = each(Count.all)
+  inside =
+    results.map(result => if result == "a:0" { "a:0" } else { "{result} b*{count.runs_for(rows)}" })
+  expect has_b_by_a_in_p("a:40 b*40 p:3 {inside.join(" ")}")
+  expect has_b_by_a_in_p("a:40 p:3 {results.join(" ")} b*{count.runs_for(40 + rows)}")
+}
+
+test "a nested loop is found when more runs follow each of its inner loops" (rows: [Several; 3]) {
+  inner = List.filled_by(3, at => "a:{rows[at]} b*{rows[at]} other{at}:0 b*{rows[at] - 1}")
+  expect has_b_by_a_in_p("p:3 {inner.join(" ")}")
+}
+
 type Many = Int where 3 <= it <= 40
 
 test "a loop that makes most of a shape's runs is found, whatever the request does around it" (

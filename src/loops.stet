@@ -49,6 +49,22 @@ pub spec fn follow_rows(runs: [Run], results: [Run]) -> Bool {
   }
 }
 
+// The same holds with only results that are at one of the `positions`, or had no rows.
+pub spec fn follow_rows_at(runs: [Run], results: [Run], positions: [Size]) -> Bool {
+  every run in runs {
+    any first in 0..results_before(results, run) {
+      is_count_for(
+        runs.count(other => results_before(results, other) == results_before(results, run)),
+        results[first..results_before(results, run)].sum(result => result.rows),
+      ) and are_listed(results[first..results_before(results, run)], positions)
+    }
+  }
+}
+
+spec fn are_listed(results: [Run], positions: [Size]) -> Bool {
+  every result in results { result.rows == 0 or positions.has(result.position) }
+}
+
 // The plain case of the waste: a query ran once, and then this shape ran once for each of its rows.
 pub spec fn runs_for_each_row(runs: [Run], results: [Run]) -> Bool {
   results is [result]
