@@ -16,7 +16,7 @@
 1. No literal value from my statements is ever stored, logged or shown to a reader.
 2. Statements that differ only in literals, savepoint names, placeholder names, spacing or the length of a list of values or placeholders share one shape.
 3. Repetition across separate requests is never reported as a loop.
-4. If my request runs a query for every row of another, I'm told, and I'm told which query drove it.
+4. If my request runs a query for every row of another, I'm told, and I'm told which query drove it. If that driver ran in a loop, I'm told so, whether the counts are equal or only close.
 5. No statement's time is counted twice, and the pattern that cost the most time comes first.
 6. A pattern that the server has confirmed is still there after a crash.
 
@@ -37,7 +37,7 @@
 - A loop needs a driver of another shape, and a result of two rows or more, or three if the counts aren't equal. A query that drives itself, as in a tree walk, is a repeat.
 - If more runs follow a loop than its rows allow, the loop still counts as a close fit, provided that it has a run for each row and over half of the runs, and that the request then moves on. The sign of that is its first new shape since the loop's second run, or more statements than came between any two of the loop's runs.
 - An equal count beats a close one, and then the driver that explains more runs wins, and then the later one.
-- A shape has one pattern for each driver and kind. A loop is listed as nested once any request has nested any part of it.
+- A shape has one pattern for each driver and kind. A loop is listed as nested once any of its `driver_rows`, in any request, came from a result that was in a loop. If several outer loops qualify in a request, the first is named, and results that are large enough to make a loop come before the rest.
 
 **Requests**
 - A report that comes after its request's quiet time begins a new request. If the old one hasn't been saved yet, the report's `OK` waits for that.

@@ -81,7 +81,8 @@ Each proof is about the functions named here. The code that passes values from o
 - Proved: a driver has another shape, and ran in that request before every one of the finding's runs. Between one of its results and the next, a loop's runs fit the rows of that result or of the last few, as the table above says. A repeat's driver had a result with at least a row for each run.
 - Proved: if a query ran once and returned three rows or more, and a shape ran just that many times, all afterward, then they're reported as one loop, with a driver that returned that many rows.
 - Proved: a nested loop's driver did run in a loop, which the `outer` query drove.
-- Only tested: finding the other loops and nestings, choosing among drivers that fit, and the exact `driver_rows` of other loops. The driver is an inference from counts, and can be wrong when counts match by chance.
+- Proved, for equal and close counts alike: a loop is only left without an `outer` if all of its runs fit rows that came from no loop. So it's nested if the driver's latest result before any of its runs had rows, and was in a loop that's reported.
+- Only tested: finding the other loops, choosing among drivers that fit, choosing how many of a driver's last few results a loop ran over, which outer loop is named, and the exact `driver_rows` of other loops. The driver is an inference from counts, and can be wrong when counts match by chance.
 - That examining a request ends, and doesn't panic, is only tested too.
 
 **Saved patterns** (src/patterns.stet, src/collector.stet, src/talk.stet). These proofs take the store's word for what its tables and indexes do.

@@ -32,7 +32,7 @@ spec fn is_exact_loop(finding: Finding, runs: [Run]) -> Bool {
   finding.kind is :loop and finding.runs.size == runs.size and finding.driver?.rows == runs.size
 }
 
-// A loop's driver has the position of every result whose rows it ran over, whatever the fit.
+// Whatever the fit, the results at a driver's `positions` account for all of its loop's runs.
 spec fn has_every_position(finding: Finding, trace: Trace) -> Bool {
   driver = finding.driver else return true
   finding.kind is :repeat

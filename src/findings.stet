@@ -148,6 +148,7 @@ fn explain(trace: Trace, index: Size) -> List<Finding> {
 
   claim every finding in result { has_earlier_driver(finding, trace) }
   claim every finding in result { fits_driver(finding, trace) }
+  claim every finding in result { has_every_position(finding, trace) }
   claim every other in 0..trace.runs.size {
     if runs_for_each_row(trace.runs.value_at(index), trace.runs.value_at(other)) {
       result.size > 0 and is_exact_loop(result[0], trace.runs.value_at(index))
@@ -171,6 +172,7 @@ fn explain(trace: Trace, index: Size) -> List<Finding> {
   while left.size >= min_runs and findings.size < max_drivers {
     invariant every finding in findings { is_unlinked(finding, trace) }
     invariant every finding in findings { fits_driver(finding, trace) }
+    invariant every finding in findings { has_every_position(finding, trace) }
     invariant if findings.is_empty() { left == trace.runs.value_at(index) and excluded == [index] }
     invariant every other in 0..trace.runs.size {
       if findings.size > 0
@@ -187,14 +189,13 @@ fn explain(trace: Trace, index: Size) -> List<Finding> {
 
     (driver_index, found) = likeliest_loop(trace, left, excluded) else break
     (inside, outside) = found.split(left)
-    proof found.follows_rows(trace.runs.value_at(driver_index), left)
-    proof found.positions_are_results(trace.runs.value_at(driver_index), left)
     driver = Driver {
       shape: trace.runs.key_at(driver_index),
       rows: found.rows(),
-      positions: found.positions(),
+      positions: found.positions(trace.runs.value_at(driver_index)),
     }
 
+    proof found.follows_rows(trace.runs.value_at(driver_index), left, driver.positions)
     findings.push(Finding { kind: :loop, shape, runs: inside, driver })
     excluded.push(driver_index)
     left = outside

@@ -17,7 +17,9 @@ data Round {
   end: Size,
   rows: Int,
   fit: Fit,
-  result: Run,  // The largest of the results that the rows came from.
+  first_result: Size,  // The rows came from the results between these two indexes.
+  end_result: Size,
+  result: Run,  // The largest of those.
 }
 
 // The runs that a driver explains.
@@ -40,25 +42,29 @@ spec fn is_count_for(count: Int, rows: Int) -> Bool {
 // result, or of the last few together.
 pub spec fn follow_rows(runs: [Run], results: [Run]) -> Bool {
   every run in runs {
-    any first in 0..results_before(results, run) {
-      is_count_for(
-        runs.count(other => results_before(results, other) == results_before(results, run)),
-        results[first..results_before(results, run)].sum(result => result.rows),
-      )
-    }
+    any first in 0..results_before(results, run) { fits_rows_from(run, runs, results, first) }
   }
 }
 
 // The same holds with only results that are at one of the `positions`, or had no rows.
 pub spec fn follow_rows_at(runs: [Run], results: [Run], positions: [Size]) -> Bool {
-  every run in runs {
-    any first in 0..results_before(results, run) {
-      is_count_for(
-        runs.count(other => results_before(results, other) == results_before(results, run)),
-        results[first..results_before(results, run)].sum(result => result.rows),
-      ) and are_listed(results[first..results_before(results, run)], positions)
-    }
+  every run in runs { fits_listed_rows(run, runs, results, positions) }
+}
+
+spec fn fits_listed_rows(run: Run, runs: [Run], results: [Run], positions: [Size]) -> Bool {
+  any first in 0..results_before(results, run) {
+    fits_rows_from(run, runs, results, first)
+      and are_listed(results[first..results_before(results, run)], positions)
   }
+}
+
+spec fn fits_rows_from(run: Run, runs: [Run], results: [Run], first: Int) -> Bool {
+  seen = results_before(results, run)
+  0 <= first < seen
+    and is_count_for(
+      runs.count(other => results_before(results, other) == seen),
+      results[first..seen].sum(result => result.rows),
+    )
 }
 
 spec fn are_listed(results: [Run], positions: [Size]) -> Bool {
@@ -151,10 +157,9 @@ fn fitting_rounds(results: [Run], runs: [Run]) -> List<Round> {
       results_before_is(results, runs[at], next)
     }
 
-    fitted = fit_round(results[first..next], start, end)
-      else fit_first_runs(results[next - 1], runs[start..end], start)
+    fitted = fit_round(results, first, next, start, end)
+      else fit_first_runs(results, next, runs[start..end], start)
     if fitted is some(round) {
-      proof rows_are_latest(results, first, next, round.rows)
       prove is_round_of(round, results, runs)
       rounds.push(round)
     }
@@ -172,19 +177,19 @@ fn count_before(runs: [Run], position: Size) -> Size {
 }
 
 // The code may loop over the latest result, or gather several and then loop over all of their rows.
-fn fit_round(results: [Run], start: Size, end: Size) -> Round? {
-  require start < end and results.size > 0
+fn fit_round(results: [Run], first: Size, next: Size, start: Size, end: Size) -> Round? {
+  require start < end and first < next <= results.size
   claim if result is some(round) {
     round.start == start
       and round.end == end
       and results.has(round.result)
       and is_count_for(end - start, round.rows)
-      and (round.rows == results[results.size - 1].rows
-        or round.rows == results.sum(each => each.rows))
+      and round.first_result >= first
+      and has_latest_rows(round, results, next)
   }
 
   claim if result is some(round) {
-    is_sized(round) and round.rows <= results.sum(each => each.rows)
+    is_sized(round) and round.rows <= results[first..next].sum(each => each.rows)
   }
 
   claim if results is [only] and only.rows == end - start {
@@ -192,10 +197,12 @@ fn fit_round(results: [Run], start: Size, end: Size) -> Round? {
   }
 
   for fit in Fit.all {
-    for used in [results.last_items(1), results] {
+    for first_result in [next - 1, first] {
+      used = results[first_result..next]
       rows = used.sum(result => result.rows)
       if fits(fit, end - start, rows) {
-        return Round { start, end, rows, fit, result: try used.max_by(result => result.rows) }
+        largest = try used.max_by(result => result.rows)
+        return Round { start, end, rows, fit, first_result, end_result: next, result: largest }
       }
     }
   }
@@ -204,10 +211,19 @@ fn fit_round(results: [Run], start: Size, end: Size) -> Round? {
 }
 
 // The code may finish a loop, and later run the same shape for another reason.
-fn fit_first_runs(driving: Run, runs: [Run], start: Size) -> Round? {
+fn fit_first_runs(results: [Run], next: Size, runs: [Run], start: Size) -> Round? {
+  driving = results[next - 1]
   rows = driving.rows
   if rows < 3 or rows >= runs.size or not has_moved_on(runs[..rows], runs[rows]) { return none }
-  Round { start, end: start + rows, rows, fit: :close, result: driving }
+  Round {
+    start,
+    end: start + rows,
+    rows,
+    fit: :close,
+    first_result: next - 1,
+    end_result: next,
+    result: driving,
+  }
 }
 
 // The sign of a loop's end is a new shape, when there had been none since its first time around. Or
@@ -251,9 +267,24 @@ pub fn Loop.rows(self) -> Int {
   @rounds.sum(round => round.rows)
 }
 
-// The positions of the driver's results that were looped over.
-pub fn Loop.positions(self) -> List<Size> {
-  @rounds.filter(round => round.is_evidence()).map(round => round.result.position)
+// The positions of the `results` whose rows were looped over. The ones that show the loop best are
+// also at the front, since the first that came from a loop names the outer query.
+pub fn Loop.positions(self, results: [Run]) -> List<Size> {
+  claim @is_listed_in(result, results)
+  claim if @has_results_in(results) {
+    every position in result {
+      any each in results { each.position == position }
+    }
+  }
+
+  var positions = @rounds.filter(round => round.is_evidence()).map(round => round.result.position)
+  for round in @rounds {
+    for used in results[round.first_result..round.end_result] {
+      if used.rows > 0 { positions.push(used.position) }
+    }
+  }
+
+  positions
 }
 
 // Of two drivers, the likelier has the higher score. A tie goes to the later result.

@@ -6,9 +6,11 @@ spec fn seen_by(round: Round, results: [Run], runs: [Run]) -> Int {
   if runs.get(round.start) is some(run) { results_before(results, run) } else { 0 }
 }
 
-spec fn is_latest_rows(rows: Int, results: [Run], seen: Int) -> Bool {
-  seen <= results.size
-    and any first in 0..seen { rows == results[first..seen].sum(result => result.rows) }
+// Its rows are those of the last few of the first `seen` results.
+spec fn has_latest_rows(round: Round, results: [Run], seen: Int) -> Bool {
+  round.end_result == seen
+    and round.first_result < seen <= results.size
+    and round.rows == results[round.first_result..seen].sum(result => result.rows)
 }
 
 spec fn is_round_of(round: Round, results: [Run], runs: [Run]) -> Bool {
@@ -16,7 +18,7 @@ spec fn is_round_of(round: Round, results: [Run], runs: [Run]) -> Bool {
   round.start < round.end <= runs.size
     and is_count_for(round.end - round.start, round.rows)
     and results.has(round.result)
-    and is_latest_rows(round.rows, results, seen)
+    and has_latest_rows(round, results, seen)
     and every at in round.start..round.end { results_before(results, runs[at]) == seen }
 }
 
@@ -46,12 +48,6 @@ proof fn results_before_is(results: [Run], run: Run, count: Int) {
   claim results_before(results, run) == count
 }
 
-proof fn rows_are_latest(results: [Run], first: Int, next: Int, rows: Int) {
-  require 0 <= first < next <= results.size
-  require rows == results[next - 1].rows or rows == results[first..next].sum(result => result.rows)
-  claim is_latest_rows(rows, results, next)
-}
-
 proof fn rounds_stay_apart(rounds: [Round], results: [Run], runs: [Run]) {
   require are_rounds_of(rounds, results, runs)
   claim every run in runs_in(rounds, runs) {
@@ -69,17 +65,30 @@ proof fn rounds_stay_apart(rounds: [Round], results: [Run], runs: [Run]) {
   if rounds.size > 0 { rounds_stay_apart(rounds[..rounds.size - 1], results, runs) }
 }
 
-pub proof fn Loop.follows_rows(self, results: [Run], runs: [Run]) {
-  require @is_of(results, runs)
+pub spec fn Loop.is_listed_in(self, positions: [Size], results: [Run]) -> Bool {
+  every round in @rounds {
+    round.first_result <= round.end_result <= results.size
+      and are_listed(results[round.first_result..round.end_result], positions)
+  }
+}
+
+pub spec fn Loop.has_results_in(self, results: [Run]) -> Bool {
+  every round in @rounds { results.has(round.result) }
+}
+
+pub proof fn Loop.follows_rows(self, results: [Run], runs: [Run], positions: [Size]) {
+  require @is_of(results, runs), @is_listed_in(positions, results)
+  claim follow_rows_at(@runs_among(runs), results, positions)
   claim follow_rows(@runs_among(runs), results)
 
   rounds_stay_apart(@rounds, results, runs)
-}
-
-pub proof fn Loop.positions_are_results(self, results: [Run], runs: [Run]) {
-  require @is_of(results, runs)
-  claim every position in @positions() {
-    any result in results { result.position == position }
+  inside = @runs_among(runs)
+  prove every run in inside { fits_listed_rows(run, inside, results, positions) } by {
+    if @rounds.first_where(round => results_before(results, run) == seen_by(round, results, runs))
+        is some(round) {
+      prove is_round_of(round, results, runs)
+      prove fits_rows_from(run, inside, results, round.first_result)
+    }
   }
 }
 
