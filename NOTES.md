@@ -1,16 +1,7 @@
 # Notes
 
 ## Open questions about the spec
-- **Which SQL?** `"ann"` is a name in Postgres and a value in MySQL, and they end strings differently, so a guess could show a literal. The server is told which of the two it reads, and has no default.
-- **When is a request over?** The spec's reports don't say. A reporter may send `END`, and otherwise a request is over once it has been quiet for a while.
-- **Whose identifier is it?** One identifier is one request on every connection, since an application may report through a pool. Applications that share a server have to keep their identifiers apart.
-- **Is an identifier a literal value?** It's taken not to be. A pattern shows the identifier of its slowest request, so that a developer can find the code.
-- **Who may read?** The spec names no accounts, so anyone who can connect may use every command.
-- **Does the quiet time run while the server holds up a connection?** It does. A connection's later lines wait while `END` examines and saves, which takes seconds for the largest requests or on a slow disk. If that outlasts the quiet time, another request on that connection is cut in two, and its loop may be missed. Stopping the clock would avoid that, but could join two requests that use one identifier.
-- **How sure should a driver be?** It's inferred from counts alone, so an unrelated result of about the right size can be blamed for a loop that skips most of its rows. A loop is only a `repeat`, often with no driver, if it has four or more runs for each row, or under half of the runs that follow its driver. Reports that named their call site would settle both.
-- **Are these value lists?** Chains of `or`, `when` or `union all` (as in a bulk update) have a shape for each length. Collapsing them would find more loops, and merge some statements that differ.
-- **Is a generated name a literal?** It's taken not to be, so `tenant_7.orders` is shown, and counts toward a request's 1,000 shapes.
-- **Is MySQL's unquoted `2027_orders` a name?** It's read as a number and a word, and shown as `? orders`, so it shares a shape with `2026_orders`. Reading it as a name would show the number in a mistyped `id = 17and`.
+- **Should a `copy … from stdin` with no `;` be refused too?** Rows that are pasted straight after one are read as its options, so their words are shown. Postgres would reject that text, and telling rows from options would take a list of every version's options.
 
 ## Rules that must always hold
 1. No literal value from my statements is ever stored, logged or shown to a reader.
@@ -22,24 +13,32 @@
 
 ## Other rules
 **Shapes**
-- Comments and a final `;` are dropped, and bare words are put in lower case. Names are kept, even ones with digits after their first letter, such as `events_2027`.
+- The server is told which dialect it reads, and has no default, since a wrong guess could show a literal.
+- Comments and a final `;` are dropped, and bare words are put in lower case. Names are kept, even ones with digits after their first letter, such as `events_2027`. Other than a savepoint's, a generated name is a name, so `tenant_7.orders` is shown, and counts toward a request's 1,000 shapes.
+- MySQL's unquoted `2027_orders` is read as a number and a word, so it's shown as `? orders`, and shares a shape with `2026_orders`. `?id1` is read as a placeholder and a word, and is shown as `? id1`.
 - Signed numbers, `true`, `false`, `null` (except after `is` or `is not`), `default` in a list, and placeholders (`?`, `$1`, `:id`, `@id`, `%s`, `%(id)s`) are values. So is an `array[…]` of values, a value with `::` casts, one with a MySQL character set (`_binary x'ff'`), and one after `date`, `time`, `timestamp` or `timestamptz`. Any other type before a value (`interval '1 day'`), and `cast(… as …)`, stay in the shape, so those differ from `null`.
 - A savepoint's name, bare or quoted, is a value. That's the name in a statement that begins `savepoint`, `release [savepoint]` or `rollback [work | transaction] to [savepoint]`, also after a `;`. If nothing follows the word `savepoint` in the last two, it's the name, as it is to Postgres.
 - A sign, or the `:`, `@` or `%` of a placeholder, is part of a value after a symbol or a common keyword. After any other word, or a closing bracket, it's taken for an operator, and stays in the shape.
 - Spacing makes no difference, so Postgres's `@ a` (an absolute value) and `b ^@ a` are read as having the placeholder `@a`, and are shown as `?` and `b ^ ?`.
 - Any bracketed list loses the values that repeat their neighbor, so `round(1.5, 2)` is `round(?)`. A bracketed item that repeats the one before it is dropped too, so `select a, (b), (b)` is `select a, (b)`.
+- Chains of `or`, `when` and `union all` aren't value lists, so they have a shape for each length.
 - A statement with an unclosed quote or comment, or with a backslash outside quotes, is refused, since its literals can't be told from its words. So is one with a backtick, in Postgres. In MySQL, so is one that its versions read differently: with `$$` or `$a$` outside quotes, with `/*` or `*/` inside a `/*!80000 … */`, or with a comment that opens with MariaDB's `/*M!`.
-- In either dialect, a report is refused if anything but blanks and comments follows the `;` that ends a `copy … from stdin`, or `from stdout`, which Postgres takes for the same. With no `;` before them, pasted rows are read as the copy's options, and their words are shown.
+- In either dialect, a report is refused if anything but blanks and comments follows the `;` that ends a `copy … from stdin`, or `from stdout`, which Postgres takes for the same.
 - A shape of over 4,096 bytes is shown with a hash in place of its middle. Control characters in a name are shown as `\u000a`.
 
 **Patterns**
 - Runs needn't be next to each other, and any statement can be a driver or be repeated, including a write or a `commit`.
 - A loop needs a driver of another shape, and a result of two rows or more, or three if the counts aren't equal. A query that drives itself, as in a tree walk, is a repeat.
+- A driver is inferred from counts alone, so an unrelated result of about the right size can be blamed for a loop that skips most of its rows. A loop is only a `repeat`, often with no driver, if it has four or more runs for each row, or under half of the runs that follow its driver.
 - If more runs follow a loop than its rows allow, the loop still counts as a close fit, provided that it has a run for each row and over half of the runs, and that the request then moves on. The sign of that is its first new shape since the loop's second run, or more statements than came between any two of the loop's runs.
 - An equal count beats a close one, and then the driver that explains more runs wins, and then the later one.
 - A shape has one pattern for each driver and kind. A loop is listed as nested once any of its `driver_rows`, in any request, came from a result that was in a loop. If several outer loops qualify in a request, the first is named, and results that are large enough to make a loop come before the rest.
 
 **Requests**
+- A request is over at its `END`, or once it has been quiet for the quiet time.
+- One identifier is one request on every connection, so applications that share a server have to keep their identifiers apart. An identifier isn't a literal, and a pattern shows that of its slowest request.
+- Anyone who can connect may use every command.
+- The quiet time runs while a connection waits. Its later lines wait while `END` examines and saves, which takes seconds for the largest requests or on a slow disk. If that outlasts the quiet time, another request on that connection is cut in two, and its loop may be missed.
 - A report that comes after its request's quiet time begins a new request. If the old one hasn't been saved yet, the report's `OK` waits for that.
 
 **Limits**
