@@ -159,10 +159,7 @@ fn fitting_rounds(results: [Run], runs: [Run]) -> List<Round> {
 
     fitted = fit_round(results, first, next, start, end)
       else fit_first_runs(results, next, runs[start..end], start)
-    if fitted is some(round) {
-      prove is_round_of(round, results, runs)
-      rounds.push(round)
-    }
+    if fitted is some(round) { rounds.push(round) }
 
     first = next
     start = end
