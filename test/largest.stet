@@ -93,18 +93,25 @@ fn longest_statements(port: net.Port) {
     "select {"-+".repeat(524_000)}1",
     "select {"/*".repeat(262_000)}{"*/".repeat(262_000)}",
     "select '{"''".repeat(524_000)}'",
+    "select 1 where b in ({"@b,".repeat(349_000)}@b)",
+    "savepoint a;".repeat(87_000),
+    "copy a to b;".repeat(87_000),
   ]
 
   reports = texts.flat_map(text => List.filled(3, query("long", 1, text)))
   started = Clock.monotonic()
-  replies = exchange(port, reports + ["END long", "TOP", "CLEAR"])
+  pasted = query("long", 1, "copy t from stdin;{"a,".repeat(524_000)}")
+  replies = exchange(port, reports + [pasted, "END long", "TOP 100", "CLEAR"])
 
   // These take about 3 seconds, and over a minute if the time for one grows with its size squared.
   if Clock.monotonic() - started > 40s { panic("the longest statements took too long") }
-  check_count(replies, "ERR", 0)
+  check_count(replies, "OK", reports.size + 3)
+  check_count(replies, "ERR unreadable", 1)
   check_count(replies, "  query   select ? where a in (?)", 1)
+  check_count(replies, "  query   select ? where b in (?)", 1)
+  check_count(replies, "  query   savepoint ?; savepoint ?;", 1)
   check_count(replies, "  query   insert into t values (?)", 1)
-  check_count(replies, "#", 7)  // The signed number and the string share a shape.
+  check_count(replies, "#", 10)  // The signed number and the string share a shape.
 }
 
 fn longest_loop(port: net.Port) {
