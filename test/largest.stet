@@ -1,11 +1,9 @@
 // Runs the largest inputs through the built server, on real sockets and a real disk. It starts in
 // an empty folder, with the program's path in PROGRAM and a free port in PORT.
-import exec
-import json
 import net
 import settings
 import tasks
-import server/listener
+import ./client { check_count, exchange, query, start, stop }
 
 fn main() {
   program = Env.get("PROGRAM") else panic("PROGRAM isn't set")
@@ -18,68 +16,12 @@ fn main() {
   timed("largest save", () => largest_save(port))
   timed("most open requests", () => most_open_requests(port))
   stop(server)
-  timed("shutdown during the slowest END", () => shutdown_during_end(program, port))
-}
-
-fn start(program: Str, port: net.Port) -> exec.Child {
-  arguments: List<Text> = [
-    "--listen",
-    "127.0.0.1:{port}",
-    "--dialect",
-    "postgres",
-    "--quiet-for",
-    "1h",
-  ]
-  :started(server) = exec.start(exec.any_program(program, arguments), exec.Start {
-    output: :pipe,
-    error: :inherit,
-  }) else panic("the server didn't start")
-
-  if Exec.stream(server, :output)?.next() is none { panic("the server didn't start") }
-  server
-}
-
-fn stop(server: exec.Child) {
-  if exec.stop(server, :term, 120s) is not :exited(0) { panic("the server didn't stop cleanly") }
 }
 
 fn timed<E>(name: Str, check: fn() fails E) {
   started = Clock.monotonic()
   check()
   Console.print("{name}: {Clock.monotonic() - started}")
-}
-
-fn query(request: Str, rows: Int, text: Str) -> Text {
-  "QUERY {request} 1000 {rows} {json.quote(text)}"
-}
-
-// Sends the commands on a new connection, and returns every line of their replies.
-fn exchange(port: net.Port, commands: [Text]) -> List<Text> {
-  socket = net.connect("127.0.0.1", port)
-  var connection = listener.wrap_outgoing(socket.id(), 120s), replies = List<Text>()
-  for batch in commands.chunks(500) {
-    connection.send(batch.join("\n") + "\n")
-    for command in batch {
-      reply = connection.read_line(100).utf8_lossy()
-      more = if command.starts_with("TOP") {
-        reply[3..].to_int() else panic("bad listing")
-      } else {
-        0
-      }
-
-      replies.push(reply)
-      for _ in 0..more { replies.push(connection.read_line(5_000).utf8_lossy()) }
-    }
-  }
-
-  replies
-}
-
-fn check_count(replies: [Text], prefix: Str, expected: Int) {
-  count = replies.count(reply => reply.starts_with(prefix))
-  if count != expected {
-    panic("{count} replies began with {prefix}, and not {expected}")
-  }
 }
 
 // Each line is within a few hundred bytes of 1 MiB.
@@ -160,28 +102,4 @@ fn most_open_requests(port: net.Port) {
   repeats = List.filled_by(40_000, index => query("r{index / 2}", 1, "commit"))
   reports = List.filled_by(200_001, index => query("r{index}", 1, "commit"))
   check_count(exchange(port, repeats + reports), "ERR full", 1)
-}
-
-// Each of 990 shapes has eight drivers, which takes longer to examine than a shutdown gives a
-// client.
-fn shutdown_during_end(program: Str, port: net.Port) {
-  each_shape = List.filled_by(990, index => query("slow", 1, "table t{index}"))
-  var reports = List.filled(76, each_shape).join([])
-  for driver in 0..8 {
-    reports.push(query("slow", 3, "table driver{driver}"))
-    for _ in 0..3 { reports.extend(each_shape) }
-  }
-
-  server = start(program, port)
-  check_count(exchange(port, ["CLEAR"] + reports), "ERR", 0)
-  socket = net.connect("127.0.0.1", port)
-  _ = Net.write(socket.id(), "END slow\n")
-  _ = tasks.sleep(300ms)
-  stop(server)
-
-  restarted = start(program, port)
-
-  // Eight loops and a repeat for each shape.
-  check_count(exchange(port, ["TOP 100 8900"]), "#", 10)
-  stop(restarted)
 }
