@@ -65,7 +65,7 @@ A pattern takes at least three runs of one shape in one request. A `?` stands fo
 Each proof is about the functions named here. The code that passes values from one to the next is only tested.
 
 **Literals and shapes** (src/tokens.stet, src/shapes.stet)
-- Proved: two statements that differ only in their strings, numbers, `?` or `$1` placeholders, blanks and comments get the same shape, so a shape tells nothing of those. That's for both dialects, and for statements written as src/grammar.stet says. Its first lines list the rarer forms that it leaves out, such as nested comments.
+- Proved: two statements that differ only in their strings, numbers, `?` or `$1` placeholders, blanks and comments get the same shape, or are both refused, so a shape tells nothing of those. That's for both dialects, and for statements written as src/grammar.stet says. Its first lines list the rarer forms that it leaves out, such as nested comments.
 - Proved, of the step that shortens lists: a bracketed list of one or more plain values comes out the same at any length, and so do an insert's rows of one value, outside any brackets.
 - Proved: parsing any line ends, and never panics. How long it takes is only tested.
 - The compiler ensures that only src/shapes.stet makes a shape, which is the only form in which a statement is kept.
@@ -81,7 +81,7 @@ Each proof is about the functions named here. The code that passes values from o
 - Proved: a driver has another shape, and ran in that request before every one of the finding's runs. Between one of its results and the next, a loop's runs fit the rows of that result or of the last few, as the table above says. A repeat's driver had a result with at least a row for each run.
 - Proved: if a query ran once and returned three rows or more, and a shape ran just that many times, all afterward, then they're reported as one loop, with a driver that returned that many rows.
 - Proved: a nested loop's driver did run in a loop, which the `outer` query drove.
-- Proved, for equal and close counts alike: a loop is only left without an `outer` if all of its runs fit rows that came from no loop. So it's nested if the driver's latest result before any of its runs had rows, and was in a loop that's reported.
+- Proved, for equal and close counts alike: a loop is only left without an `outer` if all of its runs fit rows that came from no loop. So it's nested if the driver's latest result before one of its runs had rows, and was in a loop that's reported.
 - Only tested: finding the other loops, choosing among drivers that fit, choosing how many of a driver's last few results a loop ran over, which outer loop is named, and the exact `driver_rows` of other loops. The driver is an inference from counts, and can be wrong when counts match by chance.
 - That examining a request ends, and doesn't panic, is only tested too.
 
