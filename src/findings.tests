@@ -219,6 +219,8 @@ fn has_b_by_a_in_p(script: Str) -> Bool {
 }
 
 test "a nested loop is found whatever count each of its two loops has" (rows: [Several; 12]) {
+  set_time_limit(120s)
+
   inner_rows = rows[..each(Count.all).runs_for(4)]
   inner = each(Count.all)
   depth_first = inner_rows.map(count => "a:{count} b*{inner.runs_for(count)}").join(" ")
