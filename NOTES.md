@@ -1,15 +1,17 @@
 # Notes
 
 ## Open questions about the spec
-- **Should a `copy … from stdin` with no `;` be refused too?** Rows that are pasted straight after one are read as its options, so their words are shown. Postgres would reject that text, and telling rows from options would take a list of every version's options.
+None.
 
 ## Rules that must always hold
 1. No literal value from my statements is ever stored, logged or shown to a reader.
 2. Statements that differ only in literals, savepoint names, placeholder names, spacing or the length of a list of values or placeholders share one shape.
 3. Repetition across separate requests is never reported as a loop.
-4. If my request runs a query for every row of another, I'm told, and I'm told which query drove it. If that driver ran in a loop, I'm told so, whether the counts are equal or only close.
+4. If my request runs a query at one site for every row of another, I'm told, and I'm told which query drove it. If that driver ran in a loop, I'm told so, whether the counts are equal or only close.
 5. No statement's time is counted twice, and the pattern that cost the most time comes first.
 6. A pattern that the server has confirmed is still there after a crash.
+7. A site's totals are exactly those of its saved patterns, and never include a run from another site.
+8. Clearing one site changes no other site's patterns, and what it confirmed holds after a crash.
 
 ## Other rules
 **Shapes**
@@ -23,12 +25,19 @@
 - Any bracketed list loses the values that repeat their neighbor, so `round(1.5, 2)` is `round(?)`. A bracketed item that repeats the one before it is dropped too, so `select a, (b), (b)` is `select a, (b)`.
 - Chains of `or`, `when` and `union all` aren't value lists, so they have a shape for each length.
 - A statement with an unclosed quote or comment, or with a backslash outside quotes, is refused, since its literals can't be told from its words. So is one with a backtick, in Postgres. In MySQL, so is one that its versions read differently: with `$$` or `$a$` outside quotes, with `/*` or `*/` inside a `/*!80000 … */`, or with a comment that opens with MariaDB's `/*M!`.
-- In either dialect, a report is refused if anything but blanks and comments follows the `;` that ends a `copy … from stdin`, or `from stdout`, which Postgres takes for the same.
+- In either dialect, a report is refused if anything but blanks and comments follows the `;` that ends a `copy … from stdin`, or `from stdout`, which Postgres takes for the same. Rows that are pasted after one with no `;` are read as its options, so their words are shown.
 - A shape of over 4,096 bytes is shown with a hash in place of its middle. Control characters in a name are shown as `\u000a`.
+
+**Sites**
+- A site is compared exactly. It isn't a literal, so it's saved and shown.
+- In the rules below for patterns, drivers, nesting and a request's limits, a shape means a shape at one site. Having no site counts as one more site, and it's the site of the patterns that were saved before there were any.
+- A site runs from `at=` to the end of the line, or in a report to the ` "` that opens the text. So one with a space in it gets `ERR bad_site`. A line with several faults is refused for the first.
+- In `SITES`, a tie goes to the first in byte order: of the site, of the shape, or of the driver's shape and then its site, with no site first.
+- `CLEAR at=SITE` leaves open requests, and patterns that have the site only as their driver's or outer's. A request that's saved afterward counts in full, even its runs from before.
 
 **Patterns**
 - Runs needn't be next to each other, and any statement can be a driver or be repeated, including a write or a `commit`.
-- A loop needs a driver of another shape, and a result of two rows or more, or three if the counts aren't equal. A query that drives itself, as in a tree walk, is a repeat.
+- A loop needs a driver of another shape, and a result of two rows or more, or three if the counts aren't equal. A query that drives itself at one site, as in a recursive tree walk, is a repeat.
 - A driver is inferred from counts alone, so an unrelated result of about the right size can be blamed for a loop that skips most of its rows. A loop is only a `repeat`, often with no driver, if it has four or more runs for each row, or under half of the runs that follow its driver.
 - If more runs follow a loop than its rows allow, the loop still counts as a close fit, provided that it has a run for each row and over half of the runs, and that the request then moves on. The sign of that is its first new shape since the loop's second run, or more statements than came between any two of the loop's runs.
 - An equal count beats a close one, and then the driver that explains more runs wins, and then the later one.
@@ -45,7 +54,8 @@
 - A line has up to 1 MiB, a duration up to a day, and a row count up to 10^12.
 - A request has up to 100,000 statements of 1,000 shapes. Reports beyond that are refused, and the rest are still examined. A shape has up to eight drivers in one request, and its other runs are a repeat.
 - Up to 200,000 requests are open at once. Reports are also refused when memory is short, and requests that have ended are then saved one at a time.
-- 10,000 patterns are kept. After that, a new one replaces the one with the lowest standing, even one of the same request. A pattern's standing is its time, plus the standing of the one that it replaced. So one with over a 10,000th of all the time since `CLEAR` is always listed, and its total is short by no more than that.
+- 10,000 patterns are kept, for all sites together. After that, a new one replaces the one with the lowest standing, even one of the same request. A pattern's standing is its time, plus the standing of the one that it replaced. So one with over a 10,000th of all the time since a plain `CLEAR` is always listed, and its total is short by no more than that.
+- That still holds for the other sites after one is cleared. If the table was full, a pattern that takes a freed place starts from the lowest standing that the table had then, since it may have been replaced before.
 
 **Failures**
 - Open requests are only in memory. A shutdown ends and saves them, however long that takes, and a crash loses them.
