@@ -3,22 +3,22 @@ part of findings
 
 spec fn time_of(runs: [Run]) -> Int { runs.sum(run => run.micros) }
 
-// A finding is three or more runs that this request made of the finding's shape.
+// A finding is three or more runs that this request made of the finding's query.
 spec fn is_within(finding: Finding, trace: Trace) -> Bool {
-  finding.runs.size >= 3 and every run in finding.runs { trace.runs_of(finding.shape).has(run) }
+  finding.runs.size >= 3 and every run in finding.runs { trace.runs_of(finding.query).has(run) }
 }
 
-// A driver is another shape, which this request ran before any of the finding's runs.
+// A driver is another query, which this request ran before any of the finding's runs.
 spec fn has_earlier_driver(finding: Finding, trace: Trace) -> Bool {
   driver = finding.driver else return finding.kind is :repeat
-  driver.shape != finding.shape
-    and every run in finding.runs { loops.results_before(trace.runs_of(driver.shape), run) > 0 }
+  driver.query != finding.query
+    and every run in finding.runs { loops.results_before(trace.runs_of(driver.query), run) > 0 }
 }
 
 // A loop's runs follow its driver's rows. A repeat's driver had at least a row for each run.
 spec fn fits_driver(finding: Finding, trace: Trace) -> Bool {
   driver = finding.driver else return true
-  results = trace.runs_of(driver.shape)
+  results = trace.runs_of(driver.query)
   match finding.kind {
     :loop => loops.follow_rows(finding.runs, results)
       and 2 <= driver.rows <= results.sum(result => result.rows)
@@ -36,7 +36,7 @@ spec fn is_exact_loop(finding: Finding, runs: [Run]) -> Bool {
 spec fn has_every_position(finding: Finding, trace: Trace) -> Bool {
   driver = finding.driver else return true
   finding.kind is :repeat
-    or loops.follow_rows_at(finding.runs, trace.runs_of(driver.shape), driver.positions)
+    or loops.follow_rows_at(finding.runs, trace.runs_of(driver.query), driver.positions)
 }
 
 // A loop is nested just when a result at one of its driver's `positions` came from a loop, and
@@ -45,7 +45,7 @@ spec fn has_right_outer(finding: Finding, findings: [Finding]) -> Bool {
   driver = finding.driver else return true
   if driver.outer is some(outer) {
     finding.kind is :loop and any other in findings {
-      ran_driver(other, driver) and other.shape == driver.shape and other.driver?.shape == outer
+      ran_driver(other, driver) and other.query == driver.query and other.driver?.query == outer
     }
   } else {
     finding.kind is :repeat or every other in findings { not ran_driver(other, driver) }
@@ -60,22 +60,22 @@ spec fn loops_at(finding: Finding, position: Int) -> Bool {
   finding.kind is :loop and any run in finding.runs { run.position == position }
 }
 
-// How many times the findings list this run of this shape.
-spec fn times_listed(findings: [Finding], shape: Shape, run: Run) -> Int {
-  findings.sum(finding => if finding.shape == shape { finding.runs.count_of(run) } else { 0 })
+// How many times the findings list this run of this query.
+spec fn times_listed(findings: [Finding], query: Query, run: Run) -> Int {
+  findings.sum(finding => if finding.query == query { finding.runs.count_of(run) } else { 0 })
 }
 
-spec fn runs_listed(findings: [Finding], shape: Shape) -> Int {
-  findings.sum(finding => if finding.shape == shape { finding.runs.size } else { 0 })
+spec fn runs_listed(findings: [Finding], query: Query) -> Int {
+  findings.sum(finding => if finding.query == query { finding.runs.size } else { 0 })
 }
 
 // A request that had two findings of one pattern would count as two requests in its totals.
 spec fn are_different_patterns(findings: [Finding]) -> Bool {
   every j in 0..findings.size {
     every i in 0..j {
-      findings[i].shape != findings[j].shape
+      findings[i].query != findings[j].query
         or findings[i].kind != findings[j].kind
-        or findings[i].driver?.shape != findings[j].driver?.shape
+        or findings[i].driver?.query != findings[j].driver?.query
     }
   }
 }

@@ -1,32 +1,32 @@
 // Finds the waste in one request. It's only ever given that request's trace.
 import ./loops { Loop, runs_for_each_row }
-import ./shapes { Shape }
+import ./queries { Query }
 import ./trace { Run, Trace, are_apart, is_in_order }
 
 part finding_rules, proofs/findings
 
-const min_runs = 3     // A shape that ran fewer times isn't worth a report.
-const max_drivers = 8  // For one shape in one request. This bounds the search.
+const min_runs = 3     // A query that ran fewer times isn't worth a report.
+const max_drivers = 8  // For one query in one request. This bounds the search.
 
 // A loop's runs follow the size of its driver's result, and a repeat's don't.
 pub type Kind = loop | repeat
 
-// Some runs of one shape that are wasteful for the same reason.
-pub data Finding { kind: Kind, shape: Shape, runs: List<Run>, driver: Driver? }
+// Some runs of one query that are wasteful for the same reason.
+pub data Finding { kind: Kind, query: Query, runs: List<Run>, driver: Driver? }
 
 pub data Driver {
-  shape: Shape,
+  query: Query,
   rows: Int,
   positions: List<Size>,  // Of the results that were looped over.
-  outer: Shape? = none,   // If the driver ran in a loop itself, that loop's driver.
+  outer: Query? = none,   // If the driver ran in a loop itself, that loop's driver.
 }
 
 pub fn Finding.micros(self) -> Int { @runs.sum(run => run.micros) }
 
-// Roughly the most memory that a trace's findings could take. Each has its runs and three shapes.
+// Roughly the most memory that a trace's findings could take. Each has its runs and three queries.
 pub fn most_bytes(trace: Trace) -> Size {
   count = trace.runs.map((_, runs) => min(runs.size / min_runs, max_drivers + 1)).sum()
-  longest = trace.runs.map((shape, _) => shape.text.size).max() else 0
+  longest = trace.runs.map((query, _) => query.text_size()).max() else 0
   count * (256 + 3 * longest) + 24 * trace.size
 }
 
@@ -34,9 +34,9 @@ pub fn find_all(trace: Trace) -> List<Finding> {
   claim every finding in result { is_within(finding, trace) }
   claim every finding in result { has_earlier_driver(finding, trace) }
   claim every finding in result { fits_driver(finding, trace) }
-  claim every shape, runs in trace.runs {
+  claim every query, runs in trace.runs {
     if runs.size >= 3 {
-      any finding in result { finding.shape == shape }
+      any finding in result { finding.query == query }
     }
   }
 
@@ -44,9 +44,9 @@ pub fn find_all(trace: Trace) -> List<Finding> {
     <= trace.runs.values().sum(runs => time_of(runs))
 
   // Whatever else the request ran, a query for each row of another is reported as a loop.
-  claim every shape, runs in trace.runs {
+  claim every query, runs in trace.runs {
     if any _, results in trace.runs { runs_for_each_row(runs, results) } {
-      any finding in result { finding.shape == shape and is_exact_loop(finding, runs) }
+      any finding in result { finding.query == query and is_exact_loop(finding, runs) }
     }
   }
 
@@ -54,18 +54,18 @@ pub fn find_all(trace: Trace) -> List<Finding> {
   claim every finding in result { has_every_position(finding, trace) }
   claim every finding in result { has_right_outer(finding, result) }
 
-  // No run is counted twice, and at most two of a shape's runs are left out.
-  claim every shape, runs in trace.runs {
-    every run: Run { times_listed(result, shape, run) <= runs.count_of(run) }
+  // No run is counted twice, and at most two of a query's runs are left out.
+  claim every query, runs in trace.runs {
+    every run: Run { times_listed(result, query, run) <= runs.count_of(run) }
   }
 
-  claim every shape, runs in trace.runs { runs_listed(result, shape) >= runs.size - 2 }
+  claim every query, runs in trace.runs { runs_listed(result, query) >= runs.size - 2 }
   claim are_different_patterns(result)
 
   var findings = List<Finding>()
   for index in 0..trace.runs.size {
     invariant every finding in findings {
-      any done in 0..index { trace.runs.key_at(done) == finding.shape }
+      any done in 0..index { trace.runs.key_at(done) == finding.query }
     }
 
     invariant every finding in findings {
@@ -87,7 +87,7 @@ pub fn find_all(trace: Trace) -> List<Finding> {
     findings.append(explain(trace, index))
   }
 
-  prove has_one_shape_at_each_driver(findings)
+  prove has_one_query_at_each_driver(findings)
 
   link_nested_loops(edit findings)
   findings
@@ -98,7 +98,7 @@ fn link_nested_loops(edit findings: List<Finding>) {
     finding.driver?.outer is none and (finding.kind is :repeat or finding.driver is not none)
   }
 
-  proved require has_one_shape_at_each_driver(findings)
+  proved require has_one_query_at_each_driver(findings)
 
   claim every finding in findings { has_right_outer(finding, old findings) }
   claim findings.size == old findings.size
@@ -133,17 +133,17 @@ fn link_nested_loops(edit findings: List<Finding>) {
     positions = findings[index].driver?.positions else continue
     nested = positions.first_where(position => loop_at.has(position)) else continue
     outer_index = loop_at[nested]
-    outer = copy findings[outer_index].driver?.shape
+    outer = copy findings[outer_index].driver?.query
     if edit findings[index].driver is some(driver) { driver.outer = outer }
   }
 }
 
-// Explains the runs of the trace's shape at `index`. Each driver takes the runs that follow its
+// Explains the runs of the trace's query at `index`. Each driver takes the runs that follow its
 // results, with the likeliest first, and what's left is a repeat.
 fn explain(trace: Trace, index: Size) -> List<Finding> {
   require index < trace.runs.size
   claim every finding in result {
-    finding.shape == trace.runs.key_at(index) and is_within(finding, trace)
+    finding.query == trace.runs.key_at(index) and is_within(finding, trace)
   }
 
   claim every finding in result { has_earlier_driver(finding, trace) }
@@ -165,7 +165,7 @@ fn explain(trace: Trace, index: Size) -> List<Finding> {
   claim runs_listed(result, trace.runs.key_at(index)) >= trace.runs.value_at(index).size - 2
   claim are_different_patterns(result)
 
-  shape = trace.runs.key_at(index)
+  query = trace.runs.key_at(index)
   var findings = List<Finding>()
   var left = copy trace.runs.value_at(index)
   var excluded: List<Size> = [index]
@@ -183,33 +183,33 @@ fn explain(trace: Trace, index: Size) -> List<Finding> {
 
     invariant every finding in findings {
       finding.kind is :loop and any at in excluded {
-        at < trace.runs.size and finding.driver?.shape == trace.runs.key_at(at)
+        at < trace.runs.size and finding.driver?.query == trace.runs.key_at(at)
       }
     }
 
     (driver_index, found) = likeliest_loop(trace, left, excluded) else break
     (inside, outside) = found.split(left)
     driver = Driver {
-      shape: trace.runs.key_at(driver_index),
+      query: trace.runs.key_at(driver_index),
       rows: found.rows(),
       positions: found.positions(trace.runs.value_at(driver_index)),
     }
 
     proof found.follows_rows(trace.runs.value_at(driver_index), left, driver.positions)
-    findings.push(Finding { kind: :loop, shape, runs: inside, driver })
+    findings.push(Finding { kind: :loop, query, runs: inside, driver })
     excluded.push(driver_index)
     left = outside
   }
 
   if left.size >= min_runs {
     driver = guess_driver(trace, index, left)
-    findings.push(Finding { kind: :repeat, shape, runs: left, driver })
+    findings.push(Finding { kind: :repeat, query, runs: left, driver })
   }
 
   findings
 }
 
-// Returns the index of the driver's shape, and its loop.
+// Returns the index of the driver's query, and its loop.
 fn likeliest_loop(trace: Trace, runs: [Run], excluded: [Size]) -> (Size, Loop)? {
   proved require is_in_order(runs)
   proved require every index in 0..trace.runs.size {
@@ -249,10 +249,10 @@ fn likeliest_loop(trace: Trace, runs: [Run], excluded: [Size]) -> (Size, Loop)? 
 fn guess_driver(trace: Trace, own_index: Size, runs: [Run]) -> Driver? {
   require own_index < trace.runs.size and runs.size > 0
   claim if result is some(driver) {
-    driver.shape != trace.runs.key_at(own_index)
+    driver.query != trace.runs.key_at(own_index)
       and driver.outer is none
       and driver.rows >= runs.size
-      and any earlier in trace.runs_of(driver.shape) {
+      and any earlier in trace.runs_of(driver.query) {
         earlier.rows == driver.rows and earlier.position < runs[0].position
       }
   }
@@ -269,7 +269,7 @@ fn guess_driver(trace: Trace, own_index: Size, runs: [Run]) -> Driver? {
 
   (driver_index, driving) = try best
   Driver {
-    shape: trace.runs.key_at(driver_index),
+    query: trace.runs.key_at(driver_index),
     rows: driving.rows,
     positions: [driving.position],
   }

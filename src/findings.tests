@@ -1,16 +1,17 @@
-import ./shapes
+import ./query_samples { name_of, query_of }
 import ./trace { Statement }
 
 // A script is a word for each statement, such as `a:5` for one of shape `a` that returned five
 // rows. Without a count it returned one, and `a*3` is three of those. Each takes 10 microseconds.
+// `a@x` is that shape at the site `x`.
 fn trace_of(script: Str) -> Trace {
   var trace = Trace.new()
   for word in script.words() {
     (statement, times) = word.cut('*')
     (name, rows) = statement.cut(':')
-    shape = shapes.shape_of(name, :postgres)
+    query = query_of(name)
     for _ in 0..number(times) {
-      trace.add(Statement { shape, micros: 10, rows: number(rows) })
+      trace.add(Statement { query, micros: 10, rows: number(rows) })
     }
   }
 
@@ -25,9 +26,9 @@ fn found(script: Str) -> Text {
   find_all(trace_of(script))
     .map(finding => {
       expect finding.micros() == 10 * finding.runs.size
-      var text = "{finding.kind.name} {finding.shape.text}*{finding.runs.size}"
-      if finding.driver is some(driver) { text.add(" by {driver.shape.text}:{driver.rows}") }
-      if finding.driver?.outer is some(outer) { text.add(" in {outer.text}") }
+      var text = "{finding.kind.name} {name_of(finding.query)}*{finding.runs.size}"
+      if finding.driver is some(driver) { text.add(" by {name_of(driver.query)}:{driver.rows}") }
+      if finding.driver?.outer is some(outer) { text.add(" in {name_of(outer)}") }
       text
     })
     .join(", ")
@@ -160,6 +161,31 @@ test "an inner loop keeps its driver beside a query with nearly the same counts"
     == "loop a*3 by p:3, loop x*3 by p:3, loop b*15 by a:15 in p"
 }
 
+// ## Sites
+
+test "runs only make a pattern with others at exactly the same site, or with none" {
+  expect found("a@x a@y a@X a a") == ""
+  expect found("a@x a a@x a@y a a@x a") == "repeat a@x*3, repeat a*3"
+  expect found("p:6 a@x*3 a@y*3") == "repeat a@x*3 by p:6, repeat a@y*3 by p:6"
+}
+
+test "a query can drive its own shape at another site" {
+  expect found("a@x:4 a@y:0*4") == "loop a@y*4 by a@x:4"
+  expect found("a:4 a@y:0*4") == "loop a@y*4 by a:4"
+  expect found("a@x:4 a@x:0*4") == "repeat a@x*5"
+}
+
+test "a shape's sites each have their own driver and outer query" {
+  expect found("u@w p@x:3 u@y c@y:2 u@z*2 u@y c@y:0 u@y c@y:3 u@z*3")
+    == "loop u@y*3 by p@x:3, loop c@y*3 by p@x:3, loop u@z*5 by c@y:5 in p@x"
+  expect found("p@x:9 a*9 p@y:3 a*3") == "loop a*3 by p@y:3, loop a*9 by p@x:9"
+}
+
+test "a known shape at a new site is a sign that a loop has ended" {
+  expect found("x@y p:4 a z a z a z a x@y a*2") == "repeat a*6, loop z*3 by p:4"
+  expect found("x@y p:4 a z a z a z a x@z a*2") == "loop a*4 by p:4, loop z*3 by p:4"
+}
+
 // ## Generated requests
 
 type Few = Int where 0 <= it <= 6
@@ -192,7 +218,9 @@ test "a nested loop is found however often the request runs its inner part alone
   // The outer loop has to make most of the runs that follow its driver.
   later = inner_loops(after.first_items(6))
   findings = find_all(trace_of("{inner_loops(before)} p:7 {inner_loops(nested)} x {later}"))
-  expect findings.any(finding => finding.shape.text == "b" and finding.driver?.outer?.text == "p")
+  expect findings.any(
+    finding => finding.query.shape.text == "b" and finding.driver?.outer?.shape.text == "p"
+  )
 }
 
 fn inner_loops(counts: [Several]) -> Text { counts.map(rows => "a:{rows} b*{rows}").join(" ") }
@@ -212,9 +240,9 @@ fn Count.runs_for(self, rows: Int) -> Int {
 
 fn has_b_by_a_in_p(script: Str) -> Bool {
   find_all(trace_of(script)).any(finding => {
-    finding.shape.text == "b"
-      and finding.driver?.shape.text == "a"
-      and finding.driver?.outer?.text == "p"
+    finding.query.shape.text == "b"
+      and finding.driver?.query.shape.text == "a"
+      and finding.driver?.outer?.shape.text == "p"
   })
 }
 
@@ -268,8 +296,8 @@ test "a loop that makes most of a shape's runs is found, whatever the request do
 
   expect find_all(trace_of(script)).any(finding => {
     finding.kind is :loop
-      and finding.shape.text == "a"
-      and finding.driver?.shape.text == "p"
+      and finding.query.shape.text == "a"
+      and finding.driver?.query.shape.text == "p"
       and finding.runs.size >= rows
   })
 }
@@ -284,16 +312,24 @@ test "in any request, each repeated shape is reported, and no run is reported tw
   positions = findings.flat_map(finding => finding.runs.map(run => run.position))
   expect Set.of(positions).size == positions.size
 
-  for shape, runs in trace.runs {
+  for query, runs in trace.runs {
     reported =
-      findings.filter(finding => finding.shape == shape).flat_map(finding => copy finding.runs)
+      findings.filter(finding => finding.query == query).flat_map(finding => copy finding.runs)
     expect reported.all(run => runs.has(run))
     expect runs.size - reported.size <= 2
   }
 
   for finding in findings {
     driver = finding.driver else continue
-    expect driver.shape != finding.shape
-    expect trace.runs[driver.shape][0].position < finding.runs[0].position
+    expect driver.query != finding.query
+    expect trace.runs[driver.query][0].position < finding.runs[0].position
   }
+}
+
+test "a shape at another site is judged just as another shape would be" (
+  steps: List<(Name, Few, Few)>,
+) {
+  script = steps.map(((name, rows, times)) => "{name.name}:{rows}*{times}").join(" ")
+  at_sites = script.replace("b", "a@x").replace("c", "a@y")
+  expect found(at_sites).replace("a@x", "b").replace("a@y", "c") == found(script)
 }

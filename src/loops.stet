@@ -1,6 +1,6 @@
-// Decides whether the runs of one shape follow the sizes of another shape's results.
+// Decides whether the runs of one query follow the sizes of another query's results.
 //
-// With everything else left out, the two shapes take turns: some results of the driver, and then
+// With everything else left out, the two queries take turns: some results of the driver, and then
 // some runs. Each such pair is a round. A plain loop has one round, and an inner loop has one for
 // each time around the outer loop.
 import ./trace { Run, are_apart, is_in_order }
@@ -71,7 +71,7 @@ spec fn are_listed(results: [Run], positions: [Size]) -> Bool {
   every result in results { result.rows == 0 or positions.has(result.position) }
 }
 
-// The plain case of the waste: a query ran once, and then this shape ran once for each of its rows.
+// The plain case of the waste: a query ran once, and then this one ran once for each of its rows.
 pub spec fn runs_for_each_row(runs: [Run], results: [Run]) -> Bool {
   results is [result]
     and result.rows == runs.size >= 3
@@ -207,7 +207,7 @@ fn fit_round(results: [Run], first: Size, next: Size, start: Size, end: Size) ->
   none
 }
 
-// The code may finish a loop, and later run the same shape for another reason.
+// The code may finish a loop, and later run the same query for another reason.
 fn fit_first_runs(results: [Run], next: Size, runs: [Run], start: Size) -> Round? {
   driving = results[next - 1]
   rows = driving.rows
@@ -223,13 +223,13 @@ fn fit_first_runs(results: [Run], next: Size, runs: [Run], start: Size) -> Round
   }
 }
 
-// The sign of a loop's end is a new shape, when there had been none since its first time around. Or
+// The sign of a loop's end is a new query, when there had been none since its first time around. Or
 // it's more other statements than came between any two of its runs.
 fn has_moved_on(runs: [Run], next: Run) -> Bool {
   require runs.size >= 3
 
   last = runs[runs.size - 1]
-  if runs[1].shapes_seen == last.shapes_seen < next.shapes_seen { return true }
+  if runs[1].queries_seen == last.queries_seen < next.queries_seen { return true }
   for at in 1..runs.size {
     if runs[at].position - runs[at - 1].position >= next.position - last.position { return false }
   }

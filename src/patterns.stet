@@ -89,7 +89,7 @@ spec fn has_added(before: Pattern?, after: Pattern, request: RequestId, finding:
     and after.runs == (before?.runs else 0) + finding.runs.size
     and after.micros == (before?.micros else 0) + micros
     and after.driver_rows == (before?.driver_rows else 0) + (finding.driver?.rows else 0)
-    and after.outer == (finding.driver?.outer else before?.outer)
+    and after.outer == (finding.driver?.outer?.shape else before?.outer)
     and if before is some(earlier) and earlier.slowest.micros >= micros {
       after.slowest == earlier.slowest
     } else {
@@ -104,8 +104,8 @@ spec fn has_added(before: Pattern?, after: Pattern, request: RequestId, finding:
         and after.head_start == earlier.head_start
     } else {
       after.kind == finding.kind
-        and after.shape == finding.shape
-        and after.driver == finding.driver?.shape
+        and after.shape == finding.query.shape
+        and after.driver == finding.driver?.query.shape
     }
 }
 
@@ -163,8 +163,8 @@ fn State.record(edit self, request: RequestId, finding: Finding) {
   head_start = if @patterns.has(key) { 0 } else { @make_room() }
   var pattern = @patterns.get(key) else Pattern {
     kind: finding.kind,
-    shape: finding.shape,
-    driver: finding.driver?.shape,
+    shape: finding.query.shape,
+    driver: finding.driver?.query.shape,
     requests: 0,
     runs: 0,
     micros: 0,
@@ -177,14 +177,16 @@ fn State.record(edit self, request: RequestId, finding: Finding) {
   pattern.runs += example.runs
   pattern.micros += example.micros
   if finding.driver is some(driver) { pattern.driver_rows += driver.rows }
-  if finding.driver?.outer is some(outer) { pattern.outer = outer }
+  if finding.driver?.outer is some(outer) { pattern.outer = outer.shape }
   if example.micros > pattern.slowest.micros { pattern.slowest = example }
   @patterns.put(key, pattern)
 }
 
 // A shape is never empty and has no line break, so different patterns hash different texts.
 fn key_of(finding: Finding) -> PatternKey {
-  sha256.sha256("{finding.kind.name}\n{finding.shape.text}\n{finding.driver?.shape.text else ""}")
+  sha256.sha256(
+    "{finding.kind.name}\n{finding.query.shape.text}\n{finding.driver?.query.shape.text else ""}"
+  )
 }
 
 // A new pattern always gets in, since it may be about to become a costly one. Returns its head

@@ -1,16 +1,16 @@
-import ./shapes
+import ./query_samples { query_of }
 import ./trace { Micros, Run }
 
 // Three runs, of which only the first took any time.
 fn finding(name: Str, micros: Micros) -> Finding {
   runs = List.filled_by(3, position => Run {
     position,
-    shapes_seen: 0,
+    queries_seen: 0,
     micros: if position == 0 { micros } else { 0 },
     rows: 1,
   })
 
-  Finding { kind: :repeat, shape: shapes.shape_of(name, :postgres), runs, driver: none }
+  Finding { kind: :repeat, query: query_of(name), runs, driver: none }
 }
 
 fn names(page: [Pattern]) -> Text { page.map(pattern => copy pattern.shape.text).join(" ") }
@@ -39,7 +39,7 @@ test "the ranking has every pattern's totals, with the costliest first" (
 test "one shape has a pattern for each kind and each driver" {
   var state = State {}
   for (kind, name) in [(Kind.loop, "p"), (Kind.loop, "q"), (Kind.repeat, "p"), (Kind.loop, "p")] {
-    driver = findings.Driver { shape: shapes.shape_of(name, :postgres), rows: 4, positions: [0] }
+    driver = findings.Driver { query: query_of(name), rows: 4, positions: [0] }
     state.record("r", Finding { ..finding("a", 1), kind, driver })
   }
 
@@ -47,7 +47,7 @@ test "one shape has a pattern for each kind and each driver" {
 }
 
 test "each of a request's findings has its own pattern, even if their texts join up alike" {
-  driver = findings.Driver { shape: shapes.shape_of("b", :postgres), rows: 4, positions: [0] }
+  driver = findings.Driver { query: query_of("b"), rows: 4, positions: [0] }
   var state = State {}
   state.record_all("r", [finding("ab", 3), Finding { ..finding("a", 2), driver }, finding("c", 1)])
   expect names(state.ranking(9, 0)) == "ab a c"
@@ -75,13 +75,14 @@ test "a total that's too large for an Int is still exact, and still first" {
 
 test "a loop is one pattern, whether or not a request's data made it nested" {
   var state = State {}
-  outer = shapes.shape_of("outer", :postgres)
-  driver = findings.Driver { shape: shapes.shape_of("p", :postgres), rows: 3, positions: [0] }
+  outer = query_of("outer")
+  driver = findings.Driver { query: query_of("p"), rows: 3, positions: [0] }
   for each_driver in [driver, findings.Driver { ..driver, outer }, driver] {
     state.record("r", Finding { ..finding("a", 1), kind: :loop, driver: each_driver })
   }
 
-  expect state.ranking(9, 0).map(pattern => (pattern.requests, copy pattern.outer)) == [(3, outer)]
+  expect state.ranking(9, 0).map(pattern => (pattern.requests, copy pattern.outer))
+    == [(3, outer.shape)]
 }
 
 test "when the table is full, a new pattern replaces the cheapest" {

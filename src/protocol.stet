@@ -1,6 +1,7 @@
 // Parses a line into a command. A statement's text goes no further than this, only its shape does.
 // README.md lists the commands.
 import json
+import ./queries { Query }
 import ./refusal { Refusal }
 import ./requests { RequestId }
 import ./shapes
@@ -38,7 +39,8 @@ fn parse_query(arguments: [u8], dialect: Dialect) -> Command {
   micros = parse_micros(micros_word) else fail Refusal.bad_duration
   rows = parse_rows(rows_word) else fail Refusal.bad_rows
   text = parse_text(quoted) else fail Refusal.bad_text
-  :query(id, Statement { shape: shapes.shape_of(text, dialect), micros, rows })
+  query = Query { shape: shapes.shape_of(text, dialect) }
+  :query(id, Statement { query, micros, rows })
 }
 
 fn parse_top(arguments: [u8]) -> Command? {

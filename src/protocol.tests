@@ -1,7 +1,7 @@
 test "a report has a request, a duration, a row count and a text" {
   shape = shapes.shape_of("select 2", :postgres)
   expect parse(`QUERY web-1/42 86400000000 0 "select\n1"`, :postgres)
-    == :query("web-1/42", Statement { shape, micros: 86_400_000_000, rows: 0 })
+    == :query("web-1/42", Statement { query: Query { shape }, micros: 86_400_000_000, rows: 0 })
 }
 
 expect parse("TOP", :postgres) == :top(10, 0)

@@ -1,8 +1,8 @@
 // The requests that are still running, each with a trace of its own. All connections share these
 // and edit them in place, where a panic would end the process. So each method that the port
 // offers claims that it never panics.
+import ./queries { Query }
 import ./refusal { Refusal }
-import ./shapes { Shape }
 import ./trace { Statement, Trace }
 
 const max_open_requests = 200_000
@@ -18,9 +18,9 @@ pub data Ended { id: RequestId, trace: Trace }
 
 pub fn OpenRequests.new() -> OpenRequests { OpenRequests {} }
 
-// How many times an open request has run a shape.
-spec fn OpenRequests.count(self, id: RequestId, shape: Shape) -> Int {
-  if @open.get(id) is some(request) { request.trace.runs_of(shape).size } else { 0 }
+// How many times an open request has run a query.
+spec fn OpenRequests.count(self, id: RequestId, query: Query) -> Int {
+  if @open.get(id) is some(request) { request.trace.runs_of(query).size } else { 0 }
 }
 
 // Adds a statement to its request, which it opens if it's the first.
@@ -42,10 +42,10 @@ pub fn OpenRequests.add(
     other == id or identical(@open.get(other), (old @open).get(other))
   }
 
-  claim every shape: Shape {
-    @count(id, shape)
-      == (if has_ended { 0 } else { (old self).count(id, shape) })
-        + if succeeds and shape == statement.shape { 1 } else { 0 }
+  claim every query: Query {
+    @count(id, query)
+      == (if has_ended { 0 } else { (old self).count(id, query) })
+        + if succeeds and query == statement.query { 1 } else { 0 }
   }
 
   claim if has_ended { succeeds and identical(result, (old @open).get(id)?.trace) }

@@ -1,4 +1,6 @@
-const quick = Statement { shape: shapes.shape_of("select 1", :postgres), micros: 1, rows: 1 }
+import ./query_samples { query_of }
+
+const quick = Statement { query: query_of("select 1"), micros: 1, rows: 1 }
 
 const start = MonotonicTime.distant_past() + 1h
 
@@ -27,18 +29,14 @@ test "a full server refuses new requests, and the open ones go on" {
 
 test "a request with too many shapes still takes the ones that it has" {
   var open = OpenRequests.new()
-  of_table = Statement { ..quick, shape: shapes.shape_of("table t0", :postgres) }
-  for number in 0..trace.max_shapes {
-    open.report(
-      "r",
-      Statement { ..quick, shape: shapes.shape_of("table t{number}", :postgres) },
-      start,
-    )
+  of_table = Statement { ..quick, query: query_of("table t0") }
+  for number in 0..trace.max_queries {
+    open.report("r", Statement { ..quick, query: query_of("table t{number}") }, start)
   }
 
   expect open.report("r", quick, start) fails :request_full
   open.report("r", of_table, start)
-  expect open.end("r")?.size == trace.max_shapes + 1
+  expect open.end("r")?.size == trace.max_queries + 1
 }
 
 test "only the requests that have been quiet are ended" {

@@ -1,29 +1,29 @@
-// The statements of one request, grouped by shape.
+// The statements of one request, grouped by query.
+import ./queries { Query }
 import ./refusal { Refusal }
-import ./shapes { Shape }
 
 pub const max_statements = 100_000
-pub const max_shapes = 1_000
+pub const max_queries = 1_000
 
 pub type Micros = Int where 0 <= it <= 86_400_000_000  // Up to a day.
 pub type Rows = Int where 0 <= it <= 1_000_000_000_000
 
-pub data Statement { shape: Shape, micros: Micros, rows: Rows }
+pub data Statement { query: Query, micros: Micros, rows: Rows }
 
-// One time that a shape was run. `position` counts the request's earlier statements, and
-// `shapes_seen` their shapes.
-pub data Run { position: Size, shapes_seen: Size, micros: Micros, rows: Rows }
+// One time that a query was run. `position` counts the request's earlier statements, and
+// `queries_seen` their queries.
+pub data Run { position: Size, queries_seen: Size, micros: Micros, rows: Rows }
 
 pub type Trace {
-  pub readonly runs: Map<Shape, List<Run>> = Map(),  // In the order that the shapes first ran.
+  pub readonly runs: Map<Query, List<Run>> = Map(),  // In the order that the queries first ran.
   pub readonly size: Size = 0,
 }
-  // Each run has a position of its own, and a shape's runs are in the order that they ran.
+  // Each run has a position of its own, and a query's runs are in the order that they ran.
   claim every _, runs in @runs {
     is_in_order(runs) and every run in runs { run.position < @size }
   }
-  claim every shape, runs in @runs {
-    every other, other_runs in @runs { shape == other or are_apart(runs, other_runs) }
+  claim every query, runs in @runs {
+    every other, other_runs in @runs { query == other or are_apart(runs, other_runs) }
   }
 
 pub spec fn is_in_order(runs: [Run]) -> Bool {
@@ -40,43 +40,43 @@ pub spec fn are_apart(runs: [Run], others: [Run]) -> Bool {
 
 pub fn Trace.new() -> Trace { Trace {} }
 
-// The runs of a shape, of which there are none if it isn't in the trace.
-pub spec fn Trace.runs_of(self, shape: Shape) -> [Run] {
-  if @runs.get(shape) is some(runs) { runs } else { [] }
+// The runs of a query, of which there are none if it isn't in the trace.
+pub spec fn Trace.runs_of(self, query: Query) -> [Run] {
+  if @runs.get(query) is some(runs) { runs } else { [] }
 }
 
 pub fn Trace.add(edit self, statement: Statement) {
   claim if fails { identical(self, old self) }
-  claim if old @size < max_statements and old @runs.size < max_shapes { succeeds }
+  claim if old @size < max_statements and old @runs.size < max_queries { succeeds }
   claim if succeeds {
     @size == old @size + 1
-      and @runs_of(statement.shape)
-        == (old self).runs_of(statement.shape) + [
+      and @runs_of(statement.query)
+        == (old self).runs_of(statement.query) + [
           Run {
             position: old @size,
-            shapes_seen: old @runs.size,
+            queries_seen: old @runs.size,
             micros: statement.micros,
             rows: statement.rows,
           },
         ]
   }
 
-  claim every other: Shape {
-    other == statement.shape or @runs_of(other) == (old self).runs_of(other)
+  claim every other: Query {
+    other == statement.query or @runs_of(other) == (old self).runs_of(other)
   }
 
-  is_new_shape = not @runs.has(statement.shape)
-  if @size >= max_statements or (is_new_shape and @runs.size >= max_shapes) {
+  is_new_query = not @runs.has(statement.query)
+  if @size >= max_statements or (is_new_query and @runs.size >= max_queries) {
     fail Refusal.request_full
   }
 
   run = Run {
     position: @size,
-    shapes_seen: @runs.size,
+    queries_seen: @runs.size,
     micros: statement.micros,
     rows: statement.rows,
   }
 
-  @runs.get_or_insert(statement.shape, []).push(run)
+  @runs.get_or_insert(statement.query, []).push(run)
   @size += 1
 }
