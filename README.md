@@ -39,17 +39,19 @@ A command is one line, with single spaces between its parts. You can send many w
 
 | Command | Reply |
 |-|-|
-| `QUERY request microseconds rows "text"` | `OK`. The text is a JSON string. Report a request's statements in the order that they ran, on any connections. |
+| `QUERY request microseconds rows [at=SITE] "text"` | `OK`. The text is a JSON string. Report a request's statements in the order that they ran, on any connections. |
 | `END request` | `OK n`, once the request's n patterns are on disk. It's optional, and `OK 0` if the request isn't open. |
 | `TOP [count [skip]]` | `OK n` and n more lines, which list `count` patterns (10 by default, 100 at most) after the first `skip`. |
 | `CLEAR` | `OK`, once all the saved patterns are forgotten, as you may want after a fix. |
 
 A request identifier is 1 to 128 visible ASCII characters, and no two running requests may share one. Readers see it, so put nothing private in it.
 
+A site says where the application ran the statement, as in `at=post.erb:4`. It's 1 to 200 visible ASCII characters, compared exactly, and readers see it too.
+
 A refusal is `ERR name: explanation`, and src/refusal.stet lists them. A line that isn't a command also closes the connection.
 
 ## Reading the ranking
-A pattern takes at least three runs of one shape in one request. A `?` stands for one or more values.
+A pattern takes at least three runs of one query in one request. A query is a shape at one site, and having no site counts as one more site. Each `query`, `driver` and `outer` line is followed by an `at` line, if it has a site. A `?` stands for one or more values.
 
 | Kind | Meaning |
 |-|-|
@@ -58,6 +60,10 @@ A pattern takes at least three runs of one shape in one request. A `?` stands fo
 | `repeat` | No result's size fits. Its `driver`, if it has one, is a guess: the latest earlier result with at least as many rows as there were runs. |
 
 `total_ms`, `runs` and `driver_rows` are totals over the `requests` that had the pattern, and `slowest` is the one that spent longest in it. The time is that of the repeated query alone.
+
+A loop whose runs come from several sites is judged at each apart. So if the two branches of an `if` each run a shape for half of the rows, you get two repeats and no loop, and a branch with under three runs isn't listed at all.
+
+Rows that are pasted after a `copy … from stdin` with no `;` are read as its options, so their words are shown. Don't report them.
 
 .NET's `@name` is a placeholder, so a MySQL variable is shown as `?` too, though `@@version` isn't. In Postgres `<@` is always an operator, even just before a name, so `id<@p0` is shown as `id <@ p0`, and has a shape for each name. Write `id < @p0`.
 

@@ -1,5 +1,7 @@
 // Writes the ranking for a developer to read.
 import ./patterns { Pattern }
+import ./queries { Site }
+import ./shapes { Shape }
 
 // The first line says how many follow it.
 pub fn write(page: [Pattern], skipped: Size) -> Text {
@@ -15,13 +17,19 @@ fn describe(rank: Int, pattern: Pattern) -> List<Text> {
   kind = if pattern.outer is none { pattern.kind.name } else { "nested" }
   totals = "total_ms={ms(pattern.micros)} requests={pattern.requests} runs={pattern.runs}"
   rows = if pattern.driver is none { "" } else { " driver_rows={pattern.driver_rows}" }
-  var lines: List<Text> = ["#{rank} {kind} {totals}{rows}", "  query   {pattern.shape.text}"]
-  if pattern.driver is some(driver) { lines.push("  driver  {driver.text}") }
-  if pattern.outer is some(outer) { lines.push("  outer   {outer.text}") }
+  var lines: List<Text> = ["#{rank} {kind} {totals}{rows}"]
+  add_query(edit lines, "query", pattern.shape, pattern.site)
+  if pattern.driver is some(driver) { add_query(edit lines, "driver", driver, pattern.driver_site) }
+  if pattern.outer is some(outer) { add_query(edit lines, "outer", outer, pattern.outer_site) }
 
   slowest = pattern.slowest
   lines.push("  slowest {slowest.request} ms={ms(slowest.micros)} runs={slowest.runs}")
   lines
+}
+
+fn add_query(edit lines: List<Text>, role: Str, shape: Shape, site: Site?) {
+  lines.push("  {role.pad_end(7)} {shape.text}")
+  if site is some(name) { lines.push("  at      {name}") }
 }
 
 fn ms(micros: i128) -> Text { "{micros / 1000}.{Int(micros % 1000).zero_pad(3)}" }

@@ -534,3 +534,110 @@ test "a loop that runs twice for each row is nested too, if its driver ran in a 
       """
   })
 }
+
+// ## Sites
+
+const posts = "select * from posts"
+const user = "select * from users where id = 7"
+const comments = "select * from comments where post_id = 7"
+
+fn query_at(request: Str, site: Str, text: Str, rows: Int = 1, micros: Int = 1_000) -> Text {
+  "QUERY {request} {micros} {rows} at={site} {json.quote(text)}\n"
+}
+
+// Sends the reports, which all have to be taken, and returns the reply to the request's END.
+fn finish(request: Str, reports: Str) -> Text {
+  expect send("app", reports) == "OK\n".repeat(reports.count("\n"))
+  send("app", "END {request}\n")
+}
+
+// A page that looks up its posts' authors and its comments' authors with the same shape.
+fn report_page() {
+  var lines = query_at("r1", "auth.rb:3", user) + query_at("r1", "posts.rb:9", posts, rows: 3)
+  for rows in [2, 0, 3] {
+    lines += query_at("r1", "post.erb:4", user)
+    lines += query_at("r1", "post.erb:7", comments, rows, micros: 2_000)
+    lines += query_at("r1", "comment.erb:2", user).repeat(rows)
+  }
+
+  expect finish("r1", lines) == "OK 3\n"
+}
+
+// The page's entries, without their ranks.
+const comments_loop = """
+  loop total_ms=6.000 requests=1 runs=3 driver_rows=3
+    query   select * from comments where post_id = ?
+    at      post.erb:7
+    driver  select * from posts
+    at      posts.rb:9
+    slowest r1 ms=6.000 runs=3
+
+  """
+
+const commenters_loop = """
+  nested total_ms=5.000 requests=1 runs=5 driver_rows=5
+    query   select * from users where id = ?
+    at      comment.erb:2
+    driver  select * from comments where post_id = ?
+    at      post.erb:7
+    outer   select * from posts
+    at      posts.rb:9
+    slowest r1 ms=5.000 runs=5
+
+  """
+
+const authors_loop = """
+  loop total_ms=3.000 requests=1 runs=3 driver_rows=3
+    query   select * from users where id = ?
+    at      post.erb:4
+    driver  select * from posts
+    at      posts.rb:9
+    slowest r1 ms=3.000 runs=3
+
+  """
+
+test "one shape at two sites is two loops, and each query is listed with its site" {
+  with_server(() => {
+    report_page()
+    expect send("reader", "TOP\n")
+      == "OK 20\n#1 {comments_loop}#2 {commenters_loop}#3 {authors_loop}"
+  })
+}
+
+test "sites are judged apart, one can drive another, and having none is one more" {
+  with_server(() => {
+    scattered = ["a.rb:1", "a.rb:2", "A.rb:1"].map(site => query_at("r1", site, user)).join("")
+    expect finish("r1", scattered + query("r1", 1_000, 1, user).repeat(2)) == "OK 0\n"
+
+    children = query_at("r2", "tree.rb:5", comments, rows: 0).repeat(4)
+    expect finish("r2", query_at("r2", "tree.rb:2", comments, rows: 4) + children) == "OK 1\n"
+
+    lookups = query("r3", 1_000, 1, user).repeat(3)
+    expect finish("r3", query_at("r3", "posts.rb:9", posts, rows: 3) + lookups) == "OK 1\n"
+    expect send("reader", "TOP\n") == """
+      OK 11
+      #1 loop total_ms=4.000 requests=1 runs=4 driver_rows=4
+        query   select * from comments where post_id = ?
+        at      tree.rb:5
+        driver  select * from comments where post_id = ?
+        at      tree.rb:2
+        slowest r2 ms=4.000 runs=4
+      #2 loop total_ms=3.000 requests=1 runs=3 driver_rows=3
+        query   select * from users where id = ?
+        driver  select * from posts
+        at      posts.rb:9
+        slowest r3 ms=3.000 runs=3
+
+      """
+  })
+}
+
+test "each site of a shape counts toward a request's 1,000" {
+  with_server(() => {
+    each_site = List.filled_by(1_000, index => query_at("r", "s:{index + 1}", "select 1"))
+    expect send("app", each_site.join("")) == "OK\n".repeat(1_000)
+    expect send("app", query_at("r", "s:1001", "select 1") + ran("select 1", 1))
+      == "ERR request_full: the request has too many statements or shapes\n".repeat(2)
+    expect finish("r", each_site[0].repeat(2)) == "OK 1\n"
+  })
+}

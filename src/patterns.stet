@@ -3,6 +3,7 @@ import sha256
 import server/saved_state
 import server/store
 import ./findings { Finding, Kind }
+import ./queries { Site }
 import ./requests { RequestId }
 import ./shapes { Shape }
 
@@ -20,6 +21,9 @@ pub data Pattern {
   driver_rows: i128,
   slowest: Example,      // The request that spent longest in this pattern.
   head_start: i128 = 0,  // The standing of the pattern that it replaced in a full table.
+  site: Site? = none,
+  driver_site: Site? = none,
+  outer_site: Site? = none,
 }
 
 // A full table gives up the pattern with the lowest standing. By time alone, that would nearly
@@ -32,7 +36,9 @@ fn Pattern.standing(self) -> i128 { @head_start + @micros }
 fn Pattern.continues(self, earlier: Pattern) -> Bool {
   @kind == earlier.kind
     and @shape == earlier.shape
+    and @site == earlier.site
     and @driver == earlier.driver
+    and @driver_site == earlier.driver_site
     and @requests >= earlier.requests
     and @runs >= earlier.runs
     and @micros >= earlier.micros
@@ -78,8 +84,8 @@ pub State is saved_state.Stored {
 
 pub const database = saved_state.Database<State>.new()
 
-// A request's patterns are saved in one change. It may have 9,000, each with three shapes of 4 KB,
-// and escaping can double those.
+// A request's patterns are saved in one change. It may have 9,000, each with three shapes of 4 KB
+// and their sites, and escaping can double those.
 pub const options: saved_state.Options = saved_state.Options { max_change_bytes: 256 << 20 }
 
 // Each total has grown by what the finding had, from nothing if the pattern is new.
@@ -89,7 +95,11 @@ spec fn has_added(before: Pattern?, after: Pattern, request: RequestId, finding:
     and after.runs == (before?.runs else 0) + finding.runs.size
     and after.micros == (before?.micros else 0) + micros
     and after.driver_rows == (before?.driver_rows else 0) + (finding.driver?.rows else 0)
-    and after.outer == (finding.driver?.outer?.shape else before?.outer)
+    and if finding.driver?.outer is some(outer) {
+      after.outer == outer.shape and after.outer_site == outer.site
+    } else {
+      after.outer == before?.outer and after.outer_site == before?.outer_site
+    }
     and if before is some(earlier) and earlier.slowest.micros >= micros {
       after.slowest == earlier.slowest
     } else {
@@ -100,12 +110,16 @@ spec fn has_added(before: Pattern?, after: Pattern, request: RequestId, finding:
     and if before is some(earlier) {
       after.kind == earlier.kind
         and after.shape == earlier.shape
+        and after.site == earlier.site
         and after.driver == earlier.driver
+        and after.driver_site == earlier.driver_site
         and after.head_start == earlier.head_start
     } else {
       after.kind == finding.kind
         and after.shape == finding.query.shape
+        and after.site == finding.query.site
         and after.driver == finding.driver?.query.shape
+        and after.driver_site == finding.driver?.query.site
     }
 }
 
@@ -164,7 +178,9 @@ fn State.record(edit self, request: RequestId, finding: Finding) {
   var pattern = @patterns.get(key) else Pattern {
     kind: finding.kind,
     shape: finding.query.shape,
+    site: finding.query.site,
     driver: finding.driver?.query.shape,
+    driver_site: finding.driver?.query.site,
     requests: 0,
     runs: 0,
     micros: 0,
@@ -177,16 +193,25 @@ fn State.record(edit self, request: RequestId, finding: Finding) {
   pattern.runs += example.runs
   pattern.micros += example.micros
   if finding.driver is some(driver) { pattern.driver_rows += driver.rows }
-  if finding.driver?.outer is some(outer) { pattern.outer = outer.shape }
+  if finding.driver?.outer is some(outer) {
+    pattern.outer = outer.shape
+    pattern.outer_site = outer.site
+  }
+
   if example.micros > pattern.slowest.micros { pattern.slowest = example }
   @patterns.put(key, pattern)
 }
 
-// A shape is never empty and has no line break, so different patterns hash different texts.
+// A shape or a site is never empty and has no line break, so different patterns hash different
+// texts. One with no sites has to keep the key that it was saved under before there were any.
 fn key_of(finding: Finding) -> PatternKey {
-  sha256.sha256(
+  var text =
     "{finding.kind.name}\n{finding.query.shape.text}\n{finding.driver?.query.shape.text else ""}"
-  )
+  if finding.query.site is not none or finding.driver?.query.site is not none {
+    text.add("\n{finding.query.site else ""}\n{finding.driver?.query.site else ""}")
+  }
+
+  sha256.sha256(text)
 }
 
 // A new pattern always gets in, since it may be about to become a costly one. Returns its head

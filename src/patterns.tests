@@ -53,6 +53,31 @@ test "each of a request's findings has its own pattern, even if their texts join
   expect names(state.ranking(9, 0)) == "ab a c"
 }
 
+test "one shape has a pattern for each site, and for each site of its driver" {
+  var state = State {}
+  for name in ["a", "a@x", "a@xy", "a@X"] {
+    state.record("r", finding(name, 1))
+    for driver_name in ["p", "p@x", "p@yx", "p@xyx"] {
+      driver = findings.Driver { query: query_of(driver_name), rows: 4, positions: [0] }
+      state.record("r", Finding { ..finding(name, 1), driver })
+    }
+  }
+
+  expect state.ranking(99, 0).map(pattern => pattern.requests) == List.filled(20, 1)
+}
+
+test "a loop's outer query and its site come from the same request" {
+  var state = State {}
+  for name in ["first@x", "second", "third@y"] {
+    outer = query_of(name)
+    driver = findings.Driver { query: query_of("p"), rows: 3, positions: [0], outer }
+    state.record("r", Finding { ..finding("a", 1), kind: :loop, driver })
+    expect state.ranking(9, 0) is [only]
+      and only.outer == outer.shape
+      and only.outer_site == outer.site
+  }
+}
+
 test "the ranking can be read in pages" {
   var state = State {}
   for (name, micros) in [("a", 2), ("b", 3), ("c", 1)] { state.record("r", finding(name, micros)) }
@@ -113,12 +138,13 @@ test "a change that drops a pattern or lowers a total is refused, and others are
   key = key_of(finding("a", 0))
 
   var after = copy before, tx = saved_state.fake_tx("", Moment.epoch())
-  change = each("add", "clear", "drop", "lower", "rename")
+  change = each("add", "clear", "drop", "lower", "move", "rename")
   match change {
     "add" => after.record_all("r", [finding("a", 1), finding("c", 1)])
     "clear" => after.clear()
     "drop" => after.patterns.remove(key)
     "lower" => _ = after.patterns.update(key, pattern => { pattern.micros -= 1 })
+    "move" => _ = after.patterns.update(key, pattern => { pattern.site = "x" })
     else => _ = after.patterns.update(key, pattern => { pattern.kind = :loop })
   }
 

@@ -1,7 +1,7 @@
 // Parses a line into a command. A statement's text goes no further than this, only its shape does.
 // README.md lists the commands.
 import json
-import ./queries { Query }
+import ./queries { Query, Site }
 import ./refusal { Refusal }
 import ./requests { RequestId }
 import ./shapes
@@ -33,13 +33,14 @@ pub fn parse(line: [u8], dialect: Dialect) -> Command {
 fn parse_query(arguments: [u8], dialect: Dialect) -> Command {
   (id_word, after_id) = next_word(arguments)
   (micros_word, after_micros) = next_word(after_id)
-  (rows_word, quoted) = next_word(after_micros)
+  (rows_word, after_rows) = next_word(after_micros)
 
   id = parse_id(id_word) else fail Refusal.bad_request
   micros = parse_micros(micros_word) else fail Refusal.bad_duration
   rows = parse_rows(rows_word) else fail Refusal.bad_rows
+  (site, quoted) = next_site(after_rows)
   text = parse_text(quoted) else fail Refusal.bad_text
-  query = Query { shape: shapes.shape_of(text, dialect) }
+  query = Query { shape: shapes.shape_of(text, dialect), site }
   :query(id, Statement { query, micros, rows })
 }
 
@@ -57,6 +58,16 @@ fn next_word(line: [u8]) -> ([u8], [u8]) {
   (word, rest) = line.cut(' ')
   (word, rest else [])
 }
+
+// Returns a report's site, if it has one, and what follows. A site runs up to the text's opening
+// quote, so that one with a space in it is refused as a bad site, and not as a bad text.
+fn next_site(rest: [u8]) -> (Site?, [u8]) {
+  named = rest.strip_prefix("at=") else return (none, rest)
+  end = named.find_bytes(" \"") else named.find_or_end(' ')
+  (parse_site(named[..end]), named[end..])
+}
+
+fn parse_site(word: [u8]) -> Site { Site.of(word.utf8_lossy()) else fail Refusal.bad_site }
 
 fn parse_id(word: [u8]) -> RequestId? { RequestId.of(try word.utf8()) }
 fn parse_micros(word: [u8]) -> Micros? { Micros.of(try word.parse_digits(10)) }

@@ -4,6 +4,27 @@ test "a report has a request, a duration, a row count and a text" {
     == :query("web-1/42", Statement { query: Query { shape }, micros: 86_400_000_000, rows: 0 })
 }
 
+test "a report may name its site, which is any 1 to 200 visible ASCII characters" {
+  shape = shapes.shape_of("select 2", :postgres)
+  for name in ["a", "Post.erb:4", `"x"`, "at=", "!~", "s".repeat(200)] {
+    site = Site.of(name) else panic("it's a site")
+    expect parse("QUERY r 4 1 at={name} \"select \\\"a\\\"\"", :postgres) is :query(_, statement)
+      and statement.query.site == site
+    expect parse("QUERY r 4 1 at={name} \"select 1\"", :postgres)
+      == :query("r", Statement { query: Query { shape, site }, micros: 4, rows: 1 })
+  }
+}
+
+const bad_sites: List<Text> = ["", "s".repeat(201), "café.rb:1", "a b", " a", "a\tb", "a\u{7f}"]
+
+test "any other site is refused" {
+  for site in bad_sites {
+    expect parse("QUERY r 1 1 at={site} \"select 1\"", :postgres) fails :bad_site
+  }
+
+  expect parse(concat(["QUERY r 1 1 at=", [0xff], ` "select 1"`]), :postgres) fails :bad_site
+}
+
 expect parse("TOP", :postgres) == :top(10, 0)
 expect parse("TOP 100 7", :postgres) == :top(100, 7)
 
@@ -21,6 +42,10 @@ test "a bad line is told why" {
     (`QUERY r 1 1`, Refusal.bad_text),
     (`QUERY r 1 1 select 1`, Refusal.bad_text),
     (`QUERY r 1 1 "select 1" x`, Refusal.bad_text),
+    (`QUERY r 1 1 "select 1" at=a.rb:1`, Refusal.bad_text),
+    (`QUERY r 1 1 at=a.rb:1`, Refusal.bad_text),
+    (`QUERY r 1 1 at=a.rb:1 select 1`, Refusal.bad_text),
+    (`QUERY r 1 1 AT=a.rb:1 "select 1"`, Refusal.bad_text),
     (`QUERY r 1 1 "select 'a"`, Refusal.unreadable),
     (`END`, Refusal.bad_request),
     (`END a b`, Refusal.bad_request),

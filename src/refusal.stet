@@ -6,6 +6,7 @@ pub table Refusal | explanation: Str {
   bad_request     | "a request identifier is 1 to 128 visible ASCII characters"
   bad_duration    | "a duration is a whole number of microseconds, up to a day"
   bad_rows        | "a row count is a whole number, up to 10^12"
+  bad_site        | "a site is 1 to 200 visible ASCII characters"
   bad_text        | "a statement's text is one JSON string"
   bad_page        | "TOP takes a count from 1 to 100, and then how many patterns to skip"
   unreadable      | "the statement is empty, cut off, or not in the server's dialect"
