@@ -41,7 +41,7 @@ A command is one line, with single spaces between its parts. You can send many w
 |-|-|
 | `QUERY request microseconds rows [at=SITE] "text"` | `OK`. The text is a JSON string. Report a request's statements in the order that they ran, on any connections. |
 | `END request` | `OK n`, once the request's n patterns are on disk. It's optional, and `OK 0` if the request isn't open. |
-| `TOP [count [skip]]` | `OK n` and n more lines, which list `count` patterns (10 by default, 100 at most) after the first `skip`. |
+| `TOP [count [skip]] [at=SITE]` | `OK n` and n more lines, which list `count` patterns (10 by default, 100 at most) after the first `skip`. With a site, it lists, numbers and skips only the patterns whose repeated query is there. |
 | `CLEAR` | `OK`, once all the saved patterns are forgotten, as you may want after a fix. |
 
 A request identifier is 1 to 128 visible ASCII characters, and no two running requests may share one. Readers see it, so put nothing private in it.

@@ -540,6 +540,7 @@ test "a loop that runs twice for each row is nested too, if its driver ran in a 
 const posts = "select * from posts"
 const user = "select * from users where id = 7"
 const comments = "select * from comments where post_id = 7"
+const tags = "select * from tags"
 
 fn query_at(request: Str, site: Str, text: Str, rows: Int = 1, micros: Int = 1_000) -> Text {
   "QUERY {request} {micros} {rows} at={site} {json.quote(text)}\n"
@@ -601,6 +602,48 @@ test "one shape at two sites is two loops, and each query is listed with its sit
     report_page()
     expect send("reader", "TOP\n")
       == "OK 20\n#1 {comments_loop}#2 {commenters_loop}#3 {authors_loop}"
+  })
+}
+
+test "TOP at a site lists just the patterns that repeat there, and numbers them from 1" {
+  with_server(() => {
+    report_page()
+    expect send("reader", "TOP at=posts.rb:9\nTOP at=auth.rb:3\n") == "OK 0\nOK 0\n"
+    expect send("reader", "TOP at=comment.erb:2\n") == "OK 8\n#1 {commenters_loop}"
+  })
+}
+
+// Three requests in which one site's lookups fit the posts, then the tags, and then neither.
+fn report_lookups_with_three_causes() {
+  for (request, post_rows, tag_rows, runs) in [
+    ("r1", 6, 1, 6),
+    ("r2", 20, 4, 4),
+    ("r3", 20, 30, 9),
+  ] {
+    lines = query_at(request, "posts.rb:9", posts, post_rows)
+      + query_at(request, "posts.rb:10", tags, tag_rows)
+      + query_at(request, "post.erb:4", user).repeat(runs)
+    expect finish(request, lines) == "OK 1\n"
+  }
+}
+
+test "a site's patterns can be read in pages" {
+  with_server(() => {
+    report_lookups_with_three_causes()
+    expect send("reader", "TOP\n")
+        .lines()
+        .filter(line => line.starts_with("#") or line.starts_with("  driver"))
+      == [
+        "#1 repeat total_ms=9.000 requests=1 runs=9 driver_rows=30",
+        "  driver  {tags}",
+        "#2 loop total_ms=6.000 requests=1 runs=6 driver_rows=6",
+        "  driver  {posts}",
+        "#3 loop total_ms=4.000 requests=1 runs=4 driver_rows=4",
+        "  driver  {tags}",
+      ]
+
+    expect send("reader", "TOP 1 1 at=post.erb:4\n")
+      .starts_with("OK 6\n#2 loop total_ms=6.000 requests=1 runs=6 driver_rows=6\n")
   })
 }
 

@@ -48,12 +48,18 @@ pub data Example { request: RequestId, runs: Size, micros: Int }
 
 type PatternKey = [u8; 32]
 
-data ByCost { micros: store.Index<(Int, u64)>, standing: store.Index<(Int, u64)> }
+data ByCost {
+  micros: store.Index<(Int, u64)>,
+  standing: store.Index<(Int, u64)>,
+  site_micros: store.Index<(Site, Int, u64)>,
+}
 
 ByCost is store.Indexes<PatternKey, Pattern> {
   fn add_keys(edit self, _key: PatternKey, pattern: Pattern) {
-    @micros.add(halves(pattern.micros))
+    (high, low) = halves(pattern.micros)
+    @micros.add((high, low))
     @standing.add(halves(pattern.standing()))
+    if pattern.site is some(site) { @site_micros.add((site, high, low)) }
   }
 }
 
@@ -230,25 +236,30 @@ fn State.lowest(self) -> PatternKey? {
   @patterns.all_by(it => it.standing).limit(1).keys().first()
 }
 
-// Returns the patterns that took the most time, in order, after the first `skip` of them.
-pub fn State.ranking(self, count: Size, skip: Size) -> List<Pattern> {
+// Returns the patterns that took the most time, in order, after the first `skip` of them. With
+// `only`, the patterns of other sites are left out.
+pub fn State.ranking(self, count: Size, skip: Size, only: Site? = none) -> List<Pattern> {
   claim every index, pattern in result {
-    @patterns.row(@costliest(skip + count)[skip + index]) == pattern
+    @patterns.row(@costliest(skip + count, only)[skip + index]) == pattern
   }
 
-  claim result.size == max(@costliest(skip + count).size - skip, 0)
+  claim every pattern in result { is_wanted(pattern, only) }
+  claim result.size == max(@costliest(skip + count, only).size - skip, 0)
   claim every j in 0..result.size {
     every i in 0..j { result[i].micros >= result[j].micros }
   }
 
   // The first page leaves out no pattern that cost more than one that it lists.
   claim every key: PatternKey {
-    if skip == 0 and @patterns.row(key) is some(saved) and not result.has(saved) {
+    if skip == 0
+        and @patterns.row(key) is some(saved)
+        and is_wanted(saved, only)
+        and not result.has(saved) {
       result.size == count and every listed in result { listed.micros >= saved.micros }
     }
   }
 
-  keys = @costliest(skip + count)
+  keys = @costliest(skip + count, only)
   keys[min(skip, keys.size)..].map(
     key => @patterns.get(key) else panic("the index has a key with no row")
   )
@@ -256,25 +267,30 @@ pub fn State.ranking(self, count: Size, skip: Size) -> List<Pattern> {
 
 spec fn State.cost(self, key: PatternKey) -> Int { @patterns.row(key)?.micros else 0 }
 
-fn State.costliest(self, count: Int) -> List<PatternKey> {
+spec fn is_wanted(pattern: Pattern?, only: Site?) -> Bool {
+  pattern is some(saved) and (only is none or saved.site == only)
+}
+
+fn State.costliest(self, count: Int, only: Site?) -> List<PatternKey> {
   require count >= 0
   claim result.size <= count
   claim every other: PatternKey {
-    result.size == count or @patterns.row(other) is none or result.has(other)
+    result.size == count or not is_wanted(@patterns.row(other), only) or result.has(other)
   }
 
-  claim every key in result { @patterns.row(key) is not none }
+  claim every key in result { is_wanted(@patterns.row(key), only) }
   claim every j in 0..result.size {
     every i in 0..j { @cost(result[i]) >= @cost(result[j]) }
   }
 
   claim every other: PatternKey {
-    if @patterns.row(other) is not none and not result.has(other) {
+    if is_wanted(@patterns.row(other), only) and not result.has(other) {
       every key in result { @cost(key) >= @cost(other) }
     }
   }
 
-  @patterns.all_by(it => it.micros).reversed().limit(count).keys()
+  site = only else return @patterns.all_by(it => it.micros).reversed().limit(count).keys()
+  @patterns.all_by(it => it.site_micros).under(site).reversed().limit(count).keys()
 }
 
 pub fn State.clear(edit self) {

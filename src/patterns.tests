@@ -132,6 +132,26 @@ test "the pages list each pattern once, even when totals tie" (times: List<Tied>
   expect listed == state.ranking(times.size, 0)
 }
 
+// One site begins with another, and one differs from it only in case.
+table Place | suffix: Str {
+  nowhere   | ""
+  short     | "@x"
+  long      | "@x1"
+  capital   | "@X"
+}
+
+test "a site's pages are the whole ranking without the other sites" (times: List<(Place, Tied)>) {
+  var state = State {}
+  for index, (place, micros) in times {
+    state.record("r", finding("t{index}{place.suffix}", micros))
+  }
+
+  site = query_of(each("a@x", "a@x1", "a@X", "a@unused")).site
+  var listed = List<Pattern>()
+  for skip in 0..times.size + 1 by 3 { listed.append(state.ranking(3, skip, site)) }
+  expect listed == state.ranking(times.size, 0).filter(pattern => pattern.site == site)
+}
+
 test "a change that drops a pattern or lowers a total is refused, and others aren't" {
   var before = State {}
   before.record_all("r", [finding("a", 5), finding("b", 5)])

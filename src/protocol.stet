@@ -13,7 +13,7 @@ type PageSize = Int where 1 <= it <= 100
 pub type Command =
   | query(id: RequestId, statement: Statement)
   | end(id: RequestId)
-  | top(count: PageSize, skip: Size)
+  | top(count: PageSize, skip: Size, only: Site?)
   | clear
 
 pub fn parse(line: [u8], dialect: Dialect) -> Command {
@@ -24,7 +24,7 @@ pub fn parse(line: [u8], dialect: Dialect) -> Command {
   match name {
     "QUERY" => parse_query(arguments, dialect)
     "END" => :end(parse_id(arguments) else fail Refusal.bad_request)
-    "TOP" => parse_top(arguments) else fail Refusal.bad_page
+    "TOP" => parse_top(line[name.size..])
     "CLEAR" if arguments.is_empty() => :clear
     else => fail Refusal.unknown
   }
@@ -44,11 +44,18 @@ fn parse_query(arguments: [u8], dialect: Dialect) -> Command {
   :query(id, Statement { query, micros, rows })
 }
 
-fn parse_top(arguments: [u8]) -> Command? {
+// `rest` has the space after the command's name.
+fn parse_top(rest: [u8]) -> Command {
+  (page, site) = rest.cut_bytes(" at=")
+  (count, skip) = parse_page(page) else fail Refusal.bad_page
+  :top(count, skip, if site is some(word) { parse_site(word) } else { none })
+}
+
+fn parse_page(arguments: [u8]) -> (PageSize, Size)? {
   match arguments.words().list().map(word => word.parse_digits(10)) {
-    [] => :top(10, 0)
-    [some(count)] => :top(try PageSize.of(count), 0)
-    [some(count), some(skip)] => :top(try PageSize.of(count), try Size.of(skip))
+    [] => (10, 0)
+    [some(count)] => (try PageSize.of(count), 0)
+    [some(count), some(skip)] => (try PageSize.of(count), try Size.of(skip))
     else => none
   }
 }

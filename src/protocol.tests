@@ -20,13 +20,18 @@ const bad_sites: List<Text> = ["", "s".repeat(201), "café.rb:1", "a b", " a", "
 test "any other site is refused" {
   for site in bad_sites {
     expect parse("QUERY r 1 1 at={site} \"select 1\"", :postgres) fails :bad_site
+    expect parse("TOP at={site}", :postgres) fails :bad_site
+    expect parse("TOP 1 2 at={site}", :postgres) fails :bad_site
   }
 
   expect parse(concat(["QUERY r 1 1 at=", [0xff], ` "select 1"`]), :postgres) fails :bad_site
 }
 
-expect parse("TOP", :postgres) == :top(10, 0)
-expect parse("TOP 100 7", :postgres) == :top(100, 7)
+expect parse("TOP", :postgres) == :top(10, 0, none)
+expect parse("TOP 100 7", :postgres) == :top(100, 7, none)
+expect parse("TOP at=5", :postgres) == :top(10, 0, "5")
+expect parse("TOP 3 at=at=a", :postgres) == :top(3, 0, "at=a")
+expect parse("TOP 100 7 at=a.rb:1", :postgres) == :top(100, 7, "a.rb:1")
 
 test "a bad line is told why" {
   for (line, reason) in [
@@ -53,6 +58,9 @@ test "a bad line is told why" {
     (`TOP 101`, Refusal.bad_page),
     (`TOP 1 -1`, Refusal.bad_page),
     (`TOP 1 2 3`, Refusal.bad_page),
+    (`TOP 0 at=a`, Refusal.bad_page),
+    (`TOP 1at=a`, Refusal.bad_page),
+    (`TOP at=a 1`, Refusal.bad_site),
     (`CLEAR 1`, Refusal.unknown),
   ] {
     expect parse(line, :postgres) fails reason

@@ -74,7 +74,7 @@ fn run(command: protocol.Command, quiet_for: Duration) -> Text {
       count = tasks.uncanceled(forever, () => collector.collect(id, trace))
       "OK {count}\n"
     }
-    :top(count, skip) => listing.write(database.state().ranking(count, skip), skip)
+    :top(count, skip, only) => listing.write(database.state().ranking(count, skip, only), skip)
     :clear => {
       database.change(rules.no_caller(), (state, _) => state.clear()) catch e {
         Log.line("can't clear the patterns: {e}")
