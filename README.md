@@ -42,6 +42,7 @@ A command is one line, with single spaces between its parts. You can send many w
 | `QUERY request microseconds rows [at=SITE] "text"` | `OK`. The text is a JSON string. Report a request's statements in the order that they ran, on any connections. |
 | `END request` | `OK n`, once the request's n patterns are on disk. It's optional, and `OK 0` if the request isn't open. |
 | `TOP [count [skip]] [at=SITE]` | `OK n` and n more lines, which list `count` patterns (10 by default, 100 at most) after the first `skip`. With a site, it lists, numbers and skips only the patterns whose repeated query is there. |
+| `SITES [count [skip]]` | The same, but it lists sites. |
 | `CLEAR` | `OK`, once all the saved patterns are forgotten, as you may want after a fix. |
 
 A request identifier is 1 to 128 visible ASCII characters, and no two running requests may share one. Readers see it, so put nothing private in it.
@@ -66,6 +67,16 @@ A loop whose runs come from several sites is judged at each apart. So if the two
 Rows that are pasted after a `copy … from stdin` with no `;` are read as its options, so their words are shown. Don't report them.
 
 .NET's `@name` is a placeholder, so a MySQL variable is shown as `?` too, though `@@version` isn't. In Postgres `<@` is always an operator, even just before a name, so `id<@p0` is shown as `id <@ p0`, and has a shape for each name. Write `id < @p0`.
+
+## Ranking sites
+`SITES` lists each site that has saved patterns, costliest first:
+
+    #1 post.erb:4 total_ms=19.000 runs=19 patterns=3
+      query   select * from users where id = ?
+      driver  select * from posts
+      at      posts.rb:9
+
+The totals add up the patterns that `TOP at=post.erb:4` lists. `query` is the shape whose patterns there cost the most together. `driver` comes from that shape's `loop` or `nested` pattern there with the most runs, so a shape with only repeats has none. Patterns with no site are left out.
 
 ## What's proved, and what's tested
 Each proof is about the functions named here. The code that passes values from one to the next is only tested.

@@ -1,13 +1,22 @@
-// Writes the ranking for a developer to read.
-import ./patterns { Pattern }
+// Writes the rankings for a developer to read.
+import ./patterns { Pattern, RankedSite }
 import ./queries { Site }
 import ./shapes { Shape }
 
-// The first line says how many follow it.
 pub fn write(page: [Pattern], skipped: Size) -> Text {
   var lines = List<Text>()
   for index, pattern in page { lines.append(describe(skipped + index + 1, pattern)) }
+  reply_with(lines)
+}
 
+pub fn write_sites(page: [RankedSite], skipped: Size) -> Text {
+  var lines = List<Text>()
+  for index, ranked in page { lines.append(describe_site(skipped + index + 1, ranked)) }
+  reply_with(lines)
+}
+
+// The first line says how many follow it.
+fn reply_with(lines: [Text]) -> Text {
   var reply = "OK {lines.size}\n"
   for line in lines { reply.add("{line}\n") }
   reply
@@ -24,6 +33,15 @@ fn describe(rank: Int, pattern: Pattern) -> List<Text> {
 
   slowest = pattern.slowest
   lines.push("  slowest {slowest.request} ms={ms(slowest.micros)} runs={slowest.runs}")
+  lines
+}
+
+fn describe_site(rank: Int, ranked: RankedSite) -> List<Text> {
+  totals = ranked.totals
+  counts = "runs={totals.runs} patterns={totals.patterns}"
+  var lines: List<Text> = ["#{rank} {totals.site} total_ms={ms(totals.micros)} {counts}"]
+  add_query(edit lines, "query", ranked.shape, none)
+  if ranked.driver is some(driver) { add_query(edit lines, "driver", driver.shape, driver.site) }
   lines
 }
 

@@ -672,6 +672,14 @@ test "sites are judged apart, one can drive another, and having none is one more
         slowest r3 ms=3.000 runs=3
 
       """
+    expect send("reader", "SITES\n") == """
+      OK 4
+      #1 tree.rb:5 total_ms=4.000 runs=4 patterns=1
+        query   select * from comments where post_id = ?
+        driver  select * from comments where post_id = ?
+        at      tree.rb:2
+
+      """
   })
 }
 
@@ -682,5 +690,55 @@ test "each site of a shape counts toward a request's 1,000" {
     expect send("app", query_at("r", "s:1001", "select 1") + ran("select 1", 1))
       == "ERR request_full: the request has too many statements or shapes\n".repeat(2)
     expect finish("r", each_site[0].repeat(2)) == "OK 1\n"
+  })
+}
+
+test "a site adds up its patterns, and names the driver of its longest loop and not a guess" {
+  with_server(() => {
+    report_lookups_with_three_causes()
+    expect send("reader", "SITES\n") == """
+      OK 4
+      #1 post.erb:4 total_ms=19.000 runs=19 patterns=3
+        query   select * from users where id = ?
+        driver  select * from posts
+        at      posts.rb:9
+
+      """
+  })
+}
+
+// Two of these sites tie, and so do the three shapes at one of them.
+fn report_three_sites() {
+  save = query_at("r1", "save.rb:5", "begin", rows: 0)
+    + query_at("r1", "save.rb:5", "update posts set a = 1")
+    + query_at("r1", "save.rb:5", "commit", rows: 0)
+  expect finish("r1", query("r1", 1_000, 3, posts) + save.repeat(3)) == "OK 3\n"
+  expect finish("r2", query_at("r2", "menu.rb:8", user, micros: 3_000).repeat(3)) == "OK 1\n"
+  expect finish("r3", query_at("r3", "tags.rb:1", tags, micros: 2_000).repeat(4)) == "OK 1\n"
+}
+
+const three_sites = """
+  OK 7
+  #1 menu.rb:8 total_ms=9.000 runs=3 patterns=1
+    query   select * from users where id = ?
+  #2 save.rb:5 total_ms=9.000 runs=9 patterns=3
+    query   begin
+    driver  select * from posts
+  #3 tags.rb:1 total_ms=8.000 runs=4 patterns=1
+    query   select * from tags
+
+  """
+
+test "sites are ranked by time and then by name, and can be read in pages" {
+  with_server(() => {
+    report_three_sites()
+    expect send("reader", "SITES\n") == three_sites
+    expect send("reader", "SITES 5 3\n") == "OK 0\n"
+    expect send("reader", "SITES 1 2\n") == """
+      OK 2
+      #3 tags.rb:1 total_ms=8.000 runs=4 patterns=1
+        query   select * from tags
+
+      """
   })
 }

@@ -3,9 +3,11 @@ import sha256
 import server/saved_state
 import server/store
 import ./findings { Finding, Kind }
-import ./queries { Site }
+import ./queries { Query, Site }
 import ./requests { RequestId }
 import ./shapes { Shape }
+
+part sites
 
 const max_patterns = 10_000
 
@@ -51,6 +53,7 @@ type PatternKey = [u8; 32]
 data ByCost {
   micros: store.Index<(Int, u64)>,
   standing: store.Index<(Int, u64)>,
+  site: store.Index<Site>,
   site_micros: store.Index<(Site, Int, u64)>,
 }
 
@@ -59,7 +62,10 @@ ByCost is store.Indexes<PatternKey, Pattern> {
     (high, low) = halves(pattern.micros)
     @micros.add((high, low))
     @standing.add(halves(pattern.standing()))
-    if pattern.site is some(site) { @site_micros.add((site, high, low)) }
+    if pattern.site is some(site) {
+      @site.add(site)
+      @site_micros.add((site, high, low))
+    }
   }
 }
 

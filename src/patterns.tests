@@ -1,4 +1,4 @@
-import ./query_samples { query_of }
+import ./query_samples { name_of, query_of }
 import ./trace { Micros, Run }
 
 // Three runs, of which only the first took any time.
@@ -210,4 +210,104 @@ test "a full table lists each pattern with more than a place's share, and loses 
       expect total - share <= listed <= total
     }
   }
+}
+
+// ## Ranking sites
+
+// A finding of `runs` runs that took `micros` in all.
+fn driven(kind: Kind, name: Str, driver_name: Str, runs: Size, micros: Micros) -> Finding {
+  var found = finding(name, micros)
+  found.runs.grow_to(runs, found.runs[1])
+  driver = findings.Driver { query: query_of(driver_name), rows: runs, positions: [0] }
+  Finding { ..found, kind, driver }
+}
+
+fn summary(ranked: RankedSite) -> Text {
+  totals = ranked.totals
+  driver = ranked.driver.map(query => name_of(query)) else "nothing"
+  "{totals.site} {totals.micros} {totals.runs} {totals.patterns} {ranked.shape.text} by {driver}"
+}
+
+fn sites_of(found: [Finding]) -> Text {
+  var state = State {}
+  state.record_all("r", found)
+  state.site_ranking(100, 0).map(ranked => summary(ranked)).join(", ")
+}
+
+test "a site's query is the shape that costs the most there, over all of its patterns" {
+  expect sites_of([
+    driven(:loop, "a@x", "p", 9, 5),
+    driven(:loop, "b@x", "q", 3, 3),
+    driven(:repeat, "b@x", "r", 8, 3),
+    driven(:loop, "a@y", "p", 3, 9),
+    driven(:loop, "a", "p@x", 3, 99),
+  ]) == "x 11 20 3 b by q, y 9 3 1 a by p"
+}
+
+test "a site's query has no driver if it only repeats, even beside a loop" {
+  expect sites_of([driven(:repeat, "a@x", "p", 3, 2), driven(:loop, "b@x", "p", 3, 1)])
+    == "x 3 6 2 a by nothing"
+}
+
+test "drivers that tie go by shape and then by site, with no site first" {
+  (first, second) = each(("p@z", "pa"), ("p", "p@!"), ("p@Z", "p@a"), ("p@x", "p@x1"))
+  expect sites_of([driven(:loop, "a@x", second, 3, 2), driven(:loop, "a@x", first, 3, 1)])
+    == "x 3 6 2 a by {first}"
+}
+
+type Few = a | b
+
+data Drawn { kind: Kind, shape: Few, place: Place, driver: (Few, Place), runs: Tied, micros: Tied }
+
+fn Drawn.finding(self) -> Finding {
+  driver = "{@driver.0.name}{@driver.1.suffix}"
+  driven(@kind, "{@shape.name}{@place.suffix}", driver, 3 + @runs, @micros)
+}
+
+// What SITES should say, worked out from the findings and not from the saved patterns. Each list
+// here is in byte order, and only a larger total takes the lead, so a tie goes to the first.
+fn expected_sites(drawn: [Drawn]) -> List<Text> {
+  var lines = List<(Int, Text)>()
+  for place in [Place.capital, Place.short, Place.long] {
+    here = drawn.filter(each => each.place == place)
+    var shape = Few.a, most_micros = -1
+    for rival in Few.all {
+      own = here.filter(each => each.shape == rival)
+      micros = own.sum(each => Int(each.micros))
+      if own.size > 0 and micros > most_micros {
+        shape = rival
+        most_micros = micros
+      }
+    }
+
+    loops = here.filter(each => each.shape == shape and each.kind is :loop)
+    var driver = "nothing", most_runs = 0
+    for rival in Few.all {
+      for rival_place in [Place.nowhere, Place.capital, Place.short, Place.long] {
+        runs =
+          loops.sum(each => if each.driver == (rival, rival_place) { 3 + each.runs } else { 0 })
+        if runs > most_runs {
+          driver = "{rival.name}{rival_place.suffix}"
+          most_runs = runs
+        }
+      }
+    }
+
+    micros = here.sum(each => Int(each.micros))
+    patterns = Set.of(here.map(each => (each.kind, each.shape, each.driver))).size
+    totals = "{micros} {here.sum(each => 3 + each.runs)} {patterns}"
+    if patterns > 0 {
+      lines.push((micros, "{place.suffix[1..]} {totals} {shape.name} by {driver}"))
+    }
+  }
+
+  lines.sorted_by(line => -line.0).map(line => copy line.1)
+}
+
+test "the pages of sites agree with a plain count of what was found" (drawn: List<Drawn>) {
+  var state = State {}
+  for each in drawn { state.record("r", each.finding()) }
+
+  listed = state.site_ranking(2, 0) + state.site_ranking(2, 2) + state.site_ranking(2, 4)
+  expect listed.map(ranked => summary(ranked)) == expected_sites(drawn)
 }

@@ -14,6 +14,7 @@ pub type Command =
   | query(id: RequestId, statement: Statement)
   | end(id: RequestId)
   | top(count: PageSize, skip: Size, only: Site?)
+  | sites(count: PageSize, skip: Size)
   | clear
 
 pub fn parse(line: [u8], dialect: Dialect) -> Command {
@@ -25,6 +26,10 @@ pub fn parse(line: [u8], dialect: Dialect) -> Command {
     "QUERY" => parse_query(arguments, dialect)
     "END" => :end(parse_id(arguments) else fail Refusal.bad_request)
     "TOP" => parse_top(line[name.size..])
+    "SITES" => {
+      (count, skip) = parse_page(arguments) else fail Refusal.bad_page
+      :sites(count, skip)
+    }
     "CLEAR" if arguments.is_empty() => :clear
     else => fail Refusal.unknown
   }

@@ -32,6 +32,8 @@ expect parse("TOP 100 7", :postgres) == :top(100, 7, none)
 expect parse("TOP at=5", :postgres) == :top(10, 0, "5")
 expect parse("TOP 3 at=at=a", :postgres) == :top(3, 0, "at=a")
 expect parse("TOP 100 7 at=a.rb:1", :postgres) == :top(100, 7, "a.rb:1")
+expect parse("SITES", :postgres) == :sites(10, 0)
+expect parse("SITES 100 7", :postgres) == :sites(100, 7)
 
 test "a bad line is told why" {
   for (line, reason) in [
@@ -61,6 +63,11 @@ test "a bad line is told why" {
     (`TOP 0 at=a`, Refusal.bad_page),
     (`TOP 1at=a`, Refusal.bad_page),
     (`TOP at=a 1`, Refusal.bad_site),
+    (`SITES 0`, Refusal.bad_page),
+    (`SITES 101`, Refusal.bad_page),
+    (`SITES 1 2 3`, Refusal.bad_page),
+    (`SITES at=a`, Refusal.bad_page),
+    (`SITES 1 at=`, Refusal.bad_page),
     (`CLEAR 1`, Refusal.unknown),
   ] {
     expect parse(line, :postgres) fails reason

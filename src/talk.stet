@@ -75,6 +75,7 @@ fn run(command: protocol.Command, quiet_for: Duration) -> Text {
       "OK {count}\n"
     }
     :top(count, skip, only) => listing.write(database.state().ranking(count, skip, only), skip)
+    :sites(count, skip) => listing.write_sites(database.state().site_ranking(count, skip), skip)
     :clear => {
       database.change(rules.no_caller(), (state, _) => state.clear()) catch e {
         Log.line("can't clear the patterns: {e}")

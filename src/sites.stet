@@ -1,0 +1,77 @@
+// Ranks the sites. Their totals are worked out from the saved patterns each time, so the two can't
+// disagree.
+part of patterns
+
+pub data SiteTotals { site: Site, micros: i128 = 0, runs: i128 = 0, patterns: Int = 0 }
+
+// A site, with the shape that costs the most there, and what drives that shape's longest loop.
+pub data RankedSite { totals: SiteTotals, shape: Shape, driver: Query? }
+
+// Returns the sites that took the most time, in order, after the first `skip` of them.
+pub fn State.site_ranking(self, count: Size, skip: Size) -> List<RankedSite> {
+  sites = @costliest_sites()
+  sites[min(skip, sites.size)..].first_items(count).map(totals => {
+    shape = @costliest_shape(totals.site) else panic("a listed site has no patterns")
+    RankedSite { totals, shape, driver: @main_driver(totals.site, shape) }
+  })
+}
+
+fn State.costliest_sites(self) -> List<SiteTotals> {
+  var sites = @site_totals().values()
+  sites.sort_by(totals => (-totals.micros, totals.site[..]))
+  sites
+}
+
+fn State.site_totals(self) -> Map<Site, SiteTotals> {
+  var sites = Map<Site, SiteTotals>()
+  for key in @patterns.all().keys() {
+    pattern = @patterns.get(key) else panic("the table has a key with no row")
+    site = pattern.site else continue
+    edit totals = sites.get_or_insert(site, SiteTotals { site })
+    totals.micros += pattern.micros
+    totals.runs += pattern.runs
+    totals.patterns += 1
+  }
+
+  sites
+}
+
+// The shape whose patterns at the site cost the most together.
+fn State.costliest_shape(self, site: Site) -> Shape? {
+  var totals = Map<[u8; 32], i128>()  // By hash, since one site may have 40 MB of shapes.
+  var best: (i128, Shape)? = none
+  for row in @patterns.all_with_key(it => it.site, site) {
+    pattern = row.value()
+    edit total = totals.get_or_insert(sha256.sha256(pattern.shape.text), 0)
+    total += pattern.micros
+    if best is some((most, rival)) and (-most, rival.text[..]) <= (-total, pattern.shape.text[..]) {
+      continue
+    }
+
+    best = (total, pattern.shape)
+  }
+
+  (try best).1
+}
+
+// The driver of the shape's loop with the most runs at the site. A repeat's is only a guess.
+fn State.main_driver(self, site: Site, shape: Shape) -> Query? {
+  var best: (i128, Query)? = none
+  for row in @patterns.all_with_key(it => it.site, site) {
+    pattern = row.value()
+    if pattern.kind is not :loop or pattern.shape != shape { continue }
+    driver = Query {
+      shape: pattern.driver else panic("a loop has no driver"),
+      site: pattern.driver_site,
+    }
+
+    if best is some((most, rival))
+        and (-most, rival.byte_order()) <= (-pattern.runs, driver.byte_order()) {
+      continue
+    }
+
+    best = (pattern.runs, driver)
+  }
+
+  (try best).1
+}
