@@ -43,7 +43,8 @@ A command is one line, with single spaces between its parts. You can send many w
 | `END request` | `OK n`, once the request's n patterns are on disk. It's optional, and `OK 0` if the request isn't open. |
 | `TOP [count [skip]] [at=SITE]` | `OK n` and n more lines, which list `count` patterns (10 by default, 100 at most) after the first `skip`. With a site, it lists, numbers and skips only the patterns whose repeated query is there. |
 | `SITES [count [skip]]` | The same, but it lists sites. |
-| `CLEAR` | `OK`, once all the saved patterns are forgotten, as you may want after a fix. |
+| `CLEAR` | `OK`, once all the saved patterns are forgotten. |
+| `CLEAR at=SITE` | `OK n`, once that site's n patterns are forgotten, on disk too. |
 
 A request identifier is 1 to 128 visible ASCII characters, and no two running requests may share one. Readers see it, so put nothing private in it.
 
@@ -77,6 +78,8 @@ Rows that are pasted after a `copy … from stdin` with no `;` are read as its o
       at      posts.rb:9
 
 The totals add up the patterns that `TOP at=post.erb:4` lists. `query` is the shape whose patterns there cost the most together. `driver` comes from that shape's `loop` or `nested` pattern there with the most runs, so a shape with only repeats has none. Patterns with no site are left out.
+
+After a fix, send `CLEAR at=post.erb:4`. Patterns that have the site only as their driver's or outer's stay, and so do open requests. The site is listed again, counted from nothing, if a request that ends later has a pattern there.
 
 ## What's proved, and what's tested
 Each proof is about the functions named here. The code that passes values from one to the next is only tested.

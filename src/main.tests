@@ -2,7 +2,7 @@
 import json
 import tasks
 import server/scenarios {
-  checkpoint, power_loss, send_sigterm, set_disk_fault, start, wait, write_bytes,
+  checkpoint, kill, power_loss, send_sigterm, set_disk_fault, start, wait, write_bytes,
 }
 import ./samples { Filling, Outline }
 
@@ -704,6 +704,7 @@ test "a site adds up its patterns, and names the driver of its longest loop and 
         at      posts.rb:9
 
       """
+    expect send("reader", "CLEAR at=post.erb:4\nSITES\nTOP\n") == "OK 3\nOK 0\nOK 0\n"
   })
 }
 
@@ -740,5 +741,110 @@ test "sites are ranked by time and then by name, and can be read in pages" {
         query   select * from tags
 
       """
+  })
+}
+
+fn site_headlines(connection: Str = "reader") -> List<Text> {
+  send(connection, "SITES\n").lines().filter(line => line.starts_with("#")).map(line => copy line)
+}
+
+test "a cleared site is counted again from nothing, and other sites and open requests stay" {
+  with_server(() => {
+    report_page()
+    expect send("app", query_at("r2", "post.erb:7", comments).repeat(3)) == "OK\n".repeat(3)
+    expect send("reader", "CLEAR at=posts.rb:9\nCLEAR at=post.erb:7\n") == "OK 0\nOK 1\n"
+    expect send("reader", "TOP\n") == "OK 14\n#1 {commenters_loop}#2 {authors_loop}"
+    expect send("app", "END r2\n") == "OK 1\n"
+
+    if each(true, false) { kill() } else { power_loss() }
+    start([])
+    expect send("later", "TOP at=post.erb:7\n") == """
+      OK 4
+      #1 repeat total_ms=3.000 requests=1 runs=3
+        query   select * from comments where post_id = ?
+        at      post.erb:7
+        slowest r2 ms=3.000 runs=3
+
+      """
+    expect site_headlines("later") == [
+      "#1 comment.erb:2 total_ms=5.000 runs=5 patterns=1",
+      "#2 post.erb:4 total_ms=3.000 runs=3 patterns=1",
+      "#3 post.erb:7 total_ms=3.000 runs=3 patterns=1",
+    ]
+
+    expect send("later", "CLEAR\nSITES\n") == "OK\nOK 0\n"
+  })
+}
+
+test "a bad site or page is refused, changes nothing, and leaves the connection open" {
+  with_server(() => {
+    report_three_sites()
+    bad_reports = ["", "s".repeat(201), "café.rb:1"].map(site => query_at("r4", site, "select 1"))
+    expect send("app", bad_reports.join("") + "TOP at=\nCLEAR at=\nCLEAR at=menu.rb:8 tags.rb:1\n")
+      == "ERR bad_site: a site is 1 to 200 visible ASCII characters\n".repeat(6)
+    expect send("app", query_at("r4", "s".repeat(200), "select 1")) == "OK\n"
+    expect send("app", "QUERY r4 1 1 \"select 1\" at=a.rb:1\n").starts_with("ERR bad_text: ")
+    for line in ["SITES 0", "SITES 101", "SITES at=menu.rb:8", "TOP 0 at=menu.rb:8"] {
+      expect send("app", "{line}\n").starts_with("ERR bad_page: ")
+    }
+
+    expect send("app", "SITES\n") == three_sites
+  })
+}
+
+test "whatever fails, a site is cleared whole or not at all, and for good once it's confirmed" {
+  with_server(() => {
+    report_three_sites()
+    before = site_headlines()
+    reply = simulate(() => send("app", "CLEAR at=save.rb:5\n"))
+    power_loss()
+    start([])
+    after = site_headlines("later")
+    expect after == [before[0], "#2 tags.rb:1 total_ms=8.000 runs=4 patterns=1"]
+      or (after == before and not reply.starts_with("OK"))
+  })
+}
+
+test "a site stays if the disk is too full to clear it" {
+  with_server(() => {
+    report_three_sites()
+    set_disk_fault(:full)
+    expect send("app", "CLEAR at=save.rb:5\n").starts_with("ERR not_saved: ")
+    set_disk_fault(:ok)
+    expect send("app", "SITES\nCLEAR at=save.rb:5\n") == three_sites + "OK 3\n"
+  })
+}
+
+test "a second CLEAR of a site isn't confirmed while the first is still on its way to the disk" {
+  with_server(() => {
+    report_three_sites()
+    set_disk_fault(:slow(6s))
+    expect send("one", "CLEAR at=save.rb:5\n") == "" and send("two", "CLEAR at=save.rb:5\n") == ""
+    set_disk_fault(:ok)
+    wait(20s)
+    expect send("one", "TOP 1 9\n") == "OK 3\nOK 0\n" and send("two", "TOP 1 9\n") == "OK 0\nOK 0\n"
+  })
+}
+
+test "when clients clear a site as a request ends, each pattern there is cleared once or kept" {
+  with_server(() => {
+    report_three_sites()
+    _ = send("app", (query_at("r", "save.rb:5", tags) + query_at("r", "tags.rb:1", tags)).repeat(3))
+    replies = simulate(only: [], () => tasks.map_index(3, client => {
+      send("app-{client}", if client == 0 { "END r\n" } else { "CLEAR at=save.rb:5\n" })
+    }))
+
+    others: List<Text> = [
+      "#1 tags.rb:1 total_ms=11.000 runs=7 patterns=1",
+      "#2 menu.rb:8 total_ms=9.000 runs=3 patterns=1",
+    ]
+
+    expect replies[0] == "OK 2\n"
+    match replies[1..].sorted().join("") {
+      "OK 0\nOK 3\n" =>
+        expect site_headlines() == others + ["#3 save.rb:5 total_ms=3.000 runs=3 patterns=1"]
+      "OK 0\nOK 4\n" | "OK 1\nOK 3\n" => expect site_headlines() == others
+      else => panic("the clears were miscounted: {replies}")
+    }
   })
 }

@@ -83,15 +83,20 @@ pub State is saved_state.Stored {
     is_cleared_or_full = after.patterns.size() == 0 or after.patterns.size() >= max_patterns
     totals_only_grow = is_cleared_or_full
       or after.patterns.all_changes(before.patterns, (_, was, now) => {
-        was is none or (was is some(earlier) and now is some(later) and later.continues(earlier))
+        earlier = was else return true
+        if now is some(later) { later.continues(earlier) } else { after.is_cleared(earlier.site) }
       })
 
     kept = tx.keeps_rule(
-      "a pattern keeps what it has, unless all are cleared or the table is full",
+      "a pattern keeps what it has, unless its whole site or all are cleared, or the table is full",
       totals_only_grow,
     )
     proved require kept
   }
+}
+
+fn State.is_cleared(self, site: Site?) -> Bool {
+  site is some(name) and @patterns.count_by(it => it.site, name) == 0
 }
 
 pub const database = saved_state.Database<State>.new()
@@ -303,4 +308,18 @@ pub fn State.clear(edit self) {
   claim @patterns.size() == 0
 
   @patterns.clear()
+}
+
+// Forgets the patterns whose repeated query is at the site, and returns their number.
+pub fn State.clear_site(edit self, site: Site) -> Size {
+  claim every key: PatternKey {
+    before = (old @patterns).row(key)
+    @patterns.row(key) == if before?.site == site { none } else { before }
+  }
+
+  claim result == (old @patterns).size() - @patterns.size()
+
+  keys = @patterns.all_with_key(it => it.site, site).keys()
+  for key in keys { @patterns.remove(key) }
+  keys.size
 }

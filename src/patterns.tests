@@ -172,6 +172,22 @@ test "a change that drops a pattern or lowers a total is refused, and others are
   expect (tx.broken_rule is none) == (change is "add" | "clear")
 }
 
+test "a change may drop a site's patterns, but only all of them" {
+  var before = State {}
+  before.record_all("r", [finding("a@x", 5), finding("b@x", 5), finding("a@y", 5)])
+
+  var after = copy before, tx = saved_state.fake_tx("", Moment.epoch())
+  is_whole = each(true, false)
+  if is_whole {
+    _ = after.clear_site("x")
+  } else {
+    after.patterns.remove(key_of(finding("a@x", 0)))
+  }
+
+  saved_state.run_rules(before, after, edit tx)
+  expect (tx.broken_rule is none) == is_whole
+}
+
 // A table with room for this many patterns, beside others that are too costly to be replaced.
 fn state_with_room(places: Size) -> State {
   var state = State {}
@@ -310,4 +326,18 @@ test "the pages of sites agree with a plain count of what was found" (drawn: Lis
 
   listed = state.site_ranking(2, 0) + state.site_ranking(2, 2) + state.site_ranking(2, 4)
   expect listed.map(ranked => summary(ranked)) == expected_sites(drawn)
+}
+
+test "clearing a site leaves every other pattern as it was, even those that it drives" (
+  drawn: List<Drawn>,
+) {
+  var state = State {}
+  for each in drawn { state.record("r", each.finding()) }
+
+  before = state.ranking(drawn.size, 0)
+  others = before.filter(pattern => pattern.site != "x")
+  expect state.clear_site("x") == before.size - others.size
+  expect state.ranking(drawn.size, 0) == others
+  expect state.site_ranking(9, 0).map(ranked => summary(ranked))
+    == expected_sites(drawn.filter(each => each.place is not :short))
 }

@@ -16,6 +16,7 @@ pub type Command =
   | top(count: PageSize, skip: Size, only: Site?)
   | sites(count: PageSize, skip: Size)
   | clear
+  | clear_site(Site)
 
 pub fn parse(line: [u8], dialect: Dialect) -> Command {
   claim never panics
@@ -31,6 +32,7 @@ pub fn parse(line: [u8], dialect: Dialect) -> Command {
       :sites(count, skip)
     }
     "CLEAR" if arguments.is_empty() => :clear
+    "CLEAR" if arguments.strip_prefix("at=") is some(word) => :clear_site(parse_site(word))
     else => fail Refusal.unknown
   }
 }

@@ -20,6 +20,7 @@ const bad_sites: List<Text> = ["", "s".repeat(201), "café.rb:1", "a b", " a", "
 test "any other site is refused" {
   for site in bad_sites {
     expect parse("QUERY r 1 1 at={site} \"select 1\"", :postgres) fails :bad_site
+    expect parse("CLEAR at={site}", :postgres) fails :bad_site
     expect parse("TOP at={site}", :postgres) fails :bad_site
     expect parse("TOP 1 2 at={site}", :postgres) fails :bad_site
   }
@@ -34,6 +35,7 @@ expect parse("TOP 3 at=at=a", :postgres) == :top(3, 0, "at=a")
 expect parse("TOP 100 7 at=a.rb:1", :postgres) == :top(100, 7, "a.rb:1")
 expect parse("SITES", :postgres) == :sites(10, 0)
 expect parse("SITES 100 7", :postgres) == :sites(100, 7)
+expect parse("CLEAR at=a.rb:1", :postgres) == :clear_site("a.rb:1")
 
 test "a bad line is told why" {
   for (line, reason) in [
@@ -69,6 +71,7 @@ test "a bad line is told why" {
     (`SITES at=a`, Refusal.bad_page),
     (`SITES 1 at=`, Refusal.bad_page),
     (`CLEAR 1`, Refusal.unknown),
+    (`CLEAR a.rb:1`, Refusal.unknown),
   ] {
     expect parse(line, :postgres) fails reason
   }

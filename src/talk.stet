@@ -55,7 +55,9 @@ fn parse(line: [u8], dialect: Dialect) -> protocol.Command {
 }
 
 fn run(command: protocol.Command, quiet_for: Duration) -> Text {
-  claim if succeeds and command is :clear { saved_state.Database.change returned _ }
+  claim if succeeds and command is :clear | :clear_site(_) {
+    saved_state.Database.change returned _
+  }
 
   match command {
     :query(id, statement) => {
@@ -83,6 +85,14 @@ fn run(command: protocol.Command, quiet_for: Duration) -> Text {
       }
 
       "OK\n"
+    }
+    :clear_site(site) => {
+      count = database.change(rules.no_caller(), (state, _) => state.clear_site(site)) catch e {
+        Log.line("can't clear a site's patterns: {e}")
+        fail Refusal.not_saved
+      }
+
+      "OK {count}\n"
     }
   }
 }
