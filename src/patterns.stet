@@ -22,7 +22,7 @@ pub data Pattern {
   micros: i128,
   driver_rows: i128,
   slowest: Example,      // The request that spent longest in this pattern.
-  head_start: i128 = 0,  // The standing of the pattern that it replaced in a full table.
+  head_start: i128 = 0,  // The most that it may have cost before it had a place.
   site: Site? = none,
   driver_site: Site? = none,
   outer_site: Site? = none,
@@ -31,8 +31,8 @@ pub data Pattern {
 // A full table gives up the pattern with the lowest standing. By time alone, that would nearly
 // always be the newest, so new patterns would replace each other before any could add up.
 //
-// This is the Space-Saving algorithm. The standings add up to all the time that was recorded, and a
-// pattern that isn't kept has cost no more than the lowest of them.
+// This is the Space-Saving algorithm. The standings add up to no more than all the time that was
+// recorded, and a pattern that was replaced has cost no more than the lowest of them.
 fn Pattern.standing(self) -> i128 { @head_start + @micros }
 
 fn Pattern.continues(self, earlier: Pattern) -> Bool {
@@ -74,6 +74,10 @@ fn halves(total: i128) -> (Int, u64) { (Int(total >> 64), u64.wrap(total)) }
 
 pub type State {
   patterns: store.Table<PatternKey, Pattern, store.InMemory, ByCost> = store.Table(),
+
+  // The lowest standing when a site was last cleared from a full table. A pattern that takes a
+  // freed place starts from it, since it may have been replaced before, having cost that much.
+  free_head_start: i128 = 0,
 }
 
 pub State is store.Tables
@@ -185,6 +189,10 @@ fn State.record(edit self, request: RequestId, finding: Finding) {
         and @patterns.row(own)?.head_start == lowest.head_start + lowest.micros)
   }
 
+  claim if (old @patterns).row(own) is none and not needs_room {
+    @patterns.row(own)?.head_start == old @free_head_start
+  }
+
   claim @patterns.size()
     == (old @patterns).size()
       + if (old @patterns).row(own) is none and not needs_room { 1 } else { 0 }
@@ -234,11 +242,16 @@ fn key_of(finding: Finding) -> PatternKey {
 // A new pattern always gets in, since it may be about to become a costly one. Returns its head
 // start.
 fn State.make_room(edit self) -> i128 {
-  if @patterns.size() < max_patterns { return 0 }
-  key = @lowest() else panic("a full table has no rows")
-  standing = @patterns.get(key)?.standing() else panic("the index has a key with no row")
+  if @patterns.size() < max_patterns { return @free_head_start }
+  (key, standing) = @next_to_go()
   @patterns.remove(key)
   standing
+}
+
+// Returns the key and the standing of a full table's lowest pattern.
+fn State.next_to_go(self) -> (PatternKey, i128) {
+  key = @lowest() else panic("a full table has no rows")
+  (key, @patterns.get(key)?.standing() else panic("the index has a key with no row"))
 }
 
 fn State.lowest(self) -> PatternKey? {
@@ -305,9 +318,10 @@ fn State.costliest(self, count: Int, only: Site?) -> List<PatternKey> {
 }
 
 pub fn State.clear(edit self) {
-  claim @patterns.size() == 0
+  claim @patterns.size() == 0 and @free_head_start == 0
 
   @patterns.clear()
+  @free_head_start = 0
 }
 
 // Forgets the patterns whose repeated query is at the site, and returns their number.
@@ -320,6 +334,7 @@ pub fn State.clear_site(edit self, site: Site) -> Size {
   claim result == (old @patterns).size() - @patterns.size()
 
   keys = @patterns.all_with_key(it => it.site, site).keys()
+  if keys.size > 0 and @patterns.size() >= max_patterns { @free_head_start = @next_to_go().1 }
   for key in keys { @patterns.remove(key) }
   keys.size
 }

@@ -228,6 +228,63 @@ test "a full table lists each pattern with more than a place's share, and loses 
   }
 }
 
+test "a pattern that was replaced before a site was cleared isn't at a loss when it comes back" {
+  var state = state_with_room(3)
+  state.record_all("r", [finding("a", 10), finding("b", 11), finding("c@x", 11), finding("d", 1)])
+  expect state.clear_site("x") == 1
+
+  // It has had 20 of the 44 that three places compete for.
+  state.record_all("r", [finding("a", 10), finding("e", 1)])
+  expect state.patterns.get(key_of(finding("a", 0)))?.micros == 10
+}
+
+test "a cleared site counts from nothing in a full table, and a plain clear leaves no head start" {
+  var state = state_with_room(1)
+  state.record("r", finding("a@x", 10))
+  expect state.clear_site("x") == 1
+  state.record("r", finding("a@x", 2))
+  expect state.site_ranking(9, 0).map(ranked => summary(ranked)) == ["x 2 3 1 a by nothing"]
+
+  state.clear()
+  state.record("r", finding("a@x", 2))
+  expect state.ranking(9, 0).map(pattern => Int(pattern.standing())) == [2]
+}
+
+type Event = report(Name, u8) | report_at_x(Few, u8) | clear_x
+type Events = List<Event> where 8 <= it.size <= 16
+
+test "the other sites keep a full table's promise, however often one site is cleared" (
+  trials: [Events; 20],
+) {
+  set_time_limit(120s)
+  nearly_full = state_with_room(3)
+  for events in trials {
+    var state = copy nearly_full, totals = Map<Text, Int>(), all_time = 0
+    for event in events {
+      match event {
+        :report(name, micros) => {
+          state.record("r", finding(name.name, micros))
+          totals.get_or_insert(name.name, 0) += micros
+          all_time += micros
+        }
+        :report_at_x(name, micros) => {
+          state.record("r", finding("{name.name}@x", micros))
+          all_time += micros
+        }
+        :clear_x => _ = state.clear_site("x")
+      }
+
+      for name, total in totals {
+        kept = state.patterns.get(key_of(finding(name, 0)))
+        expect total - all_time / 3 <= (kept?.micros else 0) <= total
+
+        // A standing that's too low only breaks the promise later, which few trials would reach.
+        if kept is some(pattern) { expect pattern.standing() >= total }
+      }
+    }
+  }
+}
+
 // ## Ranking sites
 
 // A finding of `runs` runs that took `micros` in all.
