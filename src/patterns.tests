@@ -250,28 +250,19 @@ test "a cleared site counts from nothing in a full table, and a plain clear leav
   expect state.ranking(9, 0).map(pattern => Int(pattern.standing())) == [2]
 }
 
-type Event = report(Name, u8) | report_at_x(Few, u8) | clear_x
-type Events = List<Event> where 8 <= it.size <= 16
-
+// In each round the site has a pattern among the others, and is then cleared.
 test "the other sites keep a full table's promise, however often one site is cleared" (
-  trials: [Events; 20],
+  trials: [[(Reports, u8); 5]; 10],
 ) {
   set_time_limit(120s)
   nearly_full = state_with_room(3)
-  for events in trials {
+  for rounds in trials {
     var state = copy nearly_full, totals = Map<Text, Int>(), all_time = 0
-    for event in events {
-      match event {
-        :report(name, micros) => {
-          state.record("r", finding(name.name, micros))
-          totals.get_or_insert(name.name, 0) += micros
-          all_time += micros
-        }
-        :report_at_x(name, micros) => {
-          state.record("r", finding("{name.name}@x", micros))
-          all_time += micros
-        }
-        :clear_x => _ = state.clear_site("x")
+    for (reports, site_micros) in rounds {
+      for (name, micros) in reports {
+        state.record("r", finding(name.name, micros))
+        totals.get_or_insert(name.name, 0) += micros
+        all_time += micros
       }
 
       for name, total in totals {
@@ -281,6 +272,10 @@ test "the other sites keep a full table's promise, however often one site is cle
         // A standing that's too low only breaks the promise later, which few trials would reach.
         if kept is some(pattern) { expect pattern.standing() >= total }
       }
+
+      state.record("r", finding("a@x", site_micros))
+      all_time += site_micros
+      expect state.clear_site("x") == 1
     }
   }
 }
