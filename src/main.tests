@@ -4,6 +4,7 @@ import tasks
 import server/scenarios {
   checkpoint, kill, power_loss, send_sigterm, set_disk_fault, start, wait, write_bytes,
 }
+import ./old_data
 import ./samples { Filling, Outline }
 
 with scenarios
@@ -846,5 +847,32 @@ test "when clients clear a site as a request ends, each pattern there is cleared
       "OK 0\nOK 4\n" | "OK 1\nOK 3\n" => expect site_headlines() == others
       else => panic("the clears were miscounted: {replies}")
     }
+  })
+}
+
+test "a pattern that was saved before there were sites opens, has none, and goes on adding up" {
+  settings: List<Str> = ["--listen", "127.0.0.1:8090", "--dialect", "postgres"]
+  journal = old_data.journal()
+  files: List<(Str, [u8])> = [
+    ("data/state.0", old_data.first_file.bytes),
+    ("data/state.1", journal[..]),
+    ("data/state.end", old_data.end_file.bytes),
+  ]
+
+  scenarios.run(main, settings: settings, files: files, () => {
+    expect send("reader", "TOP\nSITES\n") == """
+      OK 4
+      #1 loop total_ms=1.250 requests=1 runs=3 driver_rows=3
+        query   select * from users where id = ?
+        driver  select * from posts where topic = ?
+        slowest req-1 ms=1.250 runs=3
+      OK 0
+
+      """
+
+    lines = query("req-1", 900, 3, "SELECT * FROM posts WHERE topic = 'cats'")
+      + [400, 350, 500].map(micros => query("req-1", micros, 1, user)).join("")
+    expect finish("req-1", lines) == "OK 1\n"
+    expect headlines() == "#1 loop total_ms=2.500 requests=2 runs=6 driver_rows=6"
   })
 }
