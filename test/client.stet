@@ -30,6 +30,12 @@ pub fn query(request: Str, rows: Int, text: Str) -> Text {
   "QUERY {request} 1000 {rows} {json.quote(text)}"
 }
 
+pub fn timed<E>(name: Str, check: fn() fails E) {
+  started = Clock.monotonic()
+  check()
+  Console.print("{name}: {Clock.monotonic() - started}")
+}
+
 // Sends the commands on a new connection, and returns every line of their replies.
 pub fn exchange(port: net.Port, commands: [Text]) -> List<Text> {
   socket = net.connect("127.0.0.1", port)
@@ -38,7 +44,7 @@ pub fn exchange(port: net.Port, commands: [Text]) -> List<Text> {
     connection.send(batch.join("\n") + "\n")
     for command in batch {
       reply = connection.read_line(100).utf8_lossy()
-      more = if command.starts_with("TOP") {
+      more = if command.starts_with("TOP") or command.starts_with("SITES") {
         reply[3..].to_int() else panic("bad listing")
       } else {
         0

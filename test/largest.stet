@@ -3,7 +3,7 @@
 import net
 import settings
 import tasks
-import ./client { check_count, exchange, query, start, stop }
+import ./client { check_count, exchange, query, start, stop, timed }
 
 fn main() {
   program = Env.get("PROGRAM") else panic("PROGRAM isn't set")
@@ -16,12 +16,6 @@ fn main() {
   timed("largest save", () => largest_save(port))
   timed("most open requests", () => most_open_requests(port))
   stop(server)
-}
-
-fn timed<E>(name: Str, check: fn() fails E) {
-  started = Clock.monotonic()
-  check()
-  Console.print("{name}: {Clock.monotonic() - started}")
 }
 
 // Each line is within a few hundred bytes of 1 MiB.
