@@ -335,6 +335,13 @@ pub fn State.clear_site(edit self, site: Site) -> Size {
 
   keys = @patterns.all_with_key(it => it.site, site).keys()
   if keys.size > 0 and @patterns.size() >= max_patterns { @free_head_start = @next_to_go().1 }
-  for key in keys { @patterns.remove(key) }
+  for done, key in keys {
+    invariant every other: PatternKey {
+      @patterns.row(other) == if keys[..done].has(other) { none } else { (old @patterns).row(other) }
+    }
+
+    @patterns.remove(key)
+  }
+
   keys.size
 }
