@@ -97,19 +97,21 @@ Each proof is about the functions named here. The code that passes values from o
 - Only tested: working out the quiet time from the clock and the option, and saving open requests at a shutdown or when memory is short.
 
 **Findings** (`find_all`, for one request that has ended)
-- Proved: each finding has at least three runs, all of which that request made of that shape. No run is in two findings, and at most two of a shape's runs are in none. No two findings are of the same pattern.
-- Proved: a driver has another shape, and ran in that request before every one of the finding's runs. Between one of its results and the next, a loop's runs fit the rows of that result or of the last few, as the table above says. A repeat's driver had a result with at least a row for each run.
-- Proved: if a query ran once and returned three rows or more, and a shape ran just that many times, all afterward, then they're reported as one loop, with a driver that returned that many rows.
+- Proved: each finding has at least three runs, all of which that request made of that shape at that site. No run is in two findings, and at most two of a query's runs are in none. No two findings are of the same pattern.
+- Proved: a driver has another shape or another site, and ran in that request before every one of the finding's runs. Between one of its results and the next, a loop's runs fit the rows of that result or of the last few, as the table above says. A repeat's driver had a result with at least a row for each run.
+- Proved: if a query ran once and returned three rows or more, and another ran just that many times, all afterward, then they're reported as one loop, with a driver that returned that many rows.
 - Proved: a nested loop's driver did run in a loop, which the `outer` query drove.
 - Proved, for equal and close counts alike: a loop is only left without an `outer` if all of its runs fit rows that came from no loop. So it's nested if the driver's latest result before one of its runs had rows, and was in a loop that's reported.
 - Only tested: finding the other loops, choosing among drivers that fit, choosing how many of a driver's last few results a loop ran over, which outer loop is named, and the exact `driver_rows` of other loops. The driver is an inference from counts, and can be wrong when counts match by chance.
 - That examining a request ends, and doesn't panic, is only tested too.
 
-**Saved patterns** (src/patterns.stet, src/collector.stet, src/talk.stet). These proofs take the store's word for what its tables and indexes do.
-- Proved: recording a finding adds exactly its time, runs and rows to one pattern, and keeps the slowest request. No other pattern changes, except that when 10,000 are kept, a new one replaces one with the lowest standing (NOTES.md). That this keeps the costly ones is only tested.
-- Proved of every change, and checked as it's saved: no pattern is lost, and no pattern's time, runs or requests go down, unless the change leaves the table empty or full. So it says nothing once 10,000 are kept.
-- Proved: every page of the ranking is saved patterns, costliest first, and the first page leaves out none that cost more than one that it lists.
-- Proved: patterns are only confirmed to `END`, and `CLEAR` only succeeds, after the store has said that the change is saved. Collecting a request makes at most one change.
-- Only tested: that each finding is recorded, that different patterns get different keys, that the pages list each pattern once, the text of the listing, and surviving crashes and disk faults.
+**Saved patterns** (src/patterns.stet, src/sites.stet, src/collector.stet, src/talk.stet). These proofs take the store's word for what its tables and indexes do.
+- Proved: recording a finding adds exactly its time, runs and rows to one pattern, and keeps the slowest request. A new pattern has the finding's sites. No other pattern changes, except that when 10,000 are kept, a new one replaces one with the lowest standing (NOTES.md). That this keeps the costly ones, also after a site is cleared, is only tested.
+- Proved of every change, and checked as it's saved: no pattern is lost, and no pattern's time, runs or requests go down, unless the change leaves the table empty or full. So it says nothing once 10,000 are kept. The one other exception is that a pattern may go if every pattern at its site does.
+- Proved: every page of the ranking is saved patterns, costliest first, and the first page leaves out none that cost more than one that it lists. With a site, the same holds of that site's patterns, and no others are listed.
+- Proved: each site that `SITES` ranks has saved patterns, and its time, runs and number of patterns are exactly those of the patterns at that site. A page has each site at most once, costliest first, and the first page leaves out none that cost more than one that it lists.
+- Proved: clearing a site removes all of its patterns, returns their number, and leaves every other pattern exactly as it was.
+- Proved: patterns are only confirmed to `END`, and `CLEAR`, with or without a site, only succeeds, after the store has said that the change is saved. Collecting a request makes at most one change.
+- Only tested: that each finding is recorded, that different patterns get different keys (so that a run never goes to another site's pattern), that the pages list each pattern and site once, a site's `query` and `driver`, the order of ties, the text of the listings, opening data from before there were sites, and surviving crashes and disk faults.
 
 The largest inputs, and a full memory, are tested on the built server. NOTES.md has the limits.

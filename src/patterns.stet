@@ -337,7 +337,8 @@ pub fn State.clear_site(edit self, site: Site) -> Size {
   if keys.size > 0 and @patterns.size() >= max_patterns { @free_head_start = @next_to_go().1 }
   for done, key in keys {
     invariant every other: PatternKey {
-      @patterns.row(other) == if keys[..done].has(other) { none } else { (old @patterns).row(other) }
+      @patterns.row(other)
+        == if keys[..done].has(other) { none } else { (old @patterns).row(other) }
     }
 
     @patterns.remove(key)
