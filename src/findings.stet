@@ -170,6 +170,7 @@ fn explain(trace: Trace, index: Size) -> List<Finding> {
   var left = copy trace.runs.value_at(index)
   var excluded: List<Size> = [index]
   while left.size >= min_runs and findings.size < max_drivers {
+    // No loop has its outer query yet, since those are linked once all the loops are known.
     invariant every finding in findings { is_unlinked(finding, trace) }
     invariant every finding in findings { fits_driver(finding, trace) }
     invariant every finding in findings { has_every_position(finding, trace) }

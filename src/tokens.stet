@@ -143,6 +143,7 @@ fn Scanner.skip_gap(edit self) {
   claim if after_gap((old self).rest(), @dialect) is some(after) { succeeds and @is_at(after) }
 
   loop {
+    // The scanner never goes back.
     invariant @has_moved(old self, 0)
     invariant after_gap(@rest(), @dialect) == after_gap((old self).rest(), @dialect)
 
