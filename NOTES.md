@@ -1,7 +1,7 @@
 # Notes
 
 ## Open questions about the spec
-None.
+- Is it right that an unreadable statement's beginning hides its values and comments, and stops at its first string? The ticket asks for the statement's start, but the application logs these replies, so rule 1 was kept. The cost is that `select 'a' as kind, …` is only shown as `select `.
 
 ## Rules that must always hold
 1. No literal value from my statements is ever stored, logged or shown to a reader.
@@ -12,6 +12,7 @@ None.
 6. A pattern that the server has confirmed is still there after a crash.
 7. A site's totals are exactly those of its saved patterns, and never include a run from another site.
 8. Clearing one site changes no other site's patterns, and what it confirmed holds after a crash.
+9. A refusal is exactly one line, whatever the statement holds.
 
 ## Other rules
 **Shapes**
@@ -27,6 +28,13 @@ None.
 - A statement with an unclosed quote or comment, or with a backslash outside quotes, is refused, since its literals can't be told from its words. So is one with a backtick, in Postgres. In MySQL, so is one that its versions read differently: with `$$` or `$a$` outside quotes, with `/*` or `*/` inside a `/*!80000 … */`, or with a comment that opens with MariaDB's `/*M!`.
 - In either dialect, a report is refused if anything but blanks and comments follows the `;` that ends a `copy … from stdin`, or `from stdout`, which Postgres takes for the same. Rows that are pasted after one with no `;` are read as its options, so their words are shown.
 - A shape of over 4,096 bytes is shown with a hash in place of its middle. Control characters in a name are shown as `\u000a`.
+
+**Unreadable statements**
+- A `/*!` is an unclosed comment, ahead of any fault inside it, unless a `*/` comes at or after that fault. In a `/*!80000 … */`, the fault is the first `/*` or `*/` that's refused.
+- A quote opens at its prefix, as in `E'`, and a doubled quote doesn't open another.
+- Anything but a comment after a `copy … from stdin;` is `rows after copy`, even if it's unreadable itself. A comment there that's refused keeps its own reason.
+- In a beginning, a comment is dropped with the blanks after it, and leaves a space if its neighbors would touch. The 60 characters are Unicode code points, counted after values and comments are hidden, and before escaping.
+- A beginning also stops where what's read as words may be values: at the first line break after a `copy … from stdin` that has no `;` yet, and at signs of the other dialect. In Postgres, that's at the first `"`, if the fault is a backtick or a name before the fault has `\"` in it. In MySQL, it's at a `#` comment that follows a token, since `#` is an operator in Postgres.
 
 **Sites**
 - A site is compared exactly. It isn't a literal, so it's saved and shown.
