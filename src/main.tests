@@ -423,9 +423,6 @@ test "a shutdown doesn't wait for an idle client" {
 // A report of request `r`, which took a millisecond.
 fn ran(text: Str, rows: Int) -> Text { query("r", 1_000, rows, text) }
 
-const unreadable =
-  "ERR unreadable: the statement is empty, cut off, or not in the server's dialect\n"
-
 test "a savepoint for each row is a loop, and leaves room for the job's later loops" {
   with_server(() => {
     var lines = ran("select * from posts", 600)
@@ -487,7 +484,7 @@ test "rows that are pasted after a copy are refused, and aren't in a reply, a fi
       "copy users (id, password) from stdin;\n1\thunter2\n",
       "COPY users FROM STDIN WITH (FORMAT csv);\n1,hunter2",
     ] {
-      expect send("app", ran(text, 1).repeat(3)) == unreadable.repeat(3)
+      expect send("app", ran(text, 1).repeat(3)) == "ERR unreadable: rows after copy\n".repeat(3)
     }
 
     expect send("app", "END r\nTOP\n") == "OK 0\nOK 0\n"
@@ -505,7 +502,7 @@ test "MariaDB's comment is refused, and its literal isn't in a reply, a file or 
   with_server_for(:mysql, () => {
     since = checkpoint()
     for text in ["select /*M! 'x*/ hunter2 -- ' */ 1", "select /*M!100100 1 */ 2"] {
-      expect send("app", ran(text, 1).repeat(3)) == unreadable.repeat(3)
+      expect send("app", ran(text, 1).repeat(3)) == "ERR unreadable: differs by version\n".repeat(3)
     }
 
     expect send("app", "END r\nTOP\n") == "OK 0\nOK 0\n"

@@ -55,7 +55,6 @@ test "a bad line is told why" {
     (`QUERY r 1 1 at=a.rb:1`, Refusal.bad_text),
     (`QUERY r 1 1 at=a.rb:1 select 1`, Refusal.bad_text),
     (`QUERY r 1 1 AT=a.rb:1 "select 1"`, Refusal.bad_text),
-    (`QUERY r 1 1 "select 'a"`, Refusal.unreadable),
     (`END`, Refusal.bad_request),
     (`END a b`, Refusal.bad_request),
     (`TOP 0`, Refusal.bad_page),
@@ -73,8 +72,9 @@ test "a bad line is told why" {
     (`CLEAR 1`, Refusal.unknown),
     (`CLEAR a.rb:1`, Refusal.unknown),
   ] {
-    expect parse(line, :postgres) fails reason
+    expect parse(line, :postgres) fails Refusal(given) and given == reason
   }
 
   expect parse("QUERY {"r".repeat(129)} 1 1 \"select 1\"", :postgres) fails :bad_request
+  expect parse(`QUERY r 1 1 "select 'a"`, :postgres) fails :unclosed_quote
 }

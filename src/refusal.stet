@@ -9,8 +9,17 @@ pub table Refusal | explanation: Str {
   bad_site        | "a site is 1 to 200 visible ASCII characters"
   bad_text        | "a statement's text is one JSON string"
   bad_page        | "TOP takes a count from 1 to 100, and then how many patterns to skip"
-  unreadable      | "the statement is empty, cut off, or not in the server's dialect"
   request_full    | "the request has too many statements or shapes"
   full            | "the server has no room"
   not_saved       | "the change may not have been saved"
+}
+
+// Why a statement is unreadable.
+pub table Flaw       | words: Str {
+  empty              | "empty"
+  unclosed_quote     | "unclosed quote"
+  unclosed_comment   | "unclosed comment"
+  stray_character    | "stray character"
+  differs_by_version | "differs by version"
+  rows_after_copy    | "rows after copy"
 }

@@ -3,7 +3,7 @@
 import codec
 import sha256
 import server/store
-import ./refusal { Refusal }
+import ./refusal { Flaw }
 import ./tokens { Dialect, Token }
 
 part proofs/lists
@@ -46,11 +46,11 @@ pub proof fn ignores_literals_and_gaps(
 }
 
 fn shape_of_tokens(all: [Token], dialect: Dialect) -> Shape {
-  if has_pasted_rows(all) { fail Refusal.unreadable }
+  if has_pasted_rows(all) { fail Flaw.rows_after_copy }
 
   var parts = Collapser.of(fold_values(all)).output
   while parts.last() is some(:symbol(";")) { _ = parts.pop() }
-  if parts.is_empty() { fail Refusal.unreadable }
+  if parts.is_empty() { fail Flaw.empty }
   Shape { text: shorten(write(parts, dialect)) }
 }
 

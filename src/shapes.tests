@@ -203,7 +203,7 @@ test "a long shape keeps its two ends, and stays apart from others" {
 expect shape("select \"a\nb\u{1b}\"") == `select "a\u000ab\u001b"`
 expect shape("select \"\u{7f}\u{9b}\u{202e}\"") == `select "\u007f\u009b\u202e"`
 expect shape("select 1;; ;") == "select ?"
-expect shape(" /* ann */ ;") fails :unreadable
+expect shape(" /* ann */ ;") fails :empty
 
 // ## Generated statements
 
@@ -271,7 +271,7 @@ test "wherever a statement is cut off, it's refused or shows no literal" (
 ) {
   statement = samples.write([clause], filling, dialect).first_bytes(300)
   for size in 0..=statement.size {
-    cut = shape_of(statement.first_bytes(size), dialect) catch :unreadable { continue }
+    cut = shape_of(statement.first_bytes(size), dialect) catch _ { continue }
     expect not cut.text.contains("hun") and not cut.text.contains("867")
   }
 }
@@ -288,7 +288,7 @@ test "after any odd comment or name that MySQL allows, a literal is refused or h
   for ending in ["", "-- ", "#"] {
     contents = in_literal.map(trap => "{trap.text}$ hunter2 ").join("") + "hunter2 {ending}"
     literal = contents.replace("\\", "\\\\").replace("'", "''")
-    read = shape_of("select {odd} , '{literal}'", :mysql) catch :unreadable { continue }
+    read = shape_of("select {odd} , '{literal}'", :mysql) catch _ { continue }
     expect not read.text.contains("hunter2")
   }
 }
@@ -301,7 +301,7 @@ test "in any comment that MySQL or MariaDB runs, a literal is refused or hidden"
   for ending in ["", "-- ", "#"] {
     contents = traps.map(trap => "{trap.text} hunter2 ").join("") + "*/ hunter2 {ending}"
     literal = contents.replace("\\", "\\\\").replace("'", "''")
-    read = shape_of("{before}{opening} '{literal}' */ 1", :mysql) catch :unreadable { continue }
+    read = shape_of("{before}{opening} '{literal}' */ 1", :mysql) catch _ { continue }
     expect not read.text.contains("hunter2")
   }
 }
@@ -385,7 +385,7 @@ test "a copy from the client is taken alone, and refused with any rows after it"
       statement = before + command.replace(" ", "{gap.write()} ")
       expect shape_of("{statement};{gap.write()}", dialect) == shape_of(statement, dialect)
       for start in ["1", "hunter2", "'a'", ";", "select 1;", "/**/ -"] {
-        expect shape_of("{statement};{gap.write()}\n{start}{row}", dialect) fails :unreadable
+        expect shape_of("{statement};{gap.write()}\n{start}{row}", dialect) fails _
       }
     }
   }

@@ -10,7 +10,7 @@ import ./collector
 import ./listing
 import ./patterns { database }
 import ./protocol
-import ./refusal { Refusal }
+import ./refusal { Flaw, Refusal }
 import ./requests { Requests }
 import ./tokens { Dialect }
 
@@ -38,10 +38,13 @@ pub fn handle_connection(
       continue
     }
 
-    reply = run(parse(line, dialect), quiet_for) catch reason {
-      // The client may be speaking another protocol, so its later lines mustn't run as commands.
-      if reason is :unknown { return connection.send(error_line(reason)) }
-      error_line(reason)
+    reply = run(parse(line, dialect), quiet_for) catch failure {
+      match failure {
+        // The client may be speaking another protocol, so its later lines mustn't run as commands.
+        Refusal(:unknown) => return connection.send(error_line(:unknown))
+        Refusal(reason) => error_line(reason)
+        Flaw(flaw) => "ERR unreadable: {flaw.words}\n"
+      }
     }
 
     connection.send(reply)

@@ -1,6 +1,6 @@
 // Splits a statement into tokens. This is where literal values are dropped, along with comments,
 // which often quote them.
-import ./refusal { Refusal }
+import ./refusal { Flaw }
 
 part grammar, proofs/reading, proofs/grammar
 
@@ -72,7 +72,7 @@ pub fn split(text: Str, dialect: Dialect) -> List<Token> {
     tokens.push(scanner.read_token())
   }
 
-  if scanner.code_comment is not none { fail Refusal.unreadable }
+  if scanner.code_comment is not none { fail Flaw.unclosed_comment }
   tokens
 }
 
@@ -129,7 +129,7 @@ fn Scanner.read_token(edit self) -> Token {
     ['*', '/', ..] if @code_comment is some(start) => @close_code_comment(start)
     [first, ..] if is_word_byte(first) => @read_word()
     ['!'..='~', ..] if @rest()[0] is not '\\' | '`' => @read_symbol()
-    else => fail Refusal.unreadable
+    else => fail Flaw.stray_character
   }
 }
 
@@ -155,7 +155,7 @@ fn Scanner.skip_gap(edit self) {
         @skip_to(byte => byte == '\n')
       (:mysql, ['/', '*', '!', ..]) => return  // MySQL runs what's inside, so it's read as code.
       // MariaDB runs this and MySQL skips it, so they may end it in different places.
-      (:mysql, ['/', '*', 'M', '!', ..]) => fail Refusal.unreadable
+      (:mysql, ['/', '*', 'M', '!', ..]) => fail Flaw.differs_by_version
       (_, ['/', '*', ..]) => @skip_block_comment()
       else => return
     }
@@ -183,7 +183,7 @@ fn Scanner.skip_block_comment(edit self) {
       == after_comment((old self).rest()[2..], @dialect, 1)
 
     match @rest() {
-      [] => fail Refusal.unreadable
+      [] => fail Flaw.unclosed_comment
       ['*', '/', ..] => {
         depth -= 1
         @at += 2
@@ -198,7 +198,7 @@ fn Scanner.skip_block_comment(edit self) {
 }
 
 fn Scanner.open_code_comment(edit self) -> Token {
-  if @code_comment is not none { fail Refusal.unreadable }
+  if @code_comment is not none { fail Flaw.differs_by_version }
   @at += 3
   @code_comment = @at
   :symbol("/*!")
@@ -210,7 +210,7 @@ fn Scanner.close_code_comment(edit self, start: Size) -> Token {
   // An older server skips `/*!80000 … */` without pairing its quotes, and mustn't end it elsewhere.
   contents = @text.bytes[start..@at + 1]
   if contents is ['0'..='9', ..] and (contents.contains("*/") or contents.contains("/*")) {
-    fail Refusal.unreadable
+    fail Flaw.differs_by_version
   }
 
   @at += 2
@@ -267,7 +267,7 @@ fn Scanner.skip_quotes(edit self, has_escapes: Bool) {
     index += if has_escapes and quoted[index] == '\\' { 2 } else { 1 }
   }
 
-  if index >= quoted.size { fail Refusal.unreadable }
+  if index >= quoted.size { fail Flaw.unclosed_quote }
   @at += index + 1
 }
 
@@ -286,10 +286,10 @@ fn Scanner.read_dollar_string(edit self) -> Token? {
   rest = @text.bytes[@at..]
   tag_end = 1 + try rest[1..].find_where(byte => byte == '$' or not is_word_byte(byte))
   if rest[tag_end] != '$' { return none }
-  if @dialect is :mysql { fail Refusal.unreadable }
+  if @dialect is :mysql { fail Flaw.differs_by_version }
 
   delimiter = rest[..tag_end + 1]
-  size = rest[delimiter.size..].find_bytes(delimiter) else fail Refusal.unreadable
+  size = rest[delimiter.size..].find_bytes(delimiter) else fail Flaw.unclosed_quote
   @at += size + 2 * delimiter.size
   :value
 }

@@ -71,32 +71,41 @@ expect show("a<=-b::c->>d", :postgres) == "a <= - b :: c ->> d"
 expect show("a<@b", :mysql) == "a < @ b"
 
 test "a statement that's cut off is refused" {
-  text = each("'ann", "'ann''", "\"ann", "`ann", "/* ann", "/*/", "$$ann$", "E'ann\\", "a\u{0}")
-  expect split(text, each(Dialect.all)) fails :unreadable
+  dialect = each(Dialect.all)
+  for text in ["'ann", "'ann''", "\"ann", "E'ann\\"] {
+    expect split(text, dialect) fails :unclosed_quote
+  }
+
+  for text in ["/* ann", "/*/"] { expect split(text, dialect) fails :unclosed_comment }
+  expect split("a\u{0}", dialect) fails :stray_character
+  expect split("`ann", :mysql) fails :unclosed_quote
+  expect split("`ann", :postgres) fails :stray_character
+  expect split("$$ann$", :mysql) fails :differs_by_version
+  expect split("$$ann$", :postgres) fails :unclosed_quote
 }
 
 test "a statement with the other dialect's escapes is refused" {
-  expect split(`'o\'hara'`, :postgres) fails :unreadable
-  expect split(`'o\'hara', 'o\'neil'`, :postgres) fails :unreadable
-  expect split("`name` = \"ann\"", :postgres) fails :unreadable
-  expect split(`'c:\', 'ann', 'd:\', 'bo'`, :mysql) fails :unreadable
+  expect split(`'o\'hara'`, :postgres) fails :unclosed_quote
+  expect split(`'o\'hara', 'o\'neil'`, :postgres) fails :stray_character
+  expect split("`name` = \"ann\"", :postgres) fails :stray_character
+  expect split(`'c:\', 'ann', 'd:\', 'bo'`, :mysql) fails :stray_character
 }
 
 test "any text is split or refused, without a panic" (text: Str, dialect: Dialect) {
   _ = split(text, dialect) catch reason {
-    expect reason == :unreadable
+    expect reason is not :empty | :rows_after_copy
     return
   }
 }
 
 // A server that's older than a comment's version skips it, and before 8.1 `$a$` is a name.
 test "a statement whose literals depend on MySQL's version is refused" {
-  text = each(
-    "select /*!99999 it's */ 'ann -- '",
-    "select /*!99999 it's */ 'ann */ -- '",
-    "select $a$, '$a$ ann -- '",
-    "select /*! straight_join",
-  )
-
-  expect split(text, :mysql) fails :unreadable
+  for (text, flaw) in [
+    ("select /*!99999 it's */ 'ann -- '", Flaw.unclosed_comment),
+    ("select /*!99999 it's */ 'ann */ -- '", Flaw.differs_by_version),
+    ("select $a$, '$a$ ann -- '", Flaw.differs_by_version),
+    ("select /*! straight_join", Flaw.unclosed_comment),
+  ] {
+    expect split(text, :mysql) fails flaw
+  }
 }
