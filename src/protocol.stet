@@ -47,8 +47,8 @@ fn parse_query(arguments: [u8], dialect: Dialect) -> Command {
   rows = parse_rows(rows_word) else fail Refusal.bad_rows
   (site, quoted) = next_site(after_rows)
   text = parse_text(quoted) else fail Refusal.bad_text
-  query = Query { shape: shapes.shape_of(text, dialect), site }
-  :query(id, Statement { query, micros, rows })
+  shape = shapes.shape_of(text, dialect) catch _ { fail shapes.explain(text, dialect) }
+  :query(id, Statement { query: Query { shape, site }, micros, rows })
 }
 
 // `rest` has the space after the command's name.

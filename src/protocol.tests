@@ -76,5 +76,6 @@ test "a bad line is told why" {
   }
 
   expect parse("QUERY {"r".repeat(129)} 1 1 \"select 1\"", :postgres) fails :bad_request
-  expect parse(`QUERY r 1 1 "select 'a"`, :postgres) fails :unclosed_quote
+  expect parse(`QUERY r 1 1 "select 'a"`, :postgres) fails shapes.Unreadable(why)
+    and why.flaw == :unclosed_quote
 }

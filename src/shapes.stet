@@ -6,7 +6,7 @@ import server/store
 import ./refusal { Flaw }
 import ./tokens { Dialect, Token }
 
-part proofs/lists
+part unreadable, proofs/lists
 
 // A longer shape loses its middle, so that each one takes little room.
 const max_shape_size = 4_096
@@ -46,7 +46,7 @@ pub proof fn ignores_literals_and_gaps(
 }
 
 fn shape_of_tokens(all: [Token], dialect: Dialect) -> Shape {
-  if has_pasted_rows(all) { fail Flaw.rows_after_copy }
+  if find_copy_before_rows(all) is not none { fail Flaw.rows_after_copy }
 
   var parts = Collapser.of(fold_values(all)).output
   while parts.last() is some(:symbol(";")) { _ = parts.pop() }
@@ -55,14 +55,15 @@ fn shape_of_tokens(all: [Token], dialect: Dialect) -> Shape {
 }
 
 // What follows a `copy … from stdin;` is its rows, whose values have no quotes to mark them.
-fn has_pasted_rows(parts: [Token]) -> Bool {
+// Returns the position of that `;`.
+fn find_copy_before_rows(parts: [Token]) -> Size? {
   var rest = parts
   while rest.find_where(part => part is :symbol(";")) is some(end) and end + 1 < rest.size {
-    if is_copy_from_client(rest[..end]) { return true }
+    if is_copy_from_client(rest[..end]) { return parts.size - rest.size + end }
     rest = rest[end + 1..]
   }
 
-  false
+  none
 }
 
 fn is_copy_from_client(statement: [Token]) -> Bool {

@@ -385,7 +385,10 @@ test "a copy from the client is taken alone, and refused with any rows after it"
       statement = before + command.replace(" ", "{gap.write()} ")
       expect shape_of("{statement};{gap.write()}", dialect) == shape_of(statement, dialect)
       for start in ["1", "hunter2", "'a'", ";", "select 1;", "/**/ -"] {
-        expect shape_of("{statement};{gap.write()}\n{start}{row}", dialect) fails _
+        pasted = "{statement};{gap.write()}\n{start}{row}"
+        expect shape_of(pasted, dialect) fails _
+        expect first_fault(pasted, dialect)
+          == tokens.Fault { flaw: :rows_after_copy, at: statement.size + 1 }
       }
     }
   }
@@ -420,4 +423,78 @@ table piece_text(piece: Piece) -> Str {
 
 test "brackets in any order have a shape, without a panic" (pieces: List<Piece>) {
   expect shape("select " + pieces.map(piece => piece_text(piece)).join(" ")).starts_with("select")
+}
+
+// ## Unreadable statements
+
+// The statement has to be refused, and its first fault is at the `^`.
+fn check_fault(marked: Str, dialect: Dialect, flaw: Flaw) {
+  statement = marked.replace("^", "")
+  expect shape_of(statement, dialect) fails _
+  expect first_fault(statement, dialect) == tokens.Fault { flaw, at: marked.find_or_end('^') }
+}
+
+test "the first fault from the left is named, in either dialect" {
+  for (marked, flaw) in [
+    ("select ^'a \\ /*", Flaw.unclosed_quote),
+    ("select ^E'a''b", Flaw.unclosed_quote),
+    ("select ^\"a\"\"b", Flaw.unclosed_quote),
+    ("select /* a */ ^/* 'b \\", Flaw.unclosed_comment),
+    ("select 'a' ^/* b", Flaw.unclosed_comment),
+    ("select _id ^/* b", Flaw.unclosed_comment),
+    (" ; ^/*", Flaw.unclosed_comment),
+    ("select é^\u{7f} 'a", Flaw.stray_character),
+    ("^\\ copy t from stdin; 1", Flaw.stray_character),
+    ("copy t from stdin;^\n1\t\\N\n\\.", Flaw.rows_after_copy),
+    ("copy t from stdin;^\\.", Flaw.rows_after_copy),
+    ("a; copy t from stdin;^ /* b */ 'c", Flaw.rows_after_copy),
+    ("copy t from stdin;^ a /* b", Flaw.rows_after_copy),
+    ("copy t from stdin; ^/* b", Flaw.unclosed_comment),
+  ] {
+    check_fault(marked, each(Dialect.all), flaw)
+  }
+
+  check_fault("select ^$a$ b $$", :postgres, :unclosed_quote)
+  check_fault("select ^/* a /* b */", :postgres, :unclosed_comment)
+}
+
+test "a comment that MySQL runs may have a fault before the one that stops the reading" {
+  for (marked, flaw) in [
+    ("select ^/*! a", Flaw.unclosed_comment),
+    ("select ^/*! a \\ 'b", Flaw.unclosed_comment),
+    ("select ^/*!80000 a /* b */", Flaw.unclosed_comment),
+    ("^/*! a; copy t from stdin; 1", Flaw.unclosed_comment),
+    ("copy t from stdin;^/*! a", Flaw.rows_after_copy),
+    ("select /*! a ^'b */", Flaw.unclosed_quote),
+    ("select /*! a /* b */ ^\\ */", Flaw.stray_character),
+    ("select /*!80000 a ^\\ /* b */ */", Flaw.stray_character),
+    ("select /*!80000 a ^/* b */ \\ */", Flaw.differs_by_version),
+    ("select /*!80000 `a^*/ /*` */", Flaw.differs_by_version),
+    ("select /*! a ^/*! b */ */", Flaw.differs_by_version),
+    ("select /*! a */ 'b' ^/*M! c", Flaw.differs_by_version),
+    ("select ^$a$ 'b", Flaw.differs_by_version),
+  ] {
+    check_fault(marked, :mysql, flaw)
+  }
+}
+
+const scraps: List<Text> = ["copy t from stdin", ";", " ", "a", "_b", "1", "/*!", "/*!8", "/*M!"]
+  + samples.Trap.all.map(trap => copy trap.text)
+
+fn jumble(picks: [u8]) -> Text { picks.map(pick => scraps[Int(pick) % scraps.size]).join("") }
+
+test "a statement has a fault just if it's refused and isn't empty" (
+  picks: List<u8>,
+  dialect: Dialect,
+) {
+  for count in 0..=min(picks.size, 30) {
+    statement = jumble(picks[..count])
+    has_fault = first_fault(statement, dialect) is not none
+    _ = shape_of(statement, dialect) catch flaw {
+      expect has_fault == (flaw is not :empty)
+      continue
+    }
+
+    expect not has_fault
+  }
 }

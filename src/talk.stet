@@ -10,8 +10,9 @@ import ./collector
 import ./listing
 import ./patterns { database }
 import ./protocol
-import ./refusal { Flaw, Refusal }
+import ./refusal { Refusal }
 import ./requests { Requests }
+import ./shapes { Unreadable }
 import ./tokens { Dialect }
 
 const max_line_size = 1 << 20
@@ -43,7 +44,7 @@ pub fn handle_connection(
         // The client may be speaking another protocol, so its later lines mustn't run as commands.
         Refusal(:unknown) => return connection.send(error_line(:unknown))
         Refusal(reason) => error_line(reason)
-        Flaw(flaw) => "ERR unreadable: {flaw.words}\n"
+        Unreadable(why) => "ERR unreadable: {why.flaw.words}\n"
       }
     }
 

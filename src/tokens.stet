@@ -2,7 +2,7 @@
 // which often quote them.
 import ./refusal { Flaw }
 
-part grammar, proofs/reading, proofs/grammar
+part faults, grammar, proofs/reading, proofs/grammar
 
 // The two disagree about what's a literal, and about where one ends.
 pub type Dialect = postgres | mysql
@@ -88,7 +88,7 @@ pub proof fn drops_literals_and_gaps(text: Str, gap: [Filler], pieces: [Piece], 
 type Scanner {
   text: Str,
   dialect: Dialect,
-  at: Size = 0,
+  at: Size = 0,                // After a failure, where the character or comment at fault begins.
   code_comment: Size? = none,  // Between MySQL's `/*!` and its `*/`, where its contents begin.
 }
 
@@ -175,6 +175,7 @@ fn Scanner.skip_block_comment(edit self) {
     succeeds and @is_at(after)
   }
 
+  start = @at
   var depth = 1
   @at += 2
   while depth > 0 {
@@ -183,7 +184,10 @@ fn Scanner.skip_block_comment(edit self) {
       == after_comment((old self).rest()[2..], @dialect, 1)
 
     match @rest() {
-      [] => fail Flaw.unclosed_comment
+      [] => {
+        @at = start
+        fail Flaw.unclosed_comment
+      }
       ['*', '/', ..] => {
         depth -= 1
         @at += 2
@@ -207,15 +211,20 @@ fn Scanner.open_code_comment(edit self) -> Token {
 // The end has to be one token, or the `/` of `*/*` would open a comment, which a literal could
 // close.
 fn Scanner.close_code_comment(edit self, start: Size) -> Token {
-  // An older server skips `/*!80000 … */` without pairing its quotes, and mustn't end it elsewhere.
-  contents = @text.bytes[start..@at + 1]
-  if contents is ['0'..='9', ..] and (contents.contains("*/") or contents.contains("/*")) {
-    fail Flaw.differs_by_version
-  }
-
+  if find_refused_mark(@text.bytes[start..@at + 1]) is not none { fail Flaw.differs_by_version }
   @at += 2
   @code_comment = none
   :symbol("*/")
+}
+
+// An older server skips `/*!80000 … */` without pairing its quotes, and mustn't end it elsewhere.
+fn find_refused_mark(contents: [u8]) -> Size? {
+  if contents is not ['0'..='9', ..] { return none }
+  for at in 0..contents.size {
+    if contents[at..] is ['*', '/', ..] | ['/', '*', ..] { return at }
+  }
+
+  none
 }
 
 // ## Values

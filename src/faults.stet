@@ -1,0 +1,62 @@
+// Reads a statement that was refused again, to find where its tokens and its fault are.
+part of tokens
+
+pub data Fault { flaw: Flaw, at: Size }
+
+// Where a token is written. A string's span includes the gap after it.
+pub data Span { start: Size, end: Size }
+
+pub type Scan {
+  pub readonly tokens: List<Token> = [],
+  pub readonly spans: List<Span> = [],
+  pub readonly fault: Fault? = none,
+}
+  claim @spans.size == @tokens.size
+
+// Stands for a token that couldn't be read.
+pub const broken: Token = :symbol("")
+
+// Reads as far as `split` does. If that fails in a token, the last token is `broken`.
+pub fn scan(text: Str, dialect: Dialect) -> Scan {
+  claim never panics
+  claim terminates
+
+  var scanner = Scanner { text, dialect }, found = Scan {}
+  loop {
+    decreases text.size - scanner.at
+
+    scanner.skip_gap() catch flaw { return Scan { ..found, fault: scanner.first_fault(flaw) } }
+    if scanner.at == text.size { break }
+
+    start = scanner.at
+    token = scanner.read_token() catch flaw {
+      if flaw is :unclosed_quote { scanner.at = start }  // Before any prefix or doubled quote.
+      found.add(broken, start, start)
+      return Scan { ..found, fault: scanner.first_fault(flaw) }
+    }
+
+    // The scanner may have skipped the gap after a word.
+    found.add(token, start, if token is :word(word) { start + word.size } else { scanner.at })
+  }
+
+  if scanner.code_comment is none { return found }
+  Scan { ..found, fault: scanner.first_fault(:unclosed_comment) }
+}
+
+fn Scan.add(edit self, take token: Token, start: Size, end: Size) {
+  @tokens.push(token)
+  @spans.push(Span { start, end })
+}
+
+// The scanner has stopped at `flaw`. It only judges a `/*! … */` at its end, so one that's still
+// open may have a fault further left.
+fn Scanner.first_fault(self, flaw: Flaw) -> Fault {
+  if @code_comment is some(start) {
+    if not @rest().contains("*/") { return Fault { flaw: :unclosed_comment, at: start - 3 } }
+    if find_refused_mark(@text.bytes[start..@at + 1]) is some(offset) {
+      return Fault { flaw: :differs_by_version, at: start + offset }
+    }
+  }
+
+  Fault { flaw, at: @at }
+}
