@@ -34,7 +34,11 @@
 - A quote opens at its prefix, as in `E'`, and a doubled quote doesn't open another.
 - Anything but a comment after a `copy … from stdin;` is `rows after copy`, even if it's unreadable itself. A comment there that's refused keeps its own reason.
 - In a beginning, a comment is dropped with the blanks after it, and leaves a space if its neighbors would touch. The 60 characters are Unicode code points, counted after values and comments are hidden, and before escaping.
-- A beginning also stops where what's read as words may be values: at the first line break after a `copy … from stdin` that has no `;` yet, and at signs of the other dialect. In Postgres, that's at the first `"`, if the fault is a backtick or a name before the fault has `\"` in it. In MySQL, it's at a `#` comment that follows a token, since `#` is an operator in Postgres.
+- A beginning also stops where a name or a word may really hold values:
+  - at a quoted name that seems wrongly paired, since it has `'` or `\"` in it, or touches the word or number after it
+  - at the first line break after a `copy … from stdin` that has no `;` yet
+  - in Postgres, at the first `"` if the fault is a backtick, since that's a string to MySQL
+  - in MySQL, at a `#` comment straight after a token, since that's an operator to Postgres
 
 **Sites**
 - A site is compared exactly. It isn't a literal, so it's saved and shown.

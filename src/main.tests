@@ -480,11 +480,12 @@ test "lists of .NET's placeholders are one loop, whatever their lengths" {
 test "rows that are pasted after a copy are refused, and aren't in a reply, a file or the log" {
   with_server(() => {
     since = checkpoint()
-    for text in [
-      "copy users (id, password) from stdin;\n1\thunter2\n",
-      "COPY users FROM STDIN WITH (FORMAT csv);\n1,hunter2",
+    for (command, rows) in [
+      ("copy users (id, password) from stdin;", "\n1\thunter2\n"),
+      ("COPY users FROM STDIN WITH (FORMAT csv);", "\n1,hunter2"),
     ] {
-      expect send("app", ran(text, 1).repeat(3)) == "ERR unreadable: rows after copy\n".repeat(3)
+      expect send("app", ran(command + rows, 1).repeat(3))
+        == "ERR unreadable: rows after copy; begins \"{command}\"\n".repeat(3)
     }
 
     expect send("app", "END r\nTOP\n") == "OK 0\nOK 0\n"
@@ -502,7 +503,8 @@ test "MariaDB's comment is refused, and its literal isn't in a reply, a file or 
   with_server_for(:mysql, () => {
     since = checkpoint()
     for text in ["select /*M! 'x*/ hunter2 -- ' */ 1", "select /*M!100100 1 */ 2"] {
-      expect send("app", ran(text, 1).repeat(3)) == "ERR unreadable: differs by version\n".repeat(3)
+      expect send("app", ran(text, 1).repeat(3))
+        == "ERR unreadable: differs by version; begins \"select \"\n".repeat(3)
     }
 
     expect send("app", "END r\nTOP\n") == "OK 0\nOK 0\n"
@@ -530,6 +532,76 @@ test "a loop that runs twice for each row is nested too, if its driver ran in a 
         slowest r ms=3.000 runs=3
 
       """
+  })
+}
+
+// ## Unreadable statements
+
+// `quoted` is the statement as it stands in a report.
+fn check_refusal(quoted: Str, expected: Str) {
+  expect send("app", "QUERY r1 1000 1 {quoted}\n") == "ERR unreadable: {expected}\n"
+}
+
+test "an unreadable statement is told its reason and its beginning" {
+  with_server(() => {
+    check_refusal(`"select * from \"use"`, `unclosed quote; begins "select * from "`)
+    check_refusal(
+      `"SELECT \"users\".\"id\", \"users\".\"email\", \"users\".\"last_seen_at\", \"users\".\"upd"`,
+      `unclosed quote; begins "SELECT \"users\".\"id\", \"users\".\"email\", \"users\".\"last_seen_at\""`,
+    )
+    check_refusal(
+      `"select id\n  FROM users /*"`,
+      `unclosed comment; begins "select id\n  FROM users "`,
+    )
+    check_refusal(
+      "\"select id from `users` order by \\\"na\"",
+      `stray character; begins "select id from "`,
+    )
+    check_refusal(`"\\d users"`, `stray character; begins ""`)
+    check_refusal(
+      `"copy users from stdin; select id from users"`,
+      `rows after copy; begins "copy users from stdin;"`,
+    )
+    for quoted in [`""`, `" ; "`, `"/* a */; -- b"`] { check_refusal(quoted, "empty") }
+    check_refusal(
+      json.quote("select {"é".repeat(70)} \\"),
+      "stray character; begins \"select {"é".repeat(53)}\"",
+    )
+  })
+}
+
+test "MySQL has its own reasons" {
+  with_server_for(:mysql, () => {
+    check_refusal("\"select `id` from `use\"", "unclosed quote; begins \"select `id` from \"")
+    check_refusal(`"select id /*M! */"`, `differs by version; begins "select id "`)
+    check_refusal(`"select id, $$"`, `differs by version; begins "select id, "`)
+  })
+}
+
+test "a refused report leaves its request and its connection as they were" {
+  with_server(() => {
+    cut_off = `select * from "use`
+    each_post =
+      query_at("r2", "post.erb:4", "{find_user}$1") + query_at("r2", "post.erb:4", cut_off)
+    expect send("app", query_at("r2", "post.erb:4", posts, rows: 3) + each_post.repeat(3))
+      == "OK\n" + "OK\nERR unreadable: unclosed quote; begins \"select * from \"\n".repeat(3)
+    expect send("app", "END r2\n") == "OK 1\n"
+    expect headlines() == "#1 loop total_ms=3.000 requests=1 runs=3 driver_rows=3"
+    expect send("app", query_at("r3", "", cut_off, micros: 1))
+      == "ERR bad_site: a site is 1 to 200 visible ASCII characters\n"
+  })
+}
+
+test "a beginning can't break its line or control a terminal, and its escapes aren't counted" {
+  with_server(() => {
+    check_refusal(
+      json.quote("\"\r\nOK\u{1b}\u{7f}\u{9b}\u{2028}\u{202e}\u{10fe80}😀\\a\" \\"),
+      `stray character; begins "\"\r\nOK\u001b\u007f\u009b\u2028\u202e\udbff\ude80😀\\a\" "`,
+    )
+    check_refusal(
+      json.quote("{"\u{85}".repeat(20_000)}'"),
+      "unclosed quote; begins \"{`\u0085`.repeat(60)}\"",
+    )
   })
 }
 

@@ -498,3 +498,89 @@ test "a statement has a fault just if it's refused and isn't empty" (
     expect not has_fault
   }
 }
+
+fn beginning(statement: Str, dialect: Dialect) -> Text {
+  expect shape_of(statement, dialect) fails _
+  explain(statement, dialect).beginning
+}
+
+test "a beginning hides values and comments, and stops at a string" {
+  fault = each("\\", "/* ann", "\"ann")
+  dialect = each(Dialect.all)
+  for (start, expected) in [
+    ("SELECT 1 AS one,\t0xFF, 1.5e-3 FROM T ", "SELECT ? AS one,\t?, ? FROM T "),
+    (
+      "a = -7 and b - +7 = TRUE or c = null or d IS NULL ",
+      "a = ? and b - ? = ? or c = ? or d IS NULL ",
+    ),
+    ("a in (?, :id, -@id, %(id)s) - b ", "a in (?, ?, ?, ?) - b "),
+    ("RELEASE SAVEPOINT sp_1 ", "RELEASE SAVEPOINT ? "),
+    ("RELEASE SAVEPOINT ", "RELEASE SAVEPOINT "),
+    ("/* ann */ select/* bo */a,\n  -- cy\n _b /* di */ c /**/", "select a,\n  _b c "),
+    ("where a = 'ann' and b ", "where a = "),
+    ("where a = N'ann' and b ", "where a = "),
+    ("where a = 'o'hara o'neil' ", "where a = "),
+    ("where a = date '2027-01-07' and b ", "where a = "),
+    ("select {"7".repeat(99)} {"a".repeat(99)}", "select ? {"a".repeat(51)}"),
+    ("copy t from stdin csv\n1,ann\n", "copy t from stdin csv"),
+    ("copy t\nfrom stdin\nann;bo\n", "copy t\nfrom stdin"),
+  ] {
+    expect beginning(start + fault, dialect) == expected
+  }
+
+  expect beginning("select _a /* ann", dialect) == "select _a "
+  expect beginning("select _a \"ann", :mysql) == "select "  // It's the string's character set.
+  expect beginning("select $$ann$$ bo$$ \\", :postgres) == "select "
+  expect beginning("select _binary 0xff, \"ann\" bo \\", :mysql) == "select ?, "
+  expect beginning("select /*!80000 a, `b*/ 'ann'` */", :mysql) == "select /*!? a, "
+}
+
+const plain_words: List<Text> = [
+  "SELECT ", "Größe_2 ", "t.a,", "\n\t", "(*) ", "<= ", "a - b ", ";",
+]
+
+test "with no values or comments, a beginning is the first 60 characters before the fault" (
+  picks: List<u8>,
+  dialect: Dialect,
+) {
+  words = plain_words + [if dialect is :mysql { "`A b` " } else { "\"A b\" " }]
+  start = picks.map(pick => words[Int(pick) % words.size]).join("")
+  for fault in ["\\ a", "'ann", "/* ann", "$$ann"] {
+    expect beginning(start + fault, dialect).char_list()[..] == start.char_list().first_items(60)
+  }
+}
+
+test "wherever a statement is cut off or spoiled, its beginning shows no literal" (
+  clause: samples.Clause,
+  filling: Filling,
+  dialect: Dialect,
+) {
+  statement = samples.write([clause], filling, dialect).first_bytes(200)
+  for size in 0..=statement.size {
+    for ending in ["", "\u{0}", "'hunter2"] {
+      shown = explain(statement.first_bytes(size) + ending, dialect).beginning
+      expect not shown.contains("hun") and not shown.contains("867")
+    }
+  }
+}
+
+test "a beginning stops at a name whose quotes may be paired wrongly" {
+  for (statement, expected) in [
+    (`select "a b", "c""d" from "t where pin = 7 and "id" = 1`, `select "a b", "c""d" from `),
+    (`select * from "t where a = 'ann " bo'`, "select * from "),
+    (`select a, b" from t where pin = 7 and "c"`, "select a, b"),
+  ] {
+    expect beginning(statement, :postgres) == expected
+    expect beginning(statement.replace("\"", "`"), :mysql) == expected.replace("\"", "`")
+  }
+}
+
+test "a beginning stops where the other dialect would have a string" {
+  expect beginning("select a from t where b = \"ann\" order by `c`", :postgres)
+    == "select a from t where b = "
+  expect beginning("select /* \" */ a, `b`", :postgres) == "select "
+  expect beginning(`select a, "ann \" bo"`, :postgres) == "select a, "
+  expect beginning(`select a, 'ann \' bo'`, :postgres) == "select a, "
+  expect beginning(`select a, 'c:\', 'ann'`, :mysql) == "select a, "
+  expect beginning("# web\nselect a #>> '\{b}', 'dear\nann'", :mysql) == "select a "
+}

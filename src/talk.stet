@@ -1,5 +1,6 @@
 // Handles one connection: it reads each line, runs its command, and sends the reply.
 import cores
+import json
 import net
 import tasks
 import server/config
@@ -44,7 +45,7 @@ pub fn handle_connection(
         // The client may be speaking another protocol, so its later lines mustn't run as commands.
         Refusal(:unknown) => return connection.send(error_line(:unknown))
         Refusal(reason) => error_line(reason)
-        Unreadable(why) => "ERR unreadable: {why.flaw.words}\n"
+        Unreadable(why) => unreadable_line(why)
       }
     }
 
@@ -102,6 +103,29 @@ fn run(command: protocol.Command, quiet_for: Duration) -> Text {
 }
 
 fn error_line(reason: Refusal) -> Text { "ERR {reason.name}: {reason.explanation}\n" }
+
+fn unreadable_line(why: Unreadable) -> Text {
+  if why.flaw is :empty { return "ERR unreadable: {why.flaw.words}\n" }
+  "ERR unreadable: {why.flaw.words}; begins {quote_safely(why.beginning)}\n"
+}
+
+// JSON itself only escapes the first 32 of the characters that can control a terminal.
+fn quote_safely(text: Str) -> Text {
+  var quoted = ""
+  for char in json.quote(text).chars {
+    code = Int(char)
+    if not char.is_unsafe_to_print() {
+      quoted.push_char(char)
+    } else if code < 0x10000 {
+      quoted.add("\\u{code.hex(4)}")
+    } else {
+      offset = code - 0x10000  // It's written as a surrogate pair.
+      quoted.add("\\u{(0xd800 + offset / 0x400).hex(4)}\\u{(0xdc00 + offset % 0x400).hex(4)}")
+    }
+  }
+
+  quoted
+}
 
 pub fn send_goodbye(socket: net.Conn, reason: listener.EndReason) {
   if reason is :full { _ = Net.write(socket, error_line(:full)) }

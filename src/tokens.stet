@@ -25,7 +25,7 @@ pub spec fn mark_of(token: Token) -> Mark {
   }
 }
 
-const blank = ascii_set_where(c => c is ' ' | '\t'..='\r')
+pub const blank = ascii_set_where(c => c is ' ' | '\t'..='\r')
 const digits = ascii_set("0123456789_")
 const hex_digits = ascii_set("0123456789abcdefABCDEF_")
 
@@ -333,7 +333,7 @@ fn Scanner.read_placeholder(edit self) -> Token {
 
 // ## Names and symbols
 
-fn is_word_byte(byte: u8) -> Bool {
+pub fn is_word_byte(byte: u8) -> Bool {
   byte is 'a'..='z' | 'A'..='Z' | '0'..='9' | '_' | '$' | 128..=255
 }
 
