@@ -43,7 +43,7 @@ pub fn exchange(port: net.Port, commands: [Text]) -> List<Text> {
   for batch in commands.chunks(500) {
     connection.send(batch.join("\n") + "\n")
     for command in batch {
-      reply = connection.read_line(100).utf8_lossy()
+      reply = connection.read_line(1_000).utf8_lossy()
       more = if command.starts_with("TOP") or command.starts_with("SITES") {
         reply[3..].to_int() else panic("bad listing")
       } else {

@@ -10,6 +10,7 @@ fn main() {
   port = settings.port("PORT") else panic("PORT isn't set")
   server = start(program, port)
   timed("longest statements", () => longest_statements(port))
+  timed("longest refusals", () => longest_refusals(port))
   timed("longest loop", () => longest_loop(port))
   timed("most shapes", () => most_shapes(port))
   timed("most patterns", () => most_patterns(port))
@@ -48,6 +49,26 @@ fn longest_statements(port: net.Port) {
   check_count(replies, "  query   savepoint ?; savepoint ?;", 1)
   check_count(replies, "  query   insert into t values (?)", 1)
   check_count(replies, "#", 10)  // The signed number and the string share a shape.
+}
+
+// A refused statement is read three times, and these have about as many tokens as a line can.
+fn longest_refusals(port: net.Port) {
+  cases: List<(Text, Text)> = [
+    ("{"a,".repeat(524_000)}'", "unclosed quote; begins \"{"a,".repeat(30)}\""),
+    ("{"-+".repeat(524_000)}1 /*", "unclosed comment; begins \"? \""),
+    ("{"-+".repeat(524_000)}\\", "stray character; begins \"{"-+".repeat(30)}\""),
+    ("{"/**/".repeat(262_000)}a`", "stray character; begins \"a\""),
+    ("{";".repeat(1_048_000)}copy t from stdin;1", "rows after copy; begins \"{";".repeat(60)}\""),
+    (";".repeat(1_048_000), "empty"),
+    ("{"\u{10fe80}".repeat(262_000)}'", "unclosed quote; begins \"{`\udbff\ude80`.repeat(60)}\""),
+  ]
+
+  started = Clock.monotonic()
+  for (text, expected) in cases {
+    check_count(exchange(port, [query("long", 1, text)]), "ERR unreadable: {expected}", 1)
+  }
+
+  if Clock.monotonic() - started > 40s { panic("the longest refusals took too long") }
 }
 
 fn longest_loop(port: net.Port) {
