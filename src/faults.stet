@@ -13,6 +13,16 @@ pub type Scan {
 }
   claim @spans.size == @tokens.size
 
+// They're in order, before `end`, and split no character.
+pub spec fn lie_in(spans: [Span], text: Str, end: Int) -> Bool {
+  (every span in spans {
+    span.start <= span.end <= end and text.is_boundary(span.start) and text.is_boundary(span.end)
+  })
+    and every j in 0..spans.size {
+      every i in 0..j { spans[i].end <= spans[j].start }
+    }
+}
+
 // Stands for a token that couldn't be read.
 pub const broken: Token = :symbol("")
 
@@ -20,9 +30,12 @@ pub const broken: Token = :symbol("")
 pub fn scan(text: Str, dialect: Dialect) -> Scan {
   claim never panics
   claim terminates
+  claim lie_in(result.spans, text, text.size)
 
   var scanner = Scanner { text, dialect }, found = Scan {}
   loop {
+    invariant scanner.text == text and scanner.is_between_chars() and scanner.is_past_opening()
+    invariant lie_in(found.spans, text, scanner.at)
     decreases text.size - scanner.at
 
     scanner.skip_gap() catch flaw { return Scan { ..found, fault: scanner.first_fault(flaw) } }
@@ -51,6 +64,9 @@ fn Scan.add(edit self, take token: Token, start: Size, end: Size) {
 // The scanner has stopped at `flaw`. It only judges a `/*! … */` at its end, so one that's still
 // open may have a fault further left.
 fn Scanner.first_fault(self, flaw: Flaw) -> Fault {
+  proved require @is_between_chars() and @is_past_opening()
+  claim never panics
+
   if @code_comment is some(start) {
     if not @rest().contains("*/") { return Fault { flaw: :unclosed_comment, at: start - 3 } }
     if find_refused_mark(@text.bytes[start..@at + 1]) is some(offset) {

@@ -102,17 +102,36 @@ fn run(command: protocol.Command, quiet_for: Duration) -> Text {
   }
 }
 
-fn error_line(reason: Refusal) -> Text { "ERR {reason.name}: {reason.explanation}\n" }
+// A client reads one line for each refusal, so a second would be taken for its next reply.
+spec fn is_one_line(reply: [u8]) -> Bool {
+  reply is [.., '\n'] and has_no_controls(reply[..reply.size - 1])
+}
+
+spec fn has_no_controls(text: [u8]) -> Bool {
+  every byte in text { byte >= ' ' and byte != 127 }
+}
+
+fn error_line(reason: Refusal) -> Text {
+  claim is_one_line(result.bytes)
+
+  "ERR {reason.name}: {reason.explanation}\n"
+}
 
 fn unreadable_line(why: Unreadable) -> Text {
+  claim is_one_line(result.bytes)
+
   if why.flaw is :empty { return "ERR unreadable: {why.flaw.words}\n" }
   "ERR unreadable: {why.flaw.words}; begins {quote_safely(why.beginning)}\n"
 }
 
 // JSON itself only escapes the first 32 of the characters that can control a terminal.
 fn quote_safely(text: Str) -> Text {
+  claim has_no_controls(result.bytes)
+
   var quoted = ""
   for char in json.quote(text).chars {
+    invariant has_no_controls(quoted.bytes)
+
     code = Int(char)
     if not char.is_unsafe_to_print() {
       quoted.push_char(char)

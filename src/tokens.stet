@@ -102,13 +102,22 @@ spec fn Scanner.has_moved(self, earlier: Scanner, least: Int) -> Bool {
     and @is_between_chars()
 }
 
+spec fn Scanner.has_passed(self, place: Int) -> Bool { place <= @at and @text.is_boundary(place) }
+
+// Any `/*!` that's open is behind it.
+spec fn Scanner.is_past_opening(self) -> Bool {
+  if @code_comment is some(start) { 3 <= start <= @at }
+}
+
 fn Scanner.rest(self) -> [u8] { @text.bytes[@at..] }
 
 fn Scanner.read_token(edit self) -> Token {
-  proved require @is_between_chars() and @at < @text.size and (@code_comment else 0) <= @at
+  proved require @is_between_chars() and @at < @text.size and @is_past_opening()
   claim never panics
   claim terminates
-  claim if succeeds { @has_moved(old self, 1) and (@code_comment else 0) <= @at }
+  claim @has_moved(old self, if succeeds { 1 } else { 0 }) and @is_past_opening()
+  claim if fails { @code_comment == old @code_comment }
+  claim if succeeds and result is :word(word) { @has_passed(old @at + word.size) }
   claim if old @code_comment is none and first_step((old self).rest(), @dialect) is some(step) {
     succeeds and @took(result, step) and @code_comment is none
   }
@@ -139,7 +148,7 @@ fn Scanner.skip_gap(edit self) {
   proved require @is_between_chars()
   claim never panics
   claim terminates
-  claim if succeeds { @has_moved(old self, 0) }
+  claim @has_moved(old self, 0)
   claim if after_gap((old self).rest(), @dialect) is some(after) { succeeds and @is_at(after) }
 
   loop {
@@ -170,7 +179,7 @@ fn Scanner.skip_block_comment(edit self) {
   proved require @is_between_chars() and @rest().starts_with("/*")
   claim never panics
   claim terminates
-  claim if succeeds { @has_moved(old self, 1) }
+  claim @has_moved(old self, if succeeds { 1 } else { 0 })
   claim if after_comment((old self).rest()[2..], @dialect, 1) is some(after) {
     succeeds and @is_at(after)
   }
@@ -234,7 +243,8 @@ fn Scanner.read_string(edit self, has_escapes: Bool) -> Token {
   proved require @is_between_chars() and @is_at_string()
   claim never panics
   claim terminates
-  claim if succeeds { @has_moved(old self, 1) }
+  claim @has_moved(old self, if succeeds { 1 } else { 0 })
+  claim if succeeds { result is :value }
   claim if value_step(after_strings((old self).rest(), @dialect, has_escapes)) is some(step) {
     succeeds and @took(result, step)
   }
@@ -261,7 +271,7 @@ fn Scanner.skip_quotes(edit self, has_escapes: Bool) {
   proved require @is_between_chars() and @at < @text.size and @rest()[0] < 128
   claim never panics
   claim terminates
-  claim if succeeds { @has_moved(old self, 1) }
+  claim @has_moved(old self, if succeeds { 1 } else { 0 })
   claim if after_quote((old self).rest()[1..], (old self).rest()[0], has_escapes) is some(after) {
     succeeds and @is_at(after)
   }
@@ -284,6 +294,7 @@ fn Scanner.skip_quotes(edit self, has_escapes: Bool) {
 // that opening is a string or a name, depending on the version, so it's refused.
 fn Scanner.read_dollar_string(edit self) -> Token? {
   proved require @is_between_chars() and @rest() is ['$', ..]
+  claim if fails { self == old self }
   claim if succeeds {
     if result is none { self == old self } else { @has_moved(old self, 1) }
   }
@@ -342,7 +353,8 @@ fn Scanner.read_word(edit self) -> Token {
   proved require @is_between_chars() and @at < @text.size and is_word_byte(@rest()[0])
   claim never panics
   claim terminates
-  claim if succeeds { @has_moved(old self, 1) }
+  claim @has_moved(old self, if succeeds { 1 } else { 0 })
+  claim if succeeds and result is :word(word) { @has_passed(old @at + word.size) }
   claim if word_step((old self).rest(), @dialect) is some(step) { succeeds and @took(result, step) }
 
   start = @at
@@ -366,7 +378,7 @@ fn Scanner.read_quoted_name(edit self) -> Token {
   proved require @is_between_chars() and @at < @text.size and @rest()[0] < 128
   claim never panics
   claim terminates
-  claim if succeeds { @has_moved(old self, 1) }
+  claim @has_moved(old self, if succeeds { 1 } else { 0 })
   claim if name_step((old self).rest()) is some(step) { succeeds and @took(result, step) }
 
   start = @at

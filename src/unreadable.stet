@@ -6,6 +6,7 @@ const max_beginning_chars = 60
 
 // As with a Shape, only this module can make one.
 pub type Unreadable { pub readonly flaw: Flaw, pub readonly beginning: Text }
+  claim @beginning.char_count() <= 60
 
 // For a statement that `shape_of` refuses.
 pub fn explain(statement: Str, dialect: Dialect) -> Unreadable {
