@@ -50,7 +50,25 @@ A request identifier is 1 to 128 visible ASCII characters, and no two running re
 
 A site says where the application ran the statement, as in `at=post.erb:4`. It's 1 to 200 visible ASCII characters, compared exactly, and readers see it too.
 
-A refusal is `ERR name: explanation`, and src/refusal.stet lists them. A line that isn't a command also closes the connection.
+A refusal is `ERR name: explanation`, on one line, and src/refusal.stet lists them. A line that isn't a command also closes the connection.
+
+## Unreadable statements
+A report whose statement can't be read changes nothing, and is told why and how the statement begins:
+
+    ERR unreadable: unclosed quote; begins "select * from "
+
+| Reason | |
+|-|-|
+| `empty` | It has only blanks, comments and `;`. This reply ends after the reason. |
+| `unclosed quote` | A string or a quoted name isn't closed. The fault is where it opens. |
+| `unclosed comment` | The same, for a comment. |
+| `stray character` | Outside quotes and comments, it has a backslash, an ASCII control character that isn't a blank, or in Postgres a backtick. |
+| `differs by version` | In MySQL, it has `$$`, `$a$`, `/*M!`, or a comment mark that's refused inside a `/*! … */`. |
+| `rows after copy` | Something follows a `copy … from stdin;`. The fault is just after the `;`. |
+
+Of several faults, the first from the left is named. The beginning is a JSON string that's safe to print on a terminal. It has at most 60 characters, with their capitals and spacing, and nothing from the fault on.
+
+Since you may log it, values are shown as `?` and comments are dropped. It stops at the first string, because in an unreadable statement the words after one may be the inside of another. So `SELECT 1 FROM t WHERE a = 'x' AND b = 'y` begins `"SELECT ? FROM t WHERE a = "`. NOTES.md has the few other places where it stops. Names are shown, as in a shape, so a Postgres server may show a MySQL statement's `"ann"`.
 
 ## Reading the ranking
 A pattern takes at least three runs of one query in one request. A query is a shape at one site, and having no site counts as one more site. Each `query`, `driver` and `outer` line is followed by an `at` line, if it has a site. A `?` stands for one or more values.
@@ -90,6 +108,10 @@ Each proof is about the functions named here. The code that passes values from o
 - Proved: parsing any line ends, and never panics. How long it takes is only tested.
 - The compiler ensures that only src/shapes.stet makes a shape, which is the only form in which a statement is kept.
 - Only tested: the forms that the grammar leaves out, statements that are cut off, signs, `null`, `true`, casts, arrays, named placeholders, savepoint names, other lists and rows, refusing the rows after a `copy`, and that different statements get different shapes. The tests draw statements in both dialects, and search the replies, the files and the log for their literals.
+
+**Refusals** (src/faults.stet, src/unreadable.stet, src/talk.stet)
+- Proved: the text of a refusal is exactly one line, whatever the statement holds, and a beginning has at most 60 characters.
+- Only tested: which reason is named, what a beginning shows, that it has no literal and nothing from the fault on, and that it's valid JSON with no characters beyond ASCII that control a terminal.
 
 **Requests** (src/requests.stet)
 - Proved: a statement is added to its own request, and leaves every other as it was. An identifier that's used again, after `END` or the quiet time, starts with nothing.

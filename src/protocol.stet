@@ -1,5 +1,5 @@
-// Parses a line into a command. A statement's text goes no further than this, only its shape does.
-// README.md lists the commands.
+// Parses a line into a command. A statement's text goes no further than this, only its shape does,
+// or if it has none, its beginning without any values. README.md lists the commands.
 import json
 import ./queries { Query, Site }
 import ./refusal { Refusal }

@@ -1,5 +1,5 @@
 // Why a command was refused. The client gets the name and the explanation, which are fixed, so a
-// refusal can't repeat a literal value. The one other refusal is in src/unreadable.stet.
+// refusal can't repeat a literal value. There's also `unreadable`, which gives a Flaw.
 pub table Refusal | explanation: Str {
   unknown         | "there's no such command"
   too_long        | "a line may have 1 MiB"

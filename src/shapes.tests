@@ -517,6 +517,7 @@ test "a beginning hides values and comments, and stops at a string" {
     ("RELEASE SAVEPOINT sp_1 ", "RELEASE SAVEPOINT ? "),
     ("RELEASE SAVEPOINT ", "RELEASE SAVEPOINT "),
     ("/* ann */ select/* bo */a,\n  -- cy\n _b /* di */ c /**/", "select a,\n  _b c "),
+    ("SELECT 1 FROM t WHERE a = 'x' AND b = ", "SELECT ? FROM t WHERE a = "),
     ("where a = 'ann' and b ", "where a = "),
     ("where a = N'ann' and b ", "where a = "),
     ("where a = 'o'hara o'neil' ", "where a = "),
