@@ -34,6 +34,7 @@ pub fn scan(text: Str, dialect: Dialect) -> Scan {
 
   var scanner = Scanner { text, dialect }, found = Scan {}
   loop {
+    // Wherever the scanner stops, `first_fault` can look at the text around it.
     invariant scanner.text == text and scanner.is_between_chars() and scanner.is_past_opening()
     invariant lie_in(found.spans, text, scanner.at)
     decreases text.size - scanner.at

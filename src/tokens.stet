@@ -250,7 +250,6 @@ fn Scanner.read_string(edit self, has_escapes: Bool) -> Token {
   }
 
   while @is_at_string() {
-    invariant @has_moved(old self, 0)
     invariant if after_strings((old self).rest(), @dialect, has_escapes) is some(after) {
       after_strings(@rest(), @dialect, has_escapes) == after
     }
