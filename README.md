@@ -100,40 +100,41 @@ The totals add up the patterns that `TOP at=post.erb:4` lists. `query` is the sh
 After a fix, send `CLEAR at=post.erb:4`. Patterns that have the site only as their driver's or outer's stay, and so do open requests. The site is listed again, counted from nothing, if a request that ends later has a pattern there.
 
 ## What's proved, and what's tested
-Each proof is about the functions named here. The code that passes values from one to the next is only tested.
+Each proof is about one step of the work, in the files named here. The code that passes values from one step to the next is only tested.
 
 **Literals and shapes** (src/tokens.stet, src/shapes.stet)
-- Proved: two statements that differ only in their strings, numbers, `?` or `$1` placeholders, blanks and comments get the same shape, or are both refused, so a shape tells nothing of those. That's for both dialects, and for statements written as src/grammar.stet says. Its first lines list the rarer forms that it leaves out, such as nested comments.
-- Proved, of the step that shortens lists: a bracketed list of one or more plain values comes out the same at any length, and so do an insert's rows of one value, outside any brackets.
+- Proved, in both dialects: two statements that differ only in their strings, numbers, `?` or `$1` placeholders, blanks and comments get the same shape, or are both refused. So a shape tells nothing of those. The proof leaves out some rarer forms, such as nested comments, which are listed at the top of src/grammar.stet.
+- Proved: a bracketed list of one or more plain values is shortened to the same thing at any length. So are the rows of an insert, if each has one value and they aren't inside other brackets.
 - Proved: parsing any line ends, and never panics. How long it takes is only tested.
-- The compiler ensures that only src/shapes.stet makes a shape, which is the only form in which a statement is kept.
-- Only tested: the forms that the grammar leaves out, statements that are cut off, signs, `null`, `true`, casts, arrays, named placeholders, savepoint names, other lists and rows, refusing the rows after a `copy`, and that different statements get different shapes. The tests draw statements in both dialects, and search the replies, the files and the log for their literals.
+- A statement is only kept as its shape, and the compiler ensures that only the module src/shapes.stet makes one.
+- Only tested: the rarer forms, statements that are cut off, signs, `null`, `true`, casts, arrays, named placeholders, savepoint names, other lists and rows, refusing the rows after a `copy`, and that different statements get different shapes. The tests make random statements in both dialects, and search the replies, the files and the log for their literals.
 
 **Refusals** (src/faults.stet, src/unreadable.stet, src/talk.stet)
-- Proved: the text of a refusal is exactly one line, whatever the statement holds, and a beginning has at most 60 characters.
-- Only tested: which reason is named, what a beginning shows, that it has no literal and nothing from the fault on, and that it's valid JSON with no characters beyond ASCII that control a terminal.
+- Proved: a refusal is exactly one line, with no ASCII control character in it, whatever the statement holds. A beginning has at most 60 characters before it's escaped.
+- Only tested: which reason is named, what a beginning shows, and that it has no literal and nothing from the fault on. That it's valid JSON, and that Unicode's other control characters are escaped, is only tested too.
 
-**Requests** (src/requests.stet)
-- Proved: a statement is added to its own request, and leaves every other as it was. An identifier that's used again, after `END` or the quiet time, starts with nothing.
-- Proved: ending a request hands over just its statements, and forgets them. A sweep hands over every quiet request once, and leaves the others as they were. None of this can panic.
+**Requests** (src/requests.stet, src/trace.stet)
+- Proved: a statement that's accepted is added to its own request, and no other request changes. An identifier that's used again, after `END` or the quiet time, starts with nothing.
+- Proved: ending a request passes on just its own statements to be examined, and forgets them. The search for quiet requests ends each of them once, and leaves the others as they were. None of this can panic.
 - Only tested: working out the quiet time from the clock and the option, and saving open requests at a shutdown or when memory is short.
 
-**Findings** (`find_all`, for one request that has ended)
-- Proved: each finding has at least three runs, all of which that request made of that shape at that site. No run is in two findings, and at most two of a query's runs are in none. No two findings are of the same pattern.
-- Proved: a driver has another shape or another site, and ran in that request before every one of the finding's runs. Between one of its results and the next, a loop's runs fit the rows of that result or of the last few, as the table above says. A repeat's driver had a result with at least a row for each run.
-- Proved: if a query ran once and returned three rows or more, and another ran just that many times, all afterward, then they're reported as one loop, with a driver that returned that many rows.
+**Findings** (src/findings.stet, src/loops.stet). A finding is a loop or a repeat in one request.
+- Proved: each finding has at least three runs of one query, all made by that request. No run is in two findings, and at most two of a query's runs are in none. A request has at most one finding for each pattern.
+- Proved: a driver is a different query, which ran in that request before all of the finding's runs. A repeat's driver had a result with at least a row for each run.
+- Proved: a loop's runs fit its driver's rows, as "Reading the ranking" says. The runs between one result and the next are compared with the rows of that result, or of the last few together.
+- Proved: if a query ran once and returned three rows or more, and another then ran just that many times in all, those runs are reported as one loop, with that number as its `driver_rows`. The driver that's named may be another query whose rows fit.
 - Proved: a nested loop's driver did run in a loop, which the `outer` query drove.
-- Proved, for equal and close counts alike: a loop is only left without an `outer` if all of its runs fit rows that came from no loop. So it's nested if the driver's latest result before one of its runs had rows, and was in a loop that's reported.
-- Only tested: finding the other loops, choosing among drivers that fit, choosing how many of a driver's last few results a loop ran over, which outer loop is named, and the exact `driver_rows` of other loops. The driver is an inference from counts, and can be wrong when counts match by chance.
+- Proved, for equal and close counts alike: a loop is nested if its driver's latest result before any of its runs had rows, and came from a loop that's reported. An outer loop of two rounds is too short to be reported.
+- Only tested: finding any other loop, choosing among drivers and outer loops that fit, and which results count toward another loop's `driver_rows`. Some loops are listed as repeats or blamed on the wrong query, and REVIEWS.md has the known cases. The driver is inferred from counts, so it can also be wrong when counts match by chance.
 - That examining a request ends, and doesn't panic, is only tested too.
 
 **Saved patterns** (src/patterns.stet, src/sites.stet, src/collector.stet, src/talk.stet). These proofs take the store's word for what its tables and indexes do.
 - Proved: recording a finding adds exactly its time, runs and rows to one pattern, and keeps the slowest request. A new pattern has the finding's sites. No other pattern changes, except that when 10,000 are kept, a new one replaces one with the lowest standing (NOTES.md). That this keeps the costly ones, also after a site is cleared, is only tested.
-- Proved of every change, and checked as it's saved: no pattern is lost, and no pattern's time, runs or requests go down, unless the change leaves the table empty or full. So it says nothing once 10,000 are kept. The one other exception is that a pattern may go if every pattern at its site does.
-- Proved: every page of the ranking is saved patterns, costliest first, and the first page leaves out none that cost more than one that it lists. With a site, the same holds of that site's patterns, and no others are listed.
-- Proved: each site that `SITES` ranks has saved patterns, and its time, runs and number of patterns are exactly those of the patterns at that site. A page has each site at most once, costliest first, and the first page leaves out none that cost more than one that it lists.
+- Proved, and checked at each save: no pattern's time, runs or requests go down, and a pattern is only removed along with all the others at its site. This leaves out any change that ends with no patterns, or with the full 10,000.
+- Proved: `TOP` lists only saved patterns, and with a site, only those at that site. `SITES` lists only sites that have saved patterns, each at most once on a page. A site's time, runs and number of patterns are exactly those of its patterns.
+- Proved, of both rankings: each page is in order, costliest first, and the first page leaves out nothing that cost more than an entry on it.
 - Proved: clearing a site removes all of its patterns, returns their number, and leaves every other pattern exactly as it was.
-- Proved: patterns are only confirmed to `END`, and `CLEAR`, with or without a site, only succeeds, after the store has said that the change is saved. Collecting a request makes at most one change.
-- Only tested: that each finding is recorded, that different patterns get different keys (so that a run never goes to another site's pattern), that the pages list each pattern and site once, a site's `query` and `driver`, the order of ties, the text of the listings, opening data from before there were sites, and surviving crashes and disk faults.
+- Proved: `CLEAR`, with or without a site, only succeeds after the store has said that a change is saved. The step that saves a request's patterns makes at most one change, and only says that it saved any after the store has said so. That each change holds the right thing, and that `END` replies with that step's answer, is only tested.
+- Only tested: that each finding is recorded, that a run never goes to another pattern or site, that the pages together list each pattern and site once, a site's `query` and `driver`, the order of ties, the text of the listings, opening data from before there were sites, and surviving crashes and disk faults.
 
 The largest inputs, and a full memory, are tested on the built server. NOTES.md has the limits.
