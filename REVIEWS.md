@@ -52,3 +52,41 @@ The owner has already settled these, and they behave as documented. `copy users 
 - Lines of up to 1 MiB built to be slow (each under 1 s), requests of 100,000 statements (6 s at worst), and paging through a full table of 10,000 sites.
 
 A full disk and a full memory weren't tried.
+
+## 2027-01-07, second review, of commit 45937c0
+This looked where the first didn't. Everything was seen on the built server, and three more bugs were found. The code hasn't changed, so the three above are still open.
+
+### Bugs, worst first
+**1. If two inner loops share a lookup, one is blamed for the other's runs, or neither is named.** For each post, a page shows an avatar for each comment and then for each like, from one partial. POSTS and COMMENTS are as above, LIKES(n) is `select * from likes where post_id = 7` at `post.erb:9`, and USER is at `avatar.erb:1`. Each input is one request, followed by `END` and `TOP at=avatar.erb:1`.
+- Input: POSTS(10), and then ten times over: COMMENTS(2), USER, USER, LIKES(2), USER, USER.
+- Right: two `nested` patterns, one for each driver, with `runs=20 driver_rows=20`. USER runs exactly once for each row of each, so rule 4 says that both are named. They are, with 5 comments and 3 likes for each post.
+- Got, in both dialects: only `#1 nested total_ms=38.000 requests=1 runs=38 driver_rows=20`, driven by LIKES. COMMENTS isn't named.
+- With three posts, of which the last has one like, it's `#1 repeat total_ms=11.000 requests=1 runs=11` with no driver, though COMMENTS drove over half of the runs.
+- In 1,000 random requests of ten posts, with 0 to 4 comments and likes each, 19 gave each driver its own runs, and 61 left a driver out altogether.
+
+**2. When memory is short, a long report resets its connection instead of being refused.**
+- Input: start an empty server with `STET_MEMORY=64M`. On one connection, send POSTS(3), then `insert into t values (1,2,3,4),(1,2,3,4),…` with 100,000 rows (a line of 1,000,037 bytes), then USER three times, and `END`.
+- Right: `OK` or `ERR full` for the insert, and then the loop is saved. The line is within the limit, NOTES.md says that reports are refused when memory is short, and README.md only closes a connection for a line that isn't a command.
+- Got: one `OK`, and then a reset with no reply. The later lines weren't run, so the loop was lost. The log has `task stopped: Memory`. The server and its other clients went on.
+- It happens under larger limits too. With 128M full of open requests, an insert of 100 KB gets `ERR full`, and one of 300 KB gets the reset. With 512M full, the one of 1 MB does. On an empty server with 128M, six clients that kept sending it were reset 109 times out of 110.
+
+**3. A placeholder's name stays in the shape after Postgres's `?` operator,** which tests for a key in `jsonb`.
+- Input: POSTS(3), then `select * from users where prefs ? :k1`, the same with `:k2` and with `:k3`, and `END`. It's the same with `%(k1)s` or `@k1`.
+- Right: `OK 1`, a loop, as with `prefs -> :k1` or `prefs ? $1`. Rule 2 says that placeholder names make no difference, and NOTES.md takes these for values after a symbol.
+- Got: `OK 0`. Each has its own shape, such as `select * from users where prefs ? : k1`.
+
+### For the owner to decide
+- **A full memory can drop thousands of small requests whose reports all got `OK`.** NOTES.md allows a drop if one request's patterns need more memory than is left, but each of these needs only about 10 KB. With `STET_MEMORY=128M`, I opened requests until `ERR full`. Each had a driver of 3.4 KB with 3 rows, three runs each of three shapes of its own, and three slow `commit`s to count it by. A shutdown saved 13,110 of 16,664, and exited with 0. The quiet time lost about as many, and only the log says so. With an `END` after each, all were saved under the same limit.
+- **Saved patterns alone can fill the memory, and then every report is refused until a `CLEAR`,** even after a restart. With 64M and shapes of 3.4 KB, that came at 4,725 patterns, so the cheapest were never replaced.
+- **A second loop that skips a row can vanish into the first.** POSTS(10), USER 10 times, LIKES(11), USER 10 times, is one loop of 20 runs driven by POSTS. With LIKES(10), both are named. It follows "the driver that explains more runs wins".
+- **A byte order mark before a `copy` lets its rows through.** `"\ufeffcopy users from stdin;\nann\thunter2"`, run three times, is saved and shown with `ann hunter2`. Postgres wouldn't run it, but an application that read it from a file could still report it.
+- **Some drivers' placeholders aren't values.** psycopg's `in (%b, %b)` has a shape for each length, so a loop of those is missed. In MySQL, `_binary %s` and `_binary ?` stay in the shape, though `_binary 'a'` doesn't.
+
+### Tried, with no bug found
+- Failing writes, made with a limit on file size, and the data folder removed while in use. `END` got `ERR not_saved`. Once the limit was lifted, saving went on, and the totals matched the confirmed requests after a restart. A real full disk wasn't tried.
+- A full memory, with long reports arriving while requests were ended or went quiet. The server stayed up, and saved every request whose patterns it already had. `TOP 100`, `SITES` and `CLEAR at=` worked while it was full.
+- 21,000 different patterns against a plain count, with sites cleared and the server killed between rounds. Each total kept NOTES.md's bound, the pages listed each pattern once, and `SITES` added up.
+- A shutdown with 200,000 open requests (10 s, all saved), and 900 connections ending 450 requests at once (each counted once).
+- The largest requests with other row counts (13 s at worst). Five at once didn't hold up another client.
+- 1,000 random requests with up to eight loops of one lookup, one after another. All named the true drivers.
+- About 190 more statements, with odd placeholders, rows, dollar quotes, escapes and forms of `copy`, and a data folder with other files in it.
