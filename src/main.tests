@@ -945,3 +945,75 @@ test "a pattern that was saved before there were sites opens, has none, and goes
     expect headlines() == "#1 loop total_ms=2.500 requests=2 runs=6 driver_rows=6"
   })
 }
+
+// ## Loops whose driver runs again
+
+// A statement at its site, and the rows that it returned.
+type Lookup = user | posts(Int) | comments(Int) | likes(Int) | replies(Int) | tags(Int)
+
+const likes = "select * from likes where post_id = 7"
+const replies_to = "select * from comments where parent_id = 7"
+
+fn Lookup.report(self) -> Text {
+  match self {
+    :user => query_at("r", "avatar.erb:1", user)
+    :posts(rows) => query_at("r", "posts.rb:9", posts, rows)
+    :comments(rows) => query_at("r", "post.erb:7", comments, rows)
+    :likes(rows) => query_at("r", "post.erb:9", likes, rows)
+    :replies(rows) => query_at("r", "comment.rb:5", replies_to, rows)
+    :tags(rows) => query_at("r", "tags.rb:1", tags, rows)
+  }
+}
+
+fn users(count: Int) -> List<Lookup> { List.filled(count, Lookup.user) }
+fn times(count: Int, lookups: List<Lookup>) -> List<Lookup> { List.filled(count, lookups).join([]) }
+
+// Sends and ends a request. Returns a line for each pattern of its users, which has the totals and
+// then the sites of any driver and outer query.
+fn user_patterns(request: List<Lookup>) -> List<Text> {
+  expect finish("r", request.map(lookup => lookup.report()).join("")).starts_with("OK ")
+  send("reader", "TOP at=avatar.erb:1\n").split('#').list()[1..].map(entry => {
+    lines = entry.lines()
+    sites = lines.filter_map(line => line.strip_prefix("  at      "))
+    ([lines[0].cut(' ').1 else ""] + sites[1..]).join(" ")
+  })
+}
+
+test "a lookup for each row of a tree walk is a loop, and the walk is a repeat" {
+  with_server_for(each(Dialect.all), () => {
+    before: List<Lookup> = if each(false, true) { [:tags(50)] } else { [] }
+    thread = [Lookup.user, :replies(3)] + times(3, [:user, :replies(0)])
+    expect user_patterns(before + [:replies(3)] + times(3, thread))
+      == ["loop total_ms=12.000 requests=1 runs=12 driver_rows=12 comment.rb:5"]
+    expect send("reader", "TOP at=comment.rb:5\n").contains("#1 repeat total_ms=13.000 ")
+    expect send("reader", "SITES 1 1\n") == """
+      OK 4
+      #2 avatar.erb:1 total_ms=12.000 runs=12 patterns=1
+        query   select * from users where id = ?
+        driver  select * from comments where parent_id = ?
+        at      comment.rb:5
+
+      """
+  })
+}
+
+test "a nested loop is found when its rounds overlap" {
+  with_server_for(each(Dialect.all), () => {
+    expect user_patterns([:posts(3), :comments(4), :comments(4), :user, :comments(4)] + users(11))
+      == ["nested total_ms=12.000 requests=1 runs=12 driver_rows=12 post.erb:7 posts.rb:9"]
+  })
+}
+
+test "runs that get ahead of the rows are a repeat, even if the totals match" {
+  with_server_for(each(Dialect.all), () => {
+    expect user_patterns([Lookup.comments(2)] + users(8) + [:comments(10)] + users(4))
+      == ["repeat total_ms=12.000 requests=1 runs=12"]
+  })
+}
+
+test "a driver that fits every run keeps them, even if a later one's total matches" {
+  with_server_for(each(Dialect.all), () => {
+    expect user_patterns([Lookup.posts(4)] + times(2, [:tags(2), :user, :tags(0), :user]))
+      == ["loop total_ms=4.000 requests=1 runs=4 driver_rows=4 posts.rb:9"]
+  })
+}
