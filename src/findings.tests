@@ -333,3 +333,93 @@ test "a shape at another site is judged just as another shape would be" (
   at_sites = script.replace("b", "a@x").replace("c", "a@y")
   expect found(at_sites).replace("a@x", "b").replace("a@y", "c") == found(script)
 }
+
+// ## Drivers that run again
+
+// Runs the waiting jobs in any order, as a recursion, a queue or a pool of connections might. Each
+// `a` returns the next of `rows`, or none, and then each of its rows has the jobs in `body`
+// waiting.
+fn schedule(take waiting: List<Name>, rows: [Few], body: [Name], picks: [u8]) -> Text {
+  var script = "", results = 0, steps = 0
+  while not waiting.is_empty() {
+    job = waiting.remove(Int(picks.get(steps) else 0) % waiting.size)
+    steps += 1
+    script.add(" {job.name}")
+    if job is not :a { continue }
+
+    count = rows.get(results) else 0
+    results += 1
+    script.add(":{count}")
+    for _ in 0..count { waiting.extend(body) }
+  }
+
+  script
+}
+
+test "a lookup for each row of any tree is driven by the walk, in whatever order it's walked" (
+  roots: Several,
+  children: List<Few>,
+  picks: List<u8>,
+) {
+  script = schedule([:a], [Few(roots)] + children, [:b, :a], picks)
+  rows = trace_of(script).runs[query_of("a")].sum(result => result.rows)
+  expect found(script) == "repeat a*{rows + 1}, loop b*{rows} by a:{rows}"
+  expect found("t:{rows + 1} {script}").ends_with(", loop b*{rows} by a:{rows}")
+}
+
+test "a nested loop is found however its rounds overlap" (
+  first: (Several, Few, Few),
+  more: List<Few>,
+  picks: List<u8>,
+) {
+  rows = [Few(first.0), first.1, first.2] + more
+  (outer, inner) = (rows.size, rows.sum(count => Int(count)))
+  script = "p:{outer} {schedule(List.filled(outer, Name.a), rows, [:b], picks)}"
+
+  // With as many rows as the outer query, that one fits every run too.
+  if inner == outer { return }
+  expect found(script) == "loop a*{outer} by p:{outer}, loop b*{inner} by a:{inner} in p"
+}
+
+type Step = run | result(Name, Few)
+
+// The runs of `u` that are in loops, by their positions.
+fn looped_positions(trace: Trace) -> List<Size> {
+  find_all(trace)
+    .filter(finding => finding.kind is :loop and finding.query == query_of("u"))
+    .flat_map(finding => finding.runs.map(run => run.position))
+}
+
+test "runs that keep up with a driver's rows are all in loops, whatever else the request runs" (
+  before: List<Step>,
+  first: Several,
+  steps: List<Step>,
+) {
+  var script = "", owed = Int(first)
+  for step in before {
+    match step {
+      :run => script.add(" u")
+      :result(name, rows) => if name is not :a { script.add(" {name.name}:{rows}") }
+    }
+  }
+
+  earlier = trace_of(script).size
+  script.add(" a:{first}")
+  for step in steps {
+    match step {
+      :run if owed == 0 => {}
+      :run => {
+        script.add(" u")
+        owed -= 1
+      }
+      :result(name, rows) => {
+        script.add(" {name.name}:{rows}")
+        if name is :a { owed += rows }
+      }
+    }
+  }
+
+  trace = trace_of("{script} u*{owed}")
+  looped = looped_positions(trace)
+  expect trace.runs[query_of("u")].all(run => run.position < earlier or looped.has(run.position))
+}
