@@ -79,6 +79,10 @@ A pattern takes at least three runs of one query in one request. A query is a sh
 | `nested` | A loop whose driver itself ran for each row of the `outer` query. |
 | `repeat` | No result's size fits. Its `driver`, if it has one, is a guess: the latest earlier result with at least as many rows as there were runs. |
 
+The runs between one result of a driver and its next are a round, and are compared with the rows of that result, or of the last few together. A driver may also run again in the middle of its loop, as in a tree walk, or when a pool of connections makes rounds overlap. So from a driver's first result on, the count is also equal if the runs total exactly the rows of all its results, and never get ahead of the rows returned so far.
+
+A driver whose rounds already fit all of those runs with equal counts keeps them. A loop always needs three runs, a driver that's another query, and a result of two rows or more.
+
 `total_ms`, `runs` and `driver_rows` are totals over the `requests` that had the pattern, and `slowest` is the one that spent longest in it. The time is that of the repeated query alone.
 
 A loop whose runs come from several sites is judged at each apart. So if the two branches of an `if` each run a shape for half of the rows, you get two repeats and no loop, and a branch with under three runs isn't listed at all.

@@ -15,12 +15,14 @@ spec fn has_earlier_driver(finding: Finding, trace: Trace) -> Bool {
     and every run in finding.runs { loops.results_before(trace.runs_of(driver.query), run) > 0 }
 }
 
-// A loop's runs follow its driver's rows. A repeat's driver had at least a row for each run.
+// A loop's runs follow its driver's rows, round by round or in total. A repeat's driver had at
+// least a row for each run.
 spec fn fits_driver(finding: Finding, trace: Trace) -> Bool {
   driver = finding.driver else return true
   results = trace.runs_of(driver.query)
   match finding.kind {
-    :loop => loops.follow_rows(finding.runs, results)
+    :loop => (loops.follow_rows(finding.runs, results)
+        or (loops.keep_up_with_rows(finding.runs, results) and driver.rows == finding.runs.size))
       and 2 <= driver.rows <= results.sum(result => result.rows)
     :repeat => driver.rows >= finding.runs.size
       and any result in results { result.rows == driver.rows }
@@ -35,8 +37,11 @@ spec fn is_exact_loop(finding: Finding, runs: [Run]) -> Bool {
 // Whatever the fit, the results at a driver's `positions` account for all of its loop's runs.
 spec fn has_every_position(finding: Finding, trace: Trace) -> Bool {
   driver = finding.driver else return true
+  results = trace.runs_of(driver.query)
   finding.kind is :repeat
-    or loops.follow_rows_at(finding.runs, trace.runs_of(driver.query), driver.positions)
+    or loops.follow_rows_at(finding.runs, results, driver.positions)
+    or (loops.keep_up_with_rows(finding.runs, results)
+      and loops.are_listed(results, driver.positions))
 }
 
 // A loop is nested just when a result at one of its driver's `positions` came from a loop, and

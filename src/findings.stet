@@ -1,11 +1,11 @@
 // Finds the waste in one request. It's only ever given that request's trace.
-import ./loops { Loop, runs_for_each_row }
+import ./loops { Loop, min_runs, runs_for_each_row }
 import ./queries { Query }
+import ./totals
 import ./trace { Run, Trace, are_apart, is_in_order }
 
 part finding_rules, proofs/findings
 
-const min_runs = 3     // A query that ran fewer times isn't worth a report.
 const max_drivers = 8  // For one query in one request. This bounds the search.
 
 // A loop's runs follow the size of its driver's result, and a repeat's don't.
@@ -188,7 +188,7 @@ fn explain(trace: Trace, index: Size) -> List<Finding> {
       }
     }
 
-    (driver_index, found) = likeliest_loop(trace, left, excluded) else break
+    (driver_index, found) = next_loop(trace, left, excluded) else break
     (inside, outside) = found.split(left)
     driver = Driver {
       query: trace.runs.key_at(driver_index),
@@ -210,8 +210,19 @@ fn explain(trace: Trace, index: Size) -> List<Finding> {
   findings
 }
 
-// Returns the index of the driver's query, and its loop.
-fn likeliest_loop(trace: Trace, runs: [Run], excluded: [Size]) -> (Size, Loop)? {
+// Returns the index of the driver's query, and its loop. Totals can match by chance, so they don't
+// take runs whose rounds already have equal counts.
+fn next_loop(trace: Trace, runs: [Run], excluded: [Size]) -> (Size, Loop)? {
+  matched = totals.best_match(trace, runs, excluded)
+  likeliest = likeliest_loop(trace, runs, excluded, matched?.start else runs.size)
+  if likeliest is not none { return likeliest }
+  index = try matched?.driver
+  (index, try loops.one_for_each_row(trace.runs.value_at(index), runs))
+}
+
+// The likeliest of the loops whose rounds have all the runs from `start` on. Returns none unless
+// one of them has equal counts there.
+fn likeliest_loop(trace: Trace, runs: [Run], excluded: [Size], start: Size) -> (Size, Loop)? {
   proved require is_in_order(runs)
   proved require every index in 0..trace.runs.size {
     excluded.has(index) or are_apart(trace.runs.value_at(index), runs)
@@ -233,16 +244,18 @@ fn likeliest_loop(trace: Trace, runs: [Run], excluded: [Size]) -> (Size, Loop)? 
     }
   }
 
-  var best: (Size, Loop)? = none
+  var best: (Size, Loop)? = none, has_equal_counts = false
   for index in 0..trace.runs.size {
     if excluded.has(index) { continue }
     found = loops.find(trace.runs.value_at(index), runs) else continue
     if found.run_count() < min_runs { continue }
+    fit = found.fit_from(start, runs.size) else continue
+    if fit is :exact { has_equal_counts = true }
     if best is some((_, rival)) and rival.score() >= found.score() { continue }
     best = (index, found)
   }
 
-  best
+  if has_equal_counts { best } else { none }
 }
 
 // A loop that skips most of its rows, as it does behind a cache, looks like a repeat. So the guess

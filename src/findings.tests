@@ -336,6 +336,30 @@ test "a shape at another site is judged just as another shape would be" (
 
 // ## Drivers that run again
 
+test "a total counts from the driver's first result, and needs three runs and a result of two rows" {
+  expect found("b*3 a:2 b a:2 b*3") == "loop b*4 by a:4, repeat b*3"
+  expect found("a:2 b a:0 b") == ""
+  expect found("a a b a b b") == "repeat a*3, repeat b*3"
+  expect found("a:2 b a:2 b*3 a:1") == "repeat a*3, repeat b*4"
+}
+
+test "a total is found among the runs that a later loop leaves" {
+  expect found("a:3 b a:0 b*2 p:9 b*9") == "loop b*9 by p:9, loop b*3 by a:3"
+}
+
+test "an equal total beats a close count, and one that explains fewer runs, or is earlier" {
+  expect found("p:30 b*30 p:5 a:2 b a:2 b*3") == "loop b*4 by a:4, loop b*30 by p:30"
+  expect found("a:5 b*2 a:3 b*3 q:3 b*3") == "loop b*8 by a:8"
+  expect found("a:2 c:2 b a:2 c:2 b*3") == "loop b*4 by c:4"
+}
+
+test "rounds with equal counts keep their runs, and a loop that has them all isn't cut short" {
+  expect found("b p:4 a:2 b a:2 b*3") == "loop b*4 by p:4"
+  expect found("p:9 b*8 p:9 b*9 p:4 a:2 b a:2 b*3") == "repeat p*3, loop b*21 by p:22"
+  expect found("p:9 b*9 p:5 a:4 b*4") == "loop b*13 by p:14"
+  expect found("p:6 b*4 q:5 b*2 p:0 b*3") == "loop b*5 by q:5, loop b*4 by p:6"
+}
+
 // Runs the waiting jobs in any order, as a recursion, a queue or a pool of connections might. Each
 // `a` returns the next of `rows`, or none, and then each of its rows has the jobs in `body`
 // waiting.
@@ -364,7 +388,7 @@ test "a lookup for each row of any tree is driven by the walk, in whatever order
   script = schedule([:a], [Few(roots)] + children, [:b, :a], picks)
   rows = trace_of(script).runs[query_of("a")].sum(result => result.rows)
   expect found(script) == "repeat a*{rows + 1}, loop b*{rows} by a:{rows}"
-  expect found("t:{rows + 1} {script}").ends_with(", loop b*{rows} by a:{rows}")
+  expect found("t:{10 * rows} {script}").ends_with(", loop b*{rows} by a:{rows}")
 }
 
 test "a nested loop is found however its rounds overlap" (

@@ -7,9 +7,10 @@ import ./trace { Run, are_apart, is_in_order }
 
 part proofs/loops
 
+pub const min_runs = 3  // A query that ran fewer times isn't worth a report.
 const max_runs_per_row = 3
 
-type Fit = exact | close
+pub type Fit = exact | close
 
 // A round whose number of runs fits its driver's rows. `start` and `end` are indexes of runs.
 data Round {
@@ -67,7 +68,17 @@ spec fn fits_rows_from(run: Run, runs: [Run], results: [Run], first: Int) -> Boo
     )
 }
 
-spec fn are_listed(results: [Run], positions: [Size]) -> Bool {
+// The runs total exactly the rows of all the results, and never get ahead of the rows so far.
+pub spec fn keep_up_with_rows(runs: [Run], results: [Run]) -> Bool {
+  runs.size == results.sum(result => result.rows)
+    and every at in 0..runs.size { at < rows_before(results, runs[at]) }
+}
+
+spec fn rows_before(results: [Run], run: Run) -> Int {
+  results.sum(result => if result.position < run.position { result.rows } else { 0 })
+}
+
+pub spec fn are_listed(results: [Run], positions: [Size]) -> Bool {
   every result in results { result.rows == 0 or positions.has(result.position) }
 }
 
@@ -98,6 +109,30 @@ pub fn find(results: [Run], runs: [Run]) -> Loop? {
     is_mostly_exact: 2 * count_exact_runs(rounds) > followers,
     rounds,
   }
+}
+
+// Gives each row of each result the next free run after that result, however many other results
+// come between them. Returns none if the runs give out.
+pub fn one_for_each_row(results: [Run], runs: [Run]) -> Loop? {
+  var rounds = List<Round>(), end = 0
+  for index, driving in results {
+    if driving.rows == 0 { continue }
+    start = end + count_before(runs[end..], driving.position)
+    end = start + driving.rows
+    if end > runs.size { return none }
+    rounds.push(Round {
+      start,
+      end,
+      rows: driving.rows,
+      fit: :exact,
+      first_result: index,
+      end_result: index + 1,
+      result: driving,
+    })
+  }
+
+  evidence = try rounds.first_where(round => round.is_evidence())
+  Loop { result: evidence.result, is_mostly_exact: true, rounds }
 }
 
 // A lookup that returns one row fits every other lookup in the same loop's body, so it shows
@@ -169,7 +204,7 @@ fn fitting_rounds(results: [Run], runs: [Run]) -> List<Round> {
 }
 
 // A scan is faster here than a binary search, since the worst requests have many short rounds.
-fn count_before(runs: [Run], position: Size) -> Size {
+pub fn count_before(runs: [Run], position: Size) -> Size {
   runs.find_where(run => run.position >= position) else runs.size
 }
 
@@ -264,6 +299,22 @@ pub fn Loop.rows(self) -> Int {
   @rounds.sum(round => round.rows)
 }
 
+// How well the loop fits the runs from `start` on, of the `count` that it was found among. Returns
+// none if it leaves any of them out.
+pub fn Loop.fit_from(self, start: Size, count: Size) -> Fit? {
+  claim if @is_exact_for(count) { result == :exact }
+
+  if count_exact_runs(@rounds) == count { return :exact }
+  var fit = Fit.exact, end = count
+  for round in reverse @rounds {
+    if end <= start or round.end != end { break }
+    if round.fit is :close { fit = :close }
+    end = round.start
+  }
+
+  if end <= start { fit } else { none }
+}
+
 // The positions of the `results` whose rows were looped over. The ones that show the loop best are
 // also at the front, since the first that came from a loop names the outer query.
 pub fn Loop.positions(self, results: [Run]) -> List<Size> {
@@ -291,7 +342,7 @@ pub fn Loop.score(self) -> (Bool, Int, Int, Size) {
   (@is_mostly_exact, count_exact_runs(@rounds), @run_count(), @result.position)
 }
 
-// Splits the runs that `find` was given into those in the loop and the rest.
+// Splits the runs that the loop was found among into those in the loop and the rest.
 pub fn Loop.split(self, runs: [Run]) -> (List<Run>, List<Run>) {
   claim result.0.size == @run_total() and result.0.size + result.1.size == runs.size
   claim result.0.sum(run => run.micros) + result.1.sum(run => run.micros)
