@@ -1017,3 +1017,26 @@ test "a driver that fits every run keeps them, even if a later one's total match
       == ["loop total_ms=4.000 requests=1 runs=4 driver_rows=4 posts.rb:9"]
   })
 }
+
+// ## Loops that share a lookup
+
+const shared_round: List<Lookup> = [:comments(2), :user, :user, :likes(2), :user, :user]
+
+test "two inner loops that share a lookup each have their own runs" {
+  with_server_for(each(Dialect.all), () => {
+    expect user_patterns([Lookup.posts(10)] + times(10, shared_round)).sorted() == [
+      "nested total_ms=20.000 requests=1 runs=20 driver_rows=20 post.erb:7 posts.rb:9",
+      "nested total_ms=20.000 requests=1 runs=20 driver_rows=20 post.erb:9 posts.rb:9",
+    ]
+  })
+}
+
+test "two inner loops that share a lookup are both named, though their totals differ" {
+  with_server_for(each(Dialect.all), () => {
+    last_round: List<Lookup> = [:comments(2), :user, :user, :likes(1), :user]
+    expect user_patterns([Lookup.posts(3)] + times(2, shared_round) + last_round) == [
+      "nested total_ms=6.000 requests=1 runs=6 driver_rows=6 post.erb:7 posts.rb:9",
+      "nested total_ms=5.000 requests=1 runs=5 driver_rows=5 post.erb:9 posts.rb:9",
+    ]
+  })
+}
