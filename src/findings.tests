@@ -407,11 +407,14 @@ test "a nested loop is found however its rounds overlap" (
 
 type Step = run | result(Name, Few)
 
-// The runs of `u` that are in loops, by their positions.
-fn looped_positions(trace: Trace) -> List<Size> {
-  find_all(trace)
-    .filter(finding => finding.kind is :loop and finding.query == query_of("u"))
-    .flat_map(finding => finding.runs.map(run => run.position))
+// Each run of `u` from this position on has to be in exactly one loop.
+fn expect_loops_from(position: Size, script: Str) {
+  trace = trace_of(script)
+  looped =
+    find_all(trace).filter(finding => finding.kind is :loop).flat_map(finding => copy finding.runs)
+  for run in trace.runs[query_of("u")] {
+    expect run.position < position or looped.count(other => other == run) == 1
+  }
 }
 
 test "runs that keep up with a driver's rows are all in loops, whatever else the request runs" (
@@ -443,7 +446,64 @@ test "runs that keep up with a driver's rows are all in loops, whatever else the
     }
   }
 
-  trace = trace_of("{script} u*{owed}")
-  looped = looped_positions(trace)
-  expect trace.runs[query_of("u")].all(run => run.position < earlier or looped.has(run.position))
+  expect_loops_from(earlier, "{script} u*{owed}")
+}
+
+// ## Drivers that share a lookup
+
+fn makes_a_loop(rows: [Few]) -> Bool {
+  rows.sum(count => Int(count)) >= 3 and rows.any(count => count >= 2)
+}
+
+test "of two inner loops that share a lookup, each has its own runs, in either order" (
+  first: [(Few, Few, Bool); 3],
+  more: List<(Few, Few, Bool)>,
+) {
+  posts = first[..] + more
+  var script = "p:{posts.size}"
+  for (comments, likes, is_swapped) in posts {
+    (one, other) = ("c:{comments} u*{comments}", "l:{likes} u*{likes}")
+    script.add(if is_swapped { " {other} {one}" } else { " {one} {other}" })
+  }
+
+  // With a run for each post, the posts fit every run too.
+  if posts.sum(post => Int(post.0) + post.1) == posts.size { return }
+  findings = found(script).split_text(", ").map(finding => copy finding)
+  for (name, rows) in [("c", posts.map(post => post.0)), ("l", posts.map(post => post.1))] {
+    total = rows.sum(count => Int(count))
+    expect not makes_a_loop(rows) or findings.has("loop u*{total} by {name}:{total} in p")
+  }
+}
+
+test "runs that two drivers take turns at are all in loops, whatever else the request runs" (
+  before: List<Step>,
+  first: (Several, Several),
+  steps: List<Step>,
+) {
+  var script = "", owed = Int(first.1)
+  for step in before {
+    match step {
+      :run => script.add(" u")
+      :result(name, rows) => script.add(" other_{name.name}:{rows}")
+    }
+  }
+
+  earlier = trace_of(script).size
+  script.add(" a:{first.0} u*{first.0} b:{first.1}")
+  for step in steps {
+    match step {
+      :run if owed == 0 => {}
+      :run => {
+        script.add(" u")
+        owed -= 1
+      }
+      :result(:c, rows) => script.add(" other_c:{rows}")
+      :result(name, rows) => {
+        script.add(" u*{owed} {name.name}:{rows}")
+        owed = rows
+      }
+    }
+  }
+
+  expect_loops_from(earlier, "{script} u*{owed}")
 }
