@@ -53,7 +53,8 @@
 - A driver is inferred from counts alone, so an unrelated result of about the right size can be blamed for a loop that skips most of its rows. A loop is only a `repeat`, often with no driver, if it has four or more runs for each row, or under half of the runs that follow its driver.
 - If more runs follow a loop than its rows allow, the loop still counts as a close fit, provided that it has a run for each row and over half of the runs, and that the request then moves on. The sign of that is its first new shape since the loop's second run, or more statements than came between any two of the loop's runs.
 - An equal count beats a close one, and then the driver that explains more runs wins, and then the later one.
-- README.md's rule for totals comes before that, and is tried again on the runs that each loop leaves. If some driver's rounds have equal counts for all of the same runs, the choice is made as above, among the drivers that would take them all.
+- README.md's two rules for totals and shared lookups come before that, and are tried again on the runs that each loop leaves. If some driver's rounds have equal counts for all of the same runs, the choice is made as above, among the drivers that would take them all.
+- If several queries meet those rules, the match that explains more runs wins, then a pair, and then the later one. If only one query of a pair can make a loop, it still gets just its own runs, but any other match comes first.
 - A shape has one pattern for each driver and kind. A loop is listed as nested once any of its `driver_rows`, in any request, came from a result that was in a loop. If several outer loops qualify in a request, the first is named, and results that are large enough to make a loop come before the rest.
 
 **Requests**

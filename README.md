@@ -81,7 +81,16 @@ A pattern takes at least three runs of one query in one request. A query is a sh
 
 The runs between one result of a driver and its next are a round, and are compared with the rows of that result, or of the last few together. A driver may also run again in the middle of its loop, as in a tree walk, or when a pool of connections makes rounds overlap. So from a driver's first result on, the count is also equal if the runs total exactly the rows of all its results, and never get ahead of the rows returned so far.
 
-A driver whose rounds already fit all of those runs with equal counts keeps them. A loop always needs three runs, a driver that's another query, and a result of two rows or more.
+Two loops may also share a lookup, as when one partial shows an avatar for each comment and then for each like. If every result of two queries is followed by exactly one run for each of its rows, before the next result of either, then each drives the runs that follow its own results.
+
+For both of these rules, a driver whose rounds already fit all of those runs with equal counts keeps them. A loop always needs three runs, a driver that's another query, and a result of two rows or more.
+
+These loops are still missed, and are listed as repeats or blamed on another query:
+- A tree walk, overlapping rounds or a shared lookup in which even one run is skipped, cached or extra, or each row has several. Both rules need exact counts.
+- Three or more inner loops that share a lookup, or two whose rounds overlap. That includes a tree whose top level is fetched at another site than its replies.
+- A loop over one result of a query that runs again before the loop begins, if the later result's rows aren't looped over too.
+- A loop with four or more runs for each row, or with under half of the runs that follow its driver.
+- A second loop of one lookup that skips a row, if the first loop's driver fits their runs together.
 
 `total_ms`, `runs` and `driver_rows` are totals over the `requests` that had the pattern, and `slowest` is the one that spent longest in it. The time is that of the repeated query alone.
 

@@ -169,6 +169,7 @@ fn explain(trace: Trace, index: Size) -> List<Finding> {
   var findings = List<Finding>()
   var left = copy trace.runs.value_at(index)
   var excluded: List<Size> = [index]
+  var waiting = List<Size>()
   while left.size >= min_runs and findings.size < max_drivers {
     // No loop has its outer query yet, since those are linked once all the loops are known.
     invariant every finding in findings { is_unlinked(finding, trace) }
@@ -188,7 +189,7 @@ fn explain(trace: Trace, index: Size) -> List<Finding> {
       }
     }
 
-    (driver_index, found) = next_loop(trace, left, excluded) else break
+    (driver_index, found) = next_loop(trace, left, excluded, edit waiting) else break
     (inside, outside) = found.split(left)
     driver = Driver {
       query: trace.runs.key_at(driver_index),
@@ -210,13 +211,23 @@ fn explain(trace: Trace, index: Size) -> List<Finding> {
   findings
 }
 
-// Returns the index of the driver's query, and its loop. Totals can match by chance, so they don't
-// take runs whose rounds already have equal counts.
-fn next_loop(trace: Trace, runs: [Run], excluded: [Size]) -> (Size, Loop)? {
-  matched = totals.best_match(trace, runs, excluded)
-  likeliest = likeliest_loop(trace, runs, excluded, matched?.start else runs.size)
-  if likeliest is not none { return likeliest }
-  index = try matched?.driver
+// Returns the index of the driver's query, and its loop. Of two drivers that took turns, one is
+// left in `waiting` for the next call.
+fn next_loop(
+  trace: Trace,
+  runs: [Run],
+  excluded: [Size],
+  edit waiting: List<Size>,
+) -> (Size, Loop)? {
+  if waiting.is_empty() {
+    // Totals can match by chance, so they don't take runs whose rounds already have equal counts.
+    matched = totals.best_match(trace, runs, excluded)
+    likeliest = likeliest_loop(trace, runs, excluded, matched?.start else runs.size)
+    if likeliest is not none { return likeliest }
+    waiting = try matched?.drivers
+  }
+
+  index = try waiting.pop()
   (index, try loops.one_for_each_row(trace.runs.value_at(index), runs))
 }
 

@@ -451,6 +451,60 @@ test "runs that keep up with a driver's rows are all in loops, whatever else the
 
 // ## Drivers that share a lookup
 
+const turns = "c:2 u*2 l:2 u*2 c:2 u*2 l:1 u"
+
+test "two drivers may take turns after other runs, and before another loop" {
+  expect found("u*3 {turns}") == "loop u*3 by l:3, loop u*4 by c:4, repeat u*3"
+  expect found("{turns} q:9 u*9") == "loop u*9 by q:9, loop u*3 by l:3, loop u*4 by c:4"
+  expect found("p:30 u*30 p:8 {turns}") == "loop u*3 by l:3, loop u*4 by c:4, loop u*30 by p:30"
+}
+
+test "a query that takes turns but can't make a loop still leaves the other its own runs" {
+  expect found("c:2 u*2 l:2 u*2 c:2 u*2") == "loop u*4 by c:4"
+  expect found("p:3 a u c:2 u*2 a u c:3 u*3 a u c:2 u*2")
+    == "loop a*3 by p:3, loop u*7 by c:7 in p, loop u*3 by p:3, loop c*3 by p:3"
+}
+
+test "two queries don't take turns if a run is missing, or follows the wrong result" (
+  more: List<(Bool, Few)>,
+  from: u8,
+  to: u8,
+) {
+  results: List<(Bool, Few)> = [(true, 3), (false, 3)] + more
+  var runs = results.map(result => Int(result.1))
+  expect are_turns(results, runs)
+
+  giver = Int(from) % runs.size
+  if runs[giver] == 0 { return }
+  runs[giver] -= 1
+  expect not are_turns(results, runs)
+
+  taker = Int(to) % runs.size
+  runs[taker] += 1
+  expect are_turns(results, runs) == (taker == giver)
+}
+
+// Each result is one of two queries', and is followed by the number of runs at its index.
+fn are_turns(results: [(Bool, Few)], runs: [Int]) -> Bool {
+  rounds = List.filled_by(runs.size, at => {
+    "{if results[at].0 { "c" } else { "l" }}:{results[at].1} u*{runs[at]}"
+  })
+
+  trace = trace_of("u {rounds.join(" ")}")
+  totals.best_match(trace, trace.runs[query_of("u")], [0])?.drivers.size == 2
+}
+
+test "a driver that fits every run keeps them from two that take turns, but a total doesn't" {
+  expect found("p:7 {turns}") == "loop u*7 by p:7"
+  expect found("t:7 {turns} t:0") == "loop u*7 by t:7"
+  expect found("t:7 c:3 u t:0 u*2 l:4 u*4") == "loop u*4 by l:4, loop u*3 by c:3"
+}
+
+test "two drivers that take turns count toward the eight" {
+  later = List.filled_by(7, number => "p{number}:{20 << number} u*{20 << number}").join(" ")
+  expect found("{turns} {later}").ends_with("loop u*3 by l:3, repeat u*4")
+}
+
 fn makes_a_loop(rows: [Few]) -> Bool {
   rows.sum(count => Int(count)) >= 3 and rows.any(count => count >= 2)
 }

@@ -1,10 +1,10 @@
-// Finds the driver whose rows add up to exactly a query's runs, where single rounds don't show it
-// because the driver ran again in the middle of its loop.
+// Finds the drivers whose rows add up to exactly a query's runs, where their rounds don't show it.
+// That's one driver that ran again in the middle of its loop, or two that took turns.
 import ./loops { count_before, min_runs }
 import ./trace { Run, Trace }
 
-// The query at index `driver` has a row for each of the runs from `start` on.
-pub data Match { driver: Size, start: Size }
+// The indexes of the queries that drive a loop among the runs from `start` on.
+pub data Match { drivers: List<Size>, start: Size }
 
 // A query's results, taken together.
 data Total {
@@ -14,39 +14,97 @@ data Total {
   evidence: Size?,  // The position of the first result of two rows, if these could make a loop.
 }
 
-// Of the queries that aren't `excluded`, the one that explains more runs wins, and then the later.
 pub fn best_match(trace: Trace, runs: [Run], excluded: [Size]) -> Match? {
-  claim if result is some(found) { can_drive(trace, found.driver, excluded) }
+  claim if result is some(found) { can_drive(trace, found.drivers, excluded) }
 
-  var best: Total? = none
-  for index in 0..trace.runs.size {
-    if excluded.has(index) { continue }
-    results = trace.runs.value_at(index)
-    total = total_of(index, results, runs) else continue
-    if total.evidence is none or total.start + total.rows != runs.size { continue }
-    if best is some(rival) and rival.score() >= total.score() { continue }
+  totals = totals_of(trace, runs, excluded)
+  if totals.all(total => total.evidence is none) { return none }
+
+  // A request may have 1,000 queries, so only the pairs whose rows add up are tried.
+  with_rows = totals.group_by(total => total.rows)
+  var best = List<Total>()
+  for first in reverse totals {
+    results = trace.runs.value_at(first.index)
+    missing = runs.size - first.start - first.rows
 
     // If the runs got ahead of the rows, too few of them are left for the later rows.
-    if loops.one_for_each_row(results, runs) is not none { best = total }
+    if missing == 0 and beats([first], best) and loops.one_for_each_row(results, runs) is not none {
+      best = [first]
+    }
+
+    partners = with_rows.get(missing) else continue
+    for second in reverse partners {
+      if second.index <= first.index { break }  // The queries are in the order that they first ran.
+      if beats([first, second], best)
+          and take_turns(results, trace.runs.value_at(second.index), runs, first.start) {
+        best = [first, second]
+      }
+    }
   }
 
-  best.map(total => Match { driver: total.index, start: total.start })
+  driving = best.filter(total => total.evidence is not none)
+  Match { start: try driving.first()?.start, drivers: driving.map(total => total.index) }
 }
 
-pub spec fn can_drive(trace: Trace, index: Size, excluded: [Size]) -> Bool {
-  index < trace.runs.size
-    and not excluded.has(index)
-    and trace.runs.value_at(index).sum(result => result.rows) >= 3
+// They're different queries that haven't been used, and each has enough rows for a loop.
+pub spec fn can_drive(trace: Trace, drivers: [Size], excluded: [Size]) -> Bool {
+  (every index in drivers {
+    index < trace.runs.size
+      and not excluded.has(index)
+      and trace.runs.value_at(index).sum(result => result.rows) >= 3
+  })
+    and every j in 0..drivers.size {
+      every i in 0..j { drivers[i] != drivers[j] }
+    }
 }
 
-// Returns none if the results have no rows, or more than there are runs after the first.
-fn total_of(index: Size, results: [Run], runs: [Run]) -> Total? {
-  rows = results.sum(result => result.rows)
-  if rows == 0 or rows > runs.size { return none }
-  start = count_before(runs, results[0].position)
-  if start + rows > runs.size { return none }
-  large = results.first_where(result => result.rows >= 2)
-  Total { index, start, rows, evidence: if rows >= min_runs { large?.position } else { none } }
+// Leaves out a query with no rows, or with more than there are runs after its first result.
+fn totals_of(trace: Trace, runs: [Run], excluded: [Size]) -> List<Total> {
+  var totals = List<Total>()
+  for index in 0..trace.runs.size {
+    results = trace.runs.value_at(index)
+    rows = results.sum(result => result.rows)
+    if rows == 0 or rows > runs.size or excluded.has(index) { continue }
+    start = count_before(runs, results[0].position)
+    if start + rows > runs.size { continue }
+    large = if rows >= min_runs { results.first_where(result => result.rows >= 2) } else { none }
+    totals.push(Total { index, start, rows, evidence: large?.position })
+  }
+
+  totals
 }
 
-fn Total.score(self) -> (Int, Size) { (@rows, @evidence else 0) }
+fn beats(group: [Total], rival: [Total]) -> Bool {
+  group.any(total => total.evidence is not none) and score(group) > score(rival)
+}
+
+// A pair with one query that can't make a loop leaves that one's runs out, so it comes last. Then
+// the group that explains more runs wins, then a pair, whose counts show more, and then the later.
+fn score(group: [Total]) -> (Bool, Int, Int, Int) {
+  (
+    not group.is_empty() and group.all(total => total.evidence is not none),
+    group.sum(total => if total.evidence is none { 0 } else { total.rows }),
+    group.size,
+    group.sum(total => total.evidence else 0),
+  )
+}
+
+// Whether each result of the two is followed by exactly one run for each of its rows, before the
+// next result of either. `one` has the first result, and `start` runs came before that.
+fn take_turns(one: [Run], other: [Run], runs: [Run], start: Size) -> Bool {
+  var next = one, later = other, end = start  // `next` has the earliest result that's left.
+  while not next.is_empty() {
+    driving = next[0]
+    if end > 0 and runs[end - 1].position > driving.position { return false }
+    if end < runs.size and runs[end].position < driving.position { return false }
+    end += driving.rows
+    if end > runs.size { return false }
+
+    next = next[1..]
+    if later.size > 0 and (next.is_empty() or later[0].position < next[0].position) {
+      swap(edit next, edit later)
+    }
+  }
+
+  end == runs.size
+}
