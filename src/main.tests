@@ -570,6 +570,28 @@ test "an unreadable statement is told its reason and its beginning" {
   })
 }
 
+test "an invisible character is refused, and what follows isn't in a reply, a file or the log" {
+  with_server_for(each(Dialect.all), () => {
+    since = checkpoint()
+    for (quoted, beginning) in [
+      (`"select * from t where id =\u00a04242"`, "select * from t where id ="),
+      (`"select * from t limit\u30004242"`, "select * from t limit"),
+      (`"\ufeffcopy users from stdin;\nann\thunter2"`, ""),
+      (`"select * from t where id =\u200b4242 and 'a"`, "select * from t where id ="),
+    ] {
+      for _ in 0..3 {
+        check_refusal(quoted, "stray character; begins \"{beginning}\"")
+      }
+    }
+
+    expect send("app", "END r1\nTOP\n") == "OK 0\nOK 0\n"
+    send_sigterm()
+    for literal in ["4242", "hunter2"] {
+      expect scenarios.count_writes_containing(literal) == 0 and not since.was_logged(literal)
+    }
+  })
+}
+
 test "MySQL has its own reasons" {
   with_server_for(:mysql, () => {
     check_refusal("\"select `id` from `use\"", "unclosed quote; begins \"select `id` from \"")

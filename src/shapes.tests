@@ -193,6 +193,14 @@ test "what only looks like MariaDB's comment does no harm" {
   expect shape("select /*M! a */ 1") == "select ?"
 }
 
+test "an invisible character may be in quotes or a comment, and a name may have other letters" {
+  dialect = each(Dialect.all)
+  expect shape_of("select 'a\u{a0}b' /* \u{feff} */ from t", dialect).text == "select ? from t"
+  expect shape_of("select prénom, 名前 from t", dialect).text == "select prénom, 名前 from t"
+  expect shape("select \"c\u{a0}d\" from t") == "select \"c\u{a0}d\" from t"
+  expect shape_of("select `c\u{a0}d` from t", :mysql).text == "select `c\u{a0}d` from t"
+}
+
 test "a long shape keeps its two ends, and stays apart from others" {
   columns = "é,".repeat(2_000)
   long = shape("select {columns} a, {columns} z from t where id = 7")
