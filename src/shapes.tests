@@ -573,6 +573,47 @@ test "wherever a statement is cut off or spoiled, its beginning shows no literal
   }
 }
 
+fn chars_up_to(last: Int) -> List<Char> {
+  List.filled_by(last - 127, at => u32(at + 128)).filter_map(code => Char.of(code))
+}
+
+// Unicode's spaces and line breaks beyond ASCII, and the marks that editors leave in a text.
+const invisible_chars: List<Char> = chars_up_to(0xffff)
+  .filter(char => char.is_space() or Int(char) is 0x200b | 0x200e | 0x200f | 0x2060 | 0xfeff)
+
+test "a character beyond ASCII is part of a name, unless it's invisible" {
+  set_time_limit(120s)
+
+  for chars in chars_up_to(0x10ffff).chunks(1_000) {
+    name = chars.filter(char => not invisible_chars.has(char)).map(char => "{char}").join("")
+    expect tokens.split(name, :postgres) == [:word(name)]
+  }
+
+  for char in invisible_chars {
+    for marked in ["^7", "a^7", "é^", "7^7", "$a^$ b $a$", "_a^'b'", "'a'^'b'", "--\n^", "a; ^"] {
+      for dialect in Dialect.all {
+        check_fault(marked.replace("^", "^{char}"), dialect, :stray_character)
+      }
+    }
+  }
+}
+
+test "an invisible character is refused before any token, and the beginning shows no literal" (
+  clause: samples.Clause,
+  filling: Filling,
+  dialect: Dialect,
+  pick: u8,
+) {
+  char = invisible_chars[Int(pick) % invisible_chars.size]
+  statement = samples.write([clause], filling, dialect)
+  for span in tokens.scan(statement, dialect).spans.first_items(20) {
+    marked = "{statement[..span.start]}^{char}{statement[span.start..]}"
+    check_fault(marked, dialect, :stray_character)
+    shown = beginning(marked.replace("^", ""), dialect)
+    expect not shown.contains("hun") and not shown.contains("867")
+  }
+}
+
 test "a beginning stops at a name whose quotes may be paired wrongly" {
   for (statement, expected) in [
     (`select "a b", "c""d" from "t where pin = 7 and "id" = 1`, `select "a b", "c""d" from `),
