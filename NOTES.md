@@ -1,7 +1,7 @@
 # Notes
 
 ## Open questions about the spec
-- Is it right that an unreadable statement's beginning hides its values and comments, and stops at its first string? The ticket asks for the statement's start, but the application logs these replies, so rule 1 was kept. The cost is that `select 'a' as kind, …` is only shown as `select `.
+None.
 
 ## Rules that must always hold
 1. No literal value from my statements is ever stored, logged or shown to a reader.
@@ -31,6 +31,7 @@
 
 **Unreadable statements**
 - A `/*!` is an unclosed comment, ahead of any fault inside it, unless a `*/` comes at or after that fault. In a `/*!80000 … */`, the fault is the first `/*` or `*/` that's refused.
+- The tag of a dollar quote, and the inside of MySQL's `/*! … */`, count as outside quotes and comments, so an invisible character there is refused.
 - A quote opens at its prefix, as in `E'`, and a doubled quote doesn't open another.
 - Anything but a comment after a `copy … from stdin;` is `rows after copy`, even if it's unreadable itself. A comment there that's refused keeps its own reason.
 - In a beginning, a comment is dropped with the blanks after it, and leaves a space if its neighbors would touch. The 60 characters are Unicode code points, counted after values and comments are hidden, and before escaping.

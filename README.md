@@ -62,9 +62,11 @@ A report whose statement can't be read changes nothing, and is told why and how 
 | `empty` | It has only blanks, comments and `;`. This reply ends after the reason. |
 | `unclosed quote` | A string or a quoted name isn't closed. The fault is where it opens. |
 | `unclosed comment` | The same, for a comment. |
-| `stray character` | Outside quotes and comments, it has a backslash, an ASCII control character that isn't a blank, or in Postgres a backtick. |
+| `stray character` | Outside quotes and comments, it has a backslash, an ASCII control character that isn't a blank, an invisible character (below), or in Postgres a backtick. |
 | `differs by version` | In MySQL, it has `$$`, `$a$`, `/*M!`, or a comment mark that's refused inside a `/*! … */`. |
 | `rows after copy` | Something follows a `copy … from stdin;`. The fault is just after the `;`. |
+
+The invisible characters are Unicode's spaces and line breaks beyond ASCII, such as the no-break space, and U+200B, U+200E, U+200F, U+2060 and U+FEFF. Any other character beyond ASCII is part of a name, even one that can't be seen, such as a soft hyphen. So a number that touches one is shown, and one before `copy` lets its rows be shown.
 
 Of several faults, the first from the left is named. The beginning is a JSON string that's safe to print on a terminal. It has at most 60 characters, with their capitals and spacing, and nothing from the fault on.
 

@@ -175,7 +175,27 @@ spec fn is_in_name(byte: u8) -> Bool {
 }
 
 spec fn is_name(text: [u8]) -> Bool {
-  text.size > 0 and text[0] is not '0'..='9' | '$' and every byte in text { is_in_name(byte) }
+  text.size > 0
+    and text[0] is not '0'..='9' | '$'
+    and (every byte in text { is_in_name(byte) })
+    and is_visible(text)
+}
+
+spec fn is_visible(text: [u8]) -> Bool {
+  every at in 0..text.size { not starts_invisible(text[at..]) }
+}
+
+// The databases take these for letters, but here they're refused.
+spec fn starts_invisible(text: [u8]) -> Bool {
+  match text {
+    [0xc2, 0x85 | 0xa0, ..] => true                                           // U+0085, U+00A0
+    [0xe1, 0x9a, 0x80, ..] => true                                            // U+1680
+    [0xe2, 0x80, 0x80..=0x8b | 0x8e | 0x8f | 0xa8 | 0xa9 | 0xaf, ..] => true  // From U+2000
+    [0xe2, 0x81, 0x9f | 0xa0, ..] => true                                     // U+205F, U+2060
+    [0xe3, 0x80, 0x80, ..] => true                                            // U+3000
+    [0xef, 0xbb, 0xbf, ..] => true                                            // U+FEFF
+    else => false
+  }
 }
 
 // It mustn't run together with the text that's `after` it. `next` is that text without its gap.

@@ -621,8 +621,8 @@ test "a beginning can't break its line or control a terminal, and its escapes ar
       `stray character; begins "\"\r\nOK\u001b\u007f\u009b\u2028\u202e\udbff\ude80😀\\a\" "`,
     )
     check_refusal(
-      json.quote("{"\u{85}".repeat(20_000)}'"),
-      "unclosed quote; begins \"{`\u0085`.repeat(60)}\"",
+      json.quote("{"\u{86}".repeat(20_000)}'"),
+      "unclosed quote; begins \"{`\u0086`.repeat(60)}\"",
     )
   })
 }

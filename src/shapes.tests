@@ -573,18 +573,19 @@ test "wherever a statement is cut off or spoiled, its beginning shows no literal
   }
 }
 
-fn chars_up_to(last: Int) -> List<Char> {
-  List.filled_by(last - 127, at => u32(at + 128)).filter_map(code => Char.of(code))
-}
-
-// Unicode's spaces and line breaks beyond ASCII, and the marks that editors leave in a text.
-const invisible_chars: List<Char> = chars_up_to(0xffff)
-  .filter(char => char.is_space() or Int(char) is 0x200b | 0x200e | 0x200f | 0x2060 | 0xfeff)
+// Unicode's spaces and line breaks beyond ASCII, and then the marks that editors leave in a text.
+const invisible_chars: List<Char> = [
+  "\u{85}\u{a0}\u{1680}\u{2000}\u{2001}\u{2002}\u{2003}\u{2004}\u{2005}\u{2006}\u{2007}\u{2008}",
+  "\u{2009}\u{200a}\u{2028}\u{2029}\u{202f}\u{205f}\u{3000}",
+  "\u{200b}\u{200e}\u{200f}\u{2060}\u{feff}",
+].join("").char_list()
 
 test "a character beyond ASCII is part of a name, unless it's invisible" {
   set_time_limit(120s)
 
-  for chars in chars_up_to(0x10ffff).chunks(1_000) {
+  beyond_ascii =
+    List.filled_by(0x110000 - 128, at => u32(at + 128)).filter_map(code => Char.of(code))
+  for chars in beyond_ascii.chunks(1_000) {
     name = chars.filter(char => not invisible_chars.has(char)).map(char => "{char}").join("")
     expect tokens.split(name, :postgres) == [:word(name)]
   }

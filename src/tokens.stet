@@ -304,7 +304,7 @@ fn Scanner.read_dollar_string(edit self) -> Token? {
 
   rest = @text.bytes[@at..]
   tag_end = 1 + try rest[1..].find_where(byte => byte == '$' or not is_word_byte(byte))
-  if rest[tag_end] != '$' { return none }
+  if rest[tag_end] != '$' or find_invisible(rest[..tag_end]) is not none { return none }
   if @dialect is :mysql { fail Flaw.differs_by_version }
 
   delimiter = rest[..tag_end + 1]
@@ -347,6 +347,22 @@ pub fn is_word_byte(byte: u8) -> Bool {
   byte is 'a'..='z' | 'A'..='Z' | '0'..='9' | '_' | '$' | 128..=255
 }
 
+// These look like a blank, or like nothing. In a word, one would make a name of the value after it,
+// or hide a keyword such as `copy`.
+fn find_invisible(word: [u8]) -> Size? {
+  for at in 0..word.size {
+    if word[at] >= 128 and word.decode_char(at) is some((char, _)) and is_invisible(char) {
+      return at
+    }
+  }
+
+  none
+}
+
+fn is_invisible(char: Char) -> Bool {
+  char.is_space() or Int(char) is 0x200b | 0x200e | 0x200f | 0x2060 | 0xfeff
+}
+
 // A word may turn out to be a string's prefix, as in `x'ff'`, or in MySQL's `_binary x'ff'`.
 fn Scanner.read_word(edit self) -> Token {
   proved require @is_between_chars() and @at < @text.size and is_word_byte(@rest()[0])
@@ -358,6 +374,11 @@ fn Scanner.read_word(edit self) -> Token {
 
   start = @at
   @skip_to(byte => not is_word_byte(byte))
+  if find_invisible(@text.bytes[start..@at]) is some(offset) {
+    @at = start + offset
+    fail Flaw.stray_character
+  }
+
   word = @text[start..@at].lower_ascii()
   if word is "b" | "e" | "n" | "x" and @rest().starts_with("'") {
     return @read_string(has_escapes: word == "e" or @dialect is :mysql)

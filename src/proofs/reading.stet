@@ -98,7 +98,7 @@ spec fn after_exponent(rest: [u8]) -> [u8] {
 spec fn after_dollar_string(rest: [u8]) -> [u8]? {
   if rest is not ['$', ..] { return none }
   tag_end = 1 + try rest[1..].find_where(byte => byte == '$' or not is_word_byte(byte))
-  if rest[tag_end] != '$' { return none }
+  if rest[tag_end] != '$' or not is_visible(rest[..tag_end]) { return none }
   size = try rest[tag_end + 1..].find_bytes(rest[..tag_end + 1])
   rest.slice(size + 2 * (tag_end + 1), rest.size)
 }
@@ -112,6 +112,7 @@ spec fn word_size(rest: [u8]) -> Int {
 }
 
 spec fn word_step(rest: [u8], dialect: Dialect) -> Step? {
+  if not is_visible(rest[..word_size(rest)]) { return none }
   word = rest[..word_size(rest)].lower_ascii()
   after = rest[word_size(rest)..]
   if word is ['b' | 'e' | 'n' | 'x'] and after is ['\'', ..] {
