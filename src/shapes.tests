@@ -111,6 +111,26 @@ test "an array or a value with a type has the shape of any other value" {
   expect shape("values (1, {value}), (2, null), (3, {value})") == "values (?)"
 }
 
+test "in Postgres, a value after interval is one value" {
+  expect shape("insert into t values (1, interval '1 day'), (2, null), (3, interval '2 days')")
+    == "insert into t values (?)"
+  value = each("$1", "'1 day'", "(3) '1 day'", "%s", "%(age)s", ":age", "-1", "null")
+  expect shape("select now() - interval {value}") == "select now() - ?"
+}
+
+test "any other interval stays in the shape" {
+  for statement in [
+    "select interval from t where interval = ? and t.interval - ? > a",
+    "select cast(? as interval)",
+    "select interval a",
+  ] {
+    expect shape_of(statement, each(Dialect.all)).text == statement
+  }
+
+  expect shape("select a::interval + '1 day'").starts_with("select a::interval ")
+  expect shape_of("select now() - interval 1 day", :mysql).text == "select now() - interval ? day"
+}
+
 test "what only looks like a value is kept" {
   for statement in [
     "a is null or b is not null",
