@@ -50,6 +50,7 @@ pub type Style =
   | cast_or_binary
   | long_cast
   | typed
+  | interval
   | array
   | whole
   | signed
@@ -59,6 +60,8 @@ pub type Style =
   | boolean
   | placeholder
   | named_placeholder
+
+const interval_styles: List<Style> = [:plain, :placeholder, :named_placeholder, :signed, :escaped]
 
 const long_types: List<Text> = [
   "int2[]",
@@ -159,7 +162,11 @@ fn Choice.value(self, dialect: Dialect) -> Text {
       items = List.filled(@count - 1, "'{plain}'").join(", ")
       ["ARRAY[{items}]", "array[[{items}], [-8675309]]", "array[{items}]::text[]"][@traps.size % 3]
     }
-    (:typed | :long_cast | :array, _) => "{["DATE", "time", "timestamp"][@count - 1]} '{plain}'"
+    (:interval, :postgres) => {
+      inner = Choice { ..self, style: interval_styles[@traps.size % interval_styles.size] }
+      "{["INTERVAL", "interval", "interval (3)"][@count - 1]} {inner.value(dialect)}"
+    }
+    (:typed | :interval | :long_cast | :array, _) => "{["DATE", "time", "timestamp"][@count - 1]} '{plain}'"
     (:whole, _) => "8675309"
     (:signed, _) => ["-8675309", "+8675309", "- .8675309"][@count - 1]
     (:decimal, _) => ["8675309.", "1.8675309e-3", "1E8675309"][@count - 1]
