@@ -19,7 +19,9 @@ None.
 - The server is told which dialect it reads, and has no default, since a wrong guess could show a literal.
 - Comments and a final `;` are dropped, and bare words are put in lower case. Names are kept, even ones with digits after their first letter, such as `events_2027`. Other than a savepoint's, a generated name is a name, so `tenant_7.orders` is shown, and counts toward a request's 1,000 shapes.
 - MySQL's unquoted `2027_orders` is read as a number and a word, so it's shown as `? orders`, and shares a shape with `2026_orders`. `?id1` is read as a placeholder and a word, and is shown as `? id1`.
-- Signed numbers, `true`, `false`, `null` (except after `is` or `is not`), `default` in a list, and placeholders (`?`, `$1`, `:id`, `@id`, `%s`, `%(id)s`) are values. So is an `array[…]` of values, a value with `::` casts, one with a MySQL character set (`_binary x'ff'`), and one after `date`, `time`, `timestamp` or `timestamptz`. Any other type before a value (`interval '1 day'`), and `cast(… as …)`, stay in the shape, so those differ from `null`.
+- Signed numbers, `true`, `false`, `null` (except after `is` or `is not`), `default` in a list, and placeholders (`?`, `$1`, `:id`, `@id`, `%s`, `%(id)s`) are values. So is an `array[…]` of values, a value with `::` casts, one with a MySQL character set (`_binary x'ff'`), and one after `date`, `time`, `timestamp` or `timestamptz`, or in Postgres after `interval`. Any other type before a value (`uuid '…'`), `cast(… as …)`, MySQL's `interval 1 day`, and the unit in Postgres's `interval '1' day` stay in the shape, so those differ from `null`.
+- A signed value after `interval` is one too, so in Postgres a column of that name is lost from `interval + 1`, which is shown as `?`. It's kept in `t.interval + 1`.
+- A saved pattern keeps the text of its shape. So one that was saved with `interval ?`, or with a value after an invisible character, stays until it's cleared.
 - A savepoint's name, bare or quoted, is a value. That's the name in a statement that begins `savepoint`, `release [savepoint]` or `rollback [work | transaction] to [savepoint]`, also after a `;`. If nothing follows the word `savepoint` in the last two, it's the name, as it is to Postgres.
 - A sign, or the `:`, `@` or `%` of a placeholder, is part of a value after a symbol or a common keyword. After any other word, or a closing bracket, it's taken for an operator, and stays in the shape.
 - Spacing makes no difference, so Postgres's `@ a` (an absolute value) and `b ^@ a` are read as having the placeholder `@a`, and are shown as `?` and `b ^ ?`.

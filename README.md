@@ -122,7 +122,7 @@ Each proof is about one step of the work, in the files named here. The code that
 - Proved: a bracketed list of one or more plain values is shortened to the same thing at any length. So are the rows of an insert, if each has one value and they aren't inside other brackets.
 - Proved: parsing any line ends, and never panics. How long it takes is only tested.
 - A statement is only kept as its shape, and the compiler ensures that only the module src/shapes.stet makes one.
-- Only tested: the rarer forms, statements that are cut off, signs, `null`, `true`, casts, arrays, named placeholders, savepoint names, other lists and rows, refusing the rows after a `copy`, and that different statements get different shapes. The tests make random statements in both dialects, and search the replies, the files and the log for their literals.
+- Only tested: the rarer forms, statements that are cut off, signs, `null`, `true`, casts, intervals, arrays, named placeholders, savepoint names, other lists and rows, refusing invisible characters and the rows after a `copy`, and that different statements get different shapes. The tests make random statements in both dialects, and search the replies, the files and the log for their literals.
 
 **Refusals** (src/faults.stet, src/unreadable.stet, src/talk.stet)
 - Proved: a refusal is exactly one line, with no ASCII control character in it, whatever the statement holds. A beginning has at most 60 characters before it's escaped.

@@ -166,7 +166,8 @@ fn Choice.value(self, dialect: Dialect) -> Text {
       inner = Choice { ..self, style: interval_styles[@traps.size % interval_styles.size] }
       "{["INTERVAL", "interval", "interval (3)"][@count - 1]} {inner.value(dialect)}"
     }
-    (:typed | :interval | :long_cast | :array, _) => "{["DATE", "time", "timestamp"][@count - 1]} '{plain}'"
+    (:typed | :interval | :long_cast | :array, _) =>
+      "{["DATE", "time", "timestamp"][@count - 1]} '{plain}'"
     (:whole, _) => "8675309"
     (:signed, _) => ["-8675309", "+8675309", "- .8675309"][@count - 1]
     (:decimal, _) => ["8675309.", "1.8675309e-3", "1E8675309"][@count - 1]

@@ -48,7 +48,7 @@ pub proof fn ignores_literals_and_gaps(
 fn shape_of_tokens(all: [Token], dialect: Dialect) -> Shape {
   if find_copy_before_rows(all) is not none { fail Flaw.rows_after_copy }
 
-  var parts = Collapser.of(fold_values(all)).output
+  var parts = Collapser.of(fold_values(all, dialect)).output
   while parts.last() is some(:symbol(";")) { _ = parts.pop() }
   if parts.is_empty() { fail Flaw.empty }
   Shape { text: shorten(write(parts, dialect)) }
@@ -103,10 +103,10 @@ fn is_before_operand(parts: [Token]) -> Bool {
 // Makes one token of each value that's spelled with words or symbols, such as `null` or `-1::int`.
 // Drivers choose a value's type and form by the value, as in `null`, `'{}'` and `array[1]::int2[]`,
 // so those are part of it.
-fn fold_values(parts: [Token]) -> List<Token> {
+fn fold_values(parts: [Token], dialect: Dialect) -> List<Token> {
   var folded = List<Token>(), at = 0
   while at < parts.size {
-    if value_length(folded, parts[at..]) is some(length) {
+    if value_length(folded, parts[at..], dialect) is some(length) {
       while ends_with_sign(folded) { _ = folded.pop() }
       at += length
     } else if parts[at] is :symbol("]") and array_start(folded) is some(start) {
@@ -128,8 +128,28 @@ fn fold_values(parts: [Token]) -> List<Token> {
 }
 
 // Returns how many tokens make up the value that `rest` begins with, if it begins with one.
-fn value_length(before: [Token], rest: [Token]) -> Size? {
+fn value_length(before: [Token], rest: [Token], dialect: Dialect) -> Size? {
   if is_before_savepoint_name(before) { return savepoint_name_length(rest) }
+  if dialect is :postgres and rest is [:word("interval"), ..] {
+    return interval_length(before, rest)
+  }
+
+  plain_value_length(before, rest)
+}
+
+// `interval` is a keyword, so the value after it may have a sign, or be a named placeholder. After
+// a `.` it's a column, and after `::` it's another operand's type.
+fn interval_length(before: [Token], rest: [Token]) -> Size? {
+  if not is_before_operand(before) or before is [.., :symbol("." | "::")] { return none }
+  after_type = try type_length(rest)
+  start = after_type + try count_signs(rest[after_type..])
+  start + try plain_value_length([], rest[start..])
+}
+
+// Returns none if nothing follows them.
+fn count_signs(parts: [Token]) -> Size? { parts.find_where(part => part is not :symbol("+" | "-")) }
+
+fn plain_value_length(before: [Token], rest: [Token]) -> Size? {
   match rest {
     [:value | :word("true" | "false"), ..] => 1
     [:word("null"), ..] if before is not [.., :word("is")] | [.., :word("is"), :word("not")] => 1

@@ -559,6 +559,7 @@ test "a beginning hides values and comments, and stops at a string" {
 
   expect beginning("select _a /* ann", dialect) == "select _a "
   expect beginning("select _a \"ann", :mysql) == "select "  // It's the string's character set.
+  expect beginning("select interval $1, interval '1 day' \\", :postgres) == "select ?, "
   expect beginning("select $$ann$$ bo$$ \\", :postgres) == "select "
   expect beginning("select _binary 0xff, \"ann\" bo \\", :mysql) == "select ?, "
   expect beginning("select /*!80000 a, `b*/ 'ann'` */", :mysql) == "select /*!? a, "

@@ -46,7 +46,7 @@ fn hide_values(text: Str, dialect: Dialect) -> Text {
     // To Postgres this is no comment, so a string may begin in it and go on past its line.
     if at > 0 and gap.trim_start().starts_with("#") { return shown }
 
-    length = signed_value_length(parts[..at], parts[at..])
+    length = signed_value_length(parts[..at], parts[at..], dialect)
     next = at + (length else 1)
     done = scan.spans[next - 1].end
     written = text[scan.spans[at].start..done]
@@ -75,11 +75,11 @@ fn add_gap(edit shown: Text, gap: Str) {
   shown.add(blanks)
 }
 
-fn signed_value_length(before: [Token], rest: [Token]) -> Size? {
-  signs = try rest.find_where(part => part is not :symbol("+" | "-"))
-  if signs == 0 { return value_length(before, rest) }
+fn signed_value_length(before: [Token], rest: [Token], dialect: Dialect) -> Size? {
+  signs = try count_signs(rest)
+  if signs == 0 { return value_length(before, rest, dialect) }
   if not is_before_operand(before) { return none }
-  signs + try value_length([], rest[signs..])
+  signs + try value_length([], rest[signs..], dialect)
 }
 
 fn has_string(value: Str) -> Bool { value.has('\'') or value.has('"') or value.ends_with("$") }
