@@ -4,7 +4,7 @@ import json
 import net
 import server/listener
 
-pub fn start(program: Str, port: net.Port) -> exec.Child {
+pub fn start(program: Str, port: net.Port, memory: Setting? = none) -> exec.Child {
   arguments: List<Text> = [
     "--listen",
     "127.0.0.1:{port}",
@@ -16,6 +16,7 @@ pub fn start(program: Str, port: net.Port) -> exec.Child {
   :started(server) = exec.start(exec.any_program(program, arguments), exec.Start {
     output: :pipe,
     error: :inherit,
+    settings: if memory is some(value) { [exec.EnvVar { name: "STET_MEMORY", value }] } else { [] },
   }) else panic("the server didn't start")
 
   if Exec.stream(server, :output)?.next() is none { panic("the server didn't start") }
