@@ -13,6 +13,8 @@ None.
 7. A site's totals are exactly those of its saved patterns, and never include a run from another site.
 8. Clearing one site changes no other site's patterns, and what it confirmed holds after a crash.
 9. A refusal is exactly one line, whatever the statement holds.
+10. Runs that meet README.md's rule for totals or for shared lookups are reported as loops, with drivers that fit them, and no run is counted twice.
+11. Every report within the line limit gets one reply, however short memory is.
 
 ## Other rules
 **Shapes**
@@ -71,9 +73,11 @@ None.
 - A line has up to 1 MiB, a duration up to a day, and a row count up to 10^12.
 - A request has up to 100,000 statements of 1,000 shapes. Reports beyond that are refused, and the rest are still examined. A shape has up to eight drivers in one request, and its other runs are a repeat.
 - Up to 200,000 requests are open at once. Reports are also refused when memory is short, and requests that have ended are then saved one at a time.
+- Reading a statement can take 250 times its size. If there isn't room for it, it gets `ERR full`, even if it's unreadable, and the log may say that a task was stopped. When memory is short, lines of over 16 KiB are refused first, and wait for each other and for requests that are being saved. One that isn't a report then gets `ERR unknown`.
+- Rule 11 needs room for the connections themselves, which hold up to about 80 KB each. So 500 busy ones don't fit in 24M, and some are reset.
 - 10,000 patterns are kept, for all sites together. After that, a new one replaces the one with the lowest standing, even one of the same request. A pattern's standing is its time, plus the standing of the one that it replaced. So one with over a 10,000th of all the time since a plain `CLEAR` is always listed, and its total is short by no more than that.
 - That still holds for the other sites after one is cleared. If the table was full, a pattern that takes a freed place starts from the lowest standing that the table had then, since it may have been replaced before.
 
 **Failures**
 - Open requests are only in memory. A shutdown ends and saves them, however long that takes, and a crash loses them.
-- If a request's patterns can't be saved, they're dropped and not tried again, so that none is counted twice. That happens if the disk is full, or if one request's patterns need more memory than is left.
+- If a request's patterns can't be saved, they're dropped and not tried again, so that none is counted twice. That happens if the disk is full, or if one request's patterns need more memory than is left. An `END` then gets `ERR not_saved`, and its connection goes on.

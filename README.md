@@ -50,7 +50,7 @@ A request identifier is 1 to 128 visible ASCII characters, and no two running re
 
 A site says where the application ran the statement, as in `at=post.erb:4`. It's 1 to 200 visible ASCII characters, compared exactly, and readers see it too.
 
-A refusal is `ERR name: explanation`, on one line, and src/refusal.stet lists them. A line that isn't a command also closes the connection.
+A refusal is `ERR name: explanation`, on one line, and src/refusal.stet lists them. A report that there's no memory for gets `ERR full`, and the connection goes on. A line that isn't a command also closes the connection.
 
 ## Unreadable statements
 A report whose statement can't be read changes nothing, and is told why and how the statement begins:
@@ -152,4 +152,4 @@ Each proof is about one step of the work, in the files named here. The code that
 - Proved: `CLEAR`, with or without a site, only succeeds after the store has said that a change is saved. The step that saves a request's patterns makes at most one change, and only says that it saved any after the store has said so. That each change holds the right thing, and that `END` replies with that step's answer, is only tested.
 - Only tested: that each finding is recorded, that a run never goes to another pattern or site, that the pages together list each pattern and site once, a site's `query` and `driver`, the order of ties, the text of the listings, opening data from before there were sites, and surviving crashes and disk faults.
 
-The largest inputs, and a full memory, are tested on the built server. NOTES.md has the limits.
+The largest inputs, a full memory, and that each report gets a reply when memory is short, are tested on the built server. NOTES.md has the limits.

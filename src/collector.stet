@@ -22,7 +22,7 @@ const copies = 8
 
 // Returns the number of findings, once they're on disk. A save that fails isn't tried again, since
 // it may have worked, and the request would then be counted twice.
-pub fn collect(id: RequestId, trace: Trace) -> Size fails Refusal {
+fn collect(id: RequestId, trace: Trace) -> Size fails Refusal {
   claim if succeeds and result > 0 { saved_state.Database.change returned _ }
   claim saved_state.Database.change.calls.size <= 1
 
@@ -61,14 +61,23 @@ fn sweep(since: MonotonicTime) {
   })
 }
 
+// Ends a request and collects it, if it's open.
+pub fn collect_ended(id: RequestId) -> Size {
+  isolate(() => {
+    trace = Requests.end(id) else return 0
+    collect(id, trace)
+  })
+}
+
 // Collects a request that has gone quiet, so there's no client to tell of a failure.
 pub fn collect_quiet(id: RequestId, trace: Trace) {
-  _ = tasks.isolated(() => collect(id, trace)) catch e {
-    match e {
-      Refusal(_) => {}  // `collect` has logged it.
-      tasks.StopReport(report) => Log.line("can't examine a request: {report}")
-    }
+  _ = isolate(() => collect(id, trace)) catch _ { return }  // It has been logged.
+}
 
-    return
+// A request may need more memory than is left, which mustn't stop a connection or the sweep.
+fn isolate(work: concurrent fn() -> Size fails Refusal) -> Size {
+  tasks.isolated(work) catch tasks.StopReport(report) {
+    Log.line("can't examine a request: {report}")
+    fail Refusal.not_saved
   }
 }

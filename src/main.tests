@@ -1,5 +1,6 @@
 // These tests run the real main on a simulated network, disk and clock.
 import json
+import runtime
 import tasks
 import server/scenarios {
   checkpoint, kill, power_loss, send_sigterm, set_disk_fault, start, wait, write_bytes,
@@ -397,6 +398,39 @@ test "a line that's too long is skipped" {
   with_server(() => {
     lines = query("r", 1, 1, "x".repeat(1 << 20)) + query("r", 1, 1, "select 1")
     expect send("app", lines) == "ERR too_long: a line may have 1 MiB\nOK\n"
+  })
+}
+
+// A report whose line has exactly this many bytes, without its ending.
+fn report_of_size(size: Int) -> Text {
+  start = `QUERY r 1 1 "select '`
+  "{start}{"x".repeat(size - start.size - 2)}'\""
+}
+
+test "a long line is read whole, wherever its ending falls among its pieces" {
+  with_server(() => {
+    ending = each("\n", "\r\n")
+    for size in [16_383, 16_384, 16_385, 32_767, 32_768, 32_769, 1 << 20] {
+      expect send("app", "{report_of_size(size)}{ending}") == "OK\n"
+    }
+
+    expect send("app", "{report_of_size((1 << 20) + 1)}{ending}END r\n")
+      == "ERR too_long: a line may have 1 MiB\nOK 1\n"
+  })
+}
+
+test "with no room, a long report is refused, and any other long line closes its connection" {
+  with_server(() => {
+    report_lookups("app", "a", 1_000)
+    runtime.simulate_memory_shortage(true)
+    expect send("app", "{report_of_size(40_000)}\n{report_of_size((1 << 20) + 1)}\nTOP\n")
+      == "ERR full: the server has no room\nERR too_long: a line may have 1 MiB\nOK 0\n"
+
+    reply = write_bytes("stranger", "{"x".repeat(40_000)}\nEND a\n", 1s)
+    expect reply.bytes() == "ERR unknown: there's no such command\n" and reply.is_closed()
+
+    runtime.simulate_memory_shortage(false)
+    expect send("app", "{report_of_size(40_000)}\nEND a\n") == "OK\nOK 1\n"
   })
 }
 

@@ -37,6 +37,8 @@ pub fn parse(line: [u8], dialect: Dialect) -> Command {
   }
 }
 
+pub fn is_report(line: [u8]) -> Bool { next_word(line).0 == "QUERY" }
+
 fn parse_query(arguments: [u8], dialect: Dialect) -> Command {
   (id_word, after_id) = next_word(arguments)
   (micros_word, after_micros) = next_word(after_id)

@@ -1,5 +1,4 @@
 // Handles one connection: it reads each line, runs its command, and sends the reply.
-import cores
 import json
 import net
 import tasks
@@ -8,6 +7,7 @@ import server/listener
 import server/rules
 import server/saved_state
 import ./collector
+import ./intake
 import ./listing
 import ./patterns { database }
 import ./protocol
@@ -15,9 +15,6 @@ import ./refusal { Refusal }
 import ./requests { Requests }
 import ./shapes { Unreadable }
 import ./tokens { Dialect }
-
-const max_line_size = 1 << 20
-const max_quick_line_size = 16 << 10
 
 // A reporter may be quiet for hours, so it only loses its connection if another needs the place.
 pub const options: listener.Options = listener.Options {
@@ -34,29 +31,18 @@ pub fn handle_connection(
 ) {
   loop {
     connection.mark_idle()  // A shutdown doesn't wait for a connection that is between commands.
-    line = connection.read_line(max_line_size) catch :too_long {
-      connection.skip_line()
-      connection.send(error_line(:too_long))
-      continue
-    }
-
-    reply = run(parse(line, dialect), quiet_for) catch failure {
+    reply = run(intake.read_command(edit connection, dialect), quiet_for) catch failure {
       match failure {
         // The client may be speaking another protocol, so its later lines mustn't run as commands.
         Refusal(:unknown) => return connection.send(error_line(:unknown))
         Refusal(reason) => error_line(reason)
         Unreadable(why) => unreadable_line(why)
+        listener.EndReason(reason) => fail reason
       }
     }
 
     connection.send(reply)
   }
-}
-
-// A long line is parsed on another thread, so that it doesn't hold up the other clients.
-fn parse(line: [u8], dialect: Dialect) -> protocol.Command {
-  if line.size <= max_quick_line_size { return protocol.parse(line, dialect) }
-  cores.compute(() => protocol.parse(line, dialect)) else fail Refusal.not_saved
 }
 
 fn run(command: protocol.Command, quiet_for: Duration) -> Text {
@@ -75,10 +61,8 @@ fn run(command: protocol.Command, quiet_for: Duration) -> Text {
       "OK\n"
     }
     :end(id) => {
-      trace = Requests.end(id) else return "OK 0\n"
-
-      // The request is no longer open, so a shutdown has to let it be saved.
-      count = tasks.uncanceled(forever, () => collector.collect(id, trace))
+      // The request will no longer be open, so a shutdown has to let it be saved.
+      count = tasks.uncanceled(forever, () => collector.collect_ended(id))
       "OK {count}\n"
     }
     :top(count, skip, only) => listing.write(database.state().ranking(count, skip, only), skip)
