@@ -133,14 +133,14 @@ Each proof is about one step of the work, in the files named here. The code that
 - Proved: ending a request passes on just its own statements to be examined, and forgets them. The search for quiet requests ends each of them once, and leaves the others as they were. None of this can panic.
 - Only tested: working out the quiet time from the clock and the option, and saving open requests at a shutdown or when memory is short.
 
-**Findings** (src/findings.stet, src/loops.stet). A finding is a loop or a repeat in one request.
+**Findings** (src/findings.stet, src/loops.stet, src/totals.stet). A finding is a loop or a repeat in one request.
 - Proved: each finding has at least three runs of one query, all made by that request. No run is in two findings, and at most two of a query's runs are in none. A request has at most one finding for each pattern.
 - Proved: a driver is a different query, which ran in that request before all of the finding's runs. A repeat's driver had a result with at least a row for each run.
-- Proved: a loop's runs fit its driver's rows, as "Reading the ranking" says. The runs between one result and the next are compared with the rows of that result, or of the last few together.
+- Proved: a loop's runs fit its driver's rows, as "Reading the ranking" says. Either each round fits, or the runs total exactly the rows of all the driver's results and never get ahead of them. That total is then its `driver_rows`.
 - Proved: if a query ran once and returned three rows or more, and another then ran just that many times in all, those runs are reported as one loop, with that number as its `driver_rows`. The driver that's named may be another query whose rows fit.
 - Proved: a nested loop's driver did run in a loop, which the `outer` query drove.
 - Proved, for equal and close counts alike: a loop is nested if its driver's latest result before any of its runs had rows, and came from a loop that's reported. An outer loop of two rounds is too short to be reported.
-- Only tested: finding any other loop, choosing among drivers and outer loops that fit, and which results count toward another loop's `driver_rows`. Some loops are listed as repeats or blamed on the wrong query, and REVIEWS.md has the known cases. The driver is inferred from counts, so it can also be wrong when counts match by chance.
+- Only tested: finding any other loop, including those that meet the rules for totals and shared lookups, that each of two drivers gets its own runs, choosing among drivers and outer loops that fit, and which results count toward another loop's `driver_rows`. Some loops are listed as repeats or blamed on the wrong query, and "Reading the ranking" has the known cases. The driver is inferred from counts, so it can also be wrong when counts match by chance.
 - That examining a request ends, and doesn't panic, is only tested too.
 
 **Saved patterns** (src/patterns.stet, src/sites.stet, src/collector.stet, src/talk.stet). These proofs take the store's word for what its tables and indexes do.

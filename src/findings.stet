@@ -2,7 +2,7 @@
 import ./loops { Loop, min_runs, runs_for_each_row }
 import ./queries { Query }
 import ./totals
-import ./trace { Run, Trace, are_apart, is_in_order }
+import ./trace { Run, Trace, are_others, is_in_order }
 
 part finding_rules, proofs/findings
 
@@ -175,7 +175,11 @@ fn explain(trace: Trace, index: Size) -> List<Finding> {
     invariant every finding in findings { is_unlinked(finding, trace) }
     invariant every finding in findings { fits_driver(finding, trace) }
     invariant every finding in findings { has_every_position(finding, trace) }
-    invariant if findings.is_empty() { left == trace.runs.value_at(index) and excluded == [index] }
+    invariant totals.can_drive(trace, waiting, excluded)
+    invariant if findings.is_empty() {
+      left == trace.runs.value_at(index) and excluded == [index] and waiting.is_empty()
+    }
+
     invariant every other in 0..trace.runs.size {
       if findings.size > 0
           and runs_for_each_row(trace.runs.value_at(index), trace.runs.value_at(other)) {
@@ -197,7 +201,7 @@ fn explain(trace: Trace, index: Size) -> List<Finding> {
       positions: found.positions(trace.runs.value_at(driver_index)),
     }
 
-    proof found.follows_rows(trace.runs.value_at(driver_index), left, driver.positions)
+    proof found.fits_rows(trace.runs.value_at(driver_index), left, driver.positions)
     findings.push(Finding { kind: :loop, query, runs: inside, driver })
     excluded.push(driver_index)
     left = outside
@@ -219,6 +223,28 @@ fn next_loop(
   excluded: [Size],
   edit waiting: List<Size>,
 ) -> (Size, Loop)? {
+  proved require is_in_order(runs) and are_others(trace, runs, excluded)
+  proved require totals.can_drive(trace, waiting, excluded)
+
+  claim if result is some((index, chosen)) {
+    index < trace.runs.size
+      and not excluded.has(index)
+      and totals.can_drive(trace, waiting, excluded + [index])
+      and chosen.is_found_in(trace.runs.value_at(index), runs)
+      and chosen.run_total() >= min_runs
+      and 2 <= chosen.row_total() <= trace.runs.value_at(index).sum(each => each.rows)
+  }
+
+  claim every index in 0..trace.runs.size {
+    if (old waiting).is_empty()
+        and not excluded.has(index)
+        and runs_for_each_row(runs, trace.runs.value_at(index)) {
+      result is some((_, chosen))
+        and chosen.is_exact_for(runs.size)
+        and chosen.is_counted(runs.size)
+    }
+  }
+
   if waiting.is_empty() {
     // Totals can match by chance, so they don't take runs whose rounds already have equal counts.
     matched = totals.best_match(trace, runs, excluded)
@@ -234,10 +260,7 @@ fn next_loop(
 // The likeliest of the loops whose rounds have all the runs from `start` on. Returns none unless
 // one of them has equal counts there.
 fn likeliest_loop(trace: Trace, runs: [Run], excluded: [Size], start: Size) -> (Size, Loop)? {
-  proved require is_in_order(runs)
-  proved require every index in 0..trace.runs.size {
-    excluded.has(index) or are_apart(trace.runs.value_at(index), runs)
-  }
+  proved require is_in_order(runs) and are_others(trace, runs, excluded)
 
   claim if result is some((index, chosen)) {
     index < trace.runs.size and not excluded.has(index) and chosen.run_total() >= min_runs

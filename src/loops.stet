@@ -70,8 +70,11 @@ spec fn fits_rows_from(run: Run, runs: [Run], results: [Run], first: Int) -> Boo
 
 // The runs total exactly the rows of all the results, and never get ahead of the rows so far.
 pub spec fn keep_up_with_rows(runs: [Run], results: [Run]) -> Bool {
-  runs.size == results.sum(result => result.rows)
-    and every at in 0..runs.size { at < rows_before(results, runs[at]) }
+  runs.size == results.sum(result => result.rows) and stay_behind_rows(runs, results)
+}
+
+spec fn stay_behind_rows(runs: [Run], results: [Run]) -> Bool {
+  every at in 0..runs.size { at < rows_before(results, runs[at]) }
 }
 
 spec fn rows_before(results: [Run], run: Run) -> Int {
@@ -114,12 +117,32 @@ pub fn find(results: [Run], runs: [Run]) -> Loop? {
 // Gives each row of each result the next free run after that result, however many other results
 // come between them. Returns none if the runs give out.
 pub fn one_for_each_row(results: [Run], runs: [Run]) -> Loop? {
+  proved require is_in_order(results) and is_in_order(runs) and are_apart(results, runs)
+  claim if result is some(found) {
+    found.keeps_up(results, runs) and found.has_results_in(results)
+  }
+
   var rounds = List<Round>(), end = 0
   for index, driving in results {
+    invariant end <= runs.size and every round in rounds { round.start < round.end <= end }
+    invariant every round in rounds { results.has(round.result) }
+    invariant have_every_result(rounds, results, index)
+    invariant runs_in(rounds, runs).size == results[..index].sum(each => each.rows)
+    invariant rounds.sum(round => round.rows) == results[..index].sum(each => each.rows)
+    invariant rounds.sum(round => round.end - round.start)
+      == results[..index].sum(each => each.rows)
+    invariant stay_behind_rows(runs_in(rounds, runs), results)
+
     if driving.rows == 0 { continue }
     start = end + count_before(runs[end..], driving.position)
     end = start + driving.rows
     if end > runs.size { return none }
+    prove every at in start..end {
+      results[..index + 1].sum(each => each.rows) <= rows_before(results, runs[at])
+    } by {
+      rows_so_far(results, index, runs[at])
+    }
+
     rounds.push(Round {
       start,
       end,

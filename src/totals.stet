@@ -1,7 +1,7 @@
 // Finds the drivers whose rows add up to exactly a query's runs, where their rounds don't show it.
 // That's one driver that ran again in the middle of its loop, or two that took turns.
 import ./loops { count_before, min_runs }
-import ./trace { Run, Trace }
+import ./trace { Run, Trace, are_others, is_in_order }
 
 // The indexes of the queries that drive a loop among the runs from `start` on.
 pub data Match { drivers: List<Size>, start: Size }
@@ -15,6 +15,7 @@ data Total {
 }
 
 pub fn best_match(trace: Trace, runs: [Run], excluded: [Size]) -> Match? {
+  proved require is_in_order(runs) and are_others(trace, runs, excluded)
   claim if result is some(found) { can_drive(trace, found.drivers, excluded) }
 
   totals = totals_of(trace, runs, excluded)
@@ -24,6 +25,8 @@ pub fn best_match(trace: Trace, runs: [Run], excluded: [Size]) -> Match? {
   with_rows = totals.group_by(total => total.rows)
   var best = List<Total>()
   for first in reverse totals {
+    invariant is_group(best, trace, excluded)
+
     results = trace.runs.value_at(first.index)
     missing = runs.size - first.start - first.rows
 
@@ -34,6 +37,8 @@ pub fn best_match(trace: Trace, runs: [Run], excluded: [Size]) -> Match? {
 
     partners = with_rows.get(missing) else continue
     for second in reverse partners {
+      invariant is_group(best, trace, excluded)
+
       if second.index <= first.index { break }  // The queries are in the order that they first ran.
       if beats([first, second], best)
           and take_turns(results, trace.runs.value_at(second.index), runs, first.start) {
@@ -58,8 +63,21 @@ pub spec fn can_drive(trace: Trace, drivers: [Size], excluded: [Size]) -> Bool {
     }
 }
 
+spec fn Total.is_usable(self, trace: Trace, excluded: [Size]) -> Bool {
+  @index < trace.runs.size
+    and not excluded.has(@index)
+    and (@evidence is none or trace.runs.value_at(@index).sum(result => result.rows) >= 3)
+}
+
+spec fn is_group(group: [Total], trace: Trace, excluded: [Size]) -> Bool {
+  (every total in group { total.is_usable(trace, excluded) })
+    and (group.size <= 1 or (group is [first, second] and first.index < second.index))
+}
+
 // Leaves out a query with no rows, or with more than there are runs after its first result.
 fn totals_of(trace: Trace, runs: [Run], excluded: [Size]) -> List<Total> {
+  claim every total in result { total.is_usable(trace, excluded) }
+
   var totals = List<Total>()
   for index in 0..trace.runs.size {
     results = trace.runs.value_at(index)

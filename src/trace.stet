@@ -38,6 +38,13 @@ pub spec fn are_apart(runs: [Run], others: [Run]) -> Bool {
   }
 }
 
+// The queries whose indexes aren't `excluded` made none of these runs.
+pub spec fn are_others(trace: Trace, runs: [Run], excluded: [Size]) -> Bool {
+  every index in 0..trace.runs.size {
+    excluded.has(index) or are_apart(trace.runs.value_at(index), runs)
+  }
+}
+
 pub fn Trace.new() -> Trace { Trace {} }
 
 // The runs of a query, of which there are none if it isn't in the trace.

@@ -76,7 +76,7 @@ pub spec fn Loop.has_results_in(self, results: [Run]) -> Bool {
   every round in @rounds { results.has(round.result) }
 }
 
-pub proof fn Loop.follows_rows(self, results: [Run], runs: [Run], positions: [Size]) {
+proof fn Loop.follows_rows(self, results: [Run], runs: [Run], positions: [Size]) {
   require @is_of(results, runs), @is_listed_in(positions, results)
   claim follow_rows_at(@runs_among(runs), results, positions)
   claim follow_rows(@runs_among(runs), results)
@@ -130,4 +130,56 @@ proof fn exact_rounds_have_a_row_for_each_run(rounds: [Round]) {
   spec exact = rounds.sum(round => if round.fit is :exact { round.end - round.start } else { 0 })
   spec all = rounds.sum(round => round.end - round.start)
   claim exact <= all and (exact < all or rounds.sum(round => round.rows) == all)
+}
+
+// ## Loops that are found by their totals
+
+// Each of the first `count` results that had rows is the one result of a round.
+spec fn have_every_result(rounds: [Round], results: [Run], count: Int) -> Bool {
+  every at in 0..count {
+    at >= results.size
+      or results[at].rows == 0
+      or any round in rounds { round.first_result == at and round.end_result == at + 1 }
+  }
+}
+
+pub spec fn Loop.keeps_up(self, results: [Run], runs: [Run]) -> Bool {
+  keep_up_with_rows(@runs_among(runs), results)
+    and @row_total() == results.sum(result => result.rows)
+    and @run_total() == @row_total()
+    and have_every_result(@rounds, results, results.size)
+}
+
+proof fn rows_so_far(results: [Run], index: Int, run: Run) {
+  require is_in_order(results), 0 <= index < results.size, results[index].position < run.position
+  claim results[..index + 1].sum(result => result.rows) <= rows_before(results, run)
+}
+
+proof fn Loop.lists_every_result(self, results: [Run], runs: [Run], positions: [Size]) {
+  require @keeps_up(results, runs), @is_listed_in(positions, results)
+  claim are_listed(results, positions)
+  claim every run in @runs_among(runs) { results_before(results, run) > 0 }
+}
+
+// ## Either kind
+
+pub spec fn Loop.is_found_in(self, results: [Run], runs: [Run]) -> Bool {
+  @has_results_in(results) and (@is_of(results, runs) or @keeps_up(results, runs))
+}
+
+pub proof fn Loop.fits_rows(self, results: [Run], runs: [Run], positions: [Size]) {
+  require @is_found_in(results, runs), @is_listed_in(positions, results)
+
+  spec inside = @runs_among(runs)
+  claim every run in inside { results_before(results, run) > 0 }
+  claim (follow_rows(inside, results) and follow_rows_at(inside, results, positions))
+    or (keep_up_with_rows(inside, results)
+      and @row_total() == inside.size
+      and are_listed(results, positions))
+
+  if @is_of(results, runs) {
+    @follows_rows(results, runs, positions)
+  } else {
+    @lists_every_result(results, runs, positions)
+  }
 }
