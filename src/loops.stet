@@ -124,7 +124,6 @@ pub fn one_for_each_row(results: [Run], runs: [Run]) -> Loop? {
 
   var rounds = List<Round>(), end = 0
   for index, driving in results {
-    invariant end <= runs.size and every round in rounds { round.start < round.end <= end }
     invariant every round in rounds { results.has(round.result) }
     invariant have_every_result(rounds, results, index)
     invariant runs_in(rounds, runs).size == results[..index].sum(each => each.rows)

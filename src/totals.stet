@@ -37,8 +37,6 @@ pub fn best_match(trace: Trace, runs: [Run], excluded: [Size]) -> Match? {
 
     partners = with_rows.get(missing) else continue
     for second in reverse partners {
-      invariant is_group(best, trace, excluded)
-
       if second.index <= first.index { break }  // The queries are in the order that they first ran.
       if beats([first, second], best)
           and take_turns(results, trace.runs.value_at(second.index), runs, first.start) {

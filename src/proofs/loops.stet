@@ -155,12 +155,6 @@ proof fn rows_so_far(results: [Run], index: Int, run: Run) {
   claim results[..index + 1].sum(result => result.rows) <= rows_before(results, run)
 }
 
-proof fn Loop.lists_every_result(self, results: [Run], runs: [Run], positions: [Size]) {
-  require @keeps_up(results, runs), @is_listed_in(positions, results)
-  claim are_listed(results, positions)
-  claim every run in @runs_among(runs) { results_before(results, run) > 0 }
-}
-
 // ## Either kind
 
 pub spec fn Loop.is_found_in(self, results: [Run], runs: [Run]) -> Bool {
@@ -177,9 +171,5 @@ pub proof fn Loop.fits_rows(self, results: [Run], runs: [Run], positions: [Size]
       and @row_total() == inside.size
       and are_listed(results, positions))
 
-  if @is_of(results, runs) {
-    @follows_rows(results, runs, positions)
-  } else {
-    @lists_every_result(results, runs, positions)
-  }
+  if @is_of(results, runs) { @follows_rows(results, runs, positions) }
 }
