@@ -26,6 +26,7 @@ None.
 - A saved pattern keeps the text of its shape. So one that was saved with `interval ?`, or with a value after an invisible character, stays until it's cleared.
 - A savepoint's name, bare or quoted, is a value. That's the name in a statement that begins `savepoint`, `release [savepoint]` or `rollback [work | transaction] to [savepoint]`, also after a `;`. If nothing follows the word `savepoint` in the last two, it's the name, as it is to Postgres.
 - A sign, or the `:`, `@` or `%` of a placeholder, is part of a value after a symbol or a common keyword. After any other word, or a closing bracket, it's taken for an operator, and stays in the shape.
+- Postgres's `?` operator is read as a value, so a named placeholder after it keeps its name, and `prefs ? :k1` and `prefs ? :k2` differ. psycopg's `%b`, and MySQL's `_binary` before a placeholder, stay in the shape too.
 - Spacing makes no difference, so Postgres's `@ a` (an absolute value) and `b ^@ a` are read as having the placeholder `@a`, and are shown as `?` and `b ^ ?`.
 - Any bracketed list loses the values that repeat their neighbor, so `round(1.5, 2)` is `round(?)`. A bracketed item that repeats the one before it is dropped too, so `select a, (b), (b)` is `select a, (b)`.
 - Chains of `or`, `when` and `union all` aren't value lists, so they have a shape for each length.
@@ -42,7 +43,7 @@ None.
 - A beginning also stops where a name or a word may really hold values:
   - at a quoted name that seems wrongly paired, since it has `'` or `\"` in it, or touches the word or number after it
   - at the first line break after a `copy … from stdin` that has no `;` yet
-  - in Postgres, at the first `"` if the fault is a backtick, since that's a string to MySQL
+  - in Postgres, at the first `"` if the fault is a backtick, even one in a comment, since that's a string to MySQL
   - in MySQL, at a `#` comment straight after a token, since that's an operator to Postgres
 
 **Sites**
@@ -74,10 +75,11 @@ None.
 - A request has up to 100,000 statements of 1,000 shapes. Reports beyond that are refused, and the rest are still examined. A shape has up to eight drivers in one request, and its other runs are a repeat.
 - Up to 200,000 requests are open at once. Reports are also refused when memory is short, and requests that have ended are then saved one at a time.
 - Reading a statement can take 250 times its size. If there isn't room for it, it gets `ERR full`, even if it's unreadable, and the log may say that a task was stopped. When memory is short, lines of over 16 KiB are refused first, and wait for each other and for requests that are being saved. One that isn't a report then gets `ERR unknown`.
+- Saved patterns count toward the memory too. If they fill it, every report is refused until a `CLEAR`, even after a restart.
 - Rule 11 needs room for the connections themselves, which hold up to about 80 KB each. So 500 busy ones don't fit in 24M, and some are reset.
 - 10,000 patterns are kept, for all sites together. After that, a new one replaces the one with the lowest standing, even one of the same request. A pattern's standing is its time, plus the standing of the one that it replaced. So one with over a 10,000th of all the time since a plain `CLEAR` is always listed, and its total is short by no more than that.
 - That still holds for the other sites after one is cleared. If the table was full, a pattern that takes a freed place starts from the lowest standing that the table had then, since it may have been replaced before.
 
 **Failures**
 - Open requests are only in memory. A shutdown ends and saves them, however long that takes, and a crash loses them.
-- If a request's patterns can't be saved, they're dropped and not tried again, so that none is counted twice. That happens if the disk is full, or if one request's patterns need more memory than is left. An `END` then gets `ERR not_saved`, and its connection goes on.
+- If a request's patterns can't be saved, they're dropped and not tried again, so that none is counted twice. That happens if the disk is full, or if one request's patterns need more memory than is left. An `END` then gets `ERR not_saved`, and its connection goes on. If open requests fill the memory, their patterns may not all fit either. Then the quiet time or a shutdown drops many, only the log says so, and the exit code is still 0.

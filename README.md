@@ -39,11 +39,11 @@ A command is one line, with single spaces between its parts. You can send many w
 
 | Command | Reply |
 |-|-|
-| `QUERY request microseconds rows [at=SITE] "text"` | `OK`. The text is a JSON string. Report a request's statements in the order that they ran, on any connections. |
+| `QUERY request microseconds rows [at=SITE] "text"` | `OK`. The text is a JSON string, and one with a lone surrogate such as `\udcff` gets `ERR bad_text`. Report a request's statements in the order that they ran, on any connections. |
 | `END request` | `OK n`, once the request's n patterns are on disk. It's optional, and `OK 0` if the request isn't open. |
 | `TOP [count [skip]] [at=SITE]` | `OK n` and n more lines, which list `count` patterns (10 by default, 100 at most) after the first `skip`. With a site, it lists, numbers and skips only the patterns whose repeated query is there. |
 | `SITES [count [skip]]` | The same, but it lists sites. |
-| `CLEAR` | `OK`, once all the saved patterns are forgotten. |
+| `CLEAR` | `OK`, once all the saved patterns are forgotten. A space after it makes no difference, so take care that a script's `CLEAR $filter` has a filter. |
 | `CLEAR at=SITE` | `OK n`, once that site's n patterns are forgotten, on disk too. |
 
 A request identifier is 1 to 128 visible ASCII characters, and no two running requests may share one. Readers see it, so put nothing private in it.
@@ -91,8 +91,11 @@ These loops are still missed, and are listed as repeats or blamed on another que
 - A tree walk, overlapping rounds or a shared lookup in which even one run is skipped, cached or extra, or each row has several. Both rules need exact counts.
 - Three or more inner loops that share a lookup, or two whose rounds overlap. That includes a tree whose top level is fetched at another site than its replies.
 - A loop over one result of a query that runs again before the loop begins, if the later result's rows aren't looped over too.
-- A loop with four or more runs for each row, or with under half of the runs that follow its driver.
+- A loop with four or more runs for each row, with several for each row of which some are cached, over the rows of two different queries together, or with under half of the runs that follow its driver.
+- A loop with two runs for each row, if a neighbor in its body returns one row each time but once returns two. That neighbor is blamed.
 - A second loop of one lookup that skips a row, if the first loop's driver fits their runs together.
+
+A loop inside an outer loop of only two rounds is a `loop`, and not `nested`.
 
 `total_ms`, `runs` and `driver_rows` are totals over the `requests` that had the pattern, and `slowest` is the one that spent longest in it. The time is that of the repeated query alone.
 
