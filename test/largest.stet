@@ -13,6 +13,8 @@ fn main() {
   timed("longest refusals", () => longest_refusals(port))
   timed("longest loop", () => longest_loop(port))
   timed("most shapes", () => most_shapes(port))
+  timed("most pairs", () => most_pairs(port))
+  timed("longest tree walk", () => longest_walk(port))
   timed("most patterns", () => most_patterns(port))
   timed("largest save", () => largest_save(port))
   timed("most open requests", () => most_open_requests(port))
@@ -33,6 +35,7 @@ fn longest_statements(port: net.Port) {
     "select 1 where b in ({"@b,".repeat(349_000)}@b)",
     "savepoint a;".repeat(87_000),
     "copy a to b;".repeat(87_000),
+    "insert into u values {"(interval -1),".repeat(74_800)}(null)",
   ]
 
   reports = texts.flat_map(text => List.filled(3, query("long", 1, text)))
@@ -48,7 +51,8 @@ fn longest_statements(port: net.Port) {
   check_count(replies, "  query   select ? where b in (?)", 1)
   check_count(replies, "  query   savepoint ?; savepoint ?;", 1)
   check_count(replies, "  query   insert into t values (?)", 1)
-  check_count(replies, "#", 10)  // The signed number and the string share a shape.
+  check_count(replies, "  query   insert into u values (?)", 1)
+  check_count(replies, "#", 11)  // The signed number and the string share a shape.
 }
 
 // A refused statement is read three times, and these have about as many tokens as a line can.
@@ -60,6 +64,7 @@ fn longest_refusals(port: net.Port) {
     ("{"/**/".repeat(262_000)}a`", "stray character; begins \"a\""),
     ("{";".repeat(1_048_000)}copy t from stdin;1", "rows after copy; begins \"{";".repeat(60)}\""),
     (";".repeat(1_048_000), "empty"),
+    ("{"é".repeat(524_000)}\u{a0}7", "stray character; begins \"{"é".repeat(60)}\""),
     ("{"\u{10fe80}".repeat(262_000)}'", "unclosed quote; begins \"{`\udbff\ude80`.repeat(60)}\""),
   ]
 
@@ -83,6 +88,29 @@ fn longest_loop(port: net.Port) {
 fn most_shapes(port: net.Port) {
   reports = List.filled_by(100_000, index => query("wide", 2, "table t{index % 1_000}"))
   check_count(exchange(port, reports + ["END wide", "CLEAR"]), "OK 1000", 1)
+}
+
+// For each of 333 lookups, any of 333 queries takes turns with any of 333 others.
+fn most_pairs(port: net.Port) {
+  lookups = List.filled_by(333, index => query("pairs", 1, "table t{index}"))
+  var reports = List<Text>()
+  for round in 0..74 {
+    rows = if round == 0 { 2 } else { 1 }
+    for side in ["a", "b"] {
+      reports.append(List.filled_by(333, index => query("pairs", rows, "table {side}{index}")))
+      for _ in 0..rows { reports.extend(lookups) }
+    }
+  }
+
+  // Each lookup has two loops, and each of the other queries is a repeat.
+  check_count(exchange(port, reports + ["END pairs", "CLEAR"]), "OK 1332", 1)
+}
+
+fn longest_walk(port: net.Port) {
+  leaf: List<Text> = [query("walk", 1, "table users"), query("walk", 0, "table replies")]
+  reports = [query("walk", 49_999, "table replies")] + List.filled(49_999, leaf).join([])
+  replies = exchange(port, reports + ["END walk", "TOP", "CLEAR"])
+  check_count(replies, "#2 loop total_ms=49999.000 requests=1 runs=49999 driver_rows=49999", 1)
 }
 
 // Eleven clients at once find 11,000 patterns of the longest shapes, and 10,000 are kept.
