@@ -525,7 +525,14 @@ test "of two inner loops that share a lookup, each has its own runs, in either o
   findings = found(script).split_text(", ").map(finding => copy finding)
   for (name, rows) in [("c", posts.map(post => post.0)), ("l", posts.map(post => post.1))] {
     total = rows.sum(count => Int(count))
-    expect not makes_a_loop(rows) or findings.has("loop u*{total} by {name}:{total} in p")
+    if not makes_a_loop(rows) { continue }
+
+    // The outer query is the posts, unless the other one's rows fit this driver's runs by chance.
+    outer = ["p", "c", "l"].first_where(driver => {
+      findings.any(line => line.starts_with("loop {name}*{posts.size} by {driver}:{posts.size}"))
+    })
+
+    expect outer is some(driver) and findings.has("loop u*{total} by {name}:{total} in {driver}")
   }
 }
 
