@@ -16,6 +16,12 @@ fn with_server_for(dialect: Dialect, scenario: fn()) {
   scenarios.run(main, settings: ["--listen", "127.0.0.1:8090", "--dialect", dialect.name], scenario)
 }
 
+fn with_server_on(folder: old_data.Folder, scenario: fn()) {
+  settings: List<Str> = ["--listen", "127.0.0.1:8090", "--dialect", "postgres"]
+  files = folder.map(file => (file.0[..], file.1[..]))
+  scenarios.run(main, settings: settings, files: files, scenario)
+}
+
 // Sends text on the named connection, which stays open, and returns what arrives within a second.
 fn send(connection: Str, text: Str) -> Text {
   write_bytes(connection, text, 1s).bytes().utf8_lossy()
@@ -976,15 +982,7 @@ test "when clients clear a site as a request ends, each pattern there is cleared
 }
 
 test "a pattern that was saved before there were sites opens, has none, and goes on adding up" {
-  settings: List<Str> = ["--listen", "127.0.0.1:8090", "--dialect", "postgres"]
-  journal = old_data.journal()
-  files: List<(Str, [u8])> = [
-    ("data/state.0", old_data.first_file.bytes),
-    ("data/state.1", journal[..]),
-    ("data/state.end", old_data.end_file.bytes),
-  ]
-
-  scenarios.run(main, settings: settings, files: files, () => {
+  with_server_on(old_data.before_sites(), () => {
     expect send("reader", "TOP\nSITES\n") == """
       OK 4
       #1 loop total_ms=1.250 requests=1 runs=3 driver_rows=3
@@ -1094,5 +1092,103 @@ test "two inner loops that share a lookup are both named, though their totals di
       "nested total_ms=6.000 requests=1 runs=6 driver_rows=6 post.erb:7 posts.rb:9",
       "nested total_ms=5.000 requests=1 runs=5 driver_rows=5 post.erb:9 posts.rb:9",
     ]
+  })
+}
+
+fn total_and_pair() -> List<Lookup> {
+  [Lookup.replies(3), :user, :replies(2)]
+    + users(4)
+    + shared_round
+    + [:comments(2), :user, :user, :likes(1), :user]
+}
+
+test "one lookup may have a loop by its totals, and then two that take turns" {
+  with_server(() => {
+    expect user_patterns(total_and_pair()) == [
+      "loop total_ms=5.000 requests=1 runs=5 driver_rows=5 comment.rb:5",
+      "loop total_ms=4.000 requests=1 runs=4 driver_rows=4 post.erb:7",
+      "loop total_ms=3.000 requests=1 runs=3 driver_rows=3 post.erb:9",
+    ]
+  })
+}
+
+test "a loop over one result is only a repeat if its driver runs again before it begins" {
+  with_server(() => {
+    expect user_patterns([Lookup.posts(20), :posts(8)] + users(20))
+      == ["repeat total_ms=20.000 requests=1 runs=20 driver_rows=20 posts.rb:9"]
+  })
+}
+
+test "a loop inside a loop of two isn't nested" {
+  with_server(() => {
+    expect user_patterns([Lookup.posts(2)] + times(2, [Lookup.comments(4)] + users(4)))
+      == ["loop total_ms=8.000 requests=1 runs=8 driver_rows=8 post.erb:7"]
+  })
+}
+
+test "a nested loop that an earlier build saved keeps its sites, and goes on adding up" {
+  with_server_on(old_data.with_sites(), () => {
+    expect user_patterns([Lookup.posts(3)] + times(3, [:comments(2), :user, :user]))
+      == ["nested total_ms=12.000 requests=2 runs=12 driver_rows=12 post.erb:7 posts.rb:9"]
+  })
+}
+
+test "a space after CLEAR makes no difference" {
+  with_server(() => {
+    expect user_patterns(total_and_pair()).size == 3
+    expect send("reader", "CLEAR \nTOP\n") == "OK\nOK 0\n"
+  })
+}
+
+// The shape that's listed for a statement, which is `quoted` as it stands in a report.
+fn listed_shape(quoted: Str) -> Text {
+  expect finish("r", "QUERY r 1 1 {quoted}\n".repeat(3)) == "OK 1\n"
+  listing = send("reader", "TOP\nCLEAR\n")
+  listing.lines()[2].strip_prefix("  query   ") else panic("there's no query in {listing}")
+}
+
+test "a shape folds casts and arrays, and a beginning doesn't" {
+  with_server(() => {
+    expect listed_shape(`"select -7::int, array[1, -2], a - -3"`) == "select ?, ?, a - ?"
+    check_refusal(
+      `"select -7::int, array[1, -2], a - -3 \\"`,
+      `stray character; begins "select ?::int, array[?, ?], a - ? "`,
+    )
+  })
+}
+
+test "a sign after interval is part of a value, in a shape and in a beginning" {
+  with_server(() => {
+    expect listed_shape(`"update plans set interval = interval + 1"`)
+      == "update plans set interval = ?"
+    expect listed_shape(`"select now() - interval '1' day"`) == "select now() - ? day"
+    check_refusal(
+      `"select x - interval -1, t.interval - 1, - null \\"`,
+      `stray character; begins "select x - ?, t.interval - ?, ? "`,
+    )
+  })
+}
+
+test "a text may have a lone surrogate, but not a byte that isn't UTF-8" {
+  with_server(() => {
+    expect listed_shape(`"select '\udcff'"`) == "select ?"
+    expect write_bytes("app", concat([`QUERY r 1 1 "select '`, [0xff], "'\"\n"]), 1s).bytes()
+      == "ERR bad_text: a statement's text is one JSON string\n"
+  })
+}
+
+test "a bad option exits with 2" {
+  scenarios.run(main, autostart: false, () => {
+    for options in ["", "--dialect postgres --quiet-for 500ms"] {
+      expect scenarios.run_command("--listen 127.0.0.1:8090 {options}").exit_code == 2
+    }
+  })
+}
+
+test "a second server on the same data exits with 3, and the first goes on" {
+  with_server(() => {
+    report_lookups("app", "a", 1_000)
+    expect scenarios.run_command("--listen 127.0.0.1:8091 --dialect postgres").exit_code == 3
+    expect send("app", "END a\n") == "OK 1\n"
   })
 }
