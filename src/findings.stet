@@ -1,6 +1,7 @@
 // Finds the waste in one request. It's only ever given that request's trace.
 import ./loops { Loop, min_runs, runs_for_each_row }
 import ./queries { Query }
+import ./rounds { Rounds }
 import ./totals
 import ./trace { Run, Trace, are_others, is_in_order }
 
@@ -194,17 +195,15 @@ fn explain(trace: Trace, index: Size) -> List<Finding> {
     }
 
     (driver_index, found) = next_loop(trace, left, excluded, edit waiting) else break
-    (inside, outside) = found.split(left)
     driver = Driver {
       query: trace.runs.key_at(driver_index),
-      rows: found.rows(),
-      positions: found.positions(trace.runs.value_at(driver_index)),
+      rows: found.rows,
+      positions: found.positions,
     }
 
-    proof found.fits_rows(trace.runs.value_at(driver_index), left, driver.positions)
-    findings.push(Finding { kind: :loop, query, runs: inside, driver })
+    findings.push(Finding { kind: :loop, query, runs: found.runs, driver })
     excluded.push(driver_index)
-    left = outside
+    left = found.rest
   }
 
   if left.size >= min_runs {
@@ -230,18 +229,15 @@ fn next_loop(
     index < trace.runs.size
       and not excluded.has(index)
       and totals.can_drive(trace, waiting, excluded + [index])
-      and chosen.is_found_in(trace.runs.value_at(index), runs)
-      and chosen.run_total() >= min_runs
-      and 2 <= chosen.row_total() <= trace.runs.value_at(index).sum(each => each.rows)
+      and chosen.is_among(runs)
+      and chosen.is_driven_by(trace.runs.value_at(index))
   }
 
   claim every index in 0..trace.runs.size {
     if (old waiting).is_empty()
         and not excluded.has(index)
         and runs_for_each_row(runs, trace.runs.value_at(index)) {
-      result is some((_, chosen))
-        and chosen.is_exact_for(runs.size)
-        and chosen.is_counted(runs.size)
+      result is some((_, chosen)) and chosen.runs.size == runs.size and chosen.rows == runs.size
     }
   }
 
@@ -249,17 +245,20 @@ fn next_loop(
     // Totals can match by chance, so they don't take runs whose rounds already have equal counts.
     matched = totals.best_match(trace, runs, excluded)
     likeliest = likeliest_loop(trace, runs, excluded, matched?.start else runs.size)
-    if likeliest is not none { return likeliest }
+    if likeliest is some((index, found)) {
+      return (index, found.to_loop(trace.runs.value_at(index), runs))
+    }
+
     waiting = try matched?.drivers
   }
 
   index = try waiting.pop()
-  (index, try loops.one_for_each_row(trace.runs.value_at(index), runs))
+  (index, try totals.loop_of(trace.runs.value_at(index), runs))
 }
 
 // The likeliest of the loops whose rounds have all the runs from `start` on. Returns none unless
 // one of them has equal counts there.
-fn likeliest_loop(trace: Trace, runs: [Run], excluded: [Size], start: Size) -> (Size, Loop)? {
+fn likeliest_loop(trace: Trace, runs: [Run], excluded: [Size], start: Size) -> (Size, Rounds)? {
   proved require is_in_order(runs) and are_others(trace, runs, excluded)
 
   claim if result is some((index, chosen)) {
@@ -278,11 +277,10 @@ fn likeliest_loop(trace: Trace, runs: [Run], excluded: [Size], start: Size) -> (
     }
   }
 
-  var best: (Size, Loop)? = none, has_equal_counts = false
+  var best: (Size, Rounds)? = none, has_equal_counts = false
   for index in 0..trace.runs.size {
     if excluded.has(index) { continue }
-    found = loops.find(trace.runs.value_at(index), runs) else continue
-    if found.run_count() < min_runs { continue }
+    found = rounds.find(trace.runs.value_at(index), runs) else continue
     fit = found.fit_from(start, runs.size) else continue
     if fit is :exact { has_equal_counts = true }
     if best is some((_, rival)) and rival.score() >= found.score() { continue }

@@ -1,33 +1,58 @@
-// Decides whether the runs of one query follow the sizes of another query's results.
-//
-// With everything else left out, the two queries take turns: some results of the driver, and then
-// some runs. Each such pair is a round. A plain loop has one round, and an inner loop has one for
-// each time around the outer loop.
-import ./trace { Run, are_apart, is_in_order }
-
-part proofs/loops
+// What a loop is, whether it's found by its rounds (rounds.stet) or by its totals (totals.stet).
+import ./trace { Run, is_in_order }
 
 pub const min_runs = 3  // A query that ran fewer times isn't worth a report.
-const max_runs_per_row = 3
 
 pub type Fit = exact | close
 
-// A round whose number of runs fits its driver's rows. `start` and `end` are indexes of runs.
-data Round {
-  start: Size,
-  end: Size,
+// The runs of one query that a driver explains.
+pub data Loop {
+  runs: List<Run>,
+  rest: List<Run>,  // The other runs that it was found among.
   rows: Int,
-  fit: Fit,
-  first_result: Size,  // The rows came from the results between these two indexes.
-  end_result: Size,
-  result: Run,  // The largest of those.
+
+  // Of the results that were looped over. The large ones are also at the front, since the first
+  // that came from a loop names the outer query.
+  positions: List<Size>,
 }
 
-// The runs that a driver explains.
-pub type Loop {
-  rounds: List<Round>,
-  is_mostly_exact: Bool,
-  result: Run,  // The first result of the driver that was looped over.
+// A loop needs one such result. A lookup that returns one row fits every other lookup in the same
+// loop's body, so it shows nothing. Nor does a rough match of very small numbers.
+pub fn is_large_enough(result: Run, fit: Fit) -> Bool {
+  result.rows >= if fit is :exact { 2 } else { 3 }
+}
+
+// A scan is faster here than a binary search, since the worst requests have many short rounds.
+pub fn count_before(runs: [Run], position: Size) -> Size {
+  runs.find_where(run => run.position >= position) else runs.size
+}
+
+// ## The terms that claims use
+
+// Each of these runs is either in the loop or among its rest.
+pub spec fn Loop.is_among(self, runs: [Run]) -> Bool {
+  @runs.size + @rest.size == runs.size
+    and @runs.sum(run => run.micros) + @rest.sum(run => run.micros) == runs.sum(run => run.micros)
+    and (every run: Run {
+      @runs.count_of(run) + @rest.count_of(run) == runs.count_of(run)
+    })
+    and (every run in @runs { runs.has(run) })
+    and (every run in @rest { runs.has(run) })
+    and is_in_order(@rest)
+}
+
+// Its runs follow the rows of these results, round by round or in total.
+pub spec fn Loop.is_driven_by(self, results: [Run]) -> Bool {
+  @runs.size >= 3
+    and 2 <= @rows <= results.sum(result => result.rows)
+    and (every run in @runs { results_before(results, run) > 0 })
+    and (every position in @positions {
+      any result in results { result.position == position }
+    })
+    and ((follow_rows(@runs, results) and follow_rows_at(@runs, results, @positions))
+      or (keep_up_with_rows(@runs, results)
+        and @rows == @runs.size
+        and are_listed(results, @positions)))
 }
 
 pub spec fn results_before(results: [Run], run: Run) -> Int {
@@ -35,7 +60,7 @@ pub spec fn results_before(results: [Run], run: Run) -> Int {
 }
 
 // Equal, or off by up to a quarter (rounded up), or two or three times as many.
-spec fn is_count_for(count: Int, rows: Int) -> Bool {
+pub spec fn is_count_for(count: Int, rows: Int) -> Bool {
   4 * (count - rows).abs() < rows + 4 or count == 2 * rows or count == 3 * rows
 }
 
@@ -52,14 +77,14 @@ pub spec fn follow_rows_at(runs: [Run], results: [Run], positions: [Size]) -> Bo
   every run in runs { fits_listed_rows(run, runs, results, positions) }
 }
 
-spec fn fits_listed_rows(run: Run, runs: [Run], results: [Run], positions: [Size]) -> Bool {
+pub spec fn fits_listed_rows(run: Run, runs: [Run], results: [Run], positions: [Size]) -> Bool {
   any first in 0..results_before(results, run) {
     fits_rows_from(run, runs, results, first)
       and are_listed(results[first..results_before(results, run)], positions)
   }
 }
 
-spec fn fits_rows_from(run: Run, runs: [Run], results: [Run], first: Int) -> Bool {
+pub spec fn fits_rows_from(run: Run, runs: [Run], results: [Run], first: Int) -> Bool {
   seen = results_before(results, run)
   0 <= first < seen
     and is_count_for(
@@ -73,11 +98,11 @@ pub spec fn keep_up_with_rows(runs: [Run], results: [Run]) -> Bool {
   runs.size == results.sum(result => result.rows) and stay_behind_rows(runs, results)
 }
 
-spec fn stay_behind_rows(runs: [Run], results: [Run]) -> Bool {
+pub spec fn stay_behind_rows(runs: [Run], results: [Run]) -> Bool {
   every at in 0..runs.size { at < rows_before(results, runs[at]) }
 }
 
-spec fn rows_before(results: [Run], run: Run) -> Int {
+pub spec fn rows_before(results: [Run], run: Run) -> Int {
   results.sum(result => if result.position < run.position { result.rows } else { 0 })
 }
 
@@ -90,301 +115,4 @@ pub spec fn runs_for_each_row(runs: [Run], results: [Run]) -> Bool {
   results is [result]
     and result.rows == runs.size >= 3
     and every run in runs { result.position < run.position }
-}
-
-pub fn find(results: [Run], runs: [Run]) -> Loop? {
-  proved require is_in_order(results) and is_in_order(runs) and are_apart(results, runs)
-  claim if result is some(found) { found.is_of(results, runs) and found.is_counted(runs.size) }
-  claim if result is some(found) { 2 <= found.row_total() <= results.sum(each => each.rows) }
-  claim if runs_for_each_row(runs, results) {
-    result is some(found) and found.is_exact_for(runs.size)
-  }
-
-  rounds = fitting_rounds(results, runs)
-  proof exact_rounds_have_a_row_for_each_run(rounds)
-  evidence = try rounds.first_where(round => round.is_evidence())
-
-  // A few rounds out of many can fit by chance.
-  followers = runs.size - count_before(runs, results[0].position)
-  if 2 * count_runs(rounds) <= followers { return none }
-  Loop {
-    result: evidence.result,
-    is_mostly_exact: 2 * count_exact_runs(rounds) > followers,
-    rounds,
-  }
-}
-
-// Gives each row of each result the next free run after that result, however many other results
-// come between them. Returns none if the runs give out.
-pub fn one_for_each_row(results: [Run], runs: [Run]) -> Loop? {
-  proved require is_in_order(results) and is_in_order(runs) and are_apart(results, runs)
-  claim if result is some(found) {
-    found.keeps_up(results, runs) and found.has_results_in(results)
-  }
-
-  var rounds = List<Round>(), end = 0
-  for index, driving in results {
-    invariant every round in rounds { results.has(round.result) }
-    invariant have_every_result(rounds, results, index)
-    invariant runs_in(rounds, runs).size == results[..index].sum(each => each.rows)
-    invariant rounds.sum(round => round.rows) == results[..index].sum(each => each.rows)
-    invariant rounds.sum(round => round.end - round.start)
-      == results[..index].sum(each => each.rows)
-    invariant stay_behind_rows(runs_in(rounds, runs), results)
-
-    if driving.rows == 0 { continue }
-    start = end + count_before(runs[end..], driving.position)
-    end = start + driving.rows
-    if end > runs.size { return none }
-    prove every at in start..end {
-      results[..index + 1].sum(each => each.rows) <= rows_before(results, runs[at])
-    } by {
-      rows_so_far(results, index, runs[at])
-    }
-
-    rounds.push(Round {
-      start,
-      end,
-      rows: driving.rows,
-      fit: :exact,
-      first_result: index,
-      end_result: index + 1,
-      result: driving,
-    })
-  }
-
-  evidence = try rounds.first_where(round => round.is_evidence())
-  Loop { result: evidence.result, is_mostly_exact: true, rounds }
-}
-
-// A lookup that returns one row fits every other lookup in the same loop's body, so it shows
-// nothing. Nor does a rough match of very small numbers.
-fn Round.is_evidence(self) -> Bool {
-  @result.rows >= if @fit is :exact { 2 } else { 3 }
-}
-
-fn fitting_rounds(results: [Run], runs: [Run]) -> List<Round> {
-  proved require is_in_order(results) and is_in_order(runs) and are_apart(results, runs)
-  claim are_rounds_of(result, results, runs)
-  claim every round in result { is_sized(round) }
-  claim result.sum(round => round.end - round.start) <= runs.size
-  claim result.sum(round => round.rows) <= results.sum(each => each.rows)
-  claim if runs_for_each_row(runs, results) {
-    result is [round]
-      and round.fit is :exact
-      and round.rows == runs.size
-      and round.result == results[0]
-  }
-
-  var rounds = List<Round>(), first = 0, start = 0
-  while first < results.size {
-    // The rounds so far are in order, and each fits the results just before it.
-    invariant 0 <= first <= results.size and 0 <= start <= runs.size
-    invariant are_rounds_of(rounds, results, runs)
-    invariant every round in rounds { is_sized(round) }
-    invariant rounds.sum(round => round.end - round.start) <= start
-    invariant rounds.sum(round => round.rows) <= results[..first].sum(each => each.rows)
-    invariant if runs_for_each_row(runs, results) {
-      if first == 0 {
-        rounds.is_empty() and start == 0
-      } else {
-        rounds is [round]
-          and round.fit is :exact
-          and round.rows == runs.size
-          and round.result == results[0]
-      }
-    }
-
-    invariant every round in rounds {
-      round.end <= start and seen_by(round, results, runs) <= first
-    }
-
-    start += count_before(runs[start..], results[first].position)
-    if start == runs.size { break }
-
-    next = first + count_before(results[first..], runs[start].position)
-    end = if results.get(next) is some(later) {
-      start + count_before(runs[start..], later.position)
-    } else {
-      runs.size
-    }
-
-    prove first < next <= results.size and start < end <= runs.size
-    prove every at in start..end { results_before(results, runs[at]) == next } by {
-      results_before_is(results, runs[at], next)
-    }
-
-    fitted = fit_round(results, first, next, start, end)
-      else fit_first_runs(results, next, runs[start..end], start)
-    if fitted is some(round) { rounds.push(round) }
-
-    first = next
-    start = end
-  }
-
-  rounds
-}
-
-// A scan is faster here than a binary search, since the worst requests have many short rounds.
-pub fn count_before(runs: [Run], position: Size) -> Size {
-  runs.find_where(run => run.position >= position) else runs.size
-}
-
-// The code may loop over the latest result, or gather several and then loop over all of their rows.
-fn fit_round(results: [Run], first: Size, next: Size, start: Size, end: Size) -> Round? {
-  require start < end and first < next <= results.size
-  claim if result is some(round) {
-    round.start == start
-      and round.end == end
-      and results.has(round.result)
-      and is_count_for(end - start, round.rows)
-      and round.first_result >= first
-      and has_latest_rows(round, results, next)
-  }
-
-  claim if result is some(round) {
-    is_sized(round) and round.rows <= results[first..next].sum(each => each.rows)
-  }
-
-  claim if results is [only] and only.rows == end - start {
-    result is some(round) and round.fit is :exact and round.result == only
-  }
-
-  for fit in Fit.all {
-    for first_result in [next - 1, first] {
-      used = results[first_result..next]
-      rows = used.sum(result => result.rows)
-      if fits(fit, end - start, rows) {
-        largest = try used.max_by(result => result.rows)
-        return Round { start, end, rows, fit, first_result, end_result: next, result: largest }
-      }
-    }
-  }
-
-  none
-}
-
-// The code may finish a loop, and later run the same query for another reason.
-fn fit_first_runs(results: [Run], next: Size, runs: [Run], start: Size) -> Round? {
-  driving = results[next - 1]
-  rows = driving.rows
-  if rows < 3 or rows >= runs.size or not has_moved_on(runs[..rows], runs[rows]) { return none }
-  Round {
-    start,
-    end: start + rows,
-    rows,
-    fit: :close,
-    first_result: next - 1,
-    end_result: next,
-    result: driving,
-  }
-}
-
-// The sign of a loop's end is a new query, when there had been none since its first time around. Or
-// it's more other statements than came between any two of its runs.
-fn has_moved_on(runs: [Run], next: Run) -> Bool {
-  require runs.size >= 3
-
-  last = runs[runs.size - 1]
-  if runs[1].queries_seen == last.queries_seen < next.queries_seen { return true }
-  for at in 1..runs.size {
-    if runs[at].position - runs[at - 1].position >= next.position - last.position { return false }
-  }
-
-  true
-}
-
-// A close fit allows for a few rows that are skipped or cached, or for a few runs for each row.
-fn fits(fit: Fit, runs: Int, rows: Int) -> Bool {
-  match fit {
-    :exact => runs == rows
-    :close => (runs - rows).abs() <= rows.ceil_div(4)
-      or (rows > 0 and runs % rows == 0 and runs / rows <= max_runs_per_row)
-  }
-}
-
-fn count_runs(rounds: [Round]) -> Int { rounds.sum(round => round.end - round.start) }
-
-fn count_exact_runs(rounds: [Round]) -> Int {
-  rounds.sum(round => if round.fit is :exact { round.end - round.start } else { 0 })
-}
-
-pub fn Loop.run_count(self) -> Int {
-  claim result == @run_total()
-
-  count_runs(@rounds)
-}
-
-pub fn Loop.rows(self) -> Int {
-  claim result == @row_total()
-
-  @rounds.sum(round => round.rows)
-}
-
-// How well the loop fits the runs from `start` on, of the `count` that it was found among. Returns
-// none if it leaves any of them out.
-pub fn Loop.fit_from(self, start: Size, count: Size) -> Fit? {
-  claim if @is_exact_for(count) { result == :exact }
-
-  if count_exact_runs(@rounds) == count { return :exact }
-  var fit = Fit.exact, end = count
-  for round in reverse @rounds {
-    if end <= start or round.end != end { break }
-    if round.fit is :close { fit = :close }
-    end = round.start
-  }
-
-  if end <= start { fit } else { none }
-}
-
-// The positions of the `results` whose rows were looped over. The ones that show the loop best are
-// also at the front, since the first that came from a loop names the outer query.
-pub fn Loop.positions(self, results: [Run]) -> List<Size> {
-  claim @is_listed_in(result, results)
-  claim if @has_results_in(results) {
-    every position in result {
-      any each in results { each.position == position }
-    }
-  }
-
-  var positions = @rounds.filter(round => round.is_evidence()).map(round => round.result.position)
-  for round in @rounds {
-    for used in results[round.first_result..round.end_result] {
-      if used.rows > 0 { positions.push(used.position) }
-    }
-  }
-
-  positions
-}
-
-// Of two drivers, the likelier has the higher score. A tie goes to the later result.
-pub fn Loop.score(self) -> (Bool, Int, Int, Size) {
-  claim result.0 == @is_mostly_exact and result.1 == @exact_total()
-
-  (@is_mostly_exact, count_exact_runs(@rounds), @run_count(), @result.position)
-}
-
-// Splits the runs that the loop was found among into those in the loop and the rest.
-pub fn Loop.split(self, runs: [Run]) -> (List<Run>, List<Run>) {
-  claim result.0.size == @run_total() and result.0.size + result.1.size == runs.size
-  claim result.0.sum(run => run.micros) + result.1.sum(run => run.micros)
-    == runs.sum(run => run.micros)
-  claim every run: Run {
-    result.0.count_of(run) + result.1.count_of(run) == runs.count_of(run)
-  }
-
-  claim every run in result.0 { runs.has(run) }
-  claim every run in result.1 { runs.has(run) }
-  claim if is_in_order(runs) { is_in_order(result.1) }
-  claim result.0 == @runs_among(runs)
-
-  var inside = List<Run>(), outside = List<Run>(), done = 0
-  for round in @rounds {
-    outside.extend(runs[done..round.start])
-    inside.extend(runs[round.start..round.end])
-    done = round.end
-  }
-
-  outside.extend(runs[done..])
-  (inside, outside)
 }

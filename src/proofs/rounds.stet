@@ -1,5 +1,5 @@
 // Why a loop's runs follow its driver's rows.
-part of loops
+part of rounds
 
 // How many of the driver's results came before the round's runs.
 spec fn seen_by(round: Round, results: [Run], runs: [Run]) -> Int {
@@ -30,7 +30,7 @@ spec fn are_rounds_of(rounds: [Round], results: [Run], runs: [Run]) -> Bool {
   }
 }
 
-pub spec fn Loop.is_of(self, results: [Run], runs: [Run]) -> Bool {
+pub spec fn Rounds.is_of(self, results: [Run], runs: [Run]) -> Bool {
   are_rounds_of(@rounds, results, runs) and results.has(@result)
 }
 
@@ -40,7 +40,7 @@ spec fn runs_in(rounds: [Round], runs: [Run]) -> [Run] {
     + if last.start <= last.end <= runs.size { runs[last.start..last.end] } else { [] }
 }
 
-pub spec fn Loop.runs_among(self, runs: [Run]) -> [Run] { runs_in(@rounds, runs) }
+spec fn Rounds.runs_among(self, runs: [Run]) -> [Run] { runs_in(@rounds, runs) }
 
 proof fn results_before_is(results: [Run], run: Run, count: Int) {
   require 0 <= count <= results.size
@@ -65,18 +65,18 @@ proof fn rounds_stay_apart(rounds: [Round], results: [Run], runs: [Run]) {
   if rounds.size > 0 { rounds_stay_apart(rounds[..rounds.size - 1], results, runs) }
 }
 
-pub spec fn Loop.is_listed_in(self, positions: [Size], results: [Run]) -> Bool {
+spec fn Rounds.is_listed_in(self, positions: [Size], results: [Run]) -> Bool {
   every round in @rounds {
     round.first_result <= round.end_result <= results.size
       and are_listed(results[round.first_result..round.end_result], positions)
   }
 }
 
-pub spec fn Loop.has_results_in(self, results: [Run]) -> Bool {
+spec fn Rounds.has_results_in(self, results: [Run]) -> Bool {
   every round in @rounds { results.has(round.result) }
 }
 
-proof fn Loop.follows_rows(self, results: [Run], runs: [Run], positions: [Size]) {
+proof fn Rounds.follows_rows(self, results: [Run], runs: [Run], positions: [Size]) {
   require @is_of(results, runs), @is_listed_in(positions, results)
   claim follow_rows_at(@runs_among(runs), results, positions)
   claim follow_rows(@runs_among(runs), results)
@@ -98,29 +98,29 @@ spec fn is_sized(round: Round) -> Bool {
     and (round.fit is :close or round.rows == round.end - round.start)
 }
 
-pub spec fn Loop.row_total(self) -> Int {
+pub spec fn Rounds.row_total(self) -> Int {
   opaque
   @rounds.sum(round => round.rows)
 }
 
-pub spec fn Loop.run_total(self) -> Int {
+pub spec fn Rounds.run_total(self) -> Int {
   opaque
   @rounds.sum(round => round.end - round.start)
 }
 
-pub spec fn Loop.exact_total(self) -> Int {
+pub spec fn Rounds.exact_total(self) -> Int {
   opaque
   @rounds.sum(round => if round.fit is :exact { round.end - round.start } else { 0 })
 }
 
 // The loop has no more than the `count` runs that it was found among. If they all fit exactly, it
 // has a row for each.
-pub spec fn Loop.is_counted(self, count: Int) -> Bool {
+pub spec fn Rounds.is_counted(self, count: Int) -> Bool {
   @exact_total() <= @run_total() <= count and (@exact_total() < count or @row_total() == count)
 }
 
 // No loop among `count` runs scores higher than this, apart from its position.
-pub spec fn Loop.is_exact_for(self, count: Int) -> Bool {
+pub spec fn Rounds.is_exact_for(self, count: Int) -> Bool {
   @is_mostly_exact and @exact_total() == count
 }
 
@@ -130,46 +130,4 @@ proof fn exact_rounds_have_a_row_for_each_run(rounds: [Round]) {
   spec exact = rounds.sum(round => if round.fit is :exact { round.end - round.start } else { 0 })
   spec all = rounds.sum(round => round.end - round.start)
   claim exact <= all and (exact < all or rounds.sum(round => round.rows) == all)
-}
-
-// ## Loops that are found by their totals
-
-// Each of the first `count` results that had rows is the one result of a round.
-spec fn have_every_result(rounds: [Round], results: [Run], count: Int) -> Bool {
-  every at in 0..count {
-    at >= results.size
-      or results[at].rows == 0
-      or any round in rounds { round.first_result == at and round.end_result == at + 1 }
-  }
-}
-
-pub spec fn Loop.keeps_up(self, results: [Run], runs: [Run]) -> Bool {
-  keep_up_with_rows(@runs_among(runs), results)
-    and @row_total() == results.sum(result => result.rows)
-    and @run_total() == @row_total()
-    and have_every_result(@rounds, results, results.size)
-}
-
-proof fn rows_so_far(results: [Run], index: Int, run: Run) {
-  require is_in_order(results), 0 <= index < results.size, results[index].position < run.position
-  claim results[..index + 1].sum(result => result.rows) <= rows_before(results, run)
-}
-
-// ## Either kind
-
-pub spec fn Loop.is_found_in(self, results: [Run], runs: [Run]) -> Bool {
-  @has_results_in(results) and (@is_of(results, runs) or @keeps_up(results, runs))
-}
-
-pub proof fn Loop.fits_rows(self, results: [Run], runs: [Run], positions: [Size]) {
-  require @is_found_in(results, runs), @is_listed_in(positions, results)
-
-  spec inside = @runs_among(runs)
-  claim every run in inside { results_before(results, run) > 0 }
-  claim (follow_rows(inside, results) and follow_rows_at(inside, results, positions))
-    or (keep_up_with_rows(inside, results)
-      and @row_total() == inside.size
-      and are_listed(results, positions))
-
-  if @is_of(results, runs) { @follows_rows(results, runs, positions) }
 }
