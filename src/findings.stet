@@ -1,8 +1,7 @@
 // Finds the waste in one request. It's only ever given that request's trace.
-import ./loops { Loop, min_runs, runs_for_each_row }
+import ./drivers
+import ./loops { min_runs, runs_for_each_row }
 import ./queries { Query }
-import ./rounds { Rounds }
-import ./totals
 import ./trace { Run, Trace, are_others, is_in_order }
 
 part finding_rules, proofs/findings
@@ -170,40 +169,20 @@ fn explain(trace: Trace, index: Size) -> List<Finding> {
   var findings = List<Finding>()
   var left = copy trace.runs.value_at(index)
   var excluded: List<Size> = [index]
-  var waiting = List<Size>()
   while left.size >= min_runs and findings.size < max_drivers {
-    // No loop has its outer query yet, since those are linked once all the loops are known.
-    invariant every finding in findings { is_unlinked(finding, trace) }
-    invariant every finding in findings { fits_driver(finding, trace) }
-    invariant every finding in findings { has_every_position(finding, trace) }
-    invariant totals.can_drive(trace, waiting, excluded)
-    invariant if findings.is_empty() {
-      left == trace.runs.value_at(index) and excluded == [index] and waiting.is_empty()
-    }
-
-    invariant every other in 0..trace.runs.size {
-      if findings.size > 0
-          and runs_for_each_row(trace.runs.value_at(index), trace.runs.value_at(other)) {
-        is_exact_loop(findings[0], trace.runs.value_at(index))
+    choice = drivers.choose(trace, left, excluded) else break
+    for driver_index in choice.drivers.first_items(max_drivers - findings.size) {
+      found = choice.rule.loop_of(trace.runs.value_at(driver_index), left)
+      driver = Driver {
+        query: trace.runs.key_at(driver_index),
+        rows: found.rows,
+        positions: found.positions,
       }
-    }
 
-    invariant every finding in findings {
-      finding.kind is :loop and any at in excluded {
-        at < trace.runs.size and finding.driver?.query == trace.runs.key_at(at)
-      }
+      findings.push(Finding { kind: :loop, query, runs: found.runs, driver })
+      excluded.push(driver_index)
+      left = found.rest
     }
-
-    (driver_index, found) = next_loop(trace, left, excluded, edit waiting) else break
-    driver = Driver {
-      query: trace.runs.key_at(driver_index),
-      rows: found.rows,
-      positions: found.positions,
-    }
-
-    findings.push(Finding { kind: :loop, query, runs: found.runs, driver })
-    excluded.push(driver_index)
-    left = found.rest
   }
 
   if left.size >= min_runs {
@@ -212,82 +191,6 @@ fn explain(trace: Trace, index: Size) -> List<Finding> {
   }
 
   findings
-}
-
-// Returns the index of the driver's query, and its loop. Of two drivers that took turns, one is
-// left in `waiting` for the next call.
-fn next_loop(
-  trace: Trace,
-  runs: [Run],
-  excluded: [Size],
-  edit waiting: List<Size>,
-) -> (Size, Loop)? {
-  proved require is_in_order(runs) and are_others(trace, runs, excluded)
-  proved require totals.can_drive(trace, waiting, excluded)
-
-  claim if result is some((index, chosen)) {
-    index < trace.runs.size
-      and not excluded.has(index)
-      and totals.can_drive(trace, waiting, excluded + [index])
-      and chosen.is_among(runs)
-      and chosen.is_driven_by(trace.runs.value_at(index))
-  }
-
-  claim every index in 0..trace.runs.size {
-    if (old waiting).is_empty()
-        and not excluded.has(index)
-        and runs_for_each_row(runs, trace.runs.value_at(index)) {
-      result is some((_, chosen)) and chosen.runs.size == runs.size and chosen.rows == runs.size
-    }
-  }
-
-  if waiting.is_empty() {
-    // Totals can match by chance, so they don't take runs whose rounds already have equal counts.
-    matched = totals.best_match(trace, runs, excluded)
-    likeliest = likeliest_loop(trace, runs, excluded, matched?.start else runs.size)
-    if likeliest is some((index, found)) {
-      return (index, found.to_loop(trace.runs.value_at(index), runs))
-    }
-
-    waiting = try matched?.drivers
-  }
-
-  index = try waiting.pop()
-  (index, try totals.loop_of(trace.runs.value_at(index), runs))
-}
-
-// The likeliest of the loops whose rounds have all the runs from `start` on. Returns none unless
-// one of them has equal counts there.
-fn likeliest_loop(trace: Trace, runs: [Run], excluded: [Size], start: Size) -> (Size, Rounds)? {
-  proved require is_in_order(runs) and are_others(trace, runs, excluded)
-
-  claim if result is some((index, chosen)) {
-    index < trace.runs.size and not excluded.has(index) and chosen.run_total() >= min_runs
-  }
-
-  claim if result is some((index, chosen)) {
-    chosen.is_of(trace.runs.value_at(index), runs)
-      and chosen.is_counted(runs.size)
-      and 2 <= chosen.row_total() <= trace.runs.value_at(index).sum(each => each.rows)
-  }
-
-  claim every index in 0..trace.runs.size {
-    if not excluded.has(index) and runs_for_each_row(runs, trace.runs.value_at(index)) {
-      result is some((_, chosen)) and chosen.is_exact_for(runs.size)
-    }
-  }
-
-  var best: (Size, Rounds)? = none, has_equal_counts = false
-  for index in 0..trace.runs.size {
-    if excluded.has(index) { continue }
-    found = rounds.find(trace.runs.value_at(index), runs) else continue
-    fit = found.fit_from(start, runs.size) else continue
-    if fit is :exact { has_equal_counts = true }
-    if best is some((_, rival)) and rival.score() >= found.score() { continue }
-    best = (index, found)
-  }
-
-  if has_equal_counts { best } else { none }
 }
 
 // A loop that skips most of its rows, as it does behind a cache, looks like a repeat. So the guess

@@ -1,4 +1,5 @@
 import ./query_samples { name_of, query_of }
+import ./totals
 import ./trace { Statement }
 
 // A script is a word for each statement, such as `a:5` for one of shape `a` that returned five

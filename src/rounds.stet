@@ -32,6 +32,16 @@ pub type Rounds {
   result: Run,  // The first result of the driver that was looped over.
 }
 
+// How well a driver's rounds fit, for choosing among drivers.
+pub data Rating {
+  // The likelier driver has the higher score. It's whether most runs have equal counts, then how
+  // many do, then how many fit at all, and then the position of the result.
+  score: (Bool, Int, Int, Size),
+
+  fits_from: Size,   // Every run from this index on is in one of the rounds.
+  equal_from: Size,  // Every run from this index on is in one with equal counts.
+}
+
 pub fn find(results: [Run], runs: [Run]) -> Rounds? {
   proved require is_in_order(results) and is_in_order(runs) and are_apart(results, runs)
   claim if result is some(found) { found.is_of(results, runs) and found.is_counted(runs.size) }
@@ -198,20 +208,24 @@ fn count_exact_runs(rounds: [Round]) -> Int {
   rounds.sum(round => if round.fit is :exact { round.end - round.start } else { 0 })
 }
 
-// How well the loop fits the runs from `start` on, of the `count` that it was found among. Returns
-// none if it leaves any of them out.
-pub fn Rounds.fit_from(self, start: Size, count: Size) -> Fit? {
-  claim if @is_exact_for(count) { result == :exact }
+// `count` is the number of runs that the rounds were found among.
+pub fn Rounds.rating(self, count: Size) -> Rating {
+  Rating {
+    score: (@is_mostly_exact, count_exact_runs(@rounds), count_runs(@rounds), @result.position),
+    fits_from: unbroken_from(@rounds, count, _ => true),
+    equal_from: unbroken_from(@rounds, count, round => round.fit is :exact),
+  }
+}
 
-  if count_exact_runs(@rounds) == count { return :exact }
-  var fit = Fit.exact, end = count
-  for round in reverse @rounds {
-    if end <= start or round.end != end { break }
-    if round.fit is :close { fit = :close }
-    end = round.start
+// Returns the index from which all of the `count` runs are in rounds that pass the test.
+fn unbroken_from(rounds: [Round], count: Size, passes: fn(Round) -> Bool) -> Size {
+  var start = count
+  for round in reverse rounds {
+    if round.end != start or not passes(round) { break }
+    start = round.start
   }
 
-  if end <= start { fit } else { none }
+  start
 }
 
 // `results` and `runs` are those that the rounds were found among.
@@ -249,13 +263,6 @@ fn Rounds.positions(self, results: [Run]) -> List<Size> {
   }
 
   positions
-}
-
-// Of two drivers, the likelier has the higher score. A tie goes to the later result.
-pub fn Rounds.score(self) -> (Bool, Int, Int, Size) {
-  claim result.0 == @is_mostly_exact and result.1 == @exact_total()
-
-  (@is_mostly_exact, count_exact_runs(@rounds), count_runs(@rounds), @result.position)
 }
 
 // Splits the runs that the loop was found among into those in the loop and the rest.
