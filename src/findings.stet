@@ -170,8 +170,14 @@ fn explain(trace: Trace, index: Size) -> List<Finding> {
   var left = copy trace.runs.value_at(index)
   var excluded: List<Size> = [index]
   while left.size >= min_runs and findings.size < max_drivers {
+    invariant is_partly_explained(trace, index, findings, left, excluded)
+
     choice = drivers.choose(trace, left, excluded) else break
-    for driver_index in choice.drivers.first_items(max_drivers - findings.size) {
+    chosen = choice.drivers.first_items(max_drivers - findings.size)
+    for done, driver_index in chosen {
+      invariant is_partly_explained(trace, index, findings, left, excluded)
+      invariant every later in chosen[done..] { not excluded.has(later) }
+
       found = choice.rule.loop_of(trace.runs.value_at(driver_index), left)
       driver = Driver {
         query: trace.runs.key_at(driver_index),

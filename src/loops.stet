@@ -29,17 +29,19 @@ pub fn count_before(runs: [Run], position: Size) -> Size {
 
 // ## The terms that claims use
 
-// Each of these runs is either in the loop or among its rest.
-pub spec fn Loop.is_among(self, runs: [Run]) -> Bool {
-  @runs.size + @rest.size == runs.size
-    and @runs.sum(run => run.micros) + @rest.sum(run => run.micros) == runs.sum(run => run.micros)
+// Each of the runs is either `inside` a loop or among the `rest`, which stay in order.
+pub spec fn is_split(runs: [Run], inside: [Run], rest: [Run]) -> Bool {
+  inside.size + rest.size == runs.size
+    and inside.sum(run => run.micros) + rest.sum(run => run.micros) == runs.sum(run => run.micros)
     and (every run: Run {
-      @runs.count_of(run) + @rest.count_of(run) == runs.count_of(run)
+      inside.count_of(run) + rest.count_of(run) == runs.count_of(run)
     })
-    and (every run in @runs { runs.has(run) })
-    and (every run in @rest { runs.has(run) })
-    and is_in_order(@rest)
+    and (every run in inside { runs.has(run) })
+    and (every run in rest { runs.has(run) })
+    and (not is_in_order(runs) or is_in_order(rest))
 }
+
+pub spec fn Loop.is_among(self, runs: [Run]) -> Bool { is_split(runs, @runs, @rest) }
 
 // Its runs follow the rows of these results, round by round or in total.
 pub spec fn Loop.is_driven_by(self, results: [Run]) -> Bool {

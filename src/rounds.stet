@@ -48,7 +48,7 @@ pub fn find(results: [Run], runs: [Run]) -> Rounds? {
   claim if result is some(found) { found.run_total() >= min_runs }
   claim if result is some(found) { 2 <= found.row_total() <= results.sum(each => each.rows) }
   claim if runs_for_each_row(runs, results) {
-    result is some(found) and found.is_exact_for(runs.size)
+    result is some(found) and found.is_one_exact_round(runs.size)
   }
 
   rounds = fitting_rounds(results, runs)
@@ -210,6 +210,9 @@ fn count_exact_runs(rounds: [Round]) -> Int {
 
 // `count` is the number of runs that the rounds were found among.
 pub fn Rounds.rating(self, count: Size) -> Rating {
+  claim result.is_of(self)
+  claim if @is_one_exact_round(count) { result.is_perfect(count) }
+
   Rating {
     score: (@is_mostly_exact, count_exact_runs(@rounds), count_runs(@rounds), @result.position),
     fits_from: unbroken_from(@rounds, count, _ => true),
@@ -219,6 +222,8 @@ pub fn Rounds.rating(self, count: Size) -> Rating {
 
 // Returns the index from which all of the `count` runs are in rounds that pass the test.
 fn unbroken_from(rounds: [Round], count: Size, passes: fn(Round) -> Bool) -> Size {
+  claim if rounds is [only] and only.end == count and passes(only) { result == only.start }
+
   var start = count
   for round in reverse rounds {
     if round.end != start or not passes(round) { break }
@@ -267,17 +272,8 @@ fn Rounds.positions(self, results: [Run]) -> List<Size> {
 
 // Splits the runs that the loop was found among into those in the loop and the rest.
 fn Rounds.split(self, runs: [Run]) -> (List<Run>, List<Run>) {
-  claim result.0.size == @run_total() and result.0.size + result.1.size == runs.size
-  claim result.0.sum(run => run.micros) + result.1.sum(run => run.micros)
-    == runs.sum(run => run.micros)
-  claim every run: Run {
-    result.0.count_of(run) + result.1.count_of(run) == runs.count_of(run)
-  }
-
-  claim every run in result.0 { runs.has(run) }
-  claim every run in result.1 { runs.has(run) }
-  claim if is_in_order(runs) { is_in_order(result.1) }
-  claim result.0 == @runs_among(runs)
+  claim loops.is_split(runs, result.0, result.1)
+  claim result.0 == @runs_among(runs) and result.0.size == @run_total()
 
   var inside = List<Run>(), outside = List<Run>(), done = 0
   for round in @rounds {

@@ -151,6 +151,7 @@ pub fn loop_of(results: [Run], runs: [Run]) -> Loop? {
   for index, driving in results {
     invariant inside.size == results[..index].sum(each => each.rows)
     invariant stay_behind_rows(inside, results)
+    invariant done <= runs.size and loops.is_split(runs[..done], inside, rest)
 
     if driving.rows == 0 { continue }
     start = done + count_before(runs[done..], driving.position)
@@ -168,6 +169,8 @@ pub fn loop_of(results: [Run], runs: [Run]) -> Loop? {
   }
 
   rest.extend(runs[done..])
+  prove loops.is_split(runs, inside, rest)
+  prove every run in inside { loops.results_before(results, run) > 0 }
   Loop { rows: inside.size, runs: inside, rest, positions: positions_of(results) }
 }
 

@@ -27,3 +27,44 @@ spec fn has_one_query_at_each_driver(findings: [Finding]) -> Bool {
     }
   }
 }
+
+// The query at `index` has these loops so far, whose drivers are `excluded`, and has `left` to
+// explain. No loop has its outer query yet, since those are linked once all the loops are known.
+spec fn is_partly_explained(
+  trace: Trace,
+  index: Size,
+  findings: [Finding],
+  left: [Run],
+  excluded: [Size],
+) -> Bool {
+  if index >= trace.runs.size { return false }
+  query = trace.runs.key_at(index)
+  runs = trace.runs.value_at(index)
+  excluded.has(index)
+    and is_in_order(left)
+    and (every run in left { runs.has(run) })
+    and (if findings.is_empty() { left == runs and excluded == [index] })
+    and (every finding in findings {
+      finding.kind is :loop
+        and finding.query == query
+        and is_within(finding, trace)
+        and is_unlinked(finding, trace)
+        and has_earlier_driver(finding, trace)
+        and fits_driver(finding, trace)
+        and has_every_position(finding, trace)
+        and any at in excluded {
+          at < trace.runs.size and finding.driver?.query == trace.runs.key_at(at)
+        }
+    })
+    and are_different_patterns(findings)
+    and runs_listed(findings, query) + left.size == runs.size
+    and findings.sum(finding => time_of(finding.runs)) + time_of(left) == time_of(runs)
+    and (every run: Run {
+      times_listed(findings, query, run) + left.count_of(run) == runs.count_of(run)
+    })
+    and every other in 0..trace.runs.size {
+      if findings.size > 0 and runs_for_each_row(runs, trace.runs.value_at(other)) {
+        is_exact_loop(findings[0], runs)
+      }
+    }
+}

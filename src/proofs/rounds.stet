@@ -124,6 +124,22 @@ pub spec fn Rounds.is_exact_for(self, count: Int) -> Bool {
   @is_mostly_exact and @exact_total() == count
 }
 
+pub spec fn Rounds.is_one_exact_round(self, count: Int) -> Bool {
+  @is_exact_for(count)
+    and @rounds is [round]
+    and round.fit is :exact
+    and round.start == 0
+    and round.end == count
+}
+
+pub spec fn Rating.is_of(self, found: Rounds) -> Bool {
+  @score.0 == found.is_mostly_exact and @score.1 == found.exact_total()
+}
+
+pub spec fn Rating.is_perfect(self, count: Int) -> Bool {
+  @score.0 and @score.1 == count and @fits_from == 0 and @equal_from == 0
+}
+
 proof fn exact_rounds_have_a_row_for_each_run(rounds: [Round]) {
   require every round in rounds { is_sized(round) }
 
