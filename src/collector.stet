@@ -1,21 +1,14 @@
 // Moves a request that has ended into the saved patterns.
 import cores
 import tasks
-import server/config
 import server/rules
 import server/saved_state
 import ./findings
+import ./memory
 import ./patterns { database }
 import ./refusal { Refusal }
 import ./requests { RequestId, Requests }
-import ./room
 import ./trace { Trace }
-
-// The store syncs changes together if they wait at the same time.
-const max_saves_at_once = 256
-
-// Reports mustn't take this much of the memory, since a save needs some even while it waits.
-pub const spare_bytes = max_saves_at_once * (32 << 10)
 
 // A finding is copied several times on its way to the disk.
 const copies = 8
@@ -26,9 +19,7 @@ fn collect(id: RequestId, trace: Trace) -> Size fails Refusal {
   claim if succeeds and result > 0 { saved_state.Database.change returned _ }
   claim saved_state.Database.change.calls.size <= 1
 
-  needed = copies * findings.most_bytes(trace)
-  _reservation =
-    room.wait_for(needed, bytes => config.has_memory_for_growth(bytes)) else fail Refusal.not_saved
+  _reservation = memory.reserve(copies * findings.most_bytes(trace)) else fail Refusal.not_saved
   found = cores.compute(() => findings.find_all(trace)) else fail Refusal.not_saved
   if found.is_empty() { return 0 }
 
@@ -55,7 +46,7 @@ pub fn collect_all() {
 
 fn sweep(since: MonotonicTime) {
   var quiet = Requests.end_quiet(since)
-  tasks.each(edit quiet, max_tasks: max_saves_at_once, (_, ended) => {
+  tasks.each(edit quiet, max_tasks: memory.max_saves_at_once, (_, ended) => {
     collect_quiet(ended.id, ended.trace)
     ended.trace = Trace.new()  // The rest may need its memory.
   })

@@ -10,9 +10,9 @@ import tasks
 import server/listener
 import server/saved_state
 import ./collector
+import ./memory { Queue, Reservations, Room }
 import ./patterns { database }
 import ./requests { OpenRequests, Requests }
-import ./room { Line, Reservations, Room }
 import ./talk
 import ./tokens { Dialect }
 
@@ -36,7 +36,7 @@ fn main() {
   with saved_state.Store = database.open_in(folder, patterns.options),
       Requests = OpenRequests.new(),
       Room = Reservations.new(),
-      Line = semaphore.Semaphore.new(1) {
+      Queue = semaphore.Semaphore.new(1) {
     database.upkeep().run(() => serve(options))
   }
 }

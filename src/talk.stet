@@ -2,13 +2,13 @@
 import json
 import net
 import tasks
-import server/config
 import server/listener
 import server/rules
 import server/saved_state
 import ./collector
 import ./intake
 import ./listing
+import ./memory
 import ./patterns { database }
 import ./protocol
 import ./refusal { Refusal }
@@ -52,7 +52,7 @@ fn run(command: protocol.Command, quiet_for: Duration) -> Text {
 
   match command {
     :query(id, statement) => {
-      if not config.has_memory_for_growth(collector.spare_bytes) { fail Refusal.full }
+      if not memory.has_room_for_report() { fail Refusal.full }
       now = Clock.monotonic()
       if Requests.add(id, statement, now, quiet_since: now - quiet_for) is some(earlier) {
         tasks.uncanceled(forever, () => collector.collect_quiet(id, earlier))

@@ -1,13 +1,14 @@
 import semaphore
 
-with Room = Reservations.new(), Line = semaphore.Semaphore.new(1)
+with Room = Reservations.new(), Queue = semaphore.Semaphore.new(1)
 
 const more_than_fits = 1_001
 
 // Holds a reservation for a second, and returns how long it had to wait for it.
 fn hold(bytes: Size) -> Duration {
   asked = Clock.monotonic()
-  _reservation = wait_for(bytes, total => total < more_than_fits) else panic("nothing cancels it")
+  _reservation =
+    reserve_when(bytes, total => total < more_than_fits) else panic("nothing cancels it")
   waited = Clock.monotonic() - asked
   _ = tasks.sleep(1s)
   waited
