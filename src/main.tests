@@ -27,17 +27,46 @@ fn send(connection: Str, text: Str) -> Text {
   write_bytes(connection, text, 1s).bytes().utf8_lossy()
 }
 
-fn query(request: Str, micros: Int, rows: Int, text: Str) -> Text {
-  "QUERY {request} {micros} {rows} {json.quote(text)}\n"
+// The line that reports one run of a statement.
+fn report(
+  text: Str,
+  request: Str = "r",
+  at: Str? = none,
+  rows: Int = 1,
+  micros: Int = 1_000,
+) -> Text {
+  site = if at is some(name) { "at={name} " } else { "" }
+  "QUERY {request} {micros} {rows} {site}{json.quote(text)}\n"
 }
 
 const find_user = "select * from users where id = "
+const select_user = "select * from users where id = 7"
+const select_posts = "select * from posts"
+const select_comments = "select * from comments where post_id = 7"
+const select_tags = "select * from tags"
+
+// None of the literals is in the `replies`, a file or the log. The same searches have to find
+// `saved`, a part of a pattern's shape, which shows that they would find a literal.
+fn expect_hidden(
+  literals: [Str],
+  since: scenarios.Checkpoint,
+  replies: Str = "",
+  saved: Str? = none,
+) {
+  if saved is some(text) {
+    expect replies.contains(text) and scenarios.count_writes_containing(text) > 0
+  }
+
+  for literal in literals {
+    expect not replies.contains(literal)
+    expect scenarios.count_writes_containing(literal) == 0
+    expect not since.was_logged(literal)
+  }
+}
 
 test "a shape that one request runs three times is a pattern, once" {
   with_server(() => {
-    for id in 0..3 {
-      expect send("app-{id}", query("r", 1, 1, "{find_user}{id}")) == "OK\n"
-    }
+    for id in 0..3 { expect send("app-{id}", report("{find_user}{id}")) == "OK\n" }
 
     expect send("app-0", "END r\nEND r\n") == "OK 1\nOK 0\n"
   })
@@ -48,7 +77,7 @@ test "separate requests make no pattern, even if they overlap or reuse an identi
     simulate(only: [], () => {
       _ = tasks.map_index(3, client => {
         for id in 0..2 {
-          expect send("app-{client}", query("r{client}", 1, 1, "{find_user}{id}").repeat(2))
+          expect send("app-{client}", report("{find_user}{id}", "r{client}").repeat(2))
             == "OK\nOK\n"
           expect send("app-{client}", "END r{client}\n") == "OK 0\n"
         }
@@ -62,7 +91,7 @@ test "separate requests make no pattern, even if they overlap or reuse an identi
 // Reports a request that looks up three users, and doesn't end it.
 fn report_lookups(connection: Str, request: Str, micros: Int) {
   for id in 0..3 {
-    expect send(connection, query(request, micros, 1, "{find_user}{id}")) == "OK\n"
+    expect send(connection, report("{find_user}{id}", request, micros: micros)) == "OK\n"
   }
 }
 
@@ -74,7 +103,7 @@ test "patterns are added up over requests, ranked by time, and kept through a po
   with_server(() => {
     report_lookups("app", "a", 1_000)
     report_lookups("app", "b", 2_500)
-    _ = send("app", query("b", 2_000, 1, "commit").repeat(4))
+    _ = send("app", report("commit", "b", micros: 2_000).repeat(4))
     expect send("app", "END a\nEND b\n") == "OK 1\nOK 2\n"
 
     power_loss()
@@ -96,7 +125,7 @@ test "patterns are added up over requests, ranked by time, and kept through a po
 
 test "a loop is listed with its driver, which only counts in its own request" {
   with_server(() => {
-    _ = send("app", query("a", 900, 3, "select * from posts limit 3"))
+    _ = send("app", report("select * from posts limit 3", "a", rows: 3, micros: 900))
     for request in ["b", "a"] {
       report_lookups("app", request, if request == "a" { 200 } else { 100 })
     }
@@ -118,10 +147,10 @@ test "a loop is listed with its driver, which only counts in its own request" {
 
 test "a nested loop is listed with both of its drivers" {
   with_server(() => {
-    var lines = query("r", 1, 3, "select * from teams")
+    var lines = report("select * from teams", rows: 3)
     for team in 0..3 {
-      lines += query("r", 10, 2, "select * from members where team = {team}")
-      for id in 0..2 { lines += query("r", 20, 1, "{find_user}{id}") }
+      lines += report("select * from members where team = {team}", rows: 2, micros: 10)
+      for id in 0..2 { lines += report("{find_user}{id}", micros: 20) }
     }
 
     expect send("app", lines + "END r\n").ends_with("OK 2\n")
@@ -167,13 +196,13 @@ test "an identifier that's reused after the quiet time is a new request, even if
   with_server(() => {
     report_lookups("app", "first", 1_000)
     wait(2s)
-    expect send("app", query("a", 1, 1, "commit").repeat(2)) == "OK\nOK\n"
+    expect send("app", report("commit", "a").repeat(2)) == "OK\nOK\n"
     report_lookups("app", "b", 2_000)
 
     // The sweep is still saving the first request when the others go quiet.
     set_disk_fault(:slow(6s))
     wait(31s)
-    early = send("app", query("a", 1, 1, "commit") + query("b", 1, 1, "{find_user}9"))
+    early = send("app", report("commit", "a") + report("{find_user}9", "b"))
     set_disk_fault(:ok)
     wait(10s)
 
@@ -263,7 +292,7 @@ test "the totals agree with a plain count, through ends, clears, crashes and res
       app = "app-{number}"
       match step {
         :report(request) => {
-          expect send(app, query(request.name, 1_000, 1, "commit").repeat(2)) == "OK\nOK\n"
+          expect send(app, report("commit", request.name).repeat(2)) == "OK\nOK\n"
           model.open[Int(request)] += 2
         }
         :end(request) => expect send(app, "END {request.name}\n") == "OK {model.end(request)}\n"
@@ -298,27 +327,15 @@ test "the totals agree with a plain count, through ends, clears, crashes and res
 test "no literal is in a reply, a file or the log, even from a report that's refused" {
   with_server(() => {
     since = checkpoint()
-    var lines = query("r", 1, 3, "table cards /* owner: hunter2 */")
+    var lines = report("table cards /* owner: hunter2 */", rows: 3)
     for _ in 0..3 {
-      lines += query(
-        "r",
-        1,
-        1,
-        "select E'it\\'s hunter2', $$hunter2$$ from pins where pin = 86753090",
-      )
+      lines += report("select E'it\\'s hunter2', $$hunter2$$ from pins where pin = 86753090")
     }
 
-    lines += query("r", 1, 1, "select 'it\\'s hunter2'") + "QUERY r 1 1 select 'hunter2'\n"
+    lines += report("select 'it\\'s hunter2'") + "QUERY r 1 1 select 'hunter2'\n"
     replies = send("app", lines + "END r\nTOP\nhunter2\n")
     send_sigterm()
-
-    // The shape is found by the same searches, so they would find a literal.
-    expect replies.contains("from pins") and scenarios.count_writes_containing("from pins") > 0
-    for literal in ["hunter2", "86753090"] {
-      expect not replies.contains(literal)
-      expect scenarios.count_writes_containing(literal) == 0
-      expect not since.was_logged(literal)
-    }
+    expect_hidden(["hunter2", "86753090"], since, replies, saved: "from pins")
   })
 }
 
@@ -337,10 +354,10 @@ test "in either dialect, no drawn literal is in a reply, a file or the log" (
     // One request is ended by END and the other by a shutdown. Bad lines follow.
     var lines = ""
     for request in ["ended", "open"] {
-      lines += query(request, 1, 3, driver) + texts.map(text => query(request, 1, 1, text)).join("")
+      lines += report(driver, request, rows: 3) + texts.map(text => report(text, request)).join("")
     }
 
-    lines += "END ended\n" + query("r", 1, 1, texts[0] + " 'hunter2") + query("r", -1, 1, texts[0])
+    lines += "END ended\n" + report(texts[0] + " 'hunter2") + report(texts[0], micros: -1)
     lines += "QUERY r 1 1 hunter2\nEND hunter2 8675309\nTOP hunter2\nhunter2\n"
     var replies = send("app", lines)
     expect replies.starts_with("OK\n".repeat(8) + "OK 1\n") and replies.count("ERR ") == 6
@@ -348,15 +365,8 @@ test "in either dialect, no drawn literal is in a reply, a file or the log" (
     send_sigterm()
     start([])
     replies += send("reader", "TOP\n")
-    expect replies.contains("OK 4\n#1 loop total_ms=0.006 requests=2 runs=6 driver_rows=6\n")
-
-    // The driver is found by the same searches, so they would find a literal.
-    expect replies.contains("explain") and scenarios.count_writes_containing("explain") > 0
-    for secret in samples.secrets {
-      expect not replies.contains(secret)
-      expect scenarios.count_writes_containing(secret) == 0
-      expect not since.was_logged(secret)
-    }
+    expect replies.contains("OK 4\n#1 loop total_ms=6.000 requests=2 runs=6 driver_rows=6\n")
+    expect_hidden(samples.secrets.map(secret => secret[..]), since, replies, saved: "explain")
   })
 }
 
@@ -364,7 +374,7 @@ test "the options choose the dialect and the quiet time" {
   settings: List<Str> = ["--listen", "127.0.0.1:8090", "--dialect", "mysql", "--quiet-for", "2s"]
   scenarios.run(main, settings: settings, () => {
     for name in ["ann", "bo", "cy"] {
-      expect send("app", query("r", 1, 1, "select `id` from t where name = \"{name}\"")) == "OK\n"
+      expect send("app", report("select `id` from t where name = \"{name}\"")) == "OK\n"
     }
 
     wait(4s)
@@ -377,7 +387,7 @@ test "the quiet time is exactly the one in the options" {
   scenarios.run(main, settings: settings, () => {
     // A send takes 100 ms, so the third pause ends a request of three runs, and leaves two.
     for pause in [59_700ms, 59_700ms, 60s, 59_700ms, 60s] {
-      expect send("app", query("r", 1_000, 1, "commit")) == "OK\n"
+      expect send("app", report("commit")) == "OK\n"
       wait(pause)
     }
 
@@ -388,21 +398,21 @@ test "the quiet time is exactly the one in the options" {
 
 test "a long line is read in the server's dialect too" {
   with_server_for(:mysql, () => {
-    lines = query("r", 1, 1, "select \"{"hunter2".repeat(3_000)}\"").repeat(3)
+    lines = report("select \"{"hunter2".repeat(3_000)}\"").repeat(3)
     expect send("app", lines + "END r\nTOP\n").contains("  query   select ?\n")
   })
 }
 
 test "a bad report is refused, and the next one is taken" {
   with_server(() => {
-    expect send("app", query("r", -1, 1, "select 1") + query("r", 1, 1, "select 1"))
+    expect send("app", report("select 1", micros: -1) + report("select 1"))
       == "ERR bad_duration: a duration is a whole number of microseconds, up to a day\nOK\n"
   })
 }
 
 test "a line that's too long is skipped" {
   with_server(() => {
-    lines = query("r", 1, 1, "x".repeat(1 << 20)) + query("r", 1, 1, "select 1")
+    lines = report("x".repeat(1 << 20)) + report("select 1")
     expect send("app", lines) == "ERR too_long: a line may have 1 MiB\nOK\n"
   })
 }
@@ -442,7 +452,7 @@ test "with no room, a long report is refused, and any other long line closes its
 
 test "a line that isn't a command closes the connection, and the lines after it aren't run" {
   with_server(() => {
-    reply = write_bytes("stranger", "HELLO\n" + query("r", 1, 1, "select 1"), 1s)
+    reply = write_bytes("stranger", "HELLO\n" + report("select 1"), 1s)
     expect reply.bytes() == "ERR unknown: there's no such command\n"
     expect reply.is_closed()
   })
@@ -450,7 +460,7 @@ test "a line that isn't a command closes the connection, and the lines after it 
 
 test "a shutdown doesn't wait for an idle client" {
   with_server(() => {
-    expect send("app", query("r", 1, 1, "select 1")) == "OK\n"
+    expect send("app", report("select 1")) == "OK\n"
     since = checkpoint()
     send_sigterm()
     expect since.exit_codes() == [0]
@@ -460,19 +470,16 @@ test "a shutdown doesn't wait for an idle client" {
 
 // ## Whole requests
 
-// A report of request `r`, which took a millisecond.
-fn ran(text: Str, rows: Int) -> Text { query("r", 1_000, rows, text) }
-
 test "a savepoint for each row is a loop, and leaves room for the job's later loops" {
   with_server(() => {
-    var lines = ran("select * from posts", 600)
+    var lines = report("select * from posts", rows: 600)
     for id in 1..=600 {
-      lines += ran("SAVEPOINT \"s1_x{id}\"", 0)
-      lines += ran("update posts set a=1 where id={id}", 1)
-      lines += ran("RELEASE SAVEPOINT \"s1_x{id}\"", 0)
+      lines += report("SAVEPOINT \"s1_x{id}\"", rows: 0)
+      lines += report("update posts set a=1 where id={id}")
+      lines += report("RELEASE SAVEPOINT \"s1_x{id}\"", rows: 0)
     }
 
-    lines += ran("select * from orders", 500) + ran("{find_user}7", 1).repeat(500)
+    lines += report("select * from orders", rows: 500) + report("{find_user}7").repeat(500)
     replies = send("app", lines)
     expect replies.count("ERR") == 0 and replies == "OK\n".repeat(2_302)
     expect send("app", "END r\n") == "OK 4\n"
@@ -501,10 +508,10 @@ test "a savepoint for each row is a loop, and leaves room for the job's later lo
 test "lists of .NET's placeholders are one loop, whatever their lengths" {
   with_server_for(each(Dialect.all), () => {
     lookups = ["@ids1", "@ids1, @ids2", "@ids1,@ids2,@ids3"].map(
-      list => ran("select * from tags where id in ({list})", 1)
+      list => report("select * from tags where id in ({list})")
     )
 
-    lines = ran("select * from posts", 6) + lookups.join("").repeat(2)
+    lines = report("select * from posts", rows: 6) + lookups.join("").repeat(2)
     expect send("app", lines + "END r\n") == "OK\n".repeat(7) + "OK 1\n"
     expect send("reader", "TOP\n") == """
       OK 4
@@ -524,18 +531,15 @@ test "rows that are pasted after a copy are refused, and aren't in a reply, a fi
       ("copy users (id, password) from stdin;", "\n1\thunter2\n"),
       ("COPY users FROM STDIN WITH (FORMAT csv);", "\n1,hunter2"),
     ] {
-      expect send("app", ran(command + rows, 1).repeat(3))
+      expect send("app", report(command + rows).repeat(3))
         == "ERR unreadable: rows after copy; begins \"{command}\"\n".repeat(3)
     }
 
     expect send("app", "END r\nTOP\n") == "OK 0\nOK 0\n"
-    expect send("app", ran("copy users from stdin; -- load", 1).repeat(3) + "END r\nTOP\n")
-      .contains("  query   copy users from stdin\n")
-
-    // The copy that was taken is found by the same search, so it would find a row.
+    replies = send("app", report("copy users from stdin; -- load").repeat(3) + "END r\nTOP\n")
+    expect replies.contains("  query   copy users from stdin\n")
     send_sigterm()
-    expect scenarios.count_writes_containing("from stdin") > 0
-    expect scenarios.count_writes_containing("hunter2") == 0 and not since.was_logged("hunter2")
+    expect_hidden(["hunter2"], since, replies, saved: "from stdin")
   })
 }
 
@@ -543,21 +547,21 @@ test "MariaDB's comment is refused, and its literal isn't in a reply, a file or 
   with_server_for(:mysql, () => {
     since = checkpoint()
     for text in ["select /*M! 'x*/ hunter2 -- ' */ 1", "select /*M!100100 1 */ 2"] {
-      expect send("app", ran(text, 1).repeat(3))
+      expect send("app", report(text).repeat(3))
         == "ERR unreadable: differs by version; begins \"select \"\n".repeat(3)
     }
 
     expect send("app", "END r\nTOP\n") == "OK 0\nOK 0\n"
     send_sigterm()
-    expect scenarios.count_writes_containing("hunter2") == 0 and not since.was_logged("hunter2")
+    expect_hidden(["hunter2"], since)
   })
 }
 
 test "a loop that runs twice for each row is nested too, if its driver ran in a loop" {
   with_server(() => {
     each_post =
-      ran("select * from comments where post_id = 1", 4) + ran("{find_user}1", 1).repeat(8)
-    lines = ran("select * from posts", 3) + each_post.repeat(3)
+      report("select * from comments where post_id = 1", rows: 4) + report("{find_user}1").repeat(8)
+    lines = report("select * from posts", rows: 3) + each_post.repeat(3)
     expect send("app", lines + "END r\n") == "OK\n".repeat(28) + "OK 2\n"
     expect send("reader", "TOP\n") == """
       OK 9
@@ -626,9 +630,7 @@ test "an invisible character is refused, and what follows isn't in a reply, a fi
 
     expect send("app", "END r1\nTOP\n") == "OK 0\nOK 0\n"
     send_sigterm()
-    for literal in ["4242", "hunter2"] {
-      expect scenarios.count_writes_containing(literal) == 0 and not since.was_logged(literal)
-    }
+    expect_hidden(["4242", "hunter2"], since)
   })
 }
 
@@ -644,12 +646,12 @@ test "a refused report leaves its request and its connection as they were" {
   with_server(() => {
     cut_off = `select * from "use`
     each_post =
-      query_at("r2", "post.erb:4", "{find_user}$1") + query_at("r2", "post.erb:4", cut_off)
-    expect send("app", query_at("r2", "post.erb:4", posts, rows: 3) + each_post.repeat(3))
+      report("{find_user}$1", "r2", at: "post.erb:4") + report(cut_off, "r2", at: "post.erb:4")
+    expect send("app", report(select_posts, "r2", at: "post.erb:4", rows: 3) + each_post.repeat(3))
       == "OK\n" + "OK\nERR unreadable: unclosed quote; begins \"select * from \"\n".repeat(3)
     expect send("app", "END r2\n") == "OK 1\n"
     expect headlines() == "#1 loop total_ms=3.000 requests=1 runs=3 driver_rows=3"
-    expect send("app", query_at("r3", "", cut_off, micros: 1))
+    expect send("app", report(cut_off, "r3", at: ""))
       == "ERR bad_site: a site is 1 to 200 visible ASCII characters\n"
   })
 }
@@ -669,15 +671,6 @@ test "a beginning can't break its line or control a terminal, and its escapes ar
 
 // ## Sites
 
-const posts = "select * from posts"
-const user = "select * from users where id = 7"
-const comments = "select * from comments where post_id = 7"
-const tags = "select * from tags"
-
-fn query_at(request: Str, site: Str, text: Str, rows: Int = 1, micros: Int = 1_000) -> Text {
-  "QUERY {request} {micros} {rows} at={site} {json.quote(text)}\n"
-}
-
 // Sends the reports, which all have to be taken, and returns the reply to the request's END.
 fn finish(request: Str, reports: Str) -> Text {
   expect send("app", reports) == "OK\n".repeat(reports.count("\n"))
@@ -686,11 +679,12 @@ fn finish(request: Str, reports: Str) -> Text {
 
 // A page that looks up its posts' authors and its comments' authors with the same shape.
 fn report_page() {
-  var lines = query_at("r1", "auth.rb:3", user) + query_at("r1", "posts.rb:9", posts, rows: 3)
+  var lines = report(select_user, "r1", at: "auth.rb:3")
+    + report(select_posts, "r1", at: "posts.rb:9", rows: 3)
   for rows in [2, 0, 3] {
-    lines += query_at("r1", "post.erb:4", user)
-    lines += query_at("r1", "post.erb:7", comments, rows, micros: 2_000)
-    lines += query_at("r1", "comment.erb:2", user).repeat(rows)
+    lines += report(select_user, "r1", at: "post.erb:4")
+    lines += report(select_comments, "r1", at: "post.erb:7", rows: rows, micros: 2_000)
+    lines += report(select_user, "r1", at: "comment.erb:2").repeat(rows)
   }
 
   expect finish("r1", lines) == "OK 3\n"
@@ -752,9 +746,9 @@ fn report_lookups_with_three_causes() {
     ("r2", 20, 4, 4),
     ("r3", 20, 30, 9),
   ] {
-    lines = query_at(request, "posts.rb:9", posts, post_rows)
-      + query_at(request, "posts.rb:10", tags, tag_rows)
-      + query_at(request, "post.erb:4", user).repeat(runs)
+    lines = report(select_posts, request, at: "posts.rb:9", rows: post_rows)
+      + report(select_tags, request, at: "posts.rb:10", rows: tag_rows)
+      + report(select_user, request, at: "post.erb:4").repeat(runs)
     expect finish(request, lines) == "OK 1\n"
   }
 }
@@ -767,11 +761,11 @@ test "a site's patterns can be read in pages" {
         .filter(line => line.starts_with("#") or line.starts_with("  driver"))
       == [
         "#1 repeat total_ms=9.000 requests=1 runs=9 driver_rows=30",
-        "  driver  {tags}",
+        "  driver  {select_tags}",
         "#2 loop total_ms=6.000 requests=1 runs=6 driver_rows=6",
-        "  driver  {posts}",
+        "  driver  {select_posts}",
         "#3 loop total_ms=4.000 requests=1 runs=4 driver_rows=4",
-        "  driver  {tags}",
+        "  driver  {select_tags}",
       ]
 
     expect send("reader", "TOP 1 1 at=post.erb:4\n")
@@ -781,14 +775,16 @@ test "a site's patterns can be read in pages" {
 
 test "sites are judged apart, one can drive another, and having none is one more" {
   with_server(() => {
-    scattered = ["a.rb:1", "a.rb:2", "A.rb:1"].map(site => query_at("r1", site, user)).join("")
-    expect finish("r1", scattered + query("r1", 1_000, 1, user).repeat(2)) == "OK 0\n"
+    scattered =
+      ["a.rb:1", "a.rb:2", "A.rb:1"].map(site => report(select_user, "r1", at: site)).join("")
+    expect finish("r1", scattered + report(select_user, "r1").repeat(2)) == "OK 0\n"
 
-    children = query_at("r2", "tree.rb:5", comments, rows: 0).repeat(4)
-    expect finish("r2", query_at("r2", "tree.rb:2", comments, rows: 4) + children) == "OK 1\n"
+    children = report(select_comments, "r2", at: "tree.rb:5", rows: 0).repeat(4)
+    expect finish("r2", report(select_comments, "r2", at: "tree.rb:2", rows: 4) + children)
+      == "OK 1\n"
 
-    lookups = query("r3", 1_000, 1, user).repeat(3)
-    expect finish("r3", query_at("r3", "posts.rb:9", posts, rows: 3) + lookups) == "OK 1\n"
+    lookups = report(select_user, "r3").repeat(3)
+    expect finish("r3", report(select_posts, "r3", at: "posts.rb:9", rows: 3) + lookups) == "OK 1\n"
     expect send("reader", "TOP\n") == """
       OK 11
       #1 loop total_ms=4.000 requests=1 runs=4 driver_rows=4
@@ -817,9 +813,9 @@ test "sites are judged apart, one can drive another, and having none is one more
 
 test "each site of a shape counts toward a request's 1,000" {
   with_server(() => {
-    each_site = List.filled_by(1_000, index => query_at("r", "s:{index + 1}", "select 1"))
+    each_site = List.filled_by(1_000, index => report("select 1", at: "s:{index + 1}"))
     expect send("app", each_site.join("")) == "OK\n".repeat(1_000)
-    expect send("app", query_at("r", "s:1001", "select 1") + ran("select 1", 1))
+    expect send("app", report("select 1", at: "s:1001") + report("select 1"))
       == "ERR request_full: the request has too many statements or shapes\n".repeat(2)
     expect finish("r", each_site[0].repeat(2)) == "OK 1\n"
   })
@@ -842,12 +838,14 @@ test "a site adds up its patterns, and names the driver of its longest loop and 
 
 // Two of these sites tie, and so do the three shapes at one of them.
 fn report_three_sites() {
-  save = query_at("r1", "save.rb:5", "begin", rows: 0)
-    + query_at("r1", "save.rb:5", "update posts set a = 1")
-    + query_at("r1", "save.rb:5", "commit", rows: 0)
-  expect finish("r1", query("r1", 1_000, 3, posts) + save.repeat(3)) == "OK 3\n"
-  expect finish("r2", query_at("r2", "menu.rb:8", user, micros: 3_000).repeat(3)) == "OK 1\n"
-  expect finish("r3", query_at("r3", "tags.rb:1", tags, micros: 2_000).repeat(4)) == "OK 1\n"
+  save = report("begin", "r1", at: "save.rb:5", rows: 0)
+    + report("update posts set a = 1", "r1", at: "save.rb:5")
+    + report("commit", "r1", at: "save.rb:5", rows: 0)
+  expect finish("r1", report(select_posts, "r1", rows: 3) + save.repeat(3)) == "OK 3\n"
+  expect finish("r2", report(select_user, "r2", at: "menu.rb:8", micros: 3_000).repeat(3))
+    == "OK 1\n"
+  expect finish("r3", report(select_tags, "r3", at: "tags.rb:1", micros: 2_000).repeat(4))
+    == "OK 1\n"
 }
 
 const three_sites = """
@@ -883,7 +881,8 @@ fn site_headlines(connection: Str = "reader") -> List<Text> {
 test "a cleared site is counted again from nothing, and other sites and open requests stay" {
   with_server(() => {
     report_page()
-    expect send("app", query_at("r2", "post.erb:7", comments).repeat(3)) == "OK\n".repeat(3)
+    expect send("app", report(select_comments, "r2", at: "post.erb:7").repeat(3))
+      == "OK\n".repeat(3)
     expect send("reader", "CLEAR at=posts.rb:9\nCLEAR at=post.erb:7\n") == "OK 0\nOK 1\n"
     expect send("reader", "TOP\n") == "OK 14\n#1 {commenters_loop}#2 {authors_loop}"
     expect send("app", "END r2\n") == "OK 1\n"
@@ -911,10 +910,10 @@ test "a cleared site is counted again from nothing, and other sites and open req
 test "a bad site or page is refused, changes nothing, and leaves the connection open" {
   with_server(() => {
     report_three_sites()
-    bad_reports = ["", "s".repeat(201), "café.rb:1"].map(site => query_at("r4", site, "select 1"))
+    bad_reports = ["", "s".repeat(201), "café.rb:1"].map(site => report("select 1", "r4", at: site))
     expect send("app", bad_reports.join("") + "TOP at=\nCLEAR at=\nCLEAR at=menu.rb:8 tags.rb:1\n")
       == "ERR bad_site: a site is 1 to 200 visible ASCII characters\n".repeat(6)
-    expect send("app", query_at("r4", "s".repeat(200), "select 1")) == "OK\n"
+    expect send("app", report("select 1", "r4", at: "s".repeat(200))) == "OK\n"
     expect send("app", "QUERY r4 1 1 \"select 1\" at=a.rb:1\n").starts_with("ERR bad_text: ")
     for line in ["SITES 0", "SITES 101", "SITES at=menu.rb:8", "TOP 0 at=menu.rb:8"] {
       expect send("app", "{line}\n").starts_with("ERR bad_page: ")
@@ -961,7 +960,10 @@ test "a second CLEAR of a site isn't confirmed while the first is still on its w
 test "when clients clear a site as a request ends, each pattern there is cleared once or kept" {
   with_server(() => {
     report_three_sites()
-    _ = send("app", (query_at("r", "save.rb:5", tags) + query_at("r", "tags.rb:1", tags)).repeat(3))
+    _ = send(
+      "app",
+      (report(select_tags, at: "save.rb:5") + report(select_tags, at: "tags.rb:1")).repeat(3),
+    )
     replies = simulate(only: [], () => tasks.map_index(3, client => {
       send("app-{client}", if client == 0 { "END r\n" } else { "CLEAR at=save.rb:5\n" })
     }))
@@ -993,8 +995,8 @@ test "a pattern that was saved before there were sites opens, has none, and goes
 
       """
 
-    lines = query("req-1", 900, 3, "SELECT * FROM posts WHERE topic = 'cats'")
-      + [400, 350, 500].map(micros => query("req-1", micros, 1, user)).join("")
+    lines = report("SELECT * FROM posts WHERE topic = 'cats'", "req-1", rows: 3, micros: 900)
+      + [400, 350, 500].map(micros => report(select_user, "req-1", micros: micros)).join("")
     expect finish("req-1", lines) == "OK 1\n"
     expect headlines() == "#1 loop total_ms=2.500 requests=2 runs=6 driver_rows=6"
   })
@@ -1002,30 +1004,24 @@ test "a pattern that was saved before there were sites opens, has none, and goes
 
 // ## Loops whose driver runs again
 
-// A statement at its site, and the rows that it returned.
-type Lookup = user | posts(Int) | comments(Int) | likes(Int) | replies(Int) | tags(Int)
+// Reports of request `r`, each at a site of its own.
+fn users(count: Int) -> Text { report(select_user, at: "avatar.erb:1").repeat(count) }
+fn posts(rows: Int) -> Text { report(select_posts, at: "posts.rb:9", rows: rows) }
+fn comments(rows: Int) -> Text { report(select_comments, at: "post.erb:7", rows: rows) }
+fn tags(rows: Int) -> Text { report(select_tags, at: "tags.rb:1", rows: rows) }
 
-const likes = "select * from likes where post_id = 7"
-const replies_to = "select * from comments where parent_id = 7"
-
-fn Lookup.report(self) -> Text {
-  match self {
-    :user => query_at("r", "avatar.erb:1", user)
-    :posts(rows) => query_at("r", "posts.rb:9", posts, rows)
-    :comments(rows) => query_at("r", "post.erb:7", comments, rows)
-    :likes(rows) => query_at("r", "post.erb:9", likes, rows)
-    :replies(rows) => query_at("r", "comment.rb:5", replies_to, rows)
-    :tags(rows) => query_at("r", "tags.rb:1", tags, rows)
-  }
+fn likes(rows: Int) -> Text {
+  report("select * from likes where post_id = 7", at: "post.erb:9", rows: rows)
 }
 
-fn users(count: Int) -> List<Lookup> { List.filled(count, Lookup.user) }
-fn times(count: Int, lookups: List<Lookup>) -> List<Lookup> { List.filled(count, lookups).join([]) }
+fn replies_to(rows: Int) -> Text {
+  report("select * from comments where parent_id = 7", at: "comment.rb:5", rows: rows)
+}
 
 // Sends and ends a request. Returns a line for each pattern of its users, which has the totals and
 // then the sites of any driver and outer query.
-fn user_patterns(request: List<Lookup>) -> List<Text> {
-  expect finish("r", request.map(lookup => lookup.report()).join("")).starts_with("OK ")
+fn user_patterns(reports: Str) -> List<Text> {
+  expect finish("r", reports).starts_with("OK ")
   send("reader", "TOP at=avatar.erb:1\n").split('#').list()[1..].map(entry => {
     lines = entry.lines()
     sites = lines.filter_map(line => line.strip_prefix("  at      "))
@@ -1035,9 +1031,9 @@ fn user_patterns(request: List<Lookup>) -> List<Text> {
 
 test "a lookup for each row of a tree walk is a loop, and the walk is a repeat" {
   with_server_for(each(Dialect.all), () => {
-    before: List<Lookup> = if each(false, true) { [:tags(50)] } else { [] }
-    thread = [Lookup.user, :replies(3)] + times(3, [:user, :replies(0)])
-    expect user_patterns(before + [:replies(3)] + times(3, thread))
+    before = each("", tags(50))
+    thread = users(1) + replies_to(3) + (users(1) + replies_to(0)).repeat(3)
+    expect user_patterns(before + replies_to(3) + thread.repeat(3))
       == ["loop total_ms=12.000 requests=1 runs=12 driver_rows=12 comment.rb:5"]
     expect send("reader", "TOP at=comment.rb:5\n").contains("#1 repeat total_ms=13.000 ")
     expect send("reader", "SITES 1 1\n") == """
@@ -1053,32 +1049,35 @@ test "a lookup for each row of a tree walk is a loop, and the walk is a repeat" 
 
 test "a nested loop is found when its rounds overlap" {
   with_server_for(each(Dialect.all), () => {
-    expect user_patterns([:posts(3), :comments(4), :comments(4), :user, :comments(4)] + users(11))
+    expect user_patterns(posts(3) + comments(4) + comments(4) + users(1) + comments(4) + users(11))
       == ["nested total_ms=12.000 requests=1 runs=12 driver_rows=12 post.erb:7 posts.rb:9"]
   })
 }
 
 test "runs that get ahead of the rows are a repeat, even if the totals match" {
   with_server_for(each(Dialect.all), () => {
-    expect user_patterns([Lookup.comments(2)] + users(8) + [:comments(10)] + users(4))
+    expect user_patterns(comments(2) + users(8) + comments(10) + users(4))
       == ["repeat total_ms=12.000 requests=1 runs=12"]
   })
 }
 
 test "a driver that fits every run keeps them, even if a later one's total matches" {
   with_server_for(each(Dialect.all), () => {
-    expect user_patterns([Lookup.posts(4)] + times(2, [:tags(2), :user, :tags(0), :user]))
+    expect user_patterns(posts(4) + (tags(2) + users(1) + tags(0) + users(1)).repeat(2))
       == ["loop total_ms=4.000 requests=1 runs=4 driver_rows=4 posts.rb:9"]
   })
 }
 
 // ## Loops that share a lookup
 
-const shared_round: List<Lookup> = [:comments(2), :user, :user, :likes(2), :user, :user]
+// A post with two comments and this many likes, and a user for each of them.
+fn post_with(like_count: Int) -> Text {
+  comments(2) + users(2) + likes(like_count) + users(like_count)
+}
 
 test "two inner loops that share a lookup each have their own runs" {
   with_server_for(each(Dialect.all), () => {
-    expect user_patterns([Lookup.posts(10)] + times(10, shared_round)).sorted() == [
+    expect user_patterns(posts(10) + post_with(2).repeat(10)).sorted() == [
       "nested total_ms=20.000 requests=1 runs=20 driver_rows=20 post.erb:7 posts.rb:9",
       "nested total_ms=20.000 requests=1 runs=20 driver_rows=20 post.erb:9 posts.rb:9",
     ]
@@ -1087,19 +1086,15 @@ test "two inner loops that share a lookup each have their own runs" {
 
 test "two inner loops that share a lookup are both named, though their totals differ" {
   with_server_for(each(Dialect.all), () => {
-    last_round: List<Lookup> = [:comments(2), :user, :user, :likes(1), :user]
-    expect user_patterns([Lookup.posts(3)] + times(2, shared_round) + last_round) == [
+    expect user_patterns(posts(3) + post_with(2).repeat(2) + post_with(1)) == [
       "nested total_ms=6.000 requests=1 runs=6 driver_rows=6 post.erb:7 posts.rb:9",
       "nested total_ms=5.000 requests=1 runs=5 driver_rows=5 post.erb:9 posts.rb:9",
     ]
   })
 }
 
-fn total_and_pair() -> List<Lookup> {
-  [Lookup.replies(3), :user, :replies(2)]
-    + users(4)
-    + shared_round
-    + [:comments(2), :user, :user, :likes(1), :user]
+fn total_and_pair() -> Text {
+  replies_to(3) + users(1) + replies_to(2) + users(4) + post_with(2) + post_with(1)
 }
 
 test "one lookup may have a loop by its totals, and then two that take turns" {
@@ -1114,21 +1109,21 @@ test "one lookup may have a loop by its totals, and then two that take turns" {
 
 test "a loop over one result is only a repeat if its driver runs again before it begins" {
   with_server(() => {
-    expect user_patterns([Lookup.posts(20), :posts(8)] + users(20))
+    expect user_patterns(posts(20) + posts(8) + users(20))
       == ["repeat total_ms=20.000 requests=1 runs=20 driver_rows=20 posts.rb:9"]
   })
 }
 
 test "a loop inside a loop of two isn't nested" {
   with_server(() => {
-    expect user_patterns([Lookup.posts(2)] + times(2, [Lookup.comments(4)] + users(4)))
+    expect user_patterns(posts(2) + (comments(4) + users(4)).repeat(2))
       == ["loop total_ms=8.000 requests=1 runs=8 driver_rows=8 post.erb:7"]
   })
 }
 
 test "a nested loop that an earlier build saved keeps its sites, and goes on adding up" {
   with_server_on(old_data.with_sites(), () => {
-    expect user_patterns([Lookup.posts(3)] + times(3, [:comments(2), :user, :user]))
+    expect user_patterns(posts(3) + (comments(2) + users(2)).repeat(3))
       == ["nested total_ms=12.000 requests=2 runs=12 driver_rows=12 post.erb:7 posts.rb:9"]
   })
 }
