@@ -1,28 +1,23 @@
-// Runs the largest inputs through the built server, on real sockets and a real disk. It starts in
-// an empty folder, with the program's path in PROGRAM and a free port in PORT.
-import net
-import settings
+// Runs the largest inputs through the built server, on real sockets and a real disk.
 import tasks
-import ./client { check_count, exchange, query, start, stop, timed }
+import ./client { big_request, check_count, exchange, query, start, stop, timed }
 
 fn main() {
-  program = Env.get("PROGRAM") else panic("PROGRAM isn't set")
-  port = settings.port("PORT") else panic("PORT isn't set")
-  server = start(program, port)
-  timed("longest statements", () => longest_statements(port))
-  timed("longest refusals", () => longest_refusals(port))
-  timed("longest loop", () => longest_loop(port))
-  timed("most shapes", () => most_shapes(port))
-  timed("most pairs", () => most_pairs(port))
-  timed("longest tree walk", () => longest_walk(port))
-  timed("most patterns", () => most_patterns(port))
-  timed("largest save", () => largest_save(port))
-  timed("most open requests", () => most_open_requests(port))
+  server = start()
+  timed("longest statements", longest_statements)
+  timed("longest refusals", longest_refusals)
+  timed("longest loop", longest_loop)
+  timed("most shapes", most_shapes)
+  timed("most pairs", most_pairs)
+  timed("longest tree walk", longest_walk)
+  timed("most patterns", most_patterns)
+  timed("largest save", largest_save)
+  timed("most open requests", most_open_requests)
   stop(server)
 }
 
 // Each line is within a few hundred bytes of 1 MiB.
-fn longest_statements(port: net.Port) {
+fn longest_statements() {
   texts: List<Text> = [
     "select 1 where a in ({"1,".repeat(524_000)}1)",
     "insert into t values {"(1),".repeat(262_000)}(1)",
@@ -41,7 +36,7 @@ fn longest_statements(port: net.Port) {
   reports = texts.flat_map(text => List.filled(3, query("long", 1, text)))
   started = Clock.monotonic()
   pasted = query("long", 1, "copy t from stdin;{"a,".repeat(524_000)}")
-  replies = exchange(port, reports + [pasted, "END long", "TOP 100", "CLEAR"])
+  replies = exchange(reports + [pasted, "END long", "TOP 100", "CLEAR"])
 
   // These take about 3 seconds, and over a minute if the time for one grows with its size squared.
   if Clock.monotonic() - started > 40s { panic("the longest statements took too long") }
@@ -56,7 +51,7 @@ fn longest_statements(port: net.Port) {
 }
 
 // A refused statement is read three times, and these have about as many tokens as a line can.
-fn longest_refusals(port: net.Port) {
+fn longest_refusals() {
   cases: List<(Text, Text)> = [
     ("{"a,".repeat(524_000)}'", "unclosed quote; begins \"{"a,".repeat(30)}\""),
     ("{"-+".repeat(524_000)}1 /*", "unclosed comment; begins \"? \""),
@@ -70,28 +65,28 @@ fn longest_refusals(port: net.Port) {
 
   started = Clock.monotonic()
   for (text, expected) in cases {
-    check_count(exchange(port, [query("long", 1, text)]), "ERR unreadable: {expected}", 1)
+    check_count(exchange([query("long", 1, text)]), "ERR unreadable: {expected}", 1)
   }
 
   if Clock.monotonic() - started > 40s { panic("the longest refusals took too long") }
 }
 
-fn longest_loop(port: net.Port) {
+fn longest_loop() {
   lookups = List.filled_by(100_000, id => query("loop", 1, "select * from users where id = {id}"))
   replies =
-    exchange(port, [query("loop", 99_999, "table posts")] + lookups + ["END loop", "TOP", "CLEAR"])
+    exchange([query("loop", 99_999, "table posts")] + lookups + ["END loop", "TOP", "CLEAR"])
   check_count(replies, "ERR request_full", 1)
   check_count(replies, "#1 loop total_ms=99999.000 requests=1 runs=99999 driver_rows=99999", 1)
 }
 
 // Every shape takes turns with every other, which makes the search for drivers longest.
-fn most_shapes(port: net.Port) {
+fn most_shapes() {
   reports = List.filled_by(100_000, index => query("wide", 2, "table t{index % 1_000}"))
-  check_count(exchange(port, reports + ["END wide", "CLEAR"]), "OK 1000", 1)
+  check_count(exchange(reports + ["END wide", "CLEAR"]), "OK 1000", 1)
 }
 
 // For each of 333 lookups, any of 333 queries takes turns with any of 333 others.
-fn most_pairs(port: net.Port) {
+fn most_pairs() {
   lookups = List.filled_by(333, index => query("pairs", 1, "table t{index}"))
   var reports = List<Text>()
   for round in 0..74 {
@@ -103,46 +98,37 @@ fn most_pairs(port: net.Port) {
   }
 
   // Each lookup has two loops, and each of the other queries is a repeat.
-  check_count(exchange(port, reports + ["END pairs", "CLEAR"]), "OK 1332", 1)
+  check_count(exchange(reports + ["END pairs", "CLEAR"]), "OK 1332", 1)
 }
 
-fn longest_walk(port: net.Port) {
+fn longest_walk() {
   leaf: List<Text> = [query("walk", 1, "table users"), query("walk", 0, "table replies")]
   reports = [query("walk", 49_999, "table replies")] + List.filled(49_999, leaf).join([])
-  replies = exchange(port, reports + ["END walk", "TOP", "CLEAR"])
+  replies = exchange(reports + ["END walk", "TOP", "CLEAR"])
   check_count(replies, "#2 loop total_ms=49999.000 requests=1 runs=49999 driver_rows=49999", 1)
 }
 
 // Eleven clients at once find 11,000 patterns of the longest shapes, and 10,000 are kept.
-fn most_patterns(port: net.Port) {
+fn most_patterns() {
   padding = "a".repeat(5_000)
   replies = tasks.map_index(11, client => {
     reports =
       List.filled_by(3_000, index => query("r{client}", 1, "table t{client}_{index / 3}{padding}"))
-    exchange(port, reports + ["END r{client}"])
+    exchange(reports + ["END r{client}"])
   })
 
   for each_reply in replies { check_count(each_reply, "OK 1000", 1) }
-  check_count(exchange(port, ["TOP 100"]), "#", 100)
-  check_count(exchange(port, ["TOP 100 9950", "CLEAR"]), "#", 50)
+  check_count(exchange(["TOP 100"]), "#", 100)
+  check_count(exchange(["TOP 100 9950", "CLEAR"]), "#", 50)
 }
 
-// Nine patterns for each of 600 shapes, whose names are long and full of quotes, take over 80 MB.
-fn largest_save(port: net.Port) {
-  name = "\"".repeat(4_200)
-  each_shape = List.filled_by(600, index => query("big", 1, "table t{index} {name}"))
-  var reports = List.filled(3, each_shape).join([])
-  for driver in 0..8 {
-    reports.push(query("big", 3, "table driver{driver} {name}"))
-    for _ in 0..3 { reports.extend(each_shape) }
-  }
-
-  check_count(exchange(port, reports + ["END big", "CLEAR"]), "OK 5400", 1)
+fn largest_save() {
+  check_count(exchange(big_request() + ["END big", "CLEAR"]), "OK 5400", 1)
 }
 
 // These are still open at the shutdown, and one in ten has a pattern to save then.
-fn most_open_requests(port: net.Port) {
+fn most_open_requests() {
   repeats = List.filled_by(40_000, index => query("r{index / 2}", 1, "commit"))
   reports = List.filled_by(200_001, index => query("r{index}", 1, "commit"))
-  check_count(exchange(port, repeats + reports), "ERR full", 1)
+  check_count(exchange(repeats + reports), "ERR full", 1)
 }

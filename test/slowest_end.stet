@@ -1,13 +1,9 @@
 // Shuts the built server down during the slowest END. Each of 990 shapes has eight drivers, which
 // takes longer to examine than a shutdown gives a client.
-import net
-import settings
 import tasks
-import ./client { check_count, exchange, query, start, stop }
+import ./client { check_count, connect, exchange, query, start, stop }
 
 fn main() {
-  program = Env.get("PROGRAM") else panic("PROGRAM isn't set")
-  port = settings.port("PORT") else panic("PORT isn't set")
   each_shape = List.filled_by(990, index => query("slow", 1, "table t{index}"))
   var reports = List.filled(76, each_shape).join([])
   for driver in 0..8 {
@@ -15,16 +11,16 @@ fn main() {
     for _ in 0..3 { reports.extend(each_shape) }
   }
 
-  server = start(program, port)
-  check_count(exchange(port, ["CLEAR"] + reports), "ERR", 0)
-  socket = net.connect("127.0.0.1", port)
+  server = start()
+  check_count(exchange(["CLEAR"] + reports), "ERR", 0)
+  socket = connect()
   _ = Net.write(socket.id(), "END slow\n")
   _ = tasks.sleep(300ms)
   stop(server)
 
-  restarted = start(program, port)
+  restarted = start()
 
   // Eight loops and a repeat for each shape.
-  check_count(exchange(port, ["TOP 100 8900"]), "#", 10)
+  check_count(exchange(["TOP 100 8900"]), "#", 10)
   stop(restarted)
 }
