@@ -121,9 +121,9 @@ fn Writer.add(edit self, outline: Str) {
 
 fn Writer.add_one(edit self, char: Str, choice: Choice) {
   text: Text = match char {
-    "@" => choice.value(@dialect)
+    "@" => choice.value(choice.contents(), @dialect)
     " " if choice.gap is :nothing => " "
-    " " | "~" => choice.gap_text(@dialect)
+    " " | "~" => choice.gap.write(choice.contents(), @dialect)
     else => char
   }
 
@@ -139,8 +139,8 @@ fn Choice.contents(self) -> Text {
   "hunter2" + @traps.map(trap => "{trap.text}hunter2").join("") + (@traps.first()?.text else "")
 }
 
-fn Choice.value(self, dialect: Dialect) -> Text {
-  contents = @contents()
+// A value in the choice's style. If it's a string, it quotes any `contents` as a driver would.
+pub fn Choice.value(self, contents: Str, dialect: Dialect) -> Text {
   escaped = contents.replace("\\", "\\\\").replace("'", "\\'").replace("\"", "\\\"")
   plain = (if dialect is :mysql { contents.replace("\\", "\\\\") } else { copy contents }).replace(
     "'",
@@ -149,8 +149,8 @@ fn Choice.value(self, dialect: Dialect) -> Text {
   match (@style, dialect) {
     (:plain, _) => "'{plain}'"
     (:escaped, :postgres) => "E'{escaped}'"
-    (:escaped, :mysql) => "_utf8mb4 '{escaped}'"
-    (:other_quotes, :postgres) => "$tag${contents}$tag$"
+    (:escaped, :mysql) => "{if @count == 2 { "_utf8" } else { "_utf8mb4 " }}'{escaped}'"
+    (:other_quotes, :postgres) => "$tag${contents.replace("$tag", "$ tag")}$tag$"
     (:other_quotes, :mysql) => "\"{escaped}\""
     (:prefixed, _) => ["N'{plain}'", "U&'{plain}'", "x'8675309a'"][@count - 1]
     (:continued, _) => "'{plain}'\n'{plain}'"
@@ -164,7 +164,7 @@ fn Choice.value(self, dialect: Dialect) -> Text {
     }
     (:interval, :postgres) => {
       inner = Choice { ..self, style: interval_styles[@traps.size % interval_styles.size] }
-      "{["INTERVAL", "interval", "interval (3)"][@count - 1]} {inner.value(dialect)}"
+      "{["INTERVAL", "interval", "interval (3)"][@count - 1]} {inner.value(contents, dialect)}"
     }
     (:typed | :interval | :long_cast | :array, _) =>
       "{["DATE", "time", "timestamp"][@count - 1]} '{plain}'"
@@ -179,10 +179,11 @@ fn Choice.value(self, dialect: Dialect) -> Text {
   }
 }
 
-fn Choice.gap_text(self, dialect: Dialect) -> Text {
-  line = @contents().replace("\n", "")
-  block = @contents().replace("*", "")
-  match (@gap, dialect) {
+// If it's a comment, it has as much of `contents` as it can hold.
+pub fn Gap.write(self, contents: Str, dialect: Dialect) -> Text {
+  line = contents.replace("\n", "").replace("\r", "")
+  block = contents.replace("*", "")
+  match (self, dialect) {
     (:nothing, _) => ""
     (:space, _) => " \t"
     (:line_break, _) => "\r\n"

@@ -1,4 +1,4 @@
-import ./samples { Filling, Outline }
+import ./samples { Choice, Filling, Gap, Outline, Style }
 
 fn shape(statement: Str) -> Text { shape_of(statement, :postgres).text }
 
@@ -235,45 +235,36 @@ expect shape(" /* ann */ ;") fails :empty
 
 // ## Generated statements
 
-type Style = plain | escaped | other_quotes | number | negative | null
-data Value { style: Style, text: Text, gap: Gap }
-type Gap = nothing | space | line_break | comment(Text) | line_comment(Text)
-
-// Quotes any text as a driver would.
-fn Value.write(self, dialect: Dialect) -> Text {
-  doubled = @text.replace("'", "''")
-  escaped = @text.replace("\\", "\\\\").replace("'", "\\'").replace("\"", "\\\"")
-  literal: Text = match (@style, dialect) {
-    (:plain, :postgres) => "'{doubled}'"
-    (:plain, :mysql) => "'{doubled.replace("\\", "\\\\")}'"
-    (:escaped, :postgres) => "E'{escaped}'"
-    (:escaped, :mysql) => "_utf8'{escaped}'"
-    (:other_quotes, :postgres) => "$tag${@text.replace("$tag", "")}$tag$"
-    (:other_quotes, :mysql) => "\"{escaped}\""
-    (:number, _) => "{@text.size}.5e-3"
-    (:negative, _) => "-{@text.size}"
-    (:null, _) => "NULL"
-  }
-
-  "{@gap.write()}{literal}{@gap.write()}"
+// A filling's strings and comments only hold traps and secrets. These may hold any text.
+fn between_gaps(choice: Choice, contents: Str, comment: Str, dialect: Dialect) -> Text {
+  gap = choice.gap.write(comment, dialect)
+  "{gap}{choice.value(contents, dialect)}{gap}"
 }
 
-fn Gap.write(self) -> Text {
-  match self {
-    :nothing => ""
-    :space => " \t"
-    :line_break => "\r\n"
-    :comment(text) => "/* {text.replace("*", "")} */"
-    :line_comment(text) => "-- {text.replace("\n", "").replace("\r", "")}\n"
+test "any text in any style of value, and in any comment, is dropped" (
+  choice: Choice,
+  contents: Text,
+  comment: Text,
+) {
+  for dialect in Dialect.all {
+    for style in Style.all {
+      for gap in Gap.all {
+        value = between_gaps(Choice { ..choice, style, gap }, contents, comment, dialect)
+        expect shape_of("select a={value}||b", dialect).text == "select a = ? || b"
+      }
+    }
   }
 }
 
 test "whatever the values, the spacing and the lists, the shape is the same" (
-  first: Value,
-  more: List<Value>,
+  first: (Choice, Text, Text),
+  more: List<(Choice, Text, Text)>,
   dialect: Dialect,
 ) {
-  values = ([first] + more).map(value => value.write(dialect))
+  values = ([first] + more).map(
+    ((choice, contents, comment)) => between_gaps(choice, contents, comment, dialect)
+  )
+
   rows = values.map(value => "({value},{values[0]})").join(",")
   statement =
     "with v as(values{rows})select*from t where a={values[0]}||b and c in({values.join(",")})"
@@ -359,9 +350,10 @@ fn names(contents: Str, dialect: Dialect) -> List<Text> {
 test "whatever a savepoint is called, in any command and any place, the shape is the same" (
   traps: Traps,
   gap: Gap,
+  comment: Text,
   dialect: Dialect,
 ) {
-  space = "{gap.write()} "
+  space = "{gap.write(comment, dialect)} "
   for command in savepoint_commands {
     for name in names("sp" + traps.map(trap => copy trap.text).join(""), dialect) {
       statement = "{command.upper_ascii().replace(" ", space)}{space}{name}{space}"
@@ -405,15 +397,17 @@ const copies_from_client: List<Text> = [
 test "a copy from the client is taken alone, and refused with any rows after it" (
   cells: Traps,
   gap: Gap,
+  comment: Text,
   dialect: Dialect,
 ) {
   row = cells.map(trap => "\t{trap.text}hunter2").join("")
+  space = gap.write(comment, dialect)
   for before in ["", "begin;", "copy a to stdout; select ';' from t ; "] {
     for command in copies_from_client {
-      statement = before + command.replace(" ", "{gap.write()} ")
-      expect shape_of("{statement};{gap.write()}", dialect) == shape_of(statement, dialect)
+      statement = before + command.replace(" ", "{space} ")
+      expect shape_of("{statement};{space}", dialect) == shape_of(statement, dialect)
       for start in ["1", "hunter2", "'a'", ";", "select 1;", "/**/ -"] {
-        pasted = "{statement};{gap.write()}\n{start}{row}"
+        pasted = "{statement};{space}\n{start}{row}"
         expect shape_of(pasted, dialect) fails _
         expect first_fault(pasted, dialect)
           == tokens.Fault { flaw: :rows_after_copy, at: statement.size + 1 }
