@@ -1,4 +1,5 @@
 import ./samples { Choice, Filling, Gap, Outline, Style }
+import ./values { keywords }
 
 fn shape(statement: Str) -> Text { shape_of(statement, :postgres).text }
 

@@ -25,7 +25,7 @@ pub fn explain(statement: Str, dialect: Dialect) -> Unreadable {
 // Pasted rows often can't be read either, but they come first.
 fn first_fault(statement: Str, dialect: Dialect) -> tokens.Fault? {
   scan = tokens.scan(statement, dialect)
-  semicolon = find_copy_before_rows(scan.tokens) else return scan.fault
+  semicolon = pasted_rows.find_copy_before_rows(scan.tokens) else return scan.fault
   at = scan.spans[semicolon].end
   if scan.fault is some(fault) and fault.at < at { return fault }
   tokens.Fault { flaw: :rows_after_copy, at }
@@ -39,14 +39,17 @@ fn hide_values(text: Str, dialect: Dialect) -> Text {
   var shown = "", at = 0, done = 0
   while at < scan.spans.size and shown.char_count() < max_beginning_chars {
     gap = text[done..scan.spans[at].start]
-    if gap.bytes.any(byte => byte is '\n' | '\r') and ends_in_copy(parts[..at]) { return shown }
+    if gap.bytes.any(byte => byte is '\n' | '\r') and pasted_rows.ends_in_copy(parts[..at]) {
+      return shown
+    }
+
     add_gap(edit shown, gap)
     if parts[at] == tokens.broken { return shown }
 
     // To Postgres this is no comment, so a string may begin in it and go on past its line.
     if at > 0 and gap.trim_start().starts_with("#") { return shown }
 
-    length = signed_value_length(parts[..at], parts[at..], dialect)
+    length = values.signed_value_length(parts[..at], parts[at..], dialect)
     next = at + (length else 1)
     done = scan.spans[next - 1].end
     written = text[scan.spans[at].start..done]
@@ -62,24 +65,11 @@ fn hide_values(text: Str, dialect: Dialect) -> Text {
   shown
 }
 
-// Rows may be pasted on the next line, with no `;` before them.
-fn ends_in_copy(parts: [Token]) -> Bool {
-  semicolon = parts.find_last_where(part => part is :symbol(";")) else -1
-  is_copy_from_client(parts[semicolon + 1..])
-}
-
 // Keeps the blanks before the gap's first comment.
 fn add_gap(edit shown: Text, gap: Str) {
   blanks = gap.first_bytes(gap.bytes.skip(0, tokens.blank))
   if blanks.is_empty() and not gap.is_empty() and not shown.is_empty() { shown.push(' ') }
   shown.add(blanks)
-}
-
-fn signed_value_length(before: [Token], rest: [Token], dialect: Dialect) -> Size? {
-  signs = try count_signs(rest)
-  if signs == 0 { return value_length(before, rest, dialect) }
-  if not is_before_operand(before) { return none }
-  signs + try value_length([], rest[signs..], dialect)
 }
 
 fn has_string(value: Str) -> Bool { value.has('\'') or value.has('"') or value.ends_with("$") }

@@ -1,6 +1,6 @@
 // Nothing calls these. Each runs the collapser on two statements that begin alike, and is proved to
 // leave it in the same state, so whatever follows, their shapes are the same too.
-part of shapes
+part of lists
 
 // After any tokens, `(?, ?, …)` with any number of values comes to the same as `(?)`.
 pub fn list_length_is_ignored(before: [Token], is_square: Bool, more: Size) -> Bool {
