@@ -140,6 +140,7 @@ test "what only looks like a value is kept" {
     "array[a, ?] || array[[?, b]] || c[?][?]",
     "date(a) + date - ? + time",
     "pow(a, a)",
+    "a = - + b and c - - d and e = -",
   ] {
     expect shape(statement) == statement
   }

@@ -49,7 +49,7 @@ fn hide_values(text: Str, dialect: Dialect) -> Text {
     // To Postgres this is no comment, so a string may begin in it and go on past its line.
     if at > 0 and gap.trim_start().starts_with("#") { return shown }
 
-    length = values.signed_value_length(parts[..at], parts[at..], dialect)
+    length = values.length_of(parts[..at], parts[at..], dialect)
     next = at + (length else 1)
     done = scan.spans[next - 1].end
     written = text[scan.spans[at].start..done]

@@ -27,15 +27,16 @@ fn is_before_operand(parts: [Token]) -> Bool {
 pub fn fold(parts: [Token], dialect: Dialect) -> List<Token> {
   var folded = List<Token>(), at = 0
   while at < parts.size {
-    if value_length(folded, parts[at..], dialect) is some(length) {
-      while ends_with_sign(folded) { _ = folded.pop() }
+    if length_of(folded, parts[at..], dialect) is some(length) {
       at += length
     } else if parts[at] is :symbol("]") and array_start(folded) is some(start) {
       folded.truncate(start)
       at += 1
     } else {
-      folded.push(parts[at])
-      at += 1
+      // If these are signs with no value after them, trying again at each would take too long.
+      next = at + max(count_signs(folded, parts[at..]), 1)
+      folded.extend(parts[at..next])
+      at = next
       continue
     }
 
@@ -49,7 +50,26 @@ pub fn fold(parts: [Token], dialect: Dialect) -> List<Token> {
 }
 
 // Returns how many tokens make up the value that `rest` begins with, if it begins with one.
-fn value_length(before: [Token], rest: [Token], dialect: Dialect) -> Size? {
+pub fn length_of(before: [Token], rest: [Token], dialect: Dialect) -> Size? {
+  claim if result is some(length) { 1 <= length <= rest.size }
+
+  with_signs(before, rest, (earlier, later) => unsigned_length(earlier, later, dialect))
+}
+
+// Measures what follows any signs that `rest` begins with, and counts them as part of it.
+fn with_signs(before: [Token], rest: [Token], measure: fn([Token], [Token]) -> Size?) -> Size? {
+  signs = count_signs(before, rest)
+  if signs == 0 { return measure(before, rest) }
+  signs + try measure(rest[..signs], rest[signs..])
+}
+
+// After an operand, `+` or `-` is an operator and not a sign.
+fn count_signs(before: [Token], rest: [Token]) -> Size {
+  count = rest.find_where(part => part is not :symbol("+" | "-")) else rest.size
+  if count > 0 and is_before_operand(before) { count } else { 0 }
+}
+
+fn unsigned_length(before: [Token], rest: [Token], dialect: Dialect) -> Size? {
   if is_before_savepoint_name(before) { return savepoint_name_length(rest) }
   if dialect is :postgres and rest is [:word("interval"), ..] {
     return interval_length(before, rest)
@@ -58,24 +78,16 @@ fn value_length(before: [Token], rest: [Token], dialect: Dialect) -> Size? {
   plain_value_length(before, rest)
 }
 
-pub fn signed_value_length(before: [Token], rest: [Token], dialect: Dialect) -> Size? {
-  signs = try count_signs(rest)
-  if signs == 0 { return value_length(before, rest, dialect) }
-  if not is_before_operand(before) { return none }
-  signs + try value_length([], rest[signs..], dialect)
-}
-
-// `interval` is a keyword, so the value after it may have a sign, or be a named placeholder. After
-// a `.` it's a column, and after `::` it's another operand's type.
+// After a `.`, `interval` is a column, and after `::` it's another operand's type.
 fn interval_length(before: [Token], rest: [Token]) -> Size? {
   if not is_before_operand(before) or before is [.., :symbol("." | "::")] { return none }
-  after_type = try type_length(rest)
-  start = after_type + try count_signs(rest[after_type..])
-  start + try plain_value_length([], rest[start..])
-}
 
-// Returns none if nothing follows them.
-fn count_signs(parts: [Token]) -> Size? { parts.find_where(part => part is not :symbol("+" | "-")) }
+  // The value is read as if it came straight after the keyword, even in `interval (3) -1`. So it
+  // may have a sign, or be a named placeholder.
+  keyword = rest[..1]
+  after_type = try type_length(rest)
+  after_type + try with_signs(keyword, rest[after_type..], plain_value_length)
+}
 
 fn plain_value_length(before: [Token], rest: [Token]) -> Size? {
   match rest {
@@ -120,10 +132,6 @@ fn savepoint_name_length(rest: [Token]) -> Size? {
     [:value | :word(_) | :quoted(_), ..] => 1
     else => none
   }
-}
-
-fn ends_with_sign(parts: [Token]) -> Bool {
-  parts.last() is some(:symbol("+" | "-")) and is_before_operand(parts[..parts.size - 1])
 }
 
 // Returns where an array begins, if `parts` ends with all of one but its `]`, and it only holds

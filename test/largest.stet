@@ -25,6 +25,7 @@ fn longest_statements() {
     "select {",(".repeat(349_000)}{")".repeat(349_000)}",
     "select {"a,".repeat(524_000)}a",
     "select {"-+".repeat(524_000)}1",
+    "select {"-+".repeat(524_000)}a",
     "select {"/*".repeat(262_000)}{"*/".repeat(262_000)}",
     "select '{"''".repeat(524_000)}'",
     "select 1 where b in ({"@b,".repeat(349_000)}@b)",
@@ -47,7 +48,7 @@ fn longest_statements() {
   check_count(replies, "  query   savepoint ?; savepoint ?;", 1)
   check_count(replies, "  query   insert into t values (?)", 1)
   check_count(replies, "  query   insert into u values (?)", 1)
-  check_count(replies, "#", 11)  // The signed number and the string share a shape.
+  check_count(replies, "#", 12)  // The signed number and the string share a shape.
 }
 
 // A refused statement is read three times, and these have about as many tokens as a line can.
