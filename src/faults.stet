@@ -34,19 +34,19 @@ pub fn scan(text: Str, dialect: Dialect) -> Scan {
 
   var scanner = Scanner { text, dialect }, found = Scan {}
   loop {
-    // Wherever the scanner stops, `first_fault` can look at the text around it.
+    // Wherever the scanner stops, `locate_fault` can look at the text around it.
     invariant scanner.text == text and scanner.is_between_chars() and scanner.is_past_opening()
     invariant lie_in(found.spans, text, scanner.at)
     decreases text.size - scanner.at
 
-    scanner.skip_gap() catch flaw { return Scan { ..found, fault: scanner.first_fault(flaw) } }
+    scanner.skip_gap() catch flaw { return Scan { ..found, fault: scanner.locate_fault(flaw) } }
     if scanner.at == text.size { break }
 
     start = scanner.at
     token = scanner.read_token() catch flaw {
       if flaw is :unclosed_quote { scanner.at = start }  // Before any prefix or doubled quote.
       found.add(broken, start, start)
-      return Scan { ..found, fault: scanner.first_fault(flaw) }
+      return Scan { ..found, fault: scanner.locate_fault(flaw) }
     }
 
     // The scanner may have skipped the gap after a word.
@@ -54,7 +54,7 @@ pub fn scan(text: Str, dialect: Dialect) -> Scan {
   }
 
   if scanner.code_comment is none { return found }
-  Scan { ..found, fault: scanner.first_fault(:unclosed_comment) }
+  Scan { ..found, fault: scanner.locate_fault(:unclosed_comment) }
 }
 
 fn Scan.add(edit self, take token: Token, start: Size, end: Size) {
@@ -64,7 +64,7 @@ fn Scan.add(edit self, take token: Token, start: Size, end: Size) {
 
 // The scanner has stopped at `flaw`. It only judges a `/*! … */` at its end, so one that's still
 // open may have a fault further left.
-fn Scanner.first_fault(self, flaw: Flaw) -> Fault {
+fn Scanner.locate_fault(self, flaw: Flaw) -> Fault {
   proved require @is_between_chars() and @is_past_opening()
   claim never panics
 

@@ -49,7 +49,7 @@ fn parse_query(arguments: [u8], dialect: Dialect) -> Command {
   rows = parse_rows(rows_word) else fail Refusal.bad_rows
   (site, quoted) = next_site(after_rows)
   text = parse_text(quoted) else fail Refusal.bad_text
-  shape = shapes.shape_of(text, dialect) catch _ { fail shapes.explain(text, dialect) }
+  shape = shapes.shape_of(text, dialect) catch _ { fail shapes.why_unreadable(text, dialect) }
   :query(id, Statement { query: Query { shape, site }, micros, rows })
 }
 

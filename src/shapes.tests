@@ -525,7 +525,7 @@ test "a statement has a fault just if it's refused and isn't empty" (
 
 fn beginning(statement: Str, dialect: Dialect) -> Text {
   expect shape_of(statement, dialect) fails _
-  explain(statement, dialect).beginning
+  why_unreadable(statement, dialect).beginning
 }
 
 test "a beginning hides values and comments, and stops at a string" {
@@ -584,7 +584,7 @@ test "wherever a statement is cut off or spoiled, its beginning shows no literal
   statement = samples.write([clause], filling, dialect).first_bytes(200)
   for size in 0..=statement.size {
     for ending in ["", "\u{0}", "'hunter2"] {
-      shown = explain(statement.first_bytes(size) + ending, dialect).beginning
+      shown = why_unreadable(statement.first_bytes(size) + ending, dialect).beginning
       expect not shown.contains("hun") and not shown.contains("867")
     }
   }

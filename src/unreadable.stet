@@ -9,7 +9,7 @@ pub type Unreadable { pub readonly flaw: Flaw, pub readonly beginning: Text }
   claim @beginning.char_count() <= 60
 
 // For a statement that `shape_of` refuses.
-pub fn explain(statement: Str, dialect: Dialect) -> Unreadable {
+pub fn why_unreadable(statement: Str, dialect: Dialect) -> Unreadable {
   claim never panics
   claim terminates
 
