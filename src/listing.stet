@@ -1,7 +1,6 @@
 // Writes the rankings for a developer to read.
 import ./patterns { Pattern, RankedSite }
-import ./queries { Site }
-import ./shapes { Shape }
+import ./queries { Query }
 
 pub fn write(page: [Pattern], skipped: Size) -> Text {
   var lines = List<Text>()
@@ -27,9 +26,9 @@ fn describe(rank: Int, pattern: Pattern) -> List<Text> {
   totals = "total_ms={ms(pattern.micros)} requests={pattern.requests} runs={pattern.runs}"
   rows = if pattern.driver is none { "" } else { " driver_rows={pattern.driver_rows}" }
   var lines: List<Text> = ["#{rank} {kind} {totals}{rows}"]
-  add_query(edit lines, "query", pattern.shape, pattern.site)
-  if pattern.driver is some(driver) { add_query(edit lines, "driver", driver, pattern.driver_site) }
-  if pattern.outer is some(outer) { add_query(edit lines, "outer", outer, pattern.outer_site) }
+  add_query(edit lines, "query", pattern.query())
+  if pattern.driver_query() is some(driver) { add_query(edit lines, "driver", driver) }
+  if pattern.outer_query() is some(outer) { add_query(edit lines, "outer", outer) }
 
   slowest = pattern.slowest
   lines.push("  slowest {slowest.request} ms={ms(slowest.micros)} runs={slowest.runs}")
@@ -40,14 +39,14 @@ fn describe_site(rank: Int, ranked: RankedSite) -> List<Text> {
   totals = ranked.totals
   counts = "runs={totals.runs} patterns={totals.patterns}"
   var lines: List<Text> = ["#{rank} {totals.site} total_ms={ms(totals.micros)} {counts}"]
-  add_query(edit lines, "query", ranked.shape, none)
-  if ranked.driver is some(driver) { add_query(edit lines, "driver", driver.shape, driver.site) }
+  add_query(edit lines, "query", Query { shape: ranked.shape })  // The headline has its site.
+  if ranked.driver is some(driver) { add_query(edit lines, "driver", driver) }
   lines
 }
 
-fn add_query(edit lines: List<Text>, role: Str, shape: Shape, site: Site?) {
-  lines.push("  {role.pad_end(7)} {shape.text}")
-  if site is some(name) { lines.push("  at      {name}") }
+fn add_query(edit lines: List<Text>, role: Str, query: Query) {
+  lines.push("  {role.pad_end(7)} {query.shape.text}")
+  if query.site is some(name) { lines.push("  at      {name}") }
 }
 
 fn ms(micros: i128) -> Text { "{micros / 1000}.{Int(micros % 1000).zero_pad(3)}" }

@@ -12,6 +12,9 @@ part sites
 const max_patterns = 10_000
 
 // The totals are wide enough that no stream of reports could overflow them.
+//
+// Each query's shape and site are separate fields, because saved data has them that way: the sites
+// were added later. Only the methods below put them together or take them apart.
 pub data Pattern {
   kind: Kind,
   shape: Shape,
@@ -26,6 +29,32 @@ pub data Pattern {
   site: Site? = none,
   driver_site: Site? = none,
   outer_site: Site? = none,
+}
+
+// The pattern of a finding, with nothing added to it yet.
+fn Pattern.new(finding: Finding, slowest: Example, head_start: i128) -> Pattern {
+  Pattern {
+    kind: finding.kind,
+    shape: finding.query.shape,
+    site: finding.query.site,
+    driver: finding.driver?.query.shape,
+    driver_site: finding.driver?.query.site,
+    requests: 0,
+    runs: 0,
+    micros: 0,
+    driver_rows: 0,
+    slowest,
+    head_start,
+  }
+}
+
+pub fn Pattern.query(self) -> Query { Query { shape: @shape, site: @site } }
+pub fn Pattern.driver_query(self) -> Query? { Query { shape: try @driver, site: @driver_site } }
+pub fn Pattern.outer_query(self) -> Query? { Query { shape: try @outer, site: @outer_site } }
+
+fn Pattern.set_outer_query(edit self, query: Query) {
+  @outer = query.shape
+  @outer_site = query.site
 }
 
 // A full table gives up the pattern with the lowest standing. By time alone, that would nearly
@@ -50,14 +79,14 @@ pub data Example { request: RequestId, runs: Size, micros: Int }
 
 type PatternKey = [u8; 32]
 
-data ByCost {
+data PatternIndexes {
   micros: store.Index<(Int, u64)>,
   standing: store.Index<(Int, u64)>,
   site: store.Index<Site>,
   site_micros: store.Index<(Site, Int, u64)>,
 }
 
-ByCost is store.Indexes<PatternKey, Pattern> {
+PatternIndexes is store.Indexes<PatternKey, Pattern> {
   fn add_keys(edit self, _key: PatternKey, pattern: Pattern) {
     (high, low) = halves(pattern.micros)
     @micros.add((high, low))
@@ -73,7 +102,7 @@ ByCost is store.Indexes<PatternKey, Pattern> {
 fn halves(total: i128) -> (Int, u64) { (Int(total >> 64), u64.wrap(total)) }
 
 pub type State {
-  patterns: store.Table<PatternKey, Pattern, store.InMemory, ByCost> = store.Table(),
+  patterns: store.Table<PatternKey, Pattern, store.InMemory, PatternIndexes> = store.Table(),
 
   // The lowest standing when a site was last cleared from a full table. A pattern that takes a
   // freed place starts from it, since it may have been replaced before, having cost that much.
@@ -200,29 +229,12 @@ fn State.record(edit self, request: RequestId, finding: Finding) {
   key = key_of(finding)
   example = Example { request, runs: finding.runs.size, micros: finding.micros() }
   head_start = if @patterns.has(key) { 0 } else { @make_room() }
-  var pattern = @patterns.get(key) else Pattern {
-    kind: finding.kind,
-    shape: finding.query.shape,
-    site: finding.query.site,
-    driver: finding.driver?.query.shape,
-    driver_site: finding.driver?.query.site,
-    requests: 0,
-    runs: 0,
-    micros: 0,
-    driver_rows: 0,
-    slowest: example,
-    head_start,
-  }
-
+  var pattern = @patterns.get(key) else Pattern.new(finding, example, head_start)
   pattern.requests += 1
   pattern.runs += example.runs
   pattern.micros += example.micros
   if finding.driver is some(driver) { pattern.driver_rows += driver.rows }
-  if finding.driver?.outer is some(outer) {
-    pattern.outer = outer.shape
-    pattern.outer_site = outer.site
-  }
-
+  if finding.driver?.outer is some(outer) { pattern.set_outer_query(outer) }
   if example.micros > pattern.slowest.micros { pattern.slowest = example }
   @patterns.put(key, pattern)
 }

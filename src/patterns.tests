@@ -72,9 +72,7 @@ test "a loop's outer query and its site come from the same request" {
     outer = query_of(name)
     driver = findings.Driver { query: query_of("p"), rows: 3, positions: [0], outer }
     state.record("r", Finding { ..finding("a", 1), kind: :loop, driver })
-    expect state.ranking(9, 0) is [only]
-      and only.outer == outer.shape
-      and only.outer_site == outer.site
+    expect state.ranking(9, 0) is [only] and only.outer_query() == outer
   }
 }
 

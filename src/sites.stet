@@ -122,11 +122,7 @@ fn State.main_driver(self, site: Site, shape: Shape) -> Query? {
   for row in @patterns.all_with_key(it => it.site, site) {
     pattern = row.value()
     if pattern.kind is not :loop or pattern.shape != shape { continue }
-    driver = Query {
-      shape: pattern.driver else panic("a loop has no driver"),
-      site: pattern.driver_site,
-    }
-
+    driver = pattern.driver_query() else panic("a loop has no driver")
     if best is some((most, rival))
         and (-most, rival.byte_order()) <= (-pattern.runs, driver.byte_order()) {
       continue
