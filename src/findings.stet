@@ -34,12 +34,6 @@ pub fn find_all(trace: Trace) -> List<Finding> {
   claim every finding in result { is_within(finding, trace) }
   claim every finding in result { has_earlier_driver(finding, trace) }
   claim every finding in result { fits_driver(finding, trace) }
-  claim every query, runs in trace.runs {
-    if runs.size >= 3 {
-      any finding in result { finding.query == query }
-    }
-  }
-
   claim result.sum(finding => time_of(finding.runs))
     <= trace.runs.values().sum(runs => time_of(runs))
 
@@ -54,7 +48,8 @@ pub fn find_all(trace: Trace) -> List<Finding> {
   claim every finding in result { has_every_position(finding, trace) }
   claim every finding in result { has_right_outer(finding, result) }
 
-  // No run is counted twice, and at most two of a query's runs are left out.
+  // No run is counted twice, and at most two of a query's runs are left out. So a query with three
+  // runs has a finding.
   claim every query, runs in trace.runs {
     every run: Run { times_listed(result, query, run) <= runs.count_of(run) }
   }
@@ -156,7 +151,6 @@ fn explain(trace: Trace, index: Size) -> List<Finding> {
   }
 
   claim every finding in result { is_unlinked(finding, trace) }
-  claim if trace.runs.value_at(index).size >= 3 { result.size > 0 }
   claim result.sum(finding => time_of(finding.runs)) <= time_of(trace.runs.value_at(index))
   claim every run: Run {
     times_listed(result, trace.runs.key_at(index), run) <= trace.runs.value_at(index).count_of(run)

@@ -23,7 +23,8 @@ pub fn shape_of(statement: Str, dialect: Dialect) -> Shape {
 }
 
 // Two statements that differ only in their literals, blanks and comments have the same shape, or
-// are both refused. So nothing that's saved or shown can depend on those.
+// `shape_of` fails for both with the same flaw. This doesn't cover a refusal's beginning, which
+// keeps the statement's blanks. That a beginning has no literal is only tested.
 pub proof fn ignores_literals_and_gaps(
   one: Str,
   one_gap: [tokens.Filler],
