@@ -5,7 +5,7 @@ part proofs/lists
 
 // Drops each value in brackets that repeats the one before it, and each row that does, so that
 // `values (1, 2), (3, 4)` becomes `values (?)`.
-pub fn collapse(parts: [Token]) -> List<Token> { Collapser.of(parts).output }
+pub fn collapse(take parts: List<Token>) -> List<Token> { Collapser.of(parts).output }
 
 // A bracket that's still open. `items` has the position in the output where each item starts.
 type Bracket { start: Size, items: List<Size> }
@@ -29,13 +29,13 @@ spec fn Bracket.lies_in(self, output: [Token]) -> Bool {
     and every at in 1..@items.size { output[@items[at] - 1] is :symbol(",") }
 }
 
-fn Collapser.of(parts: [Token]) -> Collapser {
+fn Collapser.of(take parts: List<Token>) -> Collapser {
   var collapser = Collapser {}
-  for part in parts { collapser.add(part) }
+  for part in take parts { collapser.add(part) }
   collapser
 }
 
-fn Collapser.add(edit self, part: Token) {
+fn Collapser.add(edit self, take part: Token) {
   match part {
     :symbol("(" | "[") => @open_bracket(part)
     :symbol(",") if not @open.is_empty() => @next_item(part)
@@ -44,7 +44,7 @@ fn Collapser.add(edit self, part: Token) {
   }
 }
 
-fn Collapser.open_bracket(edit self, part: Token) {
+fn Collapser.open_bracket(edit self, take part: Token) {
   proved require part is :symbol("(" | "[")
   claim never panics
 
@@ -53,7 +53,7 @@ fn Collapser.open_bracket(edit self, part: Token) {
   @open.push(Bracket { start, items: [@output.size] })
 }
 
-fn Collapser.next_item(edit self, part: Token) {
+fn Collapser.next_item(edit self, take part: Token) {
   proved require part is :symbol(",") and @open.size > 0
   claim never panics
 
@@ -63,7 +63,7 @@ fn Collapser.next_item(edit self, part: Token) {
   bracket.items.push(@output.size)
 }
 
-fn Collapser.close_bracket(edit self, part: Token) {
+fn Collapser.close_bracket(edit self, take part: Token) {
   proved require @open.size > 0
   claim never panics
 

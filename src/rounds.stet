@@ -42,7 +42,8 @@ pub data Rating {
   equal_from: Size,  // Every run from this index on is in one with equal counts.
 }
 
-pub fn find(results: [Run], runs: [Run]) -> Rounds? {
+// This is inline because it's tried for every two queries of a request.
+pub inline fn find(results: [Run], runs: [Run]) -> Rounds? {
   proved require is_in_order(results) and is_in_order(runs) and are_apart(results, runs)
   claim if result is some(found) { found.is_of(results, runs) and found.is_counted(runs.size) }
   claim if result is some(found) { found.run_total() >= min_runs }

@@ -11,10 +11,12 @@ data Total {
   index: Size,
   start: Size,  // How many runs came before the first result.
   rows: Int,
-  first_large: Size?,  // The position of the first result that's large enough for a loop.
+
+  // Of the first result that's large enough for a loop. It's none if there are too few rows in all.
+  position: Size?,
 }
 
-fn Total.can_make_loop(self) -> Bool { @rows >= min_runs and @first_large is not none }
+fn Total.can_make_loop(self) -> Bool { @position is not none }
 
 pub fn best_match(trace: Trace, runs: [Run], excluded: [Size]) -> Match? {
   proved require is_in_order(runs) and are_others(trace, runs, excluded)
@@ -64,7 +66,7 @@ pub spec fn can_drive(trace: Trace, drivers: [Size], excluded: [Size]) -> Bool {
 spec fn Total.is_usable(self, trace: Trace, excluded: [Size]) -> Bool {
   @index < trace.runs.size
     and not excluded.has(@index)
-    and @rows == trace.runs.value_at(@index).sum(result => result.rows)
+    and (@position is none or trace.runs.value_at(@index).sum(result => result.rows) >= 3)
 }
 
 spec fn is_group(group: [Total], trace: Trace, excluded: [Size]) -> Bool {
@@ -84,7 +86,8 @@ fn totals_of(trace: Trace, runs: [Run], excluded: [Size]) -> List<Total> {
     start = count_before(runs, results[0].position)
     if start + rows > runs.size { continue }
     large = results.first_where(result => loops.is_large_enough(result, :exact))
-    totals.push(Total { index, start, rows, first_large: large?.position })
+    position = if rows >= min_runs { large?.position } else { none }
+    totals.push(Total { index, start, rows, position })
   }
 
   totals
@@ -101,11 +104,7 @@ fn score(group: [Total]) -> (Bool, Int, Int, Int) {
     not group.is_empty() and group.all(total => total.can_make_loop()),
     group.sum(total => if total.can_make_loop() { total.rows } else { 0 }),
     group.size,
-    group.sum(total => if total.can_make_loop() and total.first_large is some(at) {
-      at
-    } else {
-      0
-    }),
+    group.sum(total => total.position else 0),
   )
 }
 

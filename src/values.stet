@@ -27,16 +27,17 @@ fn is_before_operand(parts: [Token]) -> Bool {
 pub fn fold(parts: [Token], dialect: Dialect) -> List<Token> {
   var folded = List<Token>(), at = 0
   while at < parts.size {
-    if length_of(folded, parts[at..], dialect) is some(length) {
+    next = skip_signs(folded, parts[at..])
+    if next.value_length(dialect) is some(length) {
       at += length
     } else if parts[at] is :symbol("]") and array_start(folded) is some(start) {
       folded.truncate(start)
       at += 1
     } else {
-      // If these are signs with no value after them, trying again at each would take too long.
-      next = at + max(count_signs(folded, parts[at..]), 1)
-      folded.extend(parts[at..next])
-      at = next
+      // If there are signs with no value after them, trying again at each would take too long.
+      end = at + max(next.signs, 1)
+      for part in parts[at..end] { folded.push(part) }
+      at = end
       continue
     }
 
@@ -51,22 +52,24 @@ pub fn fold(parts: [Token], dialect: Dialect) -> List<Token> {
 
 // Returns how many tokens make up the value that `rest` begins with, if it begins with one.
 pub fn length_of(before: [Token], rest: [Token], dialect: Dialect) -> Size? {
-  claim if result is some(length) { 1 <= length <= rest.size }
-
-  with_signs(before, rest, (earlier, later) => unsigned_length(earlier, later, dialect))
+  skip_signs(before, rest).value_length(dialect)
 }
 
-// Measures what follows any signs that `rest` begins with, and counts them as part of it.
-fn with_signs(before: [Token], rest: [Token], measure: fn([Token], [Token]) -> Size?) -> Size? {
-  signs = count_signs(before, rest)
-  if signs == 0 { return measure(before, rest) }
-  signs + try measure(rest[..signs], rest[signs..])
-}
+// Where a value might be, after this many signs. If there are any, they're what is `before` it.
+type Place { signs: Size, before: [Token], rest: [Token] }
 
 // After an operand, `+` or `-` is an operator and not a sign.
-fn count_signs(before: [Token], rest: [Token]) -> Size {
-  count = rest.find_where(part => part is not :symbol("+" | "-")) else rest.size
-  if count > 0 and is_before_operand(before) { count } else { 0 }
+fn skip_signs(before: [Token], rest: [Token]) -> Place {
+  signs = rest.find_where(part => part is not :symbol("+" | "-")) else rest.size
+  if signs == 0 or not is_before_operand(before) { return Place { signs: 0, before, rest } }
+  Place { signs, before: rest[..signs], rest: rest[signs..] }
+}
+
+// The signs count as part of the value.
+fn Place.value_length(self, dialect: Dialect) -> Size? {
+  claim if result is some(length) { 1 <= length <= @signs + @rest.size }
+
+  @signs + try unsigned_length(@before, @rest, dialect)
 }
 
 fn unsigned_length(before: [Token], rest: [Token], dialect: Dialect) -> Size? {
@@ -86,7 +89,8 @@ fn interval_length(before: [Token], rest: [Token]) -> Size? {
   // may have a sign, or be a named placeholder.
   keyword = rest[..1]
   after_type = try type_length(rest)
-  after_type + try with_signs(keyword, rest[after_type..], plain_value_length)
+  value = skip_signs(keyword, rest[after_type..])
+  after_type + value.signs + try plain_value_length(value.before, value.rest)
 }
 
 fn plain_value_length(before: [Token], rest: [Token]) -> Size? {
