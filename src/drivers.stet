@@ -33,6 +33,7 @@ pub fn choose(trace: Trace, runs: [Run], excluded: [Size]) -> Choice? {
     return likeliest(candidates.filter(each => each.rating.fits_from <= matched.start))
   }
 
+  // Of a pair, the later query goes first, so it's the one that's named if only one more may be.
   Choice { rule: :totals, drivers: matched.drivers.reversed() }
 }
 
